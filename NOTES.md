@@ -1,0 +1,38 @@
+# Notes
+
+## Open questions
+- **How warm is a given day?** The brief gives only monthly temperatures. Each day is taken to be at
+  its month's average, so that a grower can check any date by hand.
+- **Should a sowing day wait for warm soil?** The brief only asks that it follow the spring frost, so
+  a region's windows all open on the same day. A day that's too cold just adds no warmth.
+- **Should there be a margin for a cool summer?** There's none. Growers who want one can enter an
+  earlier fall frost.
+- **Who may revise which figures?** Any grower may revise any region or variety.
+- **Do gardeners have to sign in?** Not to read a catalog. They do to keep a garden.
+
+## Rules that always hold
+1. Every listed sowing day falls after the spring frost, and gathers the variety's warmth before the
+   fall frost.
+2. A variety with no such day is left out of that region's catalog, and every other one is in it.
+3. Revised figures reach gardeners only when the editor releases the catalog again.
+4. The editor releases just the catalog that they were looking at.
+5. Nobody's save silently undoes someone else's.
+6. Nobody sees or changes another person's garden.
+7. Each person does only what this table says.
+
+| | Visitor | Gardener | Grower | Editor | Admin |
+|-|-|-|-|-|-|
+| Read released catalogs | yes | yes | yes | yes | yes |
+| Keep a garden of their own | | yes | yes | yes | yes |
+| See unreleased figures, and what's held back | | | yes | yes | yes |
+| Add, revise and remove regions and varieties | | | yes | | yes |
+| Release or withdraw a catalog | | | | yes | yes |
+| Invite people, give roles, load the sample | | | | | yes |
+
+## Other rules
+- Temperatures are in °C, to a tenth of a degree. Needed warmth is in whole degree-days.
+- The sowing day and the picking day both count toward warmth. Neither frost day does.
+- Dates have no year, and February has 28 days. A leap day can only add warmth.
+- A fall frost that's earlier in the calendar than the spring frost is in the next year, as it is
+  south of the equator.
+- Whoever joins by themselves is a gardener.
