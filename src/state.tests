@@ -1,6 +1,6 @@
 // These tests break each rule in `State.rules` on purpose. The mutations never do, so nothing else
 // would notice if a rule were weakened or removed.
-import ./fixtures { melon }
+import ../share/figures { melon }
 
 const stamp = Stamp { user_id: "gus", at: Moment.epoch() }
 

@@ -1,7 +1,8 @@
 import test_tabs { css }
 import server/scenarios { anonymous }
+import ../share/figures { melon, radish }
 import ./account { joined }
-import ./fixtures { editor, grower, melon, radish }
+import ./fixtures { editor, grower }
 import ./main { play }
 
 test "the table lists each variety's figures, in order of crop" with scenarios, test_tabs {

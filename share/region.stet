@@ -1,0 +1,31 @@
+// A region and its climate, as growers describe them.
+import ./calendar { Day, days_in_year, Month, MonthDay }
+import ./variety { Celsius, Description, Name }
+
+// The limits are wider than anywhere on Earth, and still catch a summer that's typed in Fahrenheit.
+pub type MonthlyAverage = Celsius where -80.0 <= it <= 45.0, "Enter -80 to 45 °C."
+
+pub type Temperatures = List<MonthlyAverage> where it.size == 12, "Enter all twelve months."
+
+// The last frost of spring, the first of fall, and each month's average from January on.
+pub data Climate { spring_frost: MonthDay, fall_frost: MonthDay, temperatures: Temperatures }
+
+pub data Region { name: Name, description: Description, climate: Climate }
+
+pub fn Climate.spring(self) -> Day { @spring_frost.number() }
+
+// This is the next such date after the spring frost, which south of the equator is in the next
+// year.
+pub fn Climate.fall(self) -> Day {
+  claim @spring() <= result < @spring() + days_in_year
+  claim result.floor_mod(days_in_year) == @fall_frost.number()
+
+  day = @fall_frost.number()
+  if day < @spring() { day + days_in_year } else { day }
+}
+
+pub fn Climate.frost_free_days(self) -> Int { max(0, @fall() - @spring() - 1) }
+
+pub fn Climate.average_in(self, month: Month) -> Celsius { @temperatures[Int(month)] }
+
+pub fn Climate.temperature_on(self, day: Day) -> Celsius { @average_in(calendar.month_on(day)) }
