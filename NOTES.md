@@ -36,3 +36,4 @@
 - A fall frost that's earlier in the calendar than the spring frost is in the next year, as it is
   south of the equator.
 - Whoever joins by themselves is a gardener.
+- No two regions share a name, and nor do two varieties of one crop. Capitals don't count.

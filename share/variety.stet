@@ -20,3 +20,15 @@ pub data Variety { name: Name, crop: Name, description: Description, need: Need 
 
 // No two varieties share this. Its order is also the order of a catalog.
 pub fn Variety.sort_key(self) -> (Text, Text) { (unicode.name_key(@crop), unicode.name_key(@name)) }
+
+pub fn Variety.title(self) -> Text { "{@name} ({@crop})" }
+
+// Lists each crop once, as it's first spelled.
+pub fn crops_of(varieties: [Variety]) -> List<Text> {
+  var spellings = Map<Text, Text>()
+  for it in varieties {
+    _ = spellings.get_or_insert(unicode.name_key(it.crop), it.crop)
+  }
+
+  spellings.values()
+}

@@ -22,7 +22,21 @@ pub fn State.all_varieties(self, _: Staff) -> List<(Text, SavedVariety)> {
   @varieties.all().to_list().sorted_by(((_, saved)) => saved.variety.sort_key())
 }
 
+pub fn State.variety(self, _: Staff, id: Str) -> SavedVariety {
+  @varieties.get(id) else fail calls.not_found("That variety has been removed.")
+}
+
 pub fn State.put_variety(edit self, tx: saved_state.Tx, id: Str, variety: Variety) {
   permit(tx.role, :revise)
-  @varieties.put(id, SavedVariety { variety, revised: Stamp { user_id: tx.user_id, at: tx.now } })
+  if @varieties.find(it => it.name, variety.sort_key()) is some((holder, _)) and holder != id {
+    fail calls.invalid("That crop already has a variety with this name.", field: "name")
+  }
+
+  if @varieties.get(id)?.variety == variety { return }
+  @varieties.put(id, SavedVariety { variety, revised: Stamp(tx) })
+}
+
+pub fn State.remove_variety(edit self, tx: saved_state.Tx, id: Str) {
+  permit(tx.role, :revise)
+  @varieties.remove(id)
 }

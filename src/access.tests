@@ -34,7 +34,9 @@ const staff_routes: List<Text> = ["/_calls/people/*", "/_calls/varieties/*"]
 
 // What a role may use comes after `except`, so that a route that's added later is refused too.
 const not_for_growers = "/_calls/people/*"
-const not_for_editors = "/_calls/people/* /_calls/varieties/* except /_calls/varieties/list"
+const not_for_editors = """
+  /_calls/people/* /_calls/varieties/* except /_calls/varieties/list /_calls/varieties/one
+  """
 
 // This is called for each of two users, on one server. If the test can't make an export work, it
 // prints a line to add here, and a release waits for that.

@@ -5,11 +5,18 @@ import ../share/joining { anyone_may_join }
 import ./account_mail
 import ./roles
 import ./roles { Duty, Role }
-import ./state { database, State }
+import ./state { database, Stamp, State }
 
 pub type UserName = state.UserName
 
 pub fn name_of(db: State, user_id: Str) -> Text { db.names.get(user_id) else "" }
+
+// A Stamp as the page shows it.
+pub data Byline { name: Text, at: Moment }
+
+pub fn byline(db: State, stamp: Stamp) -> Byline {
+  Byline { name: name_of(db, stamp.user_id), at: stamp.at }
+}
 
 // Who is signed in, and what the page should offer them.
 pub data Me { name: Text, role: Role, duties: List<Duty> }

@@ -17,14 +17,24 @@ pub type UserName = Text
 // Who did something, by their account's id, and when.
 pub data Stamp { user_id: Text, at: Moment }
 
+pub fn Stamp.new(tx: saved_state.Tx) -> Stamp { Stamp { user_id: tx.user_id, at: tx.now } }
+
 pub data SavedVariety { variety: Variety, revised: Stamp }
+
+pub data VarietyIndexes { name: store.Index<(Text, Text)> }
+
+pub VarietyIndexes is store.Indexes<Text, SavedVariety> {
+  fn add_keys(edit self, _id: Text, saved: SavedVariety) {
+    @name.add_unique(saved.variety.sort_key())
+  }
+}
 
 pub type State {
   // By user id. Show these to others, and not email addresses.
   pub names: store.Table<Text, UserName> = store.Table(),
 
   // The growers' working figures, by id. They aren't `pub`, so only access.stet can give them out.
-  varieties: store.Table<Text, SavedVariety> = store.Table(),
+  varieties: store.Table<Text, SavedVariety, store.InMemory, VarietyIndexes> = store.Table(),
 }
 
 pub State is store.Tables

@@ -1,19 +1,49 @@
 // The varieties that growers keep. Nothing here reaches gardeners before a release.
+import calls { Edit, Seen }
 import fields
 import server/backend { Staff, Tx }
 import ../share/variety { Variety }
-import ./state { State }
+import ./account
+import ./account { Byline }
+import ./state { SavedVariety, State }
 
-pub data VarietyRow { key id: Text, variety: Variety }
+pub data VarietyRow { key id: Text, variety: Variety, revised: Byline }
 
 pub VarietyRow is fields.Fields
 
+fn row(db: State, id: Str, saved: SavedVariety) -> VarietyRow {
+  VarietyRow { id, variety: saved.variety, revised: account.byline(db, saved.revised) }
+}
+
 export query list(staff: Staff, db: State) -> List<VarietyRow> {
-  db.all_varieties(staff).map(((id, saved)) => VarietyRow { id, variety: saved.variety })
+  db.all_varieties(staff).map(((id, saved)) => row(db, id, saved))
+}
+
+export query one(staff: Staff, db: State, id: Text) -> VarietyRow {
+  row(db, id, db.variety(staff, id))
 }
 
 export mutation add(_: Staff, edit db: State, edit tx: Tx, variety: Variety) -> Text {
   id = tx.new_id()
   db.put_variety(tx, id, variety)
   id
+}
+
+export mutation revise(
+  staff: Staff,
+  edit db: State,
+  edit tx: Tx,
+  id: Text,
+  change: Edit<Variety>,
+) -> Variety {
+  state.permit(staff.role, :revise)
+  variety = change.over(db.variety(staff, id).variety)
+  db.put_variety(tx, id, variety)
+  variety
+}
+
+export mutation remove(staff: Staff, edit db: State, edit tx: Tx, id: Text, seen: Seen<Variety>) {
+  state.permit(staff.role, :revise)
+  seen.check_unchanged(db.variety(staff, id).variety)
+  db.remove_variety(tx, id)
 }

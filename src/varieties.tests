@@ -1,26 +1,107 @@
 import test_tabs { css }
-import server/scenarios { anonymous }
+import server/scenarios { anonymous, kill, start }
 import ../share/figures { melon, radish }
 import ./account { joined }
 import ./fixtures { editor, grower }
 import ./main { play }
+import ./people { invited }
 
 test "the table lists each variety's figures, in order of crop" with scenarios, test_tabs {
   play(() => {
     gus = grower()
     for variety in [radish(), melon()] { _ = gus.send(Server.varieties.add(variety)) }
-    tab = gus.open_tab("/varieties")
-    expect tab.texts(css("tbody td"))
-      == ["Amber", "Melon", "10.0", "900", "Ruby", "Radish", "5.0", "300"]
+    cells = gus.open_tab("/varieties").texts(css("tbody td"))
+    expect cells[..5] == ["Amber", "Melon", "10.0", "900", "Mar 1, 2027 by gus"]
+    expect cells[5..] == ["Ruby", "Radish", "5.0", "300", "Mar 1, 2027 by gus"]
   })
 }
 
-test "only a grower adds a variety, and gardeners can't list them" with scenarios {
+test "a grower adds a variety, is told of each mistake, and removes it" with scenarios, test_tabs {
   play(() => {
-    (adding, ann) = (Server.varieties.add(melon()), joined("ann"))
-    expect editor().send(adding) fails e and e.message.starts_with("Only a grower can")
-    expect ann.send(adding) fails e and e.kind is :forbidden
+    gus = grower()
+    _ = gus.send(Server.varieties.add(melon()))
+    tab = gus.open_tab("/varieties")
+    tab.click("Add a variety")
+    tab.type("Name", "AMBER ")
+    tab.type("Crop", "mel")
+    tab.click(css("[role=option]", text: "Melon"))
+    tab.type("Base temperature (°C)", "50")
+    tab.type("Needed warmth (degree-days)", "0")
+    tab.click("Save")
+    expect tab.is_visible("Enter -10 to 30 °C.")
+      and tab.is_visible("Enter 1 to 10,000 degree-days.")
+    tab.type("Base temperature (°C)", "12.5")
+    tab.type("Needed warmth (degree-days)", "750")
+    tab.click("Save")
+    expect tab.is_visible("That crop already has a variety with this name.")
+    tab.type("Name", "Early Gold")
+    tab.click("Save")
+    expect tab.texts(css("tbody td"))[5..9] == ["Early Gold", "Melon", "12.5", "750"]
+
+    tab.click("Early Gold")
+    tab.click("Remove")
+    tab.click("Remove it")
+    expect tab.address() == "/varieties" and tab.texts(css("tbody a")) == ["Amber"]
+  })
+}
+
+test "two growers who revise one variety at once both keep their change" with scenarios, test_tabs {
+  play(() => {
+    (gus, (gil, _)) = (grower(), invited("gil", :grower))
+    id = gus.send(Server.varieties.add(melon()))
+    (first, second) = (gus.open_tab("/varieties/{id}"), gil.open_tab("/varieties/{id}"))
+    first.type("Needed warmth (degree-days)", "950")
+    second.type("Description", "Very sweet.")
+    first.click("Save")
+    second.click("Save")
+    expect second.has_text(css("form"), "changed")
+    second.click("Save")
+    saved = gus.send(Server.varieties.one(id))
+    expect saved.variety == Variety { ..melon(warmth: 950), description: "Very sweet." }
+    expect saved.revised.name == "gil"
+  })
+}
+
+test "a screen that's out of date can't revise or remove a variety" with scenarios {
+  play(() => {
+    gus = grower()
+    id = gus.send(Server.varieties.add(melon()))
+    _ = gus.send(Server.varieties.revise(id, Edit.of(melon(), melon(warmth: 950))))
+    late_edit = Server.varieties.revise(id, Edit.of(melon(), melon(warmth: 800)))
+    expect gus.send(late_edit) fails e and e.code == "changed_elsewhere"
+    expect gus.send(Server.varieties.remove(id, Seen.of(melon()))) fails e
+      and e.code == "changed_elsewhere"
+    gus.send(Server.varieties.remove(id, Seen.of(melon(warmth: 950))))
+    expect gus.send(late_edit) fails e and e.message == "That variety has been removed."
+  })
+}
+
+test "a variety is added once, even if it's sent again after a restart" with scenarios {
+  play(() => {
+    gus = grower()
+    same_call = gus.with_header("idempotency-key", "k1")
+    id = same_call.send(Server.varieties.add(melon()))
+    kill()
+    start([])
+    expect same_call.send(Server.varieties.add(melon())) == id
+    expect gus.send(Server.varieties.list()).size == 1
+  })
+}
+
+test "only a grower changes varieties, and gardeners can't list them" with scenarios, test_tabs {
+  play(() => {
+    (id, edda, ann) = (grower().send(Server.varieties.add(melon())), editor(), joined("ann"))
+    for other in [copy edda, copy ann] {
+      expect other.send(Server.varieties.add(radish())) fails e and e.kind is :forbidden
+      expect other.send(Server.varieties.revise(id, Edit.of(melon(), radish()))) fails e
+        and e.kind is :forbidden
+      expect other.send(Server.varieties.remove(id, Seen.of(melon()))) fails e
+        and e.kind is :forbidden
+    }
+
     expect ann.send(Server.varieties.list()) fails e and e.kind is :forbidden
     expect anonymous().send(Server.varieties.list()) fails e and e.kind is :signed_out
+    tab = edda.open_tab("/varieties/{id}")
+    expect tab.is_disabled("Name") and not tab.is_visible("Save")
   })
 }
