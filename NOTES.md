@@ -37,3 +37,5 @@
   south of the equator.
 - Whoever joins by themselves is a gardener.
 - No two regions share a name, and nor do two varieties of one crop. Capitals don't count.
+- A region is refused unless some of its warmest month is between its frosts, which catches swapped
+  dates.

@@ -1,4 +1,5 @@
 // A region and its climate, as growers describe them.
+import unicode
 import ./calendar { Day, days_in_year, Month, MonthDay }
 import ./variety { Celsius, Description, Name }
 
@@ -11,6 +12,9 @@ pub type Temperatures = List<MonthlyAverage> where it.size == 12, "Enter all twe
 pub data Climate { spring_frost: MonthDay, fall_frost: MonthDay, temperatures: Temperatures }
 
 pub data Region { name: Name, description: Description, climate: Climate }
+
+// No two regions share this.
+pub fn Region.sort_key(self) -> Text { unicode.name_key(@name) }
 
 pub fn Climate.spring(self) -> Day { @spring_frost.number() }
 
@@ -29,3 +33,14 @@ pub fn Climate.frost_free_days(self) -> Int { max(0, @fall() - @spring() - 1) }
 pub fn Climate.average_in(self, month: Month) -> Celsius { @temperatures[Int(month)] }
 
 pub fn Climate.temperature_on(self, day: Day) -> Celsius { @average_in(calendar.month_on(day)) }
+
+// If it doesn't, the frosts have most likely been swapped, and gardeners would be told to sow in
+// winter.
+pub fn Climate.season_has_warmest_month(self) -> Bool {
+  warmest = @temperatures.max()
+  for day in @spring() + 1..@fall() {
+    if @temperature_on(day) == warmest { return true }
+  }
+
+  false
+}

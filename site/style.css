@@ -20,3 +20,5 @@ fieldset[name=code] { display: contents }
 .back-link { display: inline-flex; align-items: center; gap: .35em; color: var(--muted-foreground); text-decoration: none }
 .field-pair { display: grid; grid-template-columns: 1fr 1fr; gap: 1rem; align-items: start }
 fieldset.plain { display: grid; gap: 1rem; min-width: 0; margin: 0; padding: 0; border: 0 }
+.frost-date > div { display: grid; grid-template-columns: 1fr 4.5rem; gap: .5rem }
+.months { display: grid; grid-template-columns: repeat(auto-fill, minmax(4.2rem, 1fr)); gap: .5rem }

@@ -17,6 +17,36 @@ pub fn permit(rank: Int, duty: Duty) {
 // ## The growers' figures
 // Reading them takes a `Staff`, which the server never makes for a gardener or a visitor.
 
+// Returns them by id, in order of name.
+pub fn State.all_regions(self, _: Staff) -> List<(Text, SavedRegion)> {
+  @regions.all().to_list().sorted_by(((_, saved)) => saved.region.sort_key())
+}
+
+pub fn State.region(self, _: Staff, id: Str) -> SavedRegion {
+  @regions.get(id) else fail calls.not_found("That region has been removed.")
+}
+
+pub fn State.put_region(edit self, tx: saved_state.Tx, id: Str, region: Region) {
+  permit(tx.role, :revise)
+  if @regions.find(it => it.name, region.sort_key()) is some((holder, _)) and holder != id {
+    fail calls.invalid("Another region has this name.", field: "name")
+  }
+
+  if not region.climate.season_has_warmest_month() {
+    fail calls.invalid(
+      "The warmest month isn't between these frosts. Are they the wrong way round?"
+    )
+  }
+
+  if @regions.get(id)?.region == region { return }
+  @regions.put(id, SavedRegion { region, revised: Stamp(tx) })
+}
+
+pub fn State.remove_region(edit self, tx: saved_state.Tx, id: Str) {
+  permit(tx.role, :revise)
+  @regions.remove(id)
+}
+
 // Returns them by id, in a catalog's order.
 pub fn State.all_varieties(self, _: Staff) -> List<(Text, SavedVariety)> {
   @varieties.all().to_list().sorted_by(((_, saved)) => saved.variety.sort_key())

@@ -1,9 +1,13 @@
+import calls { Edit, Seen }
 import server/access_test { Customer }
-import server/scenarios { anonymous }
+import server/scenarios { anonymous, TestClient }
 import server/two_worlds
+import ../share/figures { valley }
+import ../share/region { Region }
 import ./account { joined, signed_in }
 import ./main { play }
 import ./people { invited }
+import ./regions
 
 // This fails if a user can see or change what's another's, or use what's only for staff. It finds
 // each export by itself. What the app is meant to share is listed here.
@@ -30,12 +34,13 @@ test "only admins can tell what a member's email address is" with scenarios {
   })
 }
 
-const staff_routes: List<Text> = ["/_calls/people/*", "/_calls/varieties/*"]
+const staff_routes: List<Text> = ["/_calls/people/*", "/_calls/regions/*", "/_calls/varieties/*"]
 
 // What a role may use comes after `except`, so that a route that's added later is refused too.
 const not_for_growers = "/_calls/people/*"
 const not_for_editors = """
-  /_calls/people/* /_calls/varieties/* except /_calls/varieties/list /_calls/varieties/one
+  /_calls/people/* /_calls/regions/* /_calls/varieties/*
+  except /_calls/regions/list /_calls/regions/one /_calls/varieties/list /_calls/varieties/one
   """
 
 // This is called for each of two users, on one server. If the test can't make an export work, it
@@ -46,6 +51,7 @@ fn set_up_users(name: Str) -> Customer {
   (grower, _) = invited("grower-{name}", :grower)
   (editor, _) = invited("editor-{name}", :editor)
   (leaver, leaver_id) = invited("left-{name}", :grower)
+  use_regions(grower, name)
   Customer {
     people: [user],
     staff: [copy admin, copy grower, copy editor],
@@ -57,4 +63,13 @@ fn set_up_users(name: Str) -> Customer {
     ],
     leavers: [(leaver, admin.new_call(Server.people.set_disabled(leaver_id, true)))],
   }
+}
+
+// The test can't make up a valid climate, so this shows it the calls that need one.
+fn use_regions(grower: TestClient, name: Str) {
+  region = Region { ..valley(), name: "Valley of {name}" }
+  spare = Region { ..region, name: "Spare of {name}" }
+  id = grower.send(Server.regions.add(region))
+  _ = grower.send(Server.regions.revise(id, Edit.of(region, region)))
+  grower.send(Server.regions.remove(grower.send(Server.regions.add(spare)), Seen.of(spare)))
 }

@@ -7,6 +7,7 @@ import server/backend { Staff }
 import server/members
 import server/saved_state
 import server/store
+import ../share/region { Region }
 import ../share/variety { Variety }
 import ./roles
 import ./roles { Duty, Role }
@@ -19,8 +20,16 @@ pub data Stamp { user_id: Text, at: Moment }
 
 pub fn Stamp.new(tx: saved_state.Tx) -> Stamp { Stamp { user_id: tx.user_id, at: tx.now } }
 
-pub data SavedVariety { variety: Variety, revised: Stamp }
+pub data SavedRegion { region: Region, revised: Stamp }
+pub data RegionIndexes { name: store.Index<Text> }
 
+pub RegionIndexes is store.Indexes<Text, SavedRegion> {
+  fn add_keys(edit self, _id: Text, saved: SavedRegion) {
+    @name.add_unique(saved.region.sort_key())
+  }
+}
+
+pub data SavedVariety { variety: Variety, revised: Stamp }
 pub data VarietyIndexes { name: store.Index<(Text, Text)> }
 
 pub VarietyIndexes is store.Indexes<Text, SavedVariety> {
@@ -34,6 +43,7 @@ pub type State {
   pub names: store.Table<Text, UserName> = store.Table(),
 
   // The growers' working figures, by id. They aren't `pub`, so only access.stet can give them out.
+  regions: store.Table<Text, SavedRegion, store.InMemory, RegionIndexes> = store.Table(),
   varieties: store.Table<Text, SavedVariety, store.InMemory, VarietyIndexes> = store.Table(),
 }
 
@@ -58,14 +68,15 @@ pub State is saved_state.Stored {
   // This runs after every change. If a rule is broken, nothing is saved. The roles are spelled out
   // here, and not taken from `Role.may`, so that a slip in that table can't loosen a rule.
   fn rules(before: State, after: State, edit tx: saved_state.Tx) {
-    State { names, varieties } = after
+    State { names, regions, varieties } = after
     role = roles.with_rank(tx.role)
 
     only_own_name = names.all_changes(before.names, (member_id, _, _) => member_id == tx.user_id)
     tx.guard_rule("only an admin can set someone else's name", only_own_name or role is :admin)
 
     is_grower = role is :grower | :admin
-    by_grower = varieties.all_changes(before.varieties, (_, _, _) => is_grower)
+    by_grower = regions.all_changes(before.regions, (_, _, _) => is_grower)
+      and varieties.all_changes(before.varieties, (_, _, _) => is_grower)
     kept_growers = tx.keeps_rule("only a grower can change the figures", by_grower)
     proved require kept_growers
   }

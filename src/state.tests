@@ -1,12 +1,13 @@
 // These tests break each rule in `State.rules` on purpose. The mutations never do, so nothing else
 // would notice if a rule were weakened or removed.
-import ../share/figures { melon }
+import ../share/figures { melon, valley }
 
 const stamp = Stamp { user_id: "gus", at: Moment.epoch() }
 
 fn sample_state() -> State {
   var sample = State {}
   sample.varieties.insert("melon", SavedVariety { variety: melon(), revised: stamp })
+  sample.regions.insert("valley", SavedRegion { region: valley(), revised: stamp })
   sample
 }
 
@@ -29,4 +30,8 @@ test "only a grower can change the figures" (role: Role) {
   revised = SavedVariety { variety: melon(warmth: 5), revised: stamp }
   expect is_allowed(role, db => db.varieties.put(each("melon", "new"), revised)) == may
   expect is_allowed(role, db => db.varieties.remove("melon")) == may
+
+  warmer = SavedRegion { region: valley(july: 30.0), revised: stamp }
+  expect is_allowed(role, db => db.regions.put("valley", warmer)) == may
+  expect is_allowed(role, db => db.regions.remove("valley")) == may
 }

@@ -5,6 +5,8 @@ import ./layout { Doorway }
 import ./account_screen
 import ./home_screen
 import ./people_screen
+import ./region_editor
+import ./regions_screen
 import ./reset_screens
 import ./sign_in { SignInForm }
 import ./varieties_screen

@@ -45,6 +45,9 @@ pub view Shell(children: view()) in Layout {
       <nav>
         <NavLink href="/" section="catalogs"><Icon name={icons.book_open}/>"Catalogs"</NavLink>
         if not @duties.is_empty() {
+          <NavLink href="/regions" section="regions">
+            <Icon name={icons.mountain}/>"Regions"
+          </NavLink>
           <NavLink href="/varieties" section="varieties">
             <Icon name={icons.bean}/>"Varieties"
           </NavLink>

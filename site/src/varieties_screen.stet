@@ -33,6 +33,7 @@ view VarietiesScreen() at "/varieties" in Shell {
     view cell(row, field) {
       match field {
         "variety.name" => <a class="row-link" href="/varieties/{row.id}">{row.variety.name}</a>
+        "variety.need.warmth" => "{row.variety.need.warmth.with_commas()}"
         "revised.at" => <Signed byline={row.revised}/>
         else => "{@table.cell_text(row, field)}"
       }

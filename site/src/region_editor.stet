@@ -1,0 +1,128 @@
+// The form that adds a region or revises one.
+import calls
+import editing { Draft }
+import router
+import widgets/dialog
+import widgets/toasts
+import ../../share/calendar { Month, MonthDay }
+import ../../share/region { Region }
+import ../../src/account
+import ../../src/regions
+import ./layout { Field, Shell }
+import ./parts { BackLink, SaveButtons, saved_message, Signed }
+
+view NewRegionScreen() at "/regions/new" in Shell {
+  live me = await Server.account.profile()
+  live may_revise = @me.duties.has(:revise)
+  var draft = Draft<Region>.blank().preset((edit new) => {
+    new.climate.spring_frost.month.set(:may)
+    new.climate.fall_frost.month.set(:october)
+    for _ in Month.all { _ = new.climate.temperatures.add() }
+  })
+
+  <title>"Add a region"</title>
+  <BackLink href="/regions">"Regions"</BackLink>
+  <h1>"Add a region"</h1>
+  <form
+    class="card"
+    edits={edit @draft}
+    key={1}
+    on.submit={
+      _ = await Server.regions.add(form)
+      finish(saved_message)
+    }
+  >
+    <RegionFields draft={edit @draft} disabled={not @may_revise}/>
+    <SaveButtons may_revise={@may_revise} is_new={true} on.cancel={router.push("/regions")}/>
+  </form>
+}
+
+view RegionEditor(id: Text) at "/regions/{id}" in Shell {
+  live me = await Server.account.profile()
+  live row = await Server.regions.one(id)
+  live may_revise = @me.duties.has(:revise)
+  live decision = calls.deciding_on(@row.region)
+  var draft = Draft.of(@row.region)
+
+  fn remove() {
+    name = copy @row.region.name
+    detail = "Its frost dates and temperatures will be lost."
+    if await dialog.confirm("Remove {name}?", detail, accept: "Remove it", is_destructive: true) {
+      await Server.regions.remove(id, @decision.seen)
+      finish("{name} has been removed.")
+    }
+  }
+
+  <title>{@row.region.name}</title>
+  <BackLink href="/regions">"Regions"</BackLink>
+  <hgroup>
+    <h1>{@row.region.name}</h1>
+    <p>"Last revised " <Signed byline={@row.revised}/></p>
+  </hgroup>
+  <form
+    class="card"
+    edits={edit @draft}
+    key={id}
+    on.submit={
+      await Server.regions.revise(id, form)
+      finish(saved_message)
+    }
+  >
+    <RegionFields draft={edit @draft} disabled={not @may_revise}/>
+    <SaveButtons
+      may_revise={@may_revise}
+      is_new={false}
+      on.cancel={router.push("/regions")}
+      on.remove={await remove()}
+    />
+  </form>
+}
+
+fn finish(message: Str) {
+  toasts.show(message, kind: :success)
+  router.push("/regions")
+}
+
+view RegionFields(edit draft: Draft<Region>, ...fieldset) {
+  <fieldset class="plain" ...>
+    <Field label="Name" value={edit @draft.name} required autocomplete="off"/>
+    <div>
+      <label>"Description" <textarea rows="2" value={edit @draft.description}></textarea></label>
+    </div>
+    <div class="field-pair">
+      <FrostFields label="Last spring frost" date={edit @draft.climate.spring_frost}/>
+      <FrostFields label="First fall frost" date={edit @draft.climate.fall_frost}/>
+    </div>
+    <fieldset>
+      <legend>"Average temperature, over day and night (°C)"</legend>
+      <div class="months">
+        for i, month in Month.all key i {
+          <Field
+            label={month.short_title()}
+            value={edit @draft.climate.temperatures[i]}
+            required
+            autocomplete="off"
+          />
+        }
+      </div>
+    </fieldset>
+  </fieldset>
+}
+
+view FrostFields(label: Str, edit date: Draft<MonthDay>) {
+  <fieldset class="frost-date">
+    <legend>{label}</legend>
+    <div>
+      <select aria-label="{label}: month" value={edit @date.month}>
+        for month in Month.all { <option value={month.name}>{month.title}</option> }
+      </select>
+      <input
+        aria-label="{label}: day"
+        inputmode="numeric"
+        placeholder="Day"
+        value={edit @date.day}
+        required
+      />
+    </div>
+  </fieldset>
+}

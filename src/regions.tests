@@ -1,0 +1,97 @@
+import test_tabs { BrowserTab, css }
+import server/scenarios
+import ../share/calendar { Month }
+import ../share/figures { moor, on, southland, valley }
+import ./account { joined }
+import ./fixtures { editor, grower }
+import ./main { play }
+
+fn type_frost(tab: BrowserTab, label: Str, month: Str, day: Str) {
+  tab.type("{label}: month", month)
+  tab.type("{label}: day", day)
+}
+
+test "the table has each region's frosts, season and warmth" with scenarios, test_tabs {
+  play(() => {
+    gus = grower()
+    for region in [valley(), southland()] { _ = gus.send(Server.regions.add(region)) }
+    cells = gus.open_tab("/regions").texts(css("tbody td"))
+    expect cells[..5] == ["Southland", "Oct 31", "Apr 1", "151", "1,510"]
+    expect cells[6..11] == ["Warm Valley", "May 10", "Sep 20", "132", "1,182"]
+  })
+}
+
+test "a grower adds a region, is told of each mistake, and revises it" with scenarios, test_tabs {
+  play(() => {
+    gus = grower()
+    tab = gus.open_tab("/regions/new")
+    tab.type("Name", "High Moor")
+    for i, month in Month.all {
+      tab.type(month.short_title(), "{moor().climate.temperatures[i]}")
+    }
+
+    type_frost(tab, "Last spring frost", "August", "31")
+    type_frost(tab, "First fall frost", "June", "31")
+    tab.click("Save")
+    expect tab.has_text(css("form"), "That month has no such day.")
+    type_frost(tab, "First fall frost", "June", "10")
+    tab.click("Save")
+    expect tab.has_text(css("form"), "Are they the wrong way round?")
+    type_frost(tab, "Last spring frost", "June", "10")
+    type_frost(tab, "First fall frost", "August", "31")
+    tab.click("Save")
+    expect gus.send(Server.regions.list()).map(row => row.region) == [moor()]
+
+    tab.click("High Moor")
+    tab.type("Jul", "61")
+    tab.click("Save")
+    expect tab.is_visible("Enter -80 to 45 °C.")
+    tab.type("Jul", "16")
+    tab.click("Save")
+    expect tab.texts(css("tbody td"))[4] == "346"
+
+    tab.click("High Moor")
+    tab.click("Remove")
+    tab.click("Remove it")
+    expect tab.is_visible("There are no regions yet.")
+  })
+}
+
+test "a name that's taken, or a season with no days, is refused" with scenarios {
+  play(() => {
+    gus = grower()
+    _ = gus.send(Server.regions.add(valley()))
+    twin = Region { ..moor(), name: " warm valley" }
+    expect gus.send(Server.regions.add(twin)) fails e
+      and e.message == "Another region has this name."
+    no_season = Region { ..valley(fall_frost: on(:may, 10)), name: "Icebox" }
+    expect gus.send(Server.regions.add(no_season)) fails e and e.message.contains("warmest month")
+  })
+}
+
+test "a screen that's out of date can't revise or remove a region" with scenarios {
+  play(() => {
+    gus = grower()
+    id = gus.send(Server.regions.add(valley()))
+    _ = gus.send(Server.regions.revise(id, Edit.of(valley(), valley(july: 23.0))))
+    late_edit = Server.regions.revise(id, Edit.of(valley(), valley(july: 21.0)))
+    expect gus.send(late_edit) fails e and e.code == "changed_elsewhere"
+    expect gus.send(Server.regions.remove(id, Seen.of(valley()))) fails e
+      and e.code == "changed_elsewhere"
+  })
+}
+
+test "only a grower changes regions, and gardeners can't read them" with scenarios {
+  play(() => {
+    (id, ann) = (grower().send(Server.regions.add(valley())), joined("ann"))
+    for other in [editor(), copy ann] {
+      expect other.send(Server.regions.add(moor())) fails e and e.kind is :forbidden
+      expect other.send(Server.regions.revise(id, Edit.of(valley(), moor()))) fails e
+        and e.kind is :forbidden
+      expect other.send(Server.regions.remove(id, Seen.of(valley()))) fails e
+        and e.kind is :forbidden
+    }
+
+    expect ann.send(Server.regions.one(id)) fails e and e.kind is :forbidden
+  })
+}
