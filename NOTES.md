@@ -39,3 +39,6 @@
 - No two regions share a name, and nor do two varieties of one crop. Capitals don't count.
 - A region is refused unless some of its warmest month is between its frosts, which catches swapped
   dates.
+- Only a region's latest edition is kept. An editor can withdraw it, and gardeners then see none.
+- A region can't be removed while its catalog is on show. A removed variety stays in each catalog
+  until that's released again.

@@ -14,16 +14,52 @@ pub fn permit(rank: Int, duty: Duty) {
   if not roles.with_rank(rank).may(duty) { fail calls.forbidden(refusal(duty)) }
 }
 
+// ## Released catalogs
+// Anyone may read these, unless they've been withdrawn.
+
+pub fn State.on_show(self, region_id: Str) -> Edition? {
+  edition = try @editions.get(region_id)
+  if edition.is_withdrawn { none } else { edition }
+}
+
+// Returns them by their regions' ids.
+pub fn State.all_on_show(self) -> List<(Text, Edition)> {
+  @editions.all().to_list().filter(((_, edition)) => not edition.is_withdrawn)
+}
+
+// ## Releasing
+
+pub fn State.latest_edition(self, _: Staff, region_id: Str) -> Edition? { @editions.get(region_id) }
+
+pub fn State.next_catalog(self, _: Staff, region_id: Str) -> Catalog {
+  @compile(region_id) else fail region_is_gone()
+}
+
+pub fn State.release(edit self, tx: saved_state.Tx, region_id: Str, note: Description) {
+  permit(tx.role, :release)
+  catalog = @compile(region_id) else fail region_is_gone()
+  number = (@editions.get(region_id)?.number else 0) + 1
+  @editions.put(region_id, Edition { number, catalog, note, released: Stamp(tx) })
+}
+
+pub fn State.withdraw(edit self, tx: saved_state.Tx, region_id: Str) {
+  permit(tx.role, :release)
+  edition = @on_show(region_id) else fail calls.invalid("Gardeners already can't see this catalog.")
+  @editions.put(region_id, Edition { ..edition, is_withdrawn: true })
+}
+
+fn region_is_gone() -> calls.CallError { calls.not_found("That region has been removed.") }
+
 // ## The growers' figures
 // Reading them takes a `Staff`, which the server never makes for a gardener or a visitor.
 
 // Returns them by id, in order of name.
 pub fn State.all_regions(self, _: Staff) -> List<(Text, SavedRegion)> {
-  @regions.all().to_list().sorted_by(((_, saved)) => saved.region.sort_key())
+  @regions.all_by(it => it.name).to_list()
 }
 
 pub fn State.region(self, _: Staff, id: Str) -> SavedRegion {
-  @regions.get(id) else fail calls.not_found("That region has been removed.")
+  @regions.get(id) else fail region_is_gone()
 }
 
 pub fn State.put_region(edit self, tx: saved_state.Tx, id: Str, region: Region) {
@@ -44,12 +80,18 @@ pub fn State.put_region(edit self, tx: saved_state.Tx, id: Str, region: Region) 
 
 pub fn State.remove_region(edit self, tx: saved_state.Tx, id: Str) {
   permit(tx.role, :revise)
+  if @on_show(id) is not none {
+    fail calls.invalid(
+      "Gardeners are using this region's catalog. Ask an editor to withdraw it first."
+    )
+  }
+
   @regions.remove(id)
 }
 
 // Returns them by id, in a catalog's order.
 pub fn State.all_varieties(self, _: Staff) -> List<(Text, SavedVariety)> {
-  @varieties.all().to_list().sorted_by(((_, saved)) => saved.variety.sort_key())
+  @varieties.all_by(it => it.name).to_list()
 }
 
 pub fn State.variety(self, _: Staff, id: Str) -> SavedVariety {

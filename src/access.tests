@@ -5,6 +5,7 @@ import server/two_worlds
 import ../share/figures { valley }
 import ../share/region { Region }
 import ./account { joined, signed_in }
+import ./fixtures { release, withdraw }
 import ./main { play }
 import ./people { invited }
 import ./regions
@@ -16,6 +17,7 @@ test "each route keeps users apart" with scenarios {
   access_test.run(play, set_up_users, [
     :shared("/_calls/account/join"),
     :shared("/_calls/reset/*"),
+    :shared("/_calls/catalogs/*"),
   ])
 }
 
@@ -34,10 +36,14 @@ test "only admins can tell what a member's email address is" with scenarios {
   })
 }
 
-const staff_routes: List<Text> = ["/_calls/people/*", "/_calls/regions/*", "/_calls/varieties/*"]
+const staff_routes: List<Text> = [
+  "/_calls/people/*", "/_calls/regions/*", "/_calls/releases/*", "/_calls/varieties/*",
+]
 
 // What a role may use comes after `except`, so that a route that's added later is refused too.
-const not_for_growers = "/_calls/people/*"
+const not_for_growers = """
+  /_calls/people/* /_calls/releases/* except /_calls/releases/overview /_calls/releases/review
+  """
 const not_for_editors = """
   /_calls/people/* /_calls/regions/* /_calls/varieties/*
   except /_calls/regions/list /_calls/regions/one /_calls/varieties/list /_calls/varieties/one
@@ -51,7 +57,7 @@ fn set_up_users(name: Str) -> Customer {
   (grower, _) = invited("grower-{name}", :grower)
   (editor, _) = invited("editor-{name}", :editor)
   (leaver, leaver_id) = invited("left-{name}", :grower)
-  use_regions(grower, name)
+  use_regions(grower, editor, name)
   Customer {
     people: [user],
     staff: [copy admin, copy grower, copy editor],
@@ -66,10 +72,13 @@ fn set_up_users(name: Str) -> Customer {
 }
 
 // The test can't make up a valid climate, so this shows it the calls that need one.
-fn use_regions(grower: TestClient, name: Str) {
+fn use_regions(grower: TestClient, editor: TestClient, name: Str) {
   region = Region { ..valley(), name: "Valley of {name}" }
   spare = Region { ..region, name: "Spare of {name}" }
   id = grower.send(Server.regions.add(region))
   _ = grower.send(Server.regions.revise(id, Edit.of(region, region)))
   grower.send(Server.regions.remove(grower.send(Server.regions.add(spare)), Seen.of(spare)))
+  release(editor, id)
+  withdraw(editor, id)
+  release(editor, id)
 }

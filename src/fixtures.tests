@@ -1,6 +1,59 @@
-// The people that the scenes share.
+// The people and the steps that the scenes share.
+import calls { Edit, Seen }
 import server/scenarios { TestClient }
+import ../share/figures { melon, moor, radish, valley }
+import ../share/region { Region }
+import ../share/variety { Variety }
 import ./people { invited }
+import ./regions
+import ./releases
+import ./varieties
 
 pub fn grower() -> TestClient { invited("gus", :grower).0 }
 pub fn editor() -> TestClient { invited("edda", :editor).0 }
+
+// Gus the grower, Edda the editor, and the ids of what he has entered.
+pub data Company {
+  gus: TestClient,
+  edda: TestClient,
+  valley: Text,
+  moor: Text,
+  melon: Text,
+  radish: Text,
+}
+
+// Nothing has been released yet.
+pub fn company() -> Company {
+  gus = grower()
+  Company {
+    valley: gus.send(Server.regions.add(valley())),
+    moor: gus.send(Server.regions.add(moor())),
+    melon: gus.send(Server.varieties.add(melon())),
+    radish: gus.send(Server.varieties.add(radish())),
+    gus,
+    edda: editor(),
+  }
+}
+
+pub fn Company.revise_valley(self, revised: Region) {
+  saved = @gus.send(Server.regions.one(@valley)).region
+  _ = @gus.send(Server.regions.revise(@valley, Edit.of(saved, revised)))
+}
+
+pub fn Company.revise_melon(self, revised: Variety) {
+  saved = @gus.send(Server.varieties.one(@melon)).variety
+  _ = @gus.send(Server.varieties.revise(@melon, Edit.of(saved, revised)))
+}
+
+pub fn proposal(staff: TestClient, region_id: Str) -> Seen<releases.Proposal> {
+  Seen.of(staff.send(Server.releases.review(region_id)).proposal)
+}
+
+pub fn release(editor: TestClient, region_id: Str) {
+  editor.send(Server.releases.release(proposal(editor, region_id), ""))
+}
+
+pub fn withdraw(editor: TestClient, region_id: Str) {
+  number = editor.send(Server.releases.review(region_id)).last?.number else 0
+  editor.send(Server.releases.withdraw(region_id, Seen.of(number)))
+}

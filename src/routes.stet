@@ -3,8 +3,10 @@ import server/backend
 import server/http
 import ./account
 import ./account_mail
+import ./catalogs
 import ./people
 import ./regions
+import ./releases
 import ./reset
 import ./state { database }
 import ./varieties
@@ -19,8 +21,10 @@ pub fn config() -> http.Config {
 // A file's add_routes serves its queries and mutations.
 pub fn add(edit router: backend.Router) {
   account.add_routes(edit router)
+  catalogs.add_routes(edit router)
   people.add_routes(edit router)
   regions.add_routes(edit router)
+  releases.add_routes(edit router)
   reset.add_routes(edit router)
   varieties.add_routes(edit router)
   backend.add_sign_out(edit router, database)

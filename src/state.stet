@@ -7,8 +7,10 @@ import server/backend { Staff }
 import server/members
 import server/saved_state
 import server/store
+import ../share/catalog
+import ../share/catalog { Candidate, Catalog }
 import ../share/region { Region }
-import ../share/variety { Variety }
+import ../share/variety { Description, Variety }
 import ./roles
 import ./roles { Duty, Role }
 
@@ -38,6 +40,15 @@ pub VarietyIndexes is store.Indexes<Text, SavedVariety> {
   }
 }
 
+// One release of a region's catalog. They're numbered from 1.
+pub data Edition {
+  number: Int,
+  catalog: Catalog,
+  note: Description,
+  released: Stamp,
+  is_withdrawn: Bool = false,
+}
+
 pub type State {
   // By user id. Show these to others, and not email addresses.
   pub names: store.Table<Text, UserName> = store.Table(),
@@ -45,6 +56,8 @@ pub type State {
   // The growers' working figures, by id. They aren't `pub`, so only access.stet can give them out.
   regions: store.Table<Text, SavedRegion, store.InMemory, RegionIndexes> = store.Table(),
   varieties: store.Table<Text, SavedVariety, store.InMemory, VarietyIndexes> = store.Table(),
+
+  editions: store.Table<Text, Edition> = store.Table(),  // each region's latest, by its id
 }
 
 pub State is store.Tables
@@ -68,7 +81,7 @@ pub State is saved_state.Stored {
   // This runs after every change. If a rule is broken, nothing is saved. The roles are spelled out
   // here, and not taken from `Role.may`, so that a slip in that table can't loosen a rule.
   fn rules(before: State, after: State, edit tx: saved_state.Tx) {
-    State { names, regions, varieties } = after
+    State { names, regions, varieties, editions } = after
     role = roles.with_rank(tx.role)
 
     only_own_name = names.all_changes(before.names, (member_id, _, _) => member_id == tx.user_id)
@@ -79,5 +92,52 @@ pub State is saved_state.Stored {
       and varieties.all_changes(before.varieties, (_, _, _) => is_grower)
     kept_growers = tx.keeps_rule("only a grower can change the figures", by_grower)
     proved require kept_growers
+
+    by_editor = editions.all_changes(before.editions, (_, _, _) => role is :editor | :admin)
+    kept_editors = tx.keeps_rule("only an editor can change what gardeners see", by_editor)
+    proved require kept_editors
+
+    only_releases = editions.all_changes(before.editions, (id, previous, next) => {
+      edition = next else return false
+      if previous is some(earlier) and edition == Edition { ..earlier, is_withdrawn: true } {
+        return true
+      }
+
+      edition.number == (previous?.number else 0) + 1 and edition.catalog == before.compile(id)
+    })
+
+    tx.guard_rule(
+      "an edition is only withdrawn, or replaced by the next one, from today's figures",
+      only_releases,
+    )
   }
+
+  fn invariants(before: State, after: State, edit checks: saved_state.Checks) {
+    State { regions, editions, .. } = after
+
+    // Otherwise there could be a catalog that no screen lets the editor withdraw.
+    has_region = editions.all_changes(
+      before.editions,
+      (id, _, _) => after.on_show(id) is none or regions.has(id),
+    )
+      and regions.all_changes(
+        before.regions,
+        (id, _, _) => after.on_show(id) is none or regions.has(id),
+      )
+    kept_regions = checks.keeps_rule("a catalog that's on show has a region", has_region)
+    proved require kept_regions
+  }
+}
+
+// The catalog that a region would have if it were released now.
+fn State.compile(self, region_id: Str) -> Catalog? {
+  saved = try @regions.get(region_id)
+  catalog.compile(saved.region, @candidates())
+}
+
+fn State.candidates(self) -> List<Candidate> {
+  @varieties
+    .all_by(it => it.name)
+    .to_list()
+    .map(((id, saved)) => Candidate { id, variety: saved.variety })
 }

@@ -1,13 +1,20 @@
 // These tests break each rule in `State.rules` on purpose. The mutations never do, so nothing else
 // would notice if a rule were weakened or removed.
-import ../share/figures { melon, valley }
+import ../share/figures { melon, moor, valley }
 
 const stamp = Stamp { user_id: "gus", at: Moment.epoch() }
 
+fn edition(number: Int, catalog: Catalog) -> Edition {
+  Edition { number, catalog, note: "", released: stamp }
+}
+
+// The valley's catalog was released before there was a melon, and the moor's never has been.
 fn sample_state() -> State {
   var sample = State {}
   sample.varieties.insert("melon", SavedVariety { variety: melon(), revised: stamp })
   sample.regions.insert("valley", SavedRegion { region: valley(), revised: stamp })
+  sample.regions.insert("moor", SavedRegion { region: moor(), revised: stamp })
+  sample.editions.insert("valley", edition(1, Catalog { region: valley(), listings: [] }))
   sample
 }
 
@@ -33,5 +40,38 @@ test "only a grower can change the figures" (role: Role) {
 
   warmer = SavedRegion { region: valley(july: 30.0), revised: stamp }
   expect is_allowed(role, db => db.regions.put("valley", warmer)) == may
-  expect is_allowed(role, db => db.regions.remove("valley")) == may
+  expect is_allowed(role, db => db.regions.remove("moor")) == may
+}
+
+fn catalog_with(variety: Variety) -> Catalog {
+  catalog.compile(valley(), [Candidate { id: "melon", variety }])
+}
+
+fn withdraw_valley(edit db: State) {
+  _ = db.editions.update("valley", it => { it.is_withdrawn = true })
+}
+
+test "only an editor can change what gardeners see" (role: Role) {
+  may = role is :editor | :admin
+  expect is_allowed(role, db => db.editions.put("valley", edition(2, catalog_with(melon())))) == may
+  expect is_allowed(role, db => withdraw_valley(edit db)) == may
+}
+
+test "an edition is only withdrawn, or replaced by the next one, from today's figures" {
+  wrong = each(
+    edition(1, catalog_with(melon())),
+    edition(3, catalog_with(melon())),
+    edition(2, catalog_with(melon(warmth: 800))),
+    edition(2, Catalog { region: valley(), listings: [] }),
+  )
+  expect not is_allowed(:admin, db => db.editions.put("valley", wrong))
+  expect not is_allowed(:admin, db => db.editions.remove("valley"))
+}
+
+test "a catalog that's on show has a region" {
+  expect not is_allowed(:admin, db => db.regions.remove("valley"))
+  expect is_allowed(:admin, db => {
+    withdraw_valley(edit db)
+    db.regions.remove("valley")
+  })
 }

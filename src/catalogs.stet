@@ -1,0 +1,28 @@
+// The released catalogs, which anyone may read.
+import calls
+import ../share/catalog { Catalog }
+import ../share/region { Region }
+import ./state { State }
+
+pub data Cover { key region_id: Text, region: Region, variety_count: Int }
+
+pub data Published { number: Int, released_at: Moment, note: Text, catalog: Catalog }
+
+export query list(db: State) -> List<Cover> by anyone {
+  covers = db.all_on_show().map(((region_id, edition)) => Cover {
+    region_id,
+    region: edition.catalog.region,
+    variety_count: edition.catalog.listings.size,
+  })
+
+  covers.sorted_by(cover => cover.region.sort_key())
+}
+
+export query one(db: State, region_id: Text) -> Published by anyone {
+  state.Edition { number, released, note, catalog, .. } =
+    db.on_show(region_id) else fail no_catalog()
+  Published { number, released_at: released.at, note, catalog }
+}
+
+// It's the same whether or not growers are working on such a region.
+pub fn no_catalog() -> calls.CallError { calls.not_found("There's no catalog for that region.") }

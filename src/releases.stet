@@ -1,0 +1,111 @@
+// Reviewing each region's next catalog, and releasing it to gardeners.
+import calls { Seen }
+import codec
+import fields
+import json
+import sha256
+import server/backend { Staff, Tx }
+import ../share/catalog { Catalog }
+import ../share/variety { Description }
+import ./account
+import ./account { Byline }
+import ./state { Edition, State }
+
+pub type Status = unreleased | changed | current | withdrawn
+
+fn status_of(latest: Edition?, next: Catalog) -> Status {
+  edition = latest else return :unreleased
+  if edition.is_withdrawn {
+    :withdrawn
+  } else if edition.catalog == next {
+    :current
+  } else {
+    :changed
+  }
+}
+
+pub data Summary {
+  key region_id: Text,
+  name: Text,
+  status: Status,
+  listed: Int,
+  held_back: Int,
+  number: Int?,
+  released: Byline?,
+}
+
+pub Summary is fields.Fields
+
+export query overview(staff: Staff, db: State) -> List<Summary> {
+  variety_count = db.all_varieties(staff).size
+  db.all_regions(staff).map(((region_id, saved)) => {
+    (latest, next) = (db.latest_edition(staff, region_id), db.next_catalog(staff, region_id))
+    Summary {
+      region_id,
+      name: saved.region.name,
+      status: status_of(latest, next),
+      listed: next.listings.size,
+      held_back: variety_count - next.listings.size,
+      number: latest?.number,
+      released: latest.map(edition => account.byline(db, edition.released)),
+    }
+  })
+}
+
+// All that an editor's decision to release rests on. The digest stands for the whole catalog.
+pub data Proposal { region_id: Text, number: Int, status: Status, digest: Text }
+
+fn Proposal.new(region_id: Str, latest: Edition?, next: Catalog) -> Proposal {
+  Proposal {
+    region_id,
+    number: (latest?.number else 0) + 1,
+    status: status_of(latest, next),
+    digest: codec.hex(sha256.sha256(json.encode(next))),
+  }
+}
+
+pub data LastRelease { number: Int, released: Byline, catalog: Catalog }
+pub data Review { proposal: Proposal, next: Catalog, last: LastRelease? }
+
+export query review(staff: Staff, db: State, region_id: Text) -> Review {
+  (latest, next) = (db.latest_edition(staff, region_id), db.next_catalog(staff, region_id))
+  last = latest.map(edition => LastRelease {
+    number: edition.number,
+    released: account.byline(db, edition.released),
+    catalog: edition.catalog,
+  })
+
+  Review { proposal: Proposal(region_id, latest, next), next, last }
+}
+
+export mutation release(
+  staff: Staff,
+  edit db: State,
+  edit tx: Tx,
+  seen: Seen<Proposal>,
+  note: Description,
+) {
+  state.permit(staff.role, :release)
+  id = seen.value.region_id
+  seen.check_unchanged(
+    Proposal(id, db.latest_edition(staff, id), db.next_catalog(staff, id)),
+    "This catalog has changed since you saw it. Look it over, and release it again.",
+  )
+  db.release(tx, id, note)
+}
+
+// `seen_number` keeps a late call from withdrawing a newer edition.
+export mutation withdraw(
+  staff: Staff,
+  edit db: State,
+  edit tx: Tx,
+  region_id: Text,
+  seen_number: Seen<Int>,
+) {
+  state.permit(staff.role, :release)
+  seen_number.check_unchanged(
+    db.latest_edition(staff, region_id)?.number else 0,
+    "A newer edition has been released. Look it over before you withdraw it.",
+  )
+  db.withdraw(tx, region_id)
+}

@@ -1,0 +1,139 @@
+import tasks
+import server/scenarios { anonymous, kill, start }
+import server/two_worlds
+import ../share/calendar
+import ../share/figures { melon, moor, on, radish, valley }
+import ./account { joined, signed_in }
+import ./catalogs
+import ./fixtures { company, proposal, release, withdraw }
+import ./main { play }
+import ./varieties
+import ../share/region
+import ./regions
+
+with scenarios
+
+// What a visitor is told is the last day to sow each variety.
+fn last_days(region_id: Str) -> List<Text> {
+  listings = anonymous().send(Server.catalogs.one(region_id)).catalog.listings
+  listings.map(it => "{it.variety.name} {calendar.label(it.windows.sowing.last)}")
+}
+
+test "revised figures reach gardeners only at the next release, even across a restart" {
+  play(() => {
+    firm = company()
+    expect anonymous().send(Server.catalogs.list()).is_empty()
+    expect last_days(firm.valley) fails e and e.kind is :not_found
+    release(firm.edda, firm.valley)
+    expect last_days(firm.valley) == ["Amber Jun 18", "Ruby Aug 24"]
+
+    // That frost takes 50 degree-days from the melon, which is five days of June.
+    firm.revise_valley(valley(fall_frost: on(:september, 10)))
+    firm.gus.send(Server.varieties.remove(firm.radish, Seen.of(radish())))
+    release(firm.edda, firm.moor)
+    kill()
+    start([])
+    expect last_days(firm.valley) == ["Amber Jun 18", "Ruby Aug 24"]
+    release(firm.edda, firm.valley)
+    expect last_days(firm.valley) == ["Amber Jun 13"]
+    expect last_days(firm.moor).is_empty()
+  })
+}
+
+test "nothing that a gardener or a visitor is sent depends on unreleased figures" {
+  set_time_limit(5m)
+  two_worlds.run(play, worlds => {
+    (firm, ann) = (company(), joined("ann"))
+    release(firm.edda, firm.valley)
+    _ = worlds.secretly(owner: firm.gus, outsiders: [ann, anonymous()], () => {
+      firm.revise_melon(melon(warmth: 2_000))
+      firm.revise_valley(region.Region { ..valley(july: 25.0), name: "Hot Valley" })
+      firm.gus.post_call(Server.regions.remove(firm.moor, Seen.of(moor())))
+    })
+  })
+}
+
+test "a catalog that has changed since the editor saw it isn't released" {
+  play(() => {
+    firm = company()
+    (valley_seen, moor_seen) = (proposal(firm.edda, firm.valley), proposal(firm.edda, firm.moor))
+    firm.revise_melon(melon(warmth: 901))
+    expect firm.edda.send(Server.releases.release(valley_seen, "")) fails e
+      and e.message.starts_with("This catalog has changed since you saw it.")
+
+    // The melon is still held back from the moor, so that catalog is as she saw it.
+    firm.edda.send(Server.releases.release(moor_seen, ""))
+  })
+}
+
+test "when two editors release while a grower revises, at most what they saw goes out, once" {
+  play(() => {
+    simulate(only: [], () => {
+      (firm, admin) = (company(), signed_in("admin"))
+      releasing = Server.releases.release(proposal(admin, firm.valley), "")
+      revising = Server.varieties.revise(firm.melon, calls.Edit.of(melon(), melon(warmth: 500)))
+      statuses = tasks.map_index(3, i => match i {
+        0 => firm.edda.post_call(releasing).status()
+        1 => admin.post_call(releasing).status()
+        else => firm.gus.post_call(revising).status()
+      })
+
+      released = statuses[..2].count(status => status == 200)
+      expect released <= 1 and statuses[2] == 200
+      expect anonymous().send(Server.catalogs.list()).size == released
+      if released == 1 { expect last_days(firm.valley)[0] == "Amber Jun 18" }
+    })
+  })
+}
+
+test "a release is made once, even if the server crashes or its disk fails" {
+  play(() => {
+    firm = company()
+    releasing = Server.releases.release(proposal(firm.edda, firm.valley), "")
+    same_call = firm.edda.with_header("idempotency-key", "first-release")
+    _ = simulate(() => same_call.post_call(releasing))
+    same_call.send(releasing)
+    expect anonymous().send(Server.catalogs.one(firm.valley)).number == 1
+  })
+}
+
+test "a withdrawn catalog is hidden, and no late call undoes a newer decision" {
+  play(() => {
+    firm = company()
+    release(firm.edda, firm.valley)
+    late_release = Server.releases.release(proposal(firm.edda, firm.valley), "")
+    withdraw(firm.edda, firm.valley)
+    expect firm.edda.send(late_release) fails e and e.code == "changed_elsewhere"
+    expect anonymous().send(Server.catalogs.list()).is_empty()
+    expect last_days(firm.valley) fails e and e.kind is :not_found
+
+    release(firm.edda, firm.valley)
+    late_withdrawal = Server.releases.withdraw(firm.valley, Seen.of(1))
+    expect firm.edda.send(late_withdrawal) fails e and e.code == "changed_elsewhere"
+    expect anonymous().send(Server.catalogs.one(firm.valley)).number == 2
+  })
+}
+
+test "a region can't be removed until its catalog is withdrawn" {
+  play(() => {
+    firm = company()
+    release(firm.edda, firm.valley)
+    removing = Server.regions.remove(firm.valley, Seen.of(valley()))
+    expect firm.gus.send(removing) fails e and e.message.contains("Ask an editor to withdraw it")
+    withdraw(firm.edda, firm.valley)
+    firm.gus.send(removing)
+  })
+}
+
+test "neither a grower nor a gardener can release or withdraw" {
+  play(() => {
+    firm = company()
+    release(firm.edda, firm.valley)
+    seen = proposal(firm.gus, firm.valley)
+    for other in [copy firm.gus, joined("ann")] {
+      expect other.send(Server.releases.release(seen, "")) fails e and e.kind is :forbidden
+      expect other.send(Server.releases.withdraw(firm.valley, Seen.of(1))) fails e
+        and e.kind is :forbidden
+    }
+  })
+}
