@@ -42,3 +42,4 @@
 - Only a region's latest edition is kept. An editor can withdraw it, and gardeners then see none.
 - A region can't be removed while its catalog is on show. A removed variety stays in each catalog
   until that's released again.
+- The sample can only be loaded while there are no regions or varieties. It releases nothing.

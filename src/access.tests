@@ -37,15 +37,17 @@ test "only admins can tell what a member's email address is" with scenarios {
 }
 
 const staff_routes: List<Text> = [
-  "/_calls/people/*", "/_calls/regions/*", "/_calls/releases/*", "/_calls/varieties/*",
+  "/_calls/people/*", "/_calls/regions/*", "/_calls/releases/*", "/_calls/sample/*",
+  "/_calls/varieties/*",
 ]
 
 // What a role may use comes after `except`, so that a route that's added later is refused too.
 const not_for_growers = """
-  /_calls/people/* /_calls/releases/* except /_calls/releases/overview /_calls/releases/review
+  /_calls/people/* /_calls/sample/* /_calls/releases/*
+  except /_calls/releases/overview /_calls/releases/review
   """
 const not_for_editors = """
-  /_calls/people/* /_calls/regions/* /_calls/varieties/*
+  /_calls/people/* /_calls/sample/* /_calls/regions/* /_calls/varieties/*
   except /_calls/regions/list /_calls/regions/one /_calls/varieties/list /_calls/varieties/one
   """
 

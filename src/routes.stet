@@ -8,6 +8,7 @@ import ./people
 import ./regions
 import ./releases
 import ./reset
+import ./sample
 import ./state { database }
 import ./varieties
 
@@ -26,6 +27,7 @@ pub fn add(edit router: backend.Router) {
   regions.add_routes(edit router)
   releases.add_routes(edit router)
   reset.add_routes(edit router)
+  sample.add_routes(edit router)
   varieties.add_routes(edit router)
   backend.add_sign_out(edit router, database)
   router.background(() => account_mail.send_codes(database))

@@ -6,6 +6,7 @@ import ../../share/calendar
 import ../../share/ripening
 import ../../src/account { Byline }
 import ../../src/regions { RegionRow }
+import ../../src/sample
 import ./layout { Shell }
 import ./parts { Signed }
 
@@ -51,6 +52,12 @@ view RegionsScreen() at "/regions" in Shell {
       <a class="button primary" href="/regions/new"><Icon name={icons.plus}/>"Add a region"</a>
     }
   </header>
+  if @rows.is_empty() and @me.duties.has(:manage) {
+    <div class="card row">
+      <p>"Just trying it out? The sample has five invented regions, and seeds to go with them."</p>
+      <button class="end" on.click={await Server.sample.load()}>"Load the sample"</button>
+    </div>
+  }
   <DataTable table={@table} label="Regions" empty="There are no regions yet.">
     view cell(line, field) {
       match field {
