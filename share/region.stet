@@ -20,12 +20,14 @@ pub fn Climate.spring(self) -> Day { @spring_frost.number() }
 
 // This is the next such date after the spring frost, which south of the equator is in the next
 // year.
-pub fn Climate.fall(self) -> Day {
-  claim @spring() <= result < @spring() + days_in_year
-  claim result.floor_mod(days_in_year) == @fall_frost.number()
+pub fn Climate.fall(self) -> Day { @day_of(@fall_frost) }
 
-  day = @fall_frost.number()
-  if day < @spring() { day + days_in_year } else { day }
+// The day of the season that has this date. A season's year begins with its spring frost.
+pub fn Climate.day_of(self, date: MonthDay) -> Day {
+  claim @spring() <= result < @spring() + days_in_year
+  claim result.floor_mod(days_in_year) == date.number()
+
+  @spring() + (date.number() - @spring()).floor_mod(days_in_year)
 }
 
 pub fn Climate.frost_free_days(self) -> Int { max(0, @fall() - @spring() - 1) }

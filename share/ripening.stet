@@ -40,6 +40,13 @@ pub data Days { first: Day, last: Day }
 
 pub fn Days.has(self, day: Day) -> Bool { @first <= day <= @last }
 
+pub fn Days.length(self) -> Int { @last - @first + 1 }
+
+pub fn Days.label(self) -> Text {
+  if @first == @last { return calendar.label(@first) }
+  "{calendar.label(@first)} – {calendar.label(@last)}"
+}
+
 pub data Windows { sowing: Days, picking: Days }
 
 pub fn warmth_on(climate: Climate, base: BaseTemperature, day: Day) -> Int {

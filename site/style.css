@@ -2,7 +2,14 @@
 
 @palette { color: #3d7338; gray: warm }
 
-:root { --font-heading: "Iowan Old Style", "Palatino Linotype", Palatino, Georgia, serif }
+:root {
+  --font-heading: "Iowan Old Style", "Palatino Linotype", Palatino, Georgia, serif;
+  --sowing: light-dark(#4c8a3f, #7cb86c);
+  --picking: light-dark(#dd7d24, #eda04f);
+  --season: light-dark(#fbf3dc, #363020);
+  --frost: light-dark(#dfebf5, #1f2e3d);
+  --ice: light-dark(#5d90bd, #6fa3d1);
+}
 
 .brand { font-family: var(--font-heading) }
 .doorway { max-width: 28rem; padding-top: 10vh }
@@ -22,3 +29,23 @@ fieldset[name=code] { display: contents }
 fieldset.plain { display: grid; gap: 1rem; min-width: 0; margin: 0; padding: 0; border: 0 }
 .frost-date > div { display: grid; grid-template-columns: 1fr 4.5rem; gap: .5rem }
 .months { display: grid; grid-template-columns: repeat(auto-fill, minmax(4.2rem, 1fr)); gap: .5rem }
+
+.welcome { max-width: 44rem; padding-block: 1.5rem .5rem }
+.welcome h1 { font-size: 2.4rem }
+.welcome p { font-size: 1.1rem }
+
+.covers { display: grid; grid-template-columns: repeat(auto-fill, minmax(min(20rem, 100%), 1fr)); gap: 1.25rem; padding: 0; list-style: none }
+.cover { position: relative; display: grid; grid-template-rows: auto 1fr; gap: .6rem; margin: 0; overflow-wrap: anywhere }
+.cover:hover { border-color: var(--primary) }
+.cover > * { margin: 0 }
+.cover h2 { font-family: var(--font-heading); font-size: 1.45rem }
+.cover h2 a { color: inherit; text-decoration: none }
+.cover h2 a::after { content: ""; position: absolute; inset: 0 }
+
+.editors-note { margin-inline: 0; padding: .75rem 1rem; border: 0; border-radius: var(--radius); background: var(--season); color: inherit; white-space: pre-line }
+.editors-note p { font-family: var(--font-heading); font-size: 1.1em }
+.filters input[type=search] { flex: 1 1 12rem; max-width: 20rem }
+main > .stats { margin-block: 1.5rem }
+.filters select { width: auto }
+
+@media print { .screen-only, .back-link { display: none } }

@@ -3,6 +3,7 @@ import calls { CallError }
 import site
 import ./layout { Doorway }
 import ./account_screen
+import ./catalog_screen
 import ./home_screen
 import ./people_screen
 import ./region_editor

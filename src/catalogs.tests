@@ -1,0 +1,100 @@
+import test_tabs { BrowserTab, css, open_tab }
+import server/scenarios { becomes_true, wait }
+import ../share/figures { melon, southland }
+import ./fixtures { company, proposal, release, withdraw }
+import ./main { play }
+import ./regions
+import ./releases
+
+with scenarios, test_tabs
+
+// Where a shape is on the chart, in days: "130+39" starts on day 130 and lasts for 39.
+pub fn drawn(tab: BrowserTab, selector: Str) -> Text {
+  "{tab.attribute(css(selector), "x") else "?"}+{tab.attribute(css(selector), "width") else "?"}"
+}
+
+fn names(tab: BrowserTab) -> List<Text> { tab.texts(css(".calendar-row .name > :first-child")) }
+
+test "a visitor chooses a region, and reads its windows in words and on the chart" {
+  play(() => {
+    (firm, tab) = (company(), open_tab("/"))
+    expect tab.is_visible("No catalog has been released yet.")
+    firm.edda.send(Server.releases.release(proposal(firm.edda, firm.valley), "Try the melon."))
+    release(firm.edda, firm.moor)
+    tab.reload()
+    expect tab.texts(css(".cover h2")) == ["High Moor", "Warm Valley"]
+    expect tab.texts(css(".facts > *"))
+      == ["1 variety", "Frosts Jun 10 and Aug 31", "2 varieties", "Frosts May 10 and Sep 20"]
+    expect drawn(tab, ".cover:last-child .season:nth-of-type(2)") == "130+132"
+    expect tab.attribute(css(".cover:last-child .average:nth-of-type(10)"), "data-tip")
+      == "July: 22.0 °C"
+
+    tab.click("Warm Valley")
+    expect tab.is_visible("Try the melon.") and names(tab) == ["Amber", "Ruby"]
+    expect tab.texts(css("dd")) == ["May 10", "Sep 20", "132", "71 days"]
+    expect tab.texts(css(".sow")) == ["Sow May 11 – Jun 18", "Sow May 11 – Aug 24"]
+    expect tab.texts(css(".pick")) == ["Pick Aug 13 – Sep 18", "Pick Jun 6 – Sep 18"]
+
+    // April 1 is day 90, May 11 is 130, August 13 is 224 and September 20 is 262.
+    expect tab.texts(css(".scale span")) == ["Apr", "May", "Jun", "Jul", "Aug", "Sep"]
+    expect tab.attribute(css("li:first-child .track"), "viewBox") == "90 0 183 48"
+    expect drawn(tab, "li:first-child rect.sowing") == "130+39"
+    expect drawn(tab, "li:first-child rect.picking") == "224+37"
+    expect drawn(tab, "li:first-child rect.frost:nth-child(1)") == "90+40"
+    expect drawn(tab, "li:first-child rect.frost:nth-child(2)") == "262+11"
+
+    tab.visit("/catalogs/{firm.moor}")
+    expect names(tab) == ["Ruby"]
+  })
+}
+
+test "a southern season is one unbroken bar through the new year" {
+  play(() => {
+    firm = company()
+    id = firm.gus.send(Server.regions.add(southland()))
+    release(firm.edda, id)
+    tab = open_tab("/catalogs/{id}")
+    expect tab.texts(css(".scale span")) == ["Oct", "Nov", "Dec", "Jan", "Feb", "Mar", "Apr"]
+    expect drawn(tab, "li:first-child rect.sowing") == "304+62"
+
+    // It's March 1, or day 424. The radish takes 20 days, so it can be sown until March 12.
+    expect tab.attribute(css("li:first-child line.today"), "x1") == "424.5"
+    expect tab.is_visible("1 of 2")
+    tab.click("Can be sown today")
+    expect names(tab) == ["Ruby"]
+    tab.close()
+    wait(24h * 12)
+    later = open_tab("/catalogs/{id}?only_today=true")
+    expect later.is_visible("233 days")
+      and later.is_visible("Nothing in this catalog matches that.")
+  })
+}
+
+test "a gardener searches the catalog, and puts it in order" {
+  play(() => {
+    firm = company()
+    release(firm.edda, firm.valley)
+    tab = open_tab("/catalogs/{firm.valley}")
+    tab.type("Order", "Soonest to pick")
+    expect names(tab) == ["Ruby", "Amber"]
+    tab.type("Order", "Soonest to sow")
+    expect names(tab) == ["Amber", "Ruby"]
+    tab.type("Search", "sweet MELON")
+    expect names(tab) == ["Amber"]
+  })
+}
+
+test "an open catalog follows releases, and not revisions" {
+  play(() => {
+    firm = company()
+    release(firm.edda, firm.valley)
+    tab = firm.gus.open_tab("/catalogs/{firm.valley}")
+    firm.revise_melon(melon(warmth: 1_183))
+    wait(30s)
+    expect names(tab) == ["Amber", "Ruby"]
+    release(firm.edda, firm.valley)
+    expect becomes_true(15s, () => names(tab) == ["Ruby"])
+    withdraw(firm.edda, firm.valley)
+    expect becomes_true(15s, () => tab.is_visible("There's no catalog for that region."))
+  })
+}
