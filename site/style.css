@@ -48,4 +48,13 @@ fieldset.plain { display: grid; gap: 1rem; min-width: 0; margin: 0; padding: 0; 
 main > .stats { margin-block: 1.5rem }
 .filters select { width: auto }
 
+.workbench { display: grid; grid-template-columns: repeat(auto-fit, minmax(min(24rem, 100%), 1fr)); gap: 1.25rem; align-items: start; margin-block: 1.5rem }
+.workbench > * { margin: 0 }
+h1 .badge { font-family: var(--font-sans); font-size: .8rem; letter-spacing: 0; vertical-align: middle }
+.changes { display: grid; gap: .75rem; padding: 0; list-style: none; overflow-wrap: anywhere }
+.changes:empty { display: none }
+.changes li, .changes p { margin: 0 }
+.changes del { color: var(--muted-foreground) }
+.changes ins { text-decoration: none }
+
 @media print { .screen-only, .back-link { display: none } }

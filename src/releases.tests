@@ -1,5 +1,6 @@
 import tasks
-import server/scenarios { anonymous, kill, start }
+import test_tabs { css }
+import server/scenarios { anonymous, becomes_true, kill, start, wait }
 import server/two_worlds
 import ../share/calendar
 import ../share/figures { melon, moor, on, radish, valley }
@@ -135,5 +136,77 @@ test "neither a grower nor a gardener can release or withdraw" {
       expect other.send(Server.releases.withdraw(firm.valley, Seen.of(1))) fails e
         and e.kind is :forbidden
     }
+  })
+}
+
+// ## Through the page
+
+test "the editor sees what's held back and by how much, releases, and withdraws" with test_tabs {
+  play(() => {
+    firm = company()
+    tab = firm.edda.open_tab("/releases")
+    expect tab.texts(css("tbody td"))[..4] == ["High Moor", "Not released yet", "1", "1"]
+    tab.click("High Moor")
+    expect tab.is_visible("Listed (1)") and tab.texts(css(".sow")) == ["Sow Jun 11 – Jul 29"]
+    tab.click("Held back (1)")
+    expect tab.texts(css("tbody td")) == ["Amber", "Melon", "10.0", "900", "315", "585"]
+
+    tab.type("A note to gardeners (optional)", "A short list.")
+    tab.set_network(each(:ok, :lost_reply(1)))
+    tab.click("Release edition 1")
+    wait(20s)
+    expect tab.is_visible("Up to date") and tab.is_visible("Release edition 2")
+    expect anonymous().send(Server.catalogs.one(firm.moor)).note == "A short list."
+
+    tab.click("Withdraw")
+    tab.click("Withdraw it")
+    tab.visit("/releases")
+    expect tab.texts(css("tbody td"))[..6]
+      == ["High Moor", "Withdrawn", "1", "1", "1", "Mar 1, 2027 by edda"]
+  })
+}
+
+test "the editor is shown each thing that a release would change" with test_tabs {
+  play(() => {
+    firm = company()
+    for id in [copy firm.valley, copy firm.moor] { release(firm.edda, id) }
+    firm.revise_valley(valley(july: 21.0))
+    firm.revise_melon(melon(warmth: 1_160))
+    _ = firm.gus.send(Server.varieties.add(variety.Variety { ..melon(warmth: 800), name: "Quick" }))
+    tab = firm.edda.open_tab("/releases")
+    expect tab.texts(css("tbody .badge")) == ["Up to date", "Changes waiting"]
+
+    tab.click("Warm Valley")
+    expect tab.texts(css(".changes strong")) == ["Warm Valley", "Amber (Melon)", "Quick (Melon)"]
+    expect tab.texts(css(".changes .badge")) == ["Dropped", "Added"]
+    expect tab.texts(css(".changes p")) == ["July: 22.0 °C → 21.0 °C"]
+
+    // Ten more degree-days take one more day in summer.
+    firm.revise_valley(valley())
+    firm.revise_melon(melon(warmth: 910))
+    tab.reload()
+    expect tab.texts(css(".changes p")) == [
+      "Degree-days: 900 → 910",
+      "Sow: May 11 – Jun 18 → May 11 – Jun 17",
+      "Pick: Aug 13 – Sep 18 → Aug 14 – Sep 18",
+    ]
+  })
+}
+
+test "Release is stopped once if a revision arrives while the editor is reading" with test_tabs {
+  play(() => {
+    firm = company()
+    tab = firm.edda.open_tab("/releases/{firm.valley}")
+    firm.revise_melon(melon(warmth: 2_000))
+    expect becomes_true(15s, () => tab.is_visible("Held back (1)"))
+    tab.click("Release edition 1")
+    expect tab.has_text(css("body"), "changed since")
+    expect anonymous().send(Server.catalogs.list()).is_empty()
+    tab.click("Release edition 1")
+    expect last_days(firm.valley) == ["Ruby Aug 24"]
+
+    growers_tab = firm.gus.open_tab("/releases/{firm.valley}")
+    expect growers_tab.is_visible("Only an editor can release this catalog.")
+    expect not growers_tab.is_visible("Withdraw")
   })
 }

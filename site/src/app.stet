@@ -8,7 +8,9 @@ import ./home_screen
 import ./people_screen
 import ./region_editor
 import ./regions_screen
+import ./releases_screen
 import ./reset_screens
+import ./review_screen
 import ./sign_in { SignInForm }
 import ./varieties_screen
 import ./variety_editor

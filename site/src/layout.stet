@@ -51,6 +51,7 @@ pub view Shell(children: view()) in Layout {
           <NavLink href="/varieties" section="varieties">
             <Icon name={icons.bean}/>"Varieties"
           </NavLink>
+          <NavLink href="/releases" section="releases"><Icon name={icons.send}/>"Releases"</NavLink>
         }
         if @duties.has(:manage) {
           <NavLink href="/people" section="people"><Icon name={icons.users}/>"People"</NavLink>

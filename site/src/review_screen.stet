@@ -1,0 +1,158 @@
+// A region's next catalog, for the editor to look over and release.
+import calls
+import widgets/dialog
+import widgets/tabs
+import widgets/toasts
+import ../../share/catalog { Catalog }
+import ../../src/account
+import ../../src/releases { LastRelease, Review }
+import ../../src/varieties
+import ./calendar_chart { CalendarChart, CalendarRow }
+import ./changes
+import ./changes { Change }
+import ./held_back { HeldBackTable }
+import ./layout { Shell }
+import ./parts { BackLink, Signed }
+import ./releases_screen { StatusBadge }
+
+type Pane = calendar | held_back
+
+view ReviewScreen(
+  region_id: Text,
+  edit pane: Pane = :calendar,
+) at "/releases/{region_id}" in Shell {
+  live me = await Server.account.profile()
+  live review = await Server.releases.review(region_id)
+  live everything = await Server.varieties.list()
+  live next = @review.next
+  live held_back = @everything.filter(row => @next.listing(row.id) is none)
+
+  <title>"Release {@next.region.name}"</title>
+  <BackLink href="/releases">"Releases"</BackLink>
+  <header>
+    <hgroup>
+      <h1>{@next.region.name} " " <StatusBadge status={@review.proposal.status}/></h1>
+      if @review.last is some(last) {
+        <p>"Edition {last.number} was released " <Signed byline={last.released}/></p>
+      }
+    </hgroup>
+    if @review.last is some(last) and @review.proposal.status != :withdrawn {
+      <a class="button ghost" href="/catalogs/{region_id}">"See what gardeners see"</a>
+      if @me.duties.has(:release) { <WithdrawButton region_id={region_id} last={last}/> }
+    }
+  </header>
+  <div class="workbench">
+    <ChangeList last={@review.last} next={@next}/>
+    if @me.duties.has(:release) {
+      <ReleaseForm review={@review}/>
+    } else {
+      <p class="card muted">"Only an editor can release this catalog."</p>
+    }
+  </div>
+  <tabs.Tabs
+    id="panes"
+    aria-label="The next edition"
+    items={Pane.all}
+    selected={@pane}
+    on.select={@pane = value}
+  >
+    view label(choice) {
+      match choice {
+        :calendar => "Listed ({@next.listings.size})"
+        :held_back => "Held back ({@held_back.size})"
+      }
+    }
+  </tabs.Tabs>
+  <tabs.Panel id="panes">
+    match @pane {
+      :calendar => <Preview catalog={@next}/>
+      :held_back => <HeldBackTable climate={@next.region.climate} rows={@held_back}/>
+    }
+  </tabs.Panel>
+}
+
+view Preview(catalog: Catalog) {
+  if catalog.listings.is_empty() {
+    <p class="empty">"No variety can ripen here, so this catalog would be empty."</p>
+  } else {
+    <CalendarChart climate={catalog.region.climate}>
+      for listing in catalog.listings {
+        <CalendarRow climate={catalog.region.climate} windows={listing.windows}>
+          <a href="/varieties/{listing.id}">{listing.variety.name}</a>
+          <small>{listing.variety.crop}</small>
+        </CalendarRow>
+      }
+    </CalendarChart>
+  }
+}
+
+view ReleaseForm(review: Review) {
+  live decision = calls.deciding_on(review.proposal)
+
+  <form
+    class="card"
+    on.submit={
+      number = review.proposal.number
+      await Server.releases.release(@decision.seen, form)
+      form.reset()
+      toasts.show("Edition {number} is out.", kind: :success)
+    }
+  >
+    <div>
+      <label>"A note to gardeners (optional)" <textarea name="note" rows="3"></textarea></label>
+    </div>
+    <button class.primary={review.proposal.status != :current}>
+      "Release edition {review.proposal.number}"
+    </button>
+  </form>
+}
+
+view WithdrawButton(region_id: Str, last: LastRelease) {
+  live decision = calls.deciding_on(last.number)
+
+  fn withdraw() {
+    question = "Withdraw edition {last.number}?"
+    detail = "Gardeners will have no catalog for this region until you release another."
+    if await dialog.confirm(question, detail, accept: "Withdraw it", is_destructive: true) {
+      await Server.releases.withdraw(region_id, @decision.seen)
+    }
+  }
+
+  <button class="ghost danger" on.click={await withdraw()}>"Withdraw"</button>
+}
+
+view ChangeList(last: LastRelease?, next: Catalog) {
+  <div class="card stack">
+    if last is some(earlier) {
+      found = changes.between(earlier.catalog, next)
+      <h2>"Changes since edition {earlier.number}"</h2>
+      if found.is_empty() {
+        <p class="muted">"The growers have changed nothing that affects it."</p>
+      }
+      <ul class="changes">
+        for change in found { <ChangeRow change={change}/> }
+      </ul>
+    } else {
+      <h2>"The first edition"</h2>
+      <p class="muted">
+        "Gardeners can't see this region yet. Look over the calendar below, and then release it."
+      </p>
+    }
+  </div>
+}
+
+view ChangeRow(change: Change) {
+  <li>
+    <div class="row">
+      <strong>{change.title}</strong>
+      match change.kind {
+        :added => <span class="badge success">"Added"</span>
+        :dropped => <span class="badge danger">"Dropped"</span>
+        :revised => {}
+      }
+    </div>
+    for difference in change.differences key difference.what {
+      <p>"{difference.what}: " <del>{difference.was}</del> " → " <ins>{difference.now}</ins></p>
+    }
+  </li>
+}
