@@ -27,6 +27,7 @@ fieldset[name=code] { display: contents }
 .back-link { display: inline-flex; align-items: center; gap: .35em; color: var(--muted-foreground); text-decoration: none }
 .field-pair { display: grid; grid-template-columns: 1fr 1fr; gap: 1rem; align-items: start }
 fieldset.plain { display: grid; gap: 1rem; min-width: 0; margin: 0; padding: 0; border: 0 }
+.crop-field { display: grid; gap: calc(var(--spacing) * 1.5) }
 .frost-date > div { display: grid; grid-template-columns: 1fr 4.5rem; gap: .5rem }
 .months { display: grid; grid-template-columns: repeat(auto-fill, minmax(4.2rem, 1fr)); gap: .5rem }
 
@@ -50,6 +51,9 @@ main > .stats { margin-block: 1.5rem }
 
 .workbench { display: grid; grid-template-columns: repeat(auto-fit, minmax(min(24rem, 100%), 1fr)); gap: 1.25rem; align-items: start; margin-block: 1.5rem }
 .workbench > * { margin: 0 }
+.outcomes { padding: 0; list-style: none }
+.outcomes li { display: flex; flex-wrap: wrap; justify-content: space-between; gap: 0 1rem; margin: 0; padding-block: .45rem; border-top: 1px solid var(--border); overflow-wrap: anywhere }
+.outcomes .status { min-width: 12.5rem; justify-content: start }
 h1 .badge { font-family: var(--font-sans); font-size: .8rem; letter-spacing: 0; vertical-align: middle }
 .changes { display: grid; gap: .75rem; padding: 0; list-style: none; overflow-wrap: anywhere }
 .changes:empty { display: none }

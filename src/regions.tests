@@ -3,7 +3,7 @@ import server/scenarios
 import ../share/calendar { Month }
 import ../share/figures { moor, on, southland, valley }
 import ./account { joined }
-import ./fixtures { editor, grower }
+import ./fixtures { company, editor, grower }
 import ./main { play }
 
 fn type_frost(tab: BrowserTab, label: Str, month: Str, day: Str) {
@@ -93,5 +93,20 @@ test "only a grower changes regions, and gardeners can't read them" with scenari
     }
 
     expect ann.send(Server.regions.one(id)) fails e and e.kind is :forbidden
+  })
+}
+
+test "the form says what would ripen in a region, before it's saved" with scenarios, test_tabs {
+  play(() => {
+    firm = company()
+    tab = firm.gus.open_tab("/regions/{firm.valley}")
+    expect tab.is_visible("2 of 2 varieties, in 132 frost-free days")
+
+    // August then has 14 days, so the melon gets 777 + 140.
+    type_frost(tab, "First fall frost", "August", "15")
+    expect tab.texts(css(".outcomes .status"))[0] == "Sow May 11 – May 14"
+    tab.type("Jul", "21")
+    expect tab.is_visible("1 of 2 varieties, in 96 frost-free days")
+    expect tab.texts(css(".outcomes .status"))[0] == "14 degree-days short"
   })
 }

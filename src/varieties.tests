@@ -2,7 +2,7 @@ import test_tabs { css }
 import server/scenarios { anonymous, kill, start }
 import ../share/figures { melon, radish }
 import ./account { joined }
-import ./fixtures { editor, grower }
+import ./fixtures { company, editor, grower }
 import ./main { play }
 import ./people { invited }
 
@@ -103,5 +103,18 @@ test "only a grower changes varieties, and gardeners can't list them" with scena
     expect anonymous().send(Server.varieties.list()) fails e and e.kind is :signed_out
     tab = edda.open_tab("/varieties/{id}")
     expect tab.is_disabled("Name") and not tab.is_visible("Save")
+  })
+}
+
+test "the form says where a variety would ripen, before it's saved" with scenarios, test_tabs {
+  play(() => {
+    firm = company()
+    tab = firm.gus.open_tab("/varieties/{firm.melon}")
+    expect tab.texts(css(".outcomes strong")) == ["High Moor", "Warm Valley"]
+    expect tab.texts(css(".outcomes .status")) == ["585 degree-days short", "Sow May 11 – Jun 18"]
+    tab.type("Needed warmth (degree-days)", "315")
+    expect tab.texts(css(".outcomes .status")) == ["Sow Jun 11", "Sow May 11 – Aug 10"]
+    tab.type("Needed warmth (degree-days)", "")
+    expect tab.count(css(".outcomes")) == 0
   })
 }

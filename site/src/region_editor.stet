@@ -10,9 +10,12 @@ import ../../src/account
 import ../../src/regions
 import ./layout { Field, Shell }
 import ./parts { BackLink, SaveButtons, saved_message, Signed }
+import ./previews { RegionPreview }
+import ../../src/varieties
 
 view NewRegionScreen() at "/regions/new" in Shell {
   live me = await Server.account.profile()
+  live seeds = await Server.varieties.list()
   live may_revise = @me.duties.has(:revise)
   var draft = Draft<Region>.blank().preset((edit new) => {
     new.climate.spring_frost.month.set(:may)
@@ -23,23 +26,27 @@ view NewRegionScreen() at "/regions/new" in Shell {
   <title>"Add a region"</title>
   <BackLink href="/regions">"Regions"</BackLink>
   <h1>"Add a region"</h1>
-  <form
-    class="card"
-    edits={edit @draft}
-    key={1}
-    on.submit={
-      _ = await Server.regions.add(form)
-      finish(saved_message)
-    }
-  >
-    <RegionFields draft={edit @draft} disabled={not @may_revise}/>
-    <SaveButtons may_revise={@may_revise} is_new={true} on.cancel={router.push("/regions")}/>
-  </form>
+  <div class="workbench">
+    <form
+      class="card"
+      edits={edit @draft}
+      key={1}
+      on.submit={
+        _ = await Server.regions.add(form)
+        finish(saved_message)
+      }
+    >
+      <RegionFields draft={edit @draft} disabled={not @may_revise}/>
+      <SaveButtons may_revise={@may_revise} is_new={true} on.cancel={router.push("/regions")}/>
+    </form>
+    <RegionPreview climate={@draft.climate.value()} seeds={@seeds}/>
+  </div>
 }
 
 view RegionEditor(id: Text) at "/regions/{id}" in Shell {
   live me = await Server.account.profile()
   live row = await Server.regions.one(id)
+  live seeds = await Server.varieties.list()
   live may_revise = @me.duties.has(:revise)
   live decision = calls.deciding_on(@row.region)
   var draft = Draft.of(@row.region)
@@ -59,23 +66,26 @@ view RegionEditor(id: Text) at "/regions/{id}" in Shell {
     <h1>{@row.region.name}</h1>
     <p>"Last revised " <Signed byline={@row.revised}/></p>
   </hgroup>
-  <form
-    class="card"
-    edits={edit @draft}
-    key={id}
-    on.submit={
-      await Server.regions.revise(id, form)
-      finish(saved_message)
-    }
-  >
-    <RegionFields draft={edit @draft} disabled={not @may_revise}/>
-    <SaveButtons
-      may_revise={@may_revise}
-      is_new={false}
-      on.cancel={router.push("/regions")}
-      on.remove={await remove()}
-    />
-  </form>
+  <div class="workbench">
+    <form
+      class="card"
+      edits={edit @draft}
+      key={id}
+      on.submit={
+        await Server.regions.revise(id, form)
+        finish(saved_message)
+      }
+    >
+      <RegionFields draft={edit @draft} disabled={not @may_revise}/>
+      <SaveButtons
+        may_revise={@may_revise}
+        is_new={false}
+        on.cancel={router.push("/regions")}
+        on.remove={await remove()}
+      />
+    </form>
+    <RegionPreview climate={@draft.climate.value()} seeds={@seeds}/>
+  </div>
 }
 
 fn finish(message: Str) {

@@ -10,35 +10,42 @@ import ../../share/variety { Variety }
 import ../../src/varieties { VarietyRow }
 import ./layout { Field, Shell }
 import ./parts { BackLink, SaveButtons, saved_message, Signed }
+import ./previews { VarietyPreview }
 import ../../src/account
+import ../../src/regions
 
 view NewVarietyScreen() at "/varieties/new" in Shell {
   live me = await Server.account.profile()
   live others = await Server.varieties.list()
+  live places = await Server.regions.list()
   live may_revise = @me.duties.has(:revise)
   var draft = Draft<Variety>.blank()
 
   <title>"Add a variety"</title>
   <BackLink href="/varieties">"Varieties"</BackLink>
   <h1>"Add a variety"</h1>
-  <form
-    class="card"
-    edits={edit @draft}
-    key={1}
-    on.submit={
-      _ = await Server.varieties.add(form)
-      finish(saved_message)
-    }
-  >
-    <VarietyFields draft={edit @draft} others={@others} disabled={not @may_revise}/>
-    <SaveButtons may_revise={@may_revise} is_new={true} on.cancel={router.push("/varieties")}/>
-  </form>
+  <div class="workbench">
+    <form
+      class="card"
+      edits={edit @draft}
+      key={1}
+      on.submit={
+        _ = await Server.varieties.add(form)
+        finish(saved_message)
+      }
+    >
+      <VarietyFields draft={edit @draft} others={@others} disabled={not @may_revise}/>
+      <SaveButtons may_revise={@may_revise} is_new={true} on.cancel={router.push("/varieties")}/>
+    </form>
+    <VarietyPreview need={@draft.need.value()} places={@places}/>
+  </div>
 }
 
 view VarietyEditor(id: Text) at "/varieties/{id}" in Shell {
   live me = await Server.account.profile()
   live others = await Server.varieties.list()
   live row = await Server.varieties.one(id)
+  live places = await Server.regions.list()
   live may_revise = @me.duties.has(:revise)
   live decision = calls.deciding_on(@row.variety)
   var draft = Draft.of(@row.variety)
@@ -58,23 +65,26 @@ view VarietyEditor(id: Text) at "/varieties/{id}" in Shell {
     <h1>{@row.variety.name}</h1>
     <p>"Last revised " <Signed byline={@row.revised}/></p>
   </hgroup>
-  <form
-    class="card"
-    edits={edit @draft}
-    key={id}
-    on.submit={
-      await Server.varieties.revise(id, form)
-      finish(saved_message)
-    }
-  >
-    <VarietyFields draft={edit @draft} others={@others} disabled={not @may_revise}/>
-    <SaveButtons
-      may_revise={@may_revise}
-      is_new={false}
-      on.cancel={router.push("/varieties")}
-      on.remove={await remove()}
-    />
-  </form>
+  <div class="workbench">
+    <form
+      class="card"
+      edits={edit @draft}
+      key={id}
+      on.submit={
+        await Server.varieties.revise(id, form)
+        finish(saved_message)
+      }
+    >
+      <VarietyFields draft={edit @draft} others={@others} disabled={not @may_revise}/>
+      <SaveButtons
+        may_revise={@may_revise}
+        is_new={false}
+        on.cancel={router.push("/varieties")}
+        on.remove={await remove()}
+      />
+    </form>
+    <VarietyPreview need={@draft.need.value()} places={@places}/>
+  </div>
 }
 
 fn finish(message: Str) {
@@ -110,7 +120,7 @@ view VarietyFields(edit draft: Draft<Variety>, others: [VarietyRow], ...fieldset
 view CropField(edit crop: Draft<variety.Name>, others: [VarietyRow]) {
   live crops = variety.crops_of(others.map(row => row.variety))
 
-  <div>
+  <div class="crop-field">
     <label for="crop">"Crop"</label>
     <Combobox
       id="crop"
