@@ -55,7 +55,8 @@ main > .stats { margin-block: 1.5rem }
 .outcomes li { display: flex; flex-wrap: wrap; justify-content: space-between; gap: 0 1rem; margin: 0; padding-block: .45rem; border-top: 1px solid var(--border); overflow-wrap: anywhere }
 .outcomes .status { min-width: 12.5rem; justify-content: start }
 h1 .badge { font-family: var(--font-sans); font-size: .8rem; letter-spacing: 0; vertical-align: middle }
-.changes { display: grid; gap: .75rem; padding: 0; list-style: none; overflow-wrap: anywhere }
+@media (width > 64rem) { .workbench.lopsided { grid-template-columns: 2fr 1fr } }
+.changes { display: grid; grid-template-columns: repeat(auto-fill, minmax(min(19rem, 100%), 1fr)); gap: .75rem; padding: 0; list-style: none; overflow-wrap: anywhere }
 .changes:empty { display: none }
 .changes li, .changes p { margin: 0 }
 .changes del { color: var(--muted-foreground) }

@@ -11,7 +11,7 @@ pub type Kind = added | dropped | revised
 // `id` is the variety's, or "" for the region's own figures.
 pub data Change { key id: Text, kind: Kind, title: Text, differences: List<Difference> = [] }
 
-// The region comes first, and then the varieties that are dropped, since those matter most.
+// The region comes first, and then the varieties that are dropped or added, which matter most.
 pub fn between(last: Catalog, next: Catalog) -> List<Change> {
   var changes = List<Change>()
   if last.region != next.region {
@@ -24,13 +24,14 @@ pub fn between(last: Catalog, next: Catalog) -> List<Change> {
   }
 
   for listing in next.listings {
-    match last.listing(listing.id) {
-      none => changes.push(Change(:added, listing))
-      some(earlier) if earlier != listing => {
-        differences = compare(listing_facts(earlier), listing_facts(listing))
-        changes.push(Change { ..Change(:revised, listing), differences })
-      }
-      else => {}
+    if last.listing(listing.id) is none { changes.push(Change(:added, listing)) }
+  }
+
+  for listing in next.listings {
+    earlier = last.listing(listing.id) else continue
+    differences = compare(listing_facts(earlier), listing_facts(listing))
+    if not differences.is_empty() {
+      changes.push(Change { ..Change(:revised, listing), differences })
     }
   }
 

@@ -41,7 +41,7 @@ view ReviewScreen(
       if @me.duties.has(:release) { <WithdrawButton region_id={region_id} last={last}/> }
     }
   </header>
-  <div class="workbench">
+  <div class="workbench lopsided">
     <ChangeList last={@review.last} next={@next}/>
     if @me.duties.has(:release) {
       <ReleaseForm review={@review}/>
