@@ -98,3 +98,30 @@ test "an open catalog follows releases, and not revisions" {
     expect becomes_true(15s, () => tab.is_visible("There's no catalog for that region."))
   })
 }
+
+test "a gardener tries sowing days, and sees when each would ripen" {
+  play(() => {
+    firm = company()
+    for id in [copy firm.valley, copy firm.moor] { release(firm.edda, id) }
+    tab = firm.gus.open_tab("/catalogs/{firm.valley}")
+    tab.click("Amber")
+    expect tab.texts(css("dd")) == ["May 11 – Jun 18", "Aug 13 – Sep 18", "900"]
+    expect tab.is_visible("Sow on May 11, and pick from Aug 13.")
+
+    // From June 1, it has 672 by August 1, and 902 by the end of August 23. The season's 1,182 are
+    // drawn 85 high, so those are at 100 - 48.3 and 100 - 64.9.
+    tab.type("Sowing day", "151")
+    expect tab.is_visible("Sow on Jun 1, and pick from Aug 23.")
+    expect tab.is_visible("That's 83 days after sowing, and 28 days before the fall frost.")
+    expect tab.attribute(css("polygon.growing"), "points")
+      == "151,100 151,100.0 181,78.4 212,51.7 235,35.1 235,100"
+    expect tab.attribute(css("polygon.spare"), "points")
+      == "235,100 235,35.1 243,29.4 262,22.6 262,100"
+
+    firm.revise_melon(melon(warmth: 1_182))
+    release(firm.edda, firm.valley)
+    expect becomes_true(15s, () => tab.is_visible("Sow on May 11, and pick from Sep 19."))
+    tab.visit("/catalogs/{firm.moor}/{firm.melon}")
+    expect tab.is_visible("That variety isn't in this region's catalog.")
+  })
+}

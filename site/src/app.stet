@@ -5,6 +5,7 @@ import ./layout { Doorway }
 import ./account_screen
 import ./catalog_screen
 import ./home_screen
+import ./listing_screen
 import ./people_screen
 import ./region_editor
 import ./regions_screen

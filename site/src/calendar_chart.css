@@ -16,7 +16,7 @@ ul { margin: 0; padding: 0; list-style: none }
 .legend { display: flex; flex-wrap: wrap; gap: 0 .7rem }
 .legend span::before { content: ""; display: inline-block; width: .7em; height: .7em; margin-right: .3em; background: var(--ink) }
 .legend .today::before { width: 2px }
-.scale { display: flex; text-align: center }
+.scale { display: flex; text-align: center; font-size: .85rem; color: var(--muted-foreground) }
 
 .name { display: grid; padding-block: .3rem; line-height: 1.25; overflow-wrap: anywhere }
 .name :global(small) { color: var(--muted-foreground) }

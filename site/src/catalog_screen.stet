@@ -70,7 +70,7 @@ view CatalogScreen(
       <CalendarChart climate={@place.climate}>
         for listing in @shown {
           <CalendarRow climate={@place.climate} windows={listing.windows}>
-            <strong>{listing.variety.name}</strong>
+            <a href="/catalogs/{region_id}/{listing.id}">{listing.variety.name}</a>
             <small>{listing.variety.crop}</small>
           </CalendarRow>
         }
