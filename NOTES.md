@@ -43,3 +43,7 @@
 - A region can't be removed while its catalog is on show. A removed variety stays in each catalog
   until that's released again.
 - The sample can only be loaded while there are no regions or varieties. It releases nothing.
+- A garden is in one region, and has up to 300 sowings. Each has to be on a listed day when it's
+  added. That day may have passed, since a plan is for every year.
+- A new edition or a change of region never removes a sowing. The garden warns of any that no longer
+  fits.

@@ -27,6 +27,25 @@ pub fn State.all_on_show(self) -> List<(Text, Edition)> {
   @editions.all().to_list().filter(((_, edition)) => not edition.is_withdrawn)
 }
 
+// ## Gardens
+// Each is private to its gardener, even from admins.
+
+pub fn State.garden_of(self, user: User) -> Garden {
+  stored = @gardens.get(user.id) else return Garden {}
+  own(user, stored) else panic("a garden is saved under its owner's id")
+}
+
+// Returns none if the garden is someone else's.
+pub fn own(user: User, stored: Private<Garden>) -> Garden? {
+  claim if result is not none { stored.owner == user.id }
+
+  stored.read(private_rows.read_as(user.id))
+}
+
+pub fn State.put_garden(edit self, tx: saved_state.Tx, garden: Garden) {
+  @gardens.put(tx.user_id, Private(tx.user_id, garden))
+}
+
 // ## Releasing
 
 pub fn State.latest_edition(self, _: Staff, region_id: Str) -> Edition? { @editions.get(region_id) }

@@ -2,13 +2,16 @@ import calls { Edit, Seen }
 import server/access_test { Customer }
 import server/scenarios { anonymous, TestClient }
 import server/two_worlds
-import ../share/figures { valley }
+import ../share/figures { melon, on, valley }
 import ../share/region { Region }
+import ../share/variety { Variety }
 import ./account { joined, signed_in }
 import ./fixtures { release, withdraw }
 import ./main { play }
 import ./people { invited }
 import ./regions
+import ./varieties
+import ./gardens
 
 // This fails if a user can see or change what's another's, or use what's only for staff. It finds
 // each export by itself. What the app is meant to share is listed here.
@@ -18,6 +21,11 @@ test "each route keeps users apart" with scenarios {
     :shared("/_calls/account/join"),
     :shared("/_calls/reset/*"),
     :shared("/_calls/catalogs/*"),
+
+    // Any gardener may use any released region or variety.
+    :shared_input("POST /_calls/gardens/choose_region", "region_id"),
+    :shared_input("POST /_calls/gardens/plan", "region_id"),
+    :shared_input("POST /_calls/gardens/plan", "variety_id"),
   ])
 }
 
@@ -59,7 +67,12 @@ fn set_up_users(name: Str) -> Customer {
   (grower, _) = invited("grower-{name}", :grower)
   (editor, _) = invited("editor-{name}", :editor)
   (leaver, leaver_id) = invited("left-{name}", :grower)
-  use_regions(grower, editor, name)
+
+  // A released variety is public, so its name mustn't be one that the test takes for a user's
+  // secret.
+  number = grower.send(Server.varieties.list()).size
+  variety_id = grower.send(Server.varieties.add(Variety { ..melon(), name: "Melon {number}" }))
+  user.send(Server.gardens.plan(released_region(grower, editor, name), variety_id, on(:june, 1)))
   Customer {
     people: [user],
     staff: [copy admin, copy grower, copy editor],
@@ -74,7 +87,7 @@ fn set_up_users(name: Str) -> Customer {
 }
 
 // The test can't make up a valid climate, so this shows it the calls that need one.
-fn use_regions(grower: TestClient, editor: TestClient, name: Str) {
+fn released_region(grower: TestClient, editor: TestClient, name: Str) -> Text {
   region = Region { ..valley(), name: "Valley of {name}" }
   spare = Region { ..region, name: "Spare of {name}" }
   id = grower.send(Server.regions.add(region))
@@ -83,4 +96,5 @@ fn use_regions(grower: TestClient, editor: TestClient, name: Str) {
   release(editor, id)
   withdraw(editor, id)
   release(editor, id)
+  id
 }

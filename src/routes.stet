@@ -4,6 +4,7 @@ import server/http
 import ./account
 import ./account_mail
 import ./catalogs
+import ./gardens
 import ./people
 import ./regions
 import ./releases
@@ -23,6 +24,7 @@ pub fn config() -> http.Config {
 pub fn add(edit router: backend.Router) {
   account.add_routes(edit router)
   catalogs.add_routes(edit router)
+  gardens.add_routes(edit router)
   people.add_routes(edit router)
   regions.add_routes(edit router)
   releases.add_routes(edit router)

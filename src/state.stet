@@ -3,10 +3,13 @@
 part access
 
 import calls
-import server/backend { Staff }
+import server/backend { Staff, User }
 import server/members
+import server/private_rows
+import server/private_rows { Private }
 import server/saved_state
 import server/store
+import ../share/calendar { MonthDay }
 import ../share/catalog
 import ../share/catalog { Candidate, Catalog }
 import ../share/region { Region }
@@ -49,6 +52,11 @@ pub data Edition {
   is_withdrawn: Bool = false,
 }
 
+// It keeps the variety's title, so that it still makes sense if a later edition drops that.
+pub data Sowing { id: Text, variety_id: Text, title: Text, date: MonthDay }
+
+pub data Garden { region_id: Text? = none, sowings: List<Sowing> = [] }
+
 pub type State {
   // By user id. Show these to others, and not email addresses.
   pub names: store.Table<Text, UserName> = store.Table(),
@@ -57,7 +65,8 @@ pub type State {
   regions: store.Table<Text, SavedRegion, store.InMemory, RegionIndexes> = store.Table(),
   varieties: store.Table<Text, SavedVariety, store.InMemory, VarietyIndexes> = store.Table(),
 
-  editions: store.Table<Text, Edition> = store.Table(),  // each region's latest, by its id
+  editions: store.Table<Text, Edition> = store.Table(),         // each region's latest, by its id
+  gardens: store.Table<Text, Private<Garden>> = store.Table(),  // by user id
 }
 
 pub State is store.Tables
@@ -81,11 +90,15 @@ pub State is saved_state.Stored {
   // This runs after every change. If a rule is broken, nothing is saved. The roles are spelled out
   // here, and not taken from `Role.may`, so that a slip in that table can't loosen a rule.
   fn rules(before: State, after: State, edit tx: saved_state.Tx) {
-    State { names, regions, varieties, editions } = after
+    State { names, regions, varieties, editions, gardens } = after
     role = roles.with_rank(tx.role)
 
     only_own_name = names.all_changes(before.names, (member_id, _, _) => member_id == tx.user_id)
     tx.guard_rule("only an admin can set someone else's name", only_own_name or role is :admin)
+
+    only_own_garden = gardens.all_changes(before.gardens, (id, _, _) => id == tx.user_id)
+    kept_gardens = tx.keeps_rule("only its gardener can change a garden", only_own_garden)
+    proved require kept_gardens
 
     is_grower = role is :grower | :admin
     by_grower = regions.all_changes(before.regions, (_, _, _) => is_grower)

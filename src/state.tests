@@ -32,6 +32,11 @@ test "only an admin can set someone else's name" (role: Role) {
   expect is_allowed(role, db => db.names.put("bo", "Bo")) == (role is :admin)
 }
 
+test "only its gardener can change a garden" (role: Role) {
+  expect is_allowed(role, db => db.gardens.put("ann", Private("ann", Garden {})))
+  expect not is_allowed(role, db => db.gardens.put("bo", Private(each("ann", "bo"), Garden {})))
+}
+
 test "only a grower can change the figures" (role: Role) {
   may = role is :grower | :admin
   revised = SavedVariety { variety: melon(warmth: 5), revised: stamp }

@@ -1,0 +1,101 @@
+// Each gardener's own region, and the sowings that they've planned there.
+import calls
+import server/backend { Tx, User }
+import ../share/calendar { MonthDay }
+import ../share/catalog { Catalog, Listing }
+import ../share/ripening
+import ./catalogs
+import ./state { State }
+
+const max_sowings = 300
+
+pub data Sowing { key id: Text, variety_id: Text, title: Text, date: MonthDay }
+
+// `catalog` is none if they haven't chosen a region, or if its catalog has been withdrawn.
+pub data MyGarden { region_id: Text?, catalog: Catalog?, sowings: List<Sowing> }
+
+export query mine(user: User, db: State) -> MyGarden {
+  garden = db.garden_of(user)
+  region_id = garden.region_id else return MyGarden { region_id: none, catalog: none, sowings: [] }
+  sowings = garden.sowings.map(it => Sowing {
+    id: it.id,
+    variety_id: it.variety_id,
+    title: it.title,
+    date: it.date,
+  })
+
+  MyGarden { region_id, catalog: db.on_show(region_id)?.catalog, sowings }
+}
+
+export query my_region(user: User?, db: State) -> Text? by anyone {
+  db.garden_of(try user).region_id
+}
+
+// The sowings stay, and are judged by the new region's catalog.
+export mutation choose_region(user: User, edit db: State, edit tx: Tx, region_id: Text) {
+  if db.on_show(region_id) is none { fail catalogs.no_catalog() }
+  db.put_garden(tx, state.Garden { ..db.garden_of(user), region_id })
+}
+
+// A first sowing also chooses the garden's region.
+export mutation plan(
+  user: User,
+  edit db: State,
+  edit tx: Tx,
+  region_id: Text,
+  variety_id: Text,
+  date: MonthDay,
+) {
+  var garden = db.garden_of(user)
+  if (garden.region_id else region_id) != region_id {
+    fail calls.invalid("Your garden is in another region. Make this your region first.")
+  }
+
+  edition = db.on_show(region_id) else fail catalogs.no_catalog()
+  listing = listing_to_sow(edition.catalog, variety_id, date)
+  if garden.sowings.any(it => it.variety_id == variety_id and it.date == date) {
+    fail calls.invalid("That sowing is already in your garden.")
+  }
+
+  if garden.sowings.size >= max_sowings {
+    fail calls.invalid("A garden has room for {max_sowings} sowings. Remove one first.")
+  }
+
+  garden.region_id = region_id
+  garden.sowings.push(state.Sowing {
+    id: tx.new_id(),
+    variety_id,
+    title: listing.variety.title(),
+    date,
+  })
+
+  db.put_garden(tx, garden)
+}
+
+// The gardener's screen may show an older edition, so the day is checked against the one on show.
+fn listing_to_sow(catalog: Catalog, variety_id: Str, date: MonthDay) -> Listing {
+  claim succeeds
+    == (catalog.listing(variety_id) is some(found)
+      and ripening.is_safe_to_sow(
+        catalog.region.climate,
+        found.variety.need,
+        catalog.region.climate.day_of(date),
+      ))
+
+  listing = catalog.listing(variety_id)
+    else fail calls.invalid("That variety isn't in this region's catalog.")
+  sowing = listing.windows.sowing
+  if not sowing.has(catalog.region.climate.day_of(date)) {
+    fail calls.invalid("That day isn't in this variety's sowing window, which is {sowing.label()}.")
+  }
+
+  listing
+}
+
+export mutation remove(user: User, edit db: State, edit tx: Tx, id: Text) {
+  var garden = db.garden_of(user)
+  at = garden.sowings.find_where(it => it.id == id)
+    else fail calls.not_found("That sowing isn't in your garden.")
+  _ = garden.sowings.remove(at)
+  db.put_garden(tx, garden)
+}
