@@ -46,6 +46,9 @@ fieldset.plain { display: grid; gap: 1rem; min-width: 0; margin: 0; padding: 0; 
 .editors-note { margin-inline: 0; padding: .75rem 1rem; border: 0; border-radius: var(--radius); background: var(--season); color: inherit; white-space: pre-line }
 .editors-note p { font-family: var(--font-heading); font-size: 1.1em }
 .verdict { font-family: var(--font-heading); font-size: 1.3rem }
+.stats dd.job { font-size: 1.3rem }
+.misfit { display: flex; justify-content: space-between; align-items: center; gap: 1rem }
+.misfit p { flex: 1 }
 .filters input[type=search] { flex: 1 1 12rem; max-width: 20rem }
 main > .stats { margin-block: 1.5rem }
 .filters select { width: auto }

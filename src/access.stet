@@ -42,7 +42,7 @@ pub fn own(user: User, stored: Private<Garden>) -> Garden? {
   stored.read(private_rows.read_as(user.id))
 }
 
-pub fn State.put_garden(edit self, tx: saved_state.Tx, garden: Garden) {
+pub fn State.put_garden(edit self, tx: saved_state.Tx, take garden: Garden) {
   @gardens.put(tx.user_id, Private(tx.user_id, garden))
 }
 

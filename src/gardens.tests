@@ -1,8 +1,10 @@
 import tasks
-import server/scenarios { anonymous }
+import test_tabs { css, open_tab }
+import server/scenarios { anonymous, becomes_true, wait }
 import server/two_worlds
 import ../share/figures { melon, on }
-import ./account { joined, signed_in }
+import ./account { joined, sign_in_by_form, signed_in }
+import ./catalogs { drawn }
 import ./fixtures { Company, company, release, withdraw }
 import ./main { play }
 import ./varieties
@@ -95,5 +97,73 @@ test "nobody else, not even an admin, can tell what's in a garden" {
     _ = worlds.secretly(owner: ann, outsiders: [bo, signed_in("admin")], () => {
       ann.post_call(Server.gardens.plan(firm.valley, firm.melon, on(:june, 1)))
     })
+  })
+}
+
+// ## Through the page
+
+test "a gardener signs in, plans two sowings, and sees what's next" with test_tabs {
+  play(() => {
+    (firm, _, tab) = (with_catalogs(), joined("ann"), open_tab("/"))
+    tab.visit("/catalogs/{firm.valley}/{firm.melon}")
+    tab.click("Sign in to plan a garden")
+    sign_in_by_form(tab, "ann", "a-password")
+    tab.click("Choose a region")
+    tab.click("Warm Valley")
+    tab.click("Make this my region")
+    tab.click("Amber")
+    tab.type("Sowing day", "151")
+    tab.set_network(:lost_reply(1))
+    tab.click("Add to my garden")
+    expect becomes_true(20s, () => tab.is_visible("It's in your garden for Jun 1."))
+    tab.click("Add to my garden")
+    expect tab.has_text(css("body"), "That sowing is already in your garden.")
+    tab.visit("/catalogs/{firm.valley}/{firm.radish}")
+    tab.click("Add to my garden")
+
+    tab.click("My garden")
+    expect tab.texts(css(".dates")) == ["Sow May 11", "Pick Jun 6", "Sow Jun 1", "Pick Aug 23"]
+    expect drawn(tab, "li:last-child rect.picking") == "234+1"
+    expect tab.texts(css("dt")) == ["In 71 days", "In 92 days", "In 97 days", "In 175 days"]
+    expect tab.texts(css("dd")) == ["Sow Ruby", "Sow Amber", "Pick Ruby", "Pick Amber"]
+    tab.click("Remove Ruby on May 11")
+    expect tab.texts(css("dd")) == ["Sow Amber", "Pick Amber"]
+    tab.click("Catalogs")
+    expect tab.texts(css(".cover h2")) == ["Warm Valley", "High Moor"]
+  })
+}
+
+test "a sowing day that has passed comes round again next year" with test_tabs {
+  play(() => {
+    (firm, _) = (with_catalogs(), joined("ann"))
+    signed_in("ann").send(Server.gardens.plan(firm.valley, firm.radish, on(:may, 11)))
+    wait(24h * 97)
+    tab = signed_in("ann").open_tab("/garden")
+    expect tab.texts(css(".stats div > *")) == ["Today", "Pick Ruby", "In 339 days", "Sow Ruby"]
+  })
+}
+
+test "a garden warns of a sowing that a new edition or a move has spoiled" with test_tabs {
+  play(() => {
+    (firm, ann) = (with_catalogs(), joined("ann"))
+    ann.send(Server.gardens.plan(firm.valley, firm.melon, on(:june, 18)))
+    firm.revise_melon(melon(warmth: 910))
+    tab = ann.open_tab("/garden")
+    expect tab.count(css(".misfit")) == 0
+    release(firm.edda, firm.valley)
+    too_late = "Amber (Melon) can't be sown on Jun 18. Its window is now May 11 – Jun 17."
+    expect becomes_true(15s, () => tab.is_visible(too_late)) and tab.count(css(".dates")) == 0
+    withdraw(firm.edda, firm.valley)
+    expect becomes_true(15s, () => tab.has_text(css("main"), "Your sowings are kept"))
+
+    tab.visit("/catalogs/{firm.moor}/{firm.radish}")
+    expect not tab.is_visible("Add to my garden")
+    tab.click("Make this my region")
+    tab.click("My garden")
+    expect tab.is_visible(
+      "Amber (Melon), which you planned for Jun 18, isn't in your region's catalog now."
+    )
+    tab.click("Remove Amber (Melon) on Jun 18")
+    expect tab.has_text(css("main"), "Nothing is planned yet.")
   })
 }

@@ -4,6 +4,7 @@ import site
 import ./layout { Doorway }
 import ./account_screen
 import ./catalog_screen
+import ./garden_screen
 import ./home_screen
 import ./listing_screen
 import ./people_screen

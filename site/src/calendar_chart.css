@@ -16,12 +16,14 @@ ul { margin: 0; padding: 0; list-style: none }
 .legend { display: flex; flex-wrap: wrap; gap: 0 .7rem }
 .legend span::before { content: ""; display: inline-block; width: .7em; height: .7em; margin-right: .3em; background: var(--ink) }
 .legend .today::before { width: 2px }
-.scale { display: flex; text-align: center; font-size: .85rem; color: var(--muted-foreground) }
+.scale { display: flex; text-align: center; font-size: .75rem; color: var(--muted-foreground) }
 
 .name { display: grid; padding-block: .3rem; line-height: 1.25; overflow-wrap: anywhere }
 .name :global(small) { color: var(--muted-foreground) }
 .name :global(a) { color: inherit; font-weight: 600; text-decoration: none }
 .name :global(a:hover) { text-decoration: underline }
+.name:has(:global(.row-action)) { position: relative; padding-inline-end: 2rem }
+.name :global(.row-action) { position: absolute; inset-inline-end: 0; top: 50%; translate: 0 -50% }
 .dates { display: flex; align-items: center; gap: .3em; font-size: .88em; white-space: nowrap }
 .dates :global(svg) { display: none }
 
@@ -30,7 +32,8 @@ ul { margin: 0; padding: 0; list-style: none }
 .picking, .pick { --ink: var(--picking) }
 .frost { --ink: var(--frost) }
 .today { --ink: var(--foreground) }
-.growing, .month { --ink: var(--border) }
+.growing { --ink: color-mix(in oklab, var(--sowing) 25%, transparent) }
+.month { --ink: var(--border) }
 rect { fill: var(--ink) }
 line { stroke: var(--ink); vector-effect: non-scaling-stroke }
 line.today { stroke-width: 1.5; stroke-dasharray: 3 3 }

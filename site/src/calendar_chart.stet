@@ -95,9 +95,9 @@ view Track(climate: Climate, windows: Windows) {
     <rect
       class="growing"
       x={sowing.first}
-      width={picking.last - sowing.first + 1}
-      y="23"
-      height="2"
+      width={picking.first - sowing.first + 1}
+      y="20"
+      height="8"
     />
     <rect
       class="sowing"

@@ -4,8 +4,11 @@ import locale
 import text_search
 import ../../share/calendar { Day, days_in_year }
 import ../../share/catalog { Catalog, Listing }
+import ../../src/account
 import ../../src/catalogs
+import ../../src/gardens
 import ./calendar_chart { CalendarChart, CalendarRow }
+import ./garden_buttons { MyRegionButton }
 import ./layout { Shell }
 import ./parts { BackLink }
 import ./today
@@ -22,6 +25,8 @@ view CatalogScreen(
   edit order: Order = :crop,
   edit only_today: Bool = false,
 ) at "/catalogs/{region_id}" in Shell {
+  live me = await Server.account.me()
+  live my_region = await Server.gardens.my_region()
   live edition = await Server.catalogs.one(region_id)
   live place = @edition.catalog.region
   live day = @place.climate.day_of(today.date)
@@ -40,6 +45,9 @@ view CatalogScreen(
     <button class="ghost screen-only wide-only" on.click={Window.print()}>
       <Icon name={icons.printer}/>"Print"
     </button>
+    if @me is not none {
+      <MyRegionButton region_id={region_id} my_region={@my_region}/>
+    }
   </header>
   if not @edition.note.is_blank() {
     <blockquote class="editors-note">

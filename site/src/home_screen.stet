@@ -2,11 +2,14 @@
 import ../../share/calendar
 import ../../src/account
 import ../../src/catalogs { Cover }
+import ../../src/gardens
 import ./climate_chart { ClimateChart }
+import ./garden_buttons { MyRegionBadge }
 import ./layout { Shell }
 
 view HomeScreen() at "/" in Shell {
   live me = await Server.account.me()
+  live my_region = await Server.gardens.my_region()
   live covers = await Server.catalogs.list()
 
   <hgroup class="welcome">
@@ -24,15 +27,20 @@ view HomeScreen() at "/" in Shell {
     </div>
   }
   <ul class="covers">
-    for cover in @covers { <CoverCard cover={cover}/> }
+    for cover in @covers.sorted_by(it => it.region_id != @my_region) {
+      <CoverCard cover={cover} is_mine={cover.region_id == @my_region}/>
+    }
   </ul>
 }
 
-view CoverCard(cover: Cover) {
+view CoverCard(cover: Cover, is_mine: Bool) {
   live climate = cover.region.climate
 
   <li class="card cover">
-    <h2><a href="/catalogs/{cover.region_id}">{cover.region.name}</a></h2>
+    <div class="row">
+      <h2><a href="/catalogs/{cover.region_id}">{cover.region.name}</a></h2>
+      if is_mine { <MyRegionBadge/> }
+    </div>
     <p class="muted">{cover.region.description}</p>
     <ClimateChart climate={@climate}/>
     <div class="row facts">

@@ -44,6 +44,7 @@ pub view Shell(children: view()) in Layout {
       <Brand/>
       <nav>
         <NavLink href="/" section="catalogs"><Icon name={icons.book_open}/>"Catalogs"</NavLink>
+        <NavLink href="/garden" section="garden"><Icon name={icons.shovel}/>"My garden"</NavLink>
         if not @duties.is_empty() {
           <NavLink href="/regions" section="regions">
             <Icon name={icons.mountain}/>"Regions"

@@ -3,7 +3,10 @@ import ../../share/calendar { Day }
 import ../../share/catalog { Listing }
 import ../../share/region { Climate }
 import ../../share/ripening
+import ../../src/account
 import ../../src/catalogs
+import ../../src/gardens
+import ./garden_buttons { PlanButton }
 import ./layout { Shell }
 import ./parts { BackLink }
 import ./today
@@ -13,6 +16,8 @@ view ListingScreen(
   region_id: Text,
   variety_id: Text,
 ) at "/catalogs/{region_id}/{variety_id}" in Shell {
+  live me = await Server.account.me()
+  live my_region = await Server.gardens.my_region()
   live edition = await Server.catalogs.one(region_id)
   live place = @edition.catalog.region
 
@@ -32,13 +37,23 @@ view ListingScreen(
         <dd>{variety.need.warmth.with_commas()}</dd>
       </div>
     </dl>
-    <Planner climate={@place.climate} listing={listing}/>
+    <Planner climate={@place.climate} listing={listing}>
+      view button(sown) {
+        <PlanButton
+          region_id={region_id}
+          variety_id={variety_id}
+          sown={sown}
+          is_signed_in={@me is not none}
+          my_region={@my_region}
+        />
+      }
+    </Planner>
   } else {
     <p class="empty">"That variety isn't in this region's catalog."</p>
   }
 }
 
-view Planner(climate: Climate, listing: Listing) {
+view Planner(climate: Climate, listing: Listing, button: view(Day)) {
   var chosen: Day? = none
   live window = listing.windows.sowing
   live current_day = climate.day_of(today.date)
@@ -75,6 +90,7 @@ view Planner(climate: Climate, listing: Listing) {
       <p class="muted">
         "That's {days(@ripe - @sown)} after sowing, and {days(climate.fall() - @ripe)} before the fall frost."
       </p>
+      button(@sown)
     </div>
   </div>
 }

@@ -1,0 +1,42 @@
+// The buttons that lead from a catalog to a gardener's own garden.
+import icons { Icon }
+import widgets/toasts
+import ../../share/calendar { Day }
+import ../../src/gardens
+
+pub view MyRegionButton(region_id: Str, my_region: Text?) {
+  if my_region == region_id {
+    <MyRegionBadge/>
+  } else {
+    <button class="screen-only" on.click={await Server.gardens.choose_region(region_id)}>
+      <Icon name={icons.map_pin}/>"Make this my region"
+    </button>
+  }
+}
+
+pub view MyRegionBadge() {
+  <span class="badge success"><Icon name={icons.map_pin}/>"Your region"</span>
+}
+
+pub view PlanButton(
+  region_id: Str,
+  variety_id: Str,
+  sown: Day,
+  is_signed_in: Bool,
+  my_region: Text?,
+) {
+  fn plan() {
+    day = sown
+    await Server.gardens.plan(region_id, variety_id, calendar.date_on(day))
+    toasts.show("It's in your garden for {calendar.label(day)}.", kind: :success)
+  }
+
+  if not is_signed_in {
+    <a class="button" href="/garden">"Sign in to plan a garden"</a>
+  } else if (my_region else region_id) == region_id {
+    <button class="primary" on.click={await plan()}>"Add to my garden"</button>
+  } else {
+    <p class="muted">"Your garden is in another region."</p>
+    <MyRegionButton region_id={region_id} my_region={my_region}/>
+  }
+}
