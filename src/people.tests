@@ -24,6 +24,7 @@ test "an admin invites a grower, demotes them, and disables them" with scenarios
   play(() => {
     (office, since) = (signed_in("admin").open_tab("/"), checkpoint())
     office.click("People")
+    office.click("Invite someone")
     office.type("Their name", "ann")
     office.type("Their email", "ann@example.com")
     office.type("Their role", "grower")
@@ -32,9 +33,11 @@ test "an admin invites a grower, demotes them, and disables them" with scenarios
 
     ann = signed_in("ann")
     expect ann.send(Server.varieties.list()).is_empty()
-    office.click("Make ann@example.com gardener")
+    office.click("Change ann@example.com")
+    office.click("Make gardener")
     expect ann.send(Server.varieties.list()) fails e and e.kind is :forbidden
-    office.click("Disable ann@example.com")
+    office.click("Change ann@example.com")
+    office.click("Disable")
     expect ann.send(Server.people.list()) fails e and e.kind is :signed_out
   })
 }
