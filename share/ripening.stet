@@ -130,7 +130,14 @@ pub fn windows(climate: Climate, need: Need) -> Windows? {
 
 // The whole degree-days above `base` that there are between the frosts.
 pub fn season_warmth(climate: Climate, base: BaseTemperature) -> Int {
+  claim result == gathered(climate, base, climate.spring() + 1, climate.fall()) / 10
+
   var warmth = 0
-  for day in climate.spring() + 1..climate.fall() { warmth += warmth_on(climate, base, day) }
+  for day in climate.spring() + 1..climate.fall() {
+    invariant warmth == gathered(climate, base, climate.spring() + 1, day)
+
+    warmth += warmth_on(climate, base, day)
+  }
+
   warmth / 10
 }

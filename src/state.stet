@@ -119,10 +119,11 @@ pub State is saved_state.Stored {
       edition.number == (previous?.number else 0) + 1 and edition.catalog == before.compile(id)
     })
 
-    tx.guard_rule(
+    kept_only_releases = tx.keeps_rule(
       "an edition is only withdrawn, or replaced by the next one, from today's figures",
       only_releases,
     )
+    proved require kept_only_releases
   }
 
   fn invariants(before: State, after: State, edit checks: saved_state.Checks) {
@@ -149,8 +150,23 @@ fn State.compile(self, region_id: Str) -> Catalog? {
 }
 
 fn State.candidates(self) -> List<Candidate> {
+  // No variety is passed over.
+  claim every id: Text {
+    if @varieties.row(id) is some(saved) {
+      any it in result { it.id == id and it.variety == saved.variety }
+    }
+  }
+
   @varieties
     .all_by(it => it.name)
     .to_list()
     .map(((id, saved)) => Candidate { id, variety: saved.variety })
+}
+
+// For the proof in secrecy.stet, which can't reach these tables itself.
+pub fn State.with_figures_of(self, other: State) -> State {
+  var revised = copy self
+  revised.regions = copy other.regions
+  revised.varieties = copy other.varieties
+  revised
 }
