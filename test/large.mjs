@@ -1,0 +1,90 @@
+#!/usr/bin/env node
+// Runs the built server with a large seed house's figures: 40 regions with long seasons, and 600
+// varieties with the longest descriptions. It releases every catalog, restarts, and reads them back.
+import assert from "node:assert/strict";
+import { spawn } from "node:child_process";
+import { once } from "node:events";
+import { mkdtempSync, rmSync } from "node:fs";
+import { tmpdir } from "node:os";
+import { join } from "node:path";
+import { setTimeout as sleep } from "node:timers/promises";
+
+const { PROGRAM, URL: site } = process.env;
+const admin = { email: "admin@example.com", password: "a-long-password" };
+const data = mkdtempSync(join(tmpdir(), "seed-catalogs-"));
+let server;
+let cookie = "";
+
+async function start() {
+  const env = { ...process.env, DATA: data, ADMIN_EMAIL: admin.email, ADMIN_PASSWORD: admin.password };
+  server = spawn(PROGRAM, { env, stdio: "ignore", timeout: 120_000 });
+  for (let tries = 0; tries < 600; tries++) {
+    if (await fetch(`${site}/healthz`).then((reply) => reply.ok, () => false)) return;
+    await sleep(50);
+  }
+  assert.fail("the server didn't start");
+}
+
+async function call(name, body = {}) {
+  const headers = { "content-type": "application/json", origin: site, cookie };
+  const reply = await fetch(`${site}/_calls/${name}`, { method: "POST", headers, body: JSON.stringify(body) });
+  const text = await reply.text();
+  assert.ok(reply.ok, `${name}: ${reply.status} ${text}`);
+  cookie = reply.headers.get("set-cookie")?.split(";")[0] ?? cookie;
+  return JSON.parse(text || "null");
+}
+
+async function timed(label, work) {
+  const began = performance.now();
+  const result = await work();
+  console.log(`${label}: ${Math.round(performance.now() - began)} ms`);
+  return result;
+}
+
+// Each of the 300 days between these frosts is 10 degrees above the base.
+const climate = {
+  spring_frost: { month: "january", day: 31 },
+  fall_frost: { month: "november", day: 28 },
+  temperatures: Array(12).fill(20),
+};
+
+async function enterFigures() {
+  const description = "é".repeat(400);
+  for (let n = 1; n <= 40; n++) {
+    await call("regions/add", { region: { name: `Region ${n}`, description, climate } });
+  }
+  for (let n = 1; n <= 600; n++) {
+    const need = { base: 10, warmth: n * 6 };
+    await call("varieties/add", { variety: { name: `Seed ${n}`, crop: "Melon", description, need } });
+  }
+}
+
+async function release(region_id) {
+  const { proposal } = await call("releases/review", { region_id });
+  await call("releases/release", { seen: proposal, note: "" });
+}
+
+try {
+  await start();
+  await call("account/sign_in", admin);
+  await enterFigures();
+  const regions = await timed("the editor's overview", () => call("releases/overview"));
+  await timed("40 releases", async () => {
+    for (const { region_id } of regions) await release(region_id);
+  });
+
+  server.kill("SIGKILL");
+  await once(server, "exit");
+  await timed("a restart", start);
+  cookie = "";
+
+  // Only the 500 varieties that need up to 3,000 degree-days can ripen.
+  const covers = await timed("the list of catalogs", () => call("catalogs/list"));
+  assert.deepEqual(covers.map((cover) => cover.variety_count), Array(40).fill(500));
+  const { catalog } = await timed("one catalog", () => call("catalogs/one", { region_id: covers[0].region_id }));
+  const slowest = catalog.listings.find((listing) => listing.variety.name === "Seed 500");
+  assert.deepEqual(slowest.windows, { sowing: { first: 31, last: 31 }, picking: { first: 330, last: 330 } });
+} finally {
+  server?.kill("SIGKILL");
+  rmSync(data, { recursive: true, force: true, maxRetries: 5 });
+}
