@@ -32,7 +32,7 @@ ul { margin: 0; padding: 0; list-style: none }
 .picking, .pick { --ink: var(--picking) }
 .frost { --ink: var(--frost) }
 .today { --ink: var(--foreground) }
-.growing { --ink: color-mix(in oklab, var(--sowing) 25%, transparent) }
+.growing { --ink: color-mix(in oklab, var(--muted-foreground) 45%, transparent) }
 .month { --ink: var(--border) }
 rect { fill: var(--ink) }
 line { stroke: var(--ink); vector-effect: non-scaling-stroke }
@@ -41,13 +41,22 @@ line.today { stroke-width: 1.5; stroke-dasharray: 3 3 }
 /* A bar of one day has to show too. */
 rect.sowing, rect.picking { stroke: var(--ink); stroke-width: 2; stroke-linejoin: round; vector-effect: non-scaling-stroke }
 
-@container (width < 50rem) {
-  .heading, .calendar-row { grid-template-columns: 1fr 1fr; row-gap: .25rem }
-  .calendar-row { padding-block: .3rem .6rem }
-  .legend, .scale, .name, .track { grid-column: 1 / -1 }
-  .heading { position: sticky; top: 0; z-index: 1; border-radius: inherit; background: var(--card) }
-  .column { display: none }
-  .name { display: flex; flex-wrap: wrap; align-items: baseline; gap: 0 .5em }
-  .track { height: 2.2rem; min-height: 0 }
-  .dates :global(svg) { display: block; color: var(--ink) }
+@media screen {
+  /* The months stay in view, just under the app's bar. */
+  .heading { position: sticky; top: calc(var(--spacing) * 13); z-index: 1; border-radius: var(--radius) var(--radius) 0 0; background: var(--card) }
+
+  @container (width < 50rem) {
+    .heading, .calendar-row { grid-template-columns: 1fr 1fr; row-gap: .25rem }
+    .calendar-row { padding-block: .3rem .6rem }
+    .legend, .scale, .name, .track { grid-column: 1 / -1 }
+    .column { display: none }
+    .name { display: flex; flex-wrap: wrap; align-items: baseline; gap: 0 .5em }
+    .track { height: 2.2rem; min-height: 0 }
+    .dates :global(svg) { display: block; color: var(--ink) }
+  }
+}
+
+@media print {
+  .heading, .calendar-row { grid-template-columns: 9rem minmax(0, 1fr) 6rem 6rem; column-gap: .6rem }
+  .track { min-height: 2.4rem }
 }

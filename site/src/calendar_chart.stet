@@ -15,9 +15,10 @@ pub fn axis_for(climate: Climate) -> Days {
 }
 
 fn month_starts(axis: Days) -> List<Day> {
-  var starts = List<Day>()
-  for day in axis.first..=axis.last {
-    if calendar.date_on(day).day == 1 { starts.push(day) }
+  var starts = List<Day>(), day = axis.first
+  while day <= axis.last {
+    starts.push(day)
+    day += calendar.month_on(day).length
   }
 
   starts
@@ -96,8 +97,8 @@ view Track(climate: Climate, windows: Windows) {
       class="growing"
       x={sowing.first}
       width={picking.first - sowing.first + 1}
-      y="20"
-      height="8"
+      y="16"
+      height="2"
     />
     <rect
       class="sowing"

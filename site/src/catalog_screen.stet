@@ -42,12 +42,14 @@ view CatalogScreen(
         "Edition {@edition.number}, released {locale.moment_date(@edition.released_at)}. {@place.description}"
       </p>
     </hgroup>
-    <button class="ghost screen-only wide-only" on.click={Window.print()}>
-      <Icon name={icons.printer}/>"Print"
-    </button>
-    if @me is not none {
-      <MyRegionButton region_id={region_id} my_region={@my_region}/>
-    }
+    <div class="row">
+      <button class="ghost screen-only wide-only" on.click={Window.print()}>
+        <Icon name={icons.printer}/>"Print"
+      </button>
+      if @me is not none {
+        <MyRegionButton region_id={region_id} my_region={@my_region}/>
+      }
+    </div>
   </header>
   if not @edition.note.is_blank() {
     <blockquote class="editors-note">

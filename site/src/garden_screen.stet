@@ -62,13 +62,13 @@ view Garden(region_id: Str, catalog: Catalog, sowings: [Sowing]) {
     </p>
   }
   if not @plans.is_empty() {
-    <dl class="stats">
+    <dl class="stats wordy">
       for i, job in next_jobs(@plans, today.date.number()) key i {
         <div>
           <dt>
             if job.wait == 0 { "Today" } else { "In {job.wait.with_noun("day", "days")}" }
           </dt>
-          <dd class="job">{job.text}</dd>
+          <dd>{job.text}</dd>
         </div>
       }
     </dl>

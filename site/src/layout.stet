@@ -86,7 +86,7 @@ view AccountMenu(me: Me) {
   <menus.Menu aria-label="Your account menu" class="ghost">
     view label() {
       <Avatar name={me.name}/>
-      <span class="wide-only">{me.name}</span>
+      <span class="account-name">{me.name}</span>
     }
     <menus.MenuLink href="/account">"Your account"</menus.MenuLink>
     <menus.MenuItem on.click={Server.sign_out("/")}>"Sign out"</menus.MenuItem>

@@ -29,7 +29,7 @@ view ListingScreen(
       <h1>{variety.name}</h1>
       <p>"{variety.crop}. {variety.description}"</p>
     </hgroup>
-    <dl class="stats">
+    <dl class="stats wordy">
       <div><dt>"Sow"</dt><dd>{listing.windows.sowing.label()}</dd></div>
       <div><dt>"Pick"</dt><dd>{listing.windows.picking.label()}</dd></div>
       <div>

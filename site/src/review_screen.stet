@@ -37,8 +37,10 @@ view ReviewScreen(
       }
     </hgroup>
     if @review.last is some(last) and @review.proposal.status != :withdrawn {
-      <a class="button ghost" href="/catalogs/{region_id}">"See what gardeners see"</a>
-      if @me.duties.has(:release) { <WithdrawButton region_id={region_id} last={last}/> }
+      <div class="row">
+        <a class="button" href="/catalogs/{region_id}">"See what gardeners see"</a>
+        if @me.duties.has(:release) { <WithdrawButton region_id={region_id} last={last}/> }
+      </div>
     }
   </header>
   <div class="workbench lopsided">
