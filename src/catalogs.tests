@@ -1,4 +1,4 @@
-import test_tabs { BrowserTab, css, open_tab }
+import test_tabs { BrowserTab, css, open_blank_tab, open_tab }
 import server/scenarios { becomes_true, wait }
 import ../share/figures { melon, southland }
 import ./fixtures { company, proposal, release, withdraw }
@@ -11,6 +11,11 @@ with scenarios, test_tabs
 // Where a shape is on the chart, in days: "130+39" starts on day 130 and lasts for 39.
 pub fn drawn(tab: BrowserTab, selector: Str) -> Text {
   "{tab.attribute(css(selector), "x") else "?"}+{tab.attribute(css(selector), "width") else "?"}"
+}
+
+fn is_near(tab: BrowserTab, selector: Str, attribute: Str, expected: F64) -> Bool {
+  text = tab.attribute(css(selector), attribute) else return false
+  text.to_float() is some(value) and (value - expected).abs() < 0.05
 }
 
 fn names(tab: BrowserTab) -> List<Text> { tab.texts(css(".calendar-row .name > :first-child")) }
@@ -29,6 +34,12 @@ test "a visitor chooses a region, and reads its windows in words and on the char
     expect tab.attribute(css(".cover:last-child .average:nth-of-type(10)"), "data-tip")
       == "July: 22.0 °C"
 
+    // Zero is at 70, and a degree is 2.2 high. The valley's January is -2 °C, and its June is 20.
+    for (nth, top, height) in [(4, 70.0, 4.4), (9, 26.0, 44.0)] {
+      column = ".cover:last-child .average:nth-of-type({nth})"
+      expect is_near(tab, column, "y", top) and is_near(tab, column, "height", height)
+    }
+
     tab.click("Warm Valley")
     expect tab.is_visible("Try the melon.") and names(tab) == ["Amber", "Ruby"]
     expect tab.texts(css("dd")) == ["May 10", "Sep 20", "132", "71 days"]
@@ -36,7 +47,8 @@ test "a visitor chooses a region, and reads its windows in words and on the char
     expect tab.texts(css(".pick")) == ["Pick Aug 13 – Sep 18", "Pick Jun 6 – Sep 18"]
 
     // April 1 is day 90, May 11 is 130, August 13 is 224 and September 20 is 262.
-    expect tab.texts(css(".scale span")) == ["Apr", "May", "Jun", "Jul", "Aug", "Sep"]
+    expect tab.texts(css(".scale text")) == ["Apr", "May", "Jun", "Jul", "Aug", "Sep"]
+    expect tab.attribute(css(".scale text", text: "May"), "x") == "24.9%"  // 45.5 of 183 days
     expect tab.attribute(css("li:first-child .track"), "viewBox") == "90 0 183 48"
     expect drawn(tab, "li:first-child rect.sowing") == "130+39"
     expect drawn(tab, "li:first-child rect.picking") == "224+37"
@@ -54,7 +66,7 @@ test "a southern season is one unbroken bar through the new year" {
     id = firm.gus.send(Server.regions.add(southland()))
     release(firm.edda, id)
     tab = open_tab("/catalogs/{id}")
-    expect tab.texts(css(".scale span")) == ["Oct", "Nov", "Dec", "Jan", "Feb", "Mar", "Apr"]
+    expect tab.texts(css(".scale text")) == ["Oct", "Nov", "Dec", "Jan", "Feb", "Mar", "Apr"]
     expect drawn(tab, "li:first-child rect.sowing") == "304+62"
 
     // It's March 1, or day 424. The radish takes 20 days, so it can be sown until March 12.
@@ -67,6 +79,24 @@ test "a southern season is one unbroken bar through the new year" {
     later = open_tab("/catalogs/{id}?only_today=true")
     expect later.is_visible("233 days")
       and later.is_visible("Nothing in this catalog matches that.")
+  })
+}
+
+test "today is the gardener's own date, and a leap day doesn't reopen a window" {
+  play(() => {
+    firm = company()
+    id = firm.gus.send(Server.regions.add(southland()))
+    firm.revise_melon(melon(warmth: 320))  // Its last day is then February 28.
+    release(firm.edda, id)
+
+    // It's now 09:00 UTC on February 29, which in Hawaii is still the 28th.
+    wait(24h * 365)
+    tab = open_blank_tab()
+    tab.set_time_zone("Pacific/Honolulu")
+    tab.visit("/catalogs/{id}?only_today=true")
+    expect names(tab) == ["Amber", "Ruby"]
+    wait(62m)
+    expect names(tab) == ["Ruby"]
   })
 }
 
@@ -117,6 +147,8 @@ test "a gardener tries sowing days, and sees when each would ripen" {
       == "151,100 151,100.0 181,78.4 212,51.7 235,35.1 235,100"
     expect tab.attribute(css("polygon.spare"), "points")
       == "235,100 235,35.1 243,29.4 262,22.6 262,100"
+
+    expect is_near(tab, ".plot svg > line", "y1", 35.3)
 
     firm.revise_melon(melon(warmth: 1_182))
     release(firm.edda, firm.valley)

@@ -11,6 +11,7 @@ import ./main { play }
 import ./varieties
 import ../share/region
 import ./regions
+import ./gardens
 
 with scenarios
 
@@ -51,6 +52,8 @@ test "nothing that a gardener or a visitor is sent depends on unreleased figures
       firm.revise_valley(region.Region { ..valley(july: 25.0), name: "Hot Valley" })
       firm.gus.post_call(Server.regions.remove(firm.moor, Seen.of(moor())))
     })
+
+    ann.send(Server.gardens.plan(firm.valley, firm.melon, on(:june, 1)))
   })
 }
 
@@ -146,6 +149,7 @@ test "the editor sees what's held back and by how much, releases, and withdraws"
     firm = company()
     tab = firm.edda.open_tab("/releases")
     expect tab.texts(css("tbody td"))[..4] == ["High Moor", "Not released yet", "1", "1"]
+    expect tab.texts(css("tbody td"))[6..10] == ["Warm Valley", "Not released yet", "2", "0"]
     tab.click("High Moor")
     expect tab.is_visible("Listed (1)") and tab.texts(css(".sow")) == ["Sow Jun 11 – Jul 29"]
     tab.click("Held back (1)")

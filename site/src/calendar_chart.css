@@ -1,4 +1,4 @@
-.calendar { padding: 0; container-type: inline-size; print-color-adjust: exact }
+.calendar { padding: 0; overflow: clip; container-type: inline-size; print-color-adjust: exact }
 ul { margin: 0; padding: 0; list-style: none }
 
 .heading, .calendar-row {
@@ -16,7 +16,7 @@ ul { margin: 0; padding: 0; list-style: none }
 .legend { display: flex; flex-wrap: wrap; gap: 0 .7rem }
 .legend span::before { content: ""; display: inline-block; width: .7em; height: .7em; margin-right: .3em; background: var(--ink) }
 .legend .today::before { width: 2px }
-.scale { display: flex; text-align: center; font-size: .75rem; color: var(--muted-foreground) }
+.scale { display: block; width: 100%; height: 1.1rem; font-size: .75rem; fill: var(--muted-foreground); text-anchor: middle }
 
 .name { display: grid; padding-block: .3rem; line-height: 1.25; overflow-wrap: anywhere }
 .name :global(small) { color: var(--muted-foreground) }
@@ -43,7 +43,7 @@ rect.sowing, rect.picking { stroke: var(--ink); stroke-width: 2; stroke-linejoin
 
 @media screen {
   /* The months stay in view, just under the app's bar. */
-  .heading { position: sticky; top: calc(var(--spacing) * 13); z-index: 1; border-radius: var(--radius) var(--radius) 0 0; background: var(--card) }
+  .heading { position: sticky; top: calc(var(--spacing) * 13); z-index: 1; background: var(--card) }
 
   @container (width < 50rem) {
     .heading, .calendar-row { grid-template-columns: 1fr 1fr; row-gap: .25rem }

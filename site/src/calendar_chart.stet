@@ -30,8 +30,6 @@ fn marked_day(climate: Climate, date: calendar.MonthDay) -> Day? {
   [day, day - days_in_year].first_where(it => axis_for(climate).has(it))
 }
 
-fn percent(axis: Days, day: Day) -> F64 { F64(day - axis.first) * 100.0 / F64(axis.length()) }
-
 // Its children are CalendarRows.
 pub view CalendarChart(climate: Climate, children: view()) {
   <div class="calendar card">
@@ -55,12 +53,15 @@ view Legend(shows_today: Bool) {
 }
 
 pub view MonthScale(axis: Days) {
-  <div class="scale" aria-hidden="true">
+  <svg class="scale" aria-hidden="true">
     for start in month_starts(axis) {
       month = calendar.month_on(start)
-      <span style.width="{percent(axis, axis.first + month.length)}%">{month.short_title()}</span>
+      middle = F64(start - axis.first) + F64(month.length) / 2.0
+      <text x="{(middle * 100.0 / F64(axis.length())).to_fixed(1)}%" y="75%">
+        {month.short_title()}
+      </text>
     }
-  </div>
+  </svg>
 }
 
 // Its children say what the row is for.
