@@ -32,7 +32,8 @@
 ## Other rules
 - Temperatures are in °C, to a tenth of a degree. Needed warmth is in whole degree-days.
 - The sowing day and the picking day both count toward warmth. Neither frost day does.
-- Dates have no year, and February has 28 days. A leap day can only add warmth.
+- Dates have no year, and February has 28 days. A leap day can only add warmth, and a screen treats
+  it as March 1.
 - A fall frost that's earlier in the calendar than the spring frost is in the next year, as it is
   south of the equator.
 - Whoever joins by themselves is a gardener.
