@@ -23,7 +23,7 @@ Open http://127.0.0.1:8081 and sign in. To try it out, load the sample under Reg
 Start reading at share/ripening.stet, which has the calculation. src/state.stet has the saved data and its rules, and src/access.stet says who may see and do what. The screens are in site/src/.
 
 ## What's proved
-- Every sowing day in a catalog is after the spring frost and gathers enough warmth before the fall frost, and every such day is listed. Its picking dates are the days on which the first and last sowings ripen. The table of months, and looking up a day's temperature in it, are only tested.
+- Every sowing day in a catalog is after the spring frost and gathers enough warmth before the fall frost, and every such day is listed. Its picking dates are the days on which the first and last sowings ripen. Turning dates into days of the season, and finding each day's temperature, are only tested.
 - A variety with no such day is never listed. A release lists every other variety, with the figures that are saved at that moment.
 - Changing the growers' figures makes no difference to the three queries that show figures to gardeners: the list of catalogs, a catalog and a garden. That no other call gives them away is only tested.
 - Only a grower or an admin can change the figures, and only an editor or an admin can release or withdraw. An edition is never changed in any other way, and a region can't be removed while its catalog is on show.

@@ -18,7 +18,7 @@ pub Catalog is Json
 
 pub fn Catalog.listing(self, id: Str) -> Listing? { @listings.first_where(it => it.id == id) }
 
-spec fn can_ripen(region: Region, variety: Variety) -> Bool {
+pub spec fn can_ripen(region: Region, variety: Variety) -> Bool {
   any day: Day { ripening.is_safe_to_sow(region.climate, variety.need, day) }
 }
 

@@ -18,6 +18,8 @@ pub fn permit(rank: Int, duty: Duty) {
 // Anyone may read these, unless they've been withdrawn.
 
 pub fn State.on_show(self, region_id: Str) -> Edition? {
+  claim (result is not none) == (@editions.row(region_id)?.is_withdrawn == false)
+
   edition = try @editions.get(region_id)
   if edition.is_withdrawn { none } else { edition }
 }

@@ -145,18 +145,21 @@ pub State is saved_state.Stored {
 
 // The catalog that a region would have if it were released now.
 fn State.compile(self, region_id: Str) -> Catalog? {
-  saved = try @regions.get(region_id)
-  catalog.compile(saved.region, @candidates())
-}
-
-fn State.candidates(self) -> List<Candidate> {
-  // No variety is passed over.
+  // The rules and the code both call this, so only these claims would notice a mistake in it.
+  claim result?.region == @regions.row(region_id)?.region
   claim every id: Text {
-    if @varieties.row(id) is some(saved) {
-      any it in result { it.id == id and it.variety == saved.variety }
+    if result is some(made)
+        and @varieties.row(id) is some(saved)
+        and catalog.can_ripen(made.region, saved.variety) {
+      any listing in made.listings { listing.id == id and listing.variety == saved.variety }
     }
   }
 
+  place = try @regions.get(region_id)
+  catalog.compile(place.region, @candidates())
+}
+
+fn State.candidates(self) -> List<Candidate> {
   @varieties
     .all_by(it => it.name)
     .to_list()
