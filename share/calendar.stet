@@ -27,8 +27,23 @@ pub data MonthDay { month: Month, day: Int }
 // counting, so its January 1 is day 365.
 pub type Day = Int
 
+// Each month begins where the one before it ends, and together they fill the year.
+claim Month.january.days_before == 0
+  and Month.december.days_before + Month.december.length == days_in_year
+claim every month: Month {
+  every next: Month {
+    if Int(next) == Int(month) + 1 { next.days_before == month.days_before + month.length }
+  }
+}
+
+// Whether that day has this date, in whichever year it is.
+pub spec fn has_date(day: Int, date: MonthDay) -> Bool {
+  day.floor_mod(days_in_year) + 1 == date.month.days_before + date.day
+}
+
 pub fn MonthDay.number(self) -> Day {
   claim 0 <= result < days_in_year
+  claim has_date(result, self)
 
   @month.days_before + @day - 1
 }
@@ -41,6 +56,7 @@ pub fn month_on(day: Day) -> Month {
 
 pub fn date_on(day: Day) -> MonthDay {
   claim result.number() == day.floor_mod(days_in_year)
+  claim every date: MonthDay { has_date(day, date) == (date == result) }
 
   month = month_on(day)
   MonthDay { month, day: day.floor_mod(days_in_year) - month.days_before + 1 }

@@ -1,6 +1,6 @@
 // A region and its climate, as growers describe them.
 import unicode
-import ./calendar { Day, days_in_year, Month, MonthDay }
+import ./calendar { Day, days_in_year, has_date, Month, MonthDay }
 import ./variety { Celsius, Description, Name }
 
 // The limits are wider than anywhere on Earth, and still catch a summer that's typed in Fahrenheit.
@@ -16,11 +16,26 @@ pub data Region { name: Name, description: Description, climate: Climate }
 // No two regions share this.
 pub fn Region.sort_key(self) -> Text { unicode.name_key(@name) }
 
-pub fn Climate.spring(self) -> Day { @spring_frost.number() }
+// The rule in ripening.stet and its code both call `spring`, `fall` and `temperature_on`, so only
+// their own claims would notice a mistake in them.
+pub fn Climate.spring(self) -> Day {
+  claim has_date(result, @spring_frost) and 0 <= result < days_in_year
+
+  @spring_frost.number()
+}
 
 // This is the next such date after the spring frost, which south of the equator is in the next
 // year.
-pub fn Climate.fall(self) -> Day { @day_of(@fall_frost) }
+pub fn Climate.fall(self) -> Day {
+  claim has_date(result, @fall_frost) and @spring() <= result < @spring() + days_in_year
+
+  // The harm: a season never runs through the date of either frost.
+  claim every day in @spring() + 1..result {
+    not has_date(day, @spring_frost) and not has_date(day, @fall_frost)
+  }
+
+  @day_of(@fall_frost)
+}
 
 // The day of the season that has this date. A season's year begins with its spring frost.
 pub fn Climate.day_of(self, date: MonthDay) -> Day {
@@ -34,7 +49,13 @@ pub fn Climate.frost_free_days(self) -> Int { max(0, @fall() - @spring() - 1) }
 
 pub fn Climate.average_in(self, month: Month) -> Celsius { @temperatures[Int(month)] }
 
-pub fn Climate.temperature_on(self, day: Day) -> Celsius { @average_in(calendar.month_on(day)) }
+pub fn Climate.temperature_on(self, day: Day) -> Celsius {
+  claim every date: MonthDay {
+    if has_date(day, date) { result == @temperatures[Int(date.month)] }
+  }
+
+  @average_in(calendar.month_on(day))
+}
 
 // If it doesn't, the frosts have most likely been swapped, and gardeners would be told to sow in
 // winter.

@@ -52,6 +52,31 @@ fn grow(climate: Climate, need: Need, sown: time.Date) -> Int? {
   }
 }
 
+// Sows on each day of a year from the spring frost, and expects the code to agree about them all.
+fn compare_with_model(climate: Climate, need: Need) {
+  new_year = time.Date.of(2025, 1, 1) else never
+  var spring = 0
+  while not is_on(new_year.plus_days(spring) else never, climate.spring_frost) { spring += 1 }
+
+  var safe = List<Day>(), ripe = List<Day>(), is_over = false
+  for day in spring..spring + 365 {
+    date = new_year.plus_days(day) else never
+    if is_on(date, climate.fall_frost) { is_over = true }
+    age = if day == spring or is_over { none } else { grow(climate, need, date) }
+    expect ripening_day(climate, need, day) == age.map(it => day + it)
+    if age is some(days) {
+      safe.push(day)
+      ripe.push(day + days)
+    }
+  }
+
+  found = windows(climate, need)
+  expect found?.sowing.first == safe.first() and found?.sowing.last == safe.last()
+  expect (found?.sowing.length() else 0) == safe.size
+  expect found?.picking.first == ripe.min() and found?.picking.last == ripe.max()
+}
+
+// These figures are mild, so that most of them have a window.
 test "the windows agree with sowing on each day in turn" (
   spring: u16,
   length: u16,
@@ -65,22 +90,38 @@ test "the windows agree with sowing on each day in turn" (
     temperatures: heat.map(tenths => Celsius.units(Int(tenths) + 40)),
   }
 
-  need = Need { base: 6.5, warmth: Int(warmth) % 1_500 + 1 }
+  compare_with_model(climate, Need { base: 6.5, warmth: Int(warmth) % 1_500 + 1 })
+}
 
-  new_year = time.Date.of(2025, 1, 1) else never
-  var safe = List<Day>(), ripe = List<Day>()
-  for day in Int(spring) % 365 + 1..=Int(spring) % 365 + frost_free {
-    age = grow(climate, need, new_year.plus_days(day) else never) else continue
-    safe.push(day)
-    ripe.push(day + age)
+test "they agree for any figures that a grower could enter" (
+  spring_frost: calendar.MonthDay,
+  fall_frost: calendar.MonthDay,
+  averages: [MonthlyAverage; 12],
+  need: Need,
+) {
+  compare_with_model(
+    Climate { spring_frost, fall_frost, temperatures: averages.map(it => it) },
+    need,
+  )
+}
+
+test "they agree at the limits of the thermometer and of the calendar" {
+  (spring_frost, fall_frost) = each(
+    (on(:january, 1), on(:december, 31)),
+    (on(:december, 31), on(:december, 30)),
+    (on(:december, 31), on(:january, 2)),
+    (on(:march, 1), on(:february, 28)),
+    (on(:july, 1), on(:july, 1)),
+  )
+  climate = Climate {
+    spring_frost,
+    fall_frost,
+    temperatures: [-9.9, -80.0, -10.0, -0.1, 0.0, 0.1, 45.0, 30.1, 30.0, 3.9, -10.1, -5.0],
   }
 
-  Windows { sowing, picking } = windows(climate, need) else {
-    expect safe.is_empty()
-    return
+  for base in [Celsius(-10), -0.2, 0.0, 30.0] {
+    for warmth in [1, 468, 469, 5_000, 10_000] {
+      compare_with_model(climate, Need { base, warmth })
+    }
   }
-
-  expect safe.first() == sowing.first and safe.last() == sowing.last
-  expect safe.size == sowing.last - sowing.first + 1
-  expect ripe.min() == picking.first and ripe.max() == picking.last
 }
