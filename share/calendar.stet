@@ -30,6 +30,7 @@ pub type Day = Int
 // Each month begins where the one before it ends, and together they fill the year.
 claim Month.january.days_before == 0
   and Month.december.days_before + Month.december.length == days_in_year
+
 claim every month: Month {
   every next: Month {
     if Int(next) == Int(month) + 1 { next.days_before == month.days_before + month.length }

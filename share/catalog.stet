@@ -16,7 +16,12 @@ pub data Catalog { region: Region, listings: List<Listing> }
 
 pub Catalog is Json
 
-pub fn Catalog.listing(self, id: Str) -> Listing? { @listings.first_where(it => it.id == id) }
+pub fn Catalog.listing(self, id: Str) -> Listing? {
+  claim (result is none) == every it in @listings { it.id != id }
+  claim if result is some(found) { found.id == id and @listings.has(found) }
+
+  @listings.first_where(it => it.id == id)
+}
 
 pub spec fn can_ripen(region: Region, variety: Variety) -> Bool {
   any day: Day { ripening.is_safe_to_sow(region.climate, variety.need, day) }
@@ -40,6 +45,9 @@ pub fn compile(region: Region, candidates: [Candidate]) -> Catalog {
   claim every listing in result.listings {
     any candidate in candidates { is_listing_of(listing, candidate) }
   }
+
+  // Nothing is listed twice.
+  claim if candidates.all_distinct(it => it.id) { result.listings.all_distinct(it => it.id) }
 
   var listings = List<Listing>()
   for Candidate { id, variety } in candidates {

@@ -19,6 +19,7 @@ pub fn permit(rank: Int, duty: Duty) {
 
 pub fn State.on_show(self, region_id: Str) -> Edition? {
   claim (result is not none) == (@editions.row(region_id)?.is_withdrawn == false)
+  claim if result is not none { result == @editions.row(region_id) }
 
   edition = try @editions.get(region_id)
   if edition.is_withdrawn { none } else { edition }
@@ -26,6 +27,13 @@ pub fn State.on_show(self, region_id: Str) -> Edition? {
 
 // Returns them by their regions' ids.
 pub fn State.all_on_show(self) -> List<(Text, Edition)> {
+  claim every (id, edition) in result { @editions.row(id) == edition and not edition.is_withdrawn }
+  claim every id: Text {
+    if @editions.row(id)?.is_withdrawn == false {
+      any shown in result { shown.0 == id }
+    }
+  }
+
   @editions.all().to_list().filter(((_, edition)) => not edition.is_withdrawn)
 }
 

@@ -19,6 +19,11 @@ export query list(db: State) -> List<Cover> by anyone {
 }
 
 export query one(db: State, region_id: Text) -> Published by anyone {
+  claim succeeds == (db.on_show(region_id) is not none)
+  claim if succeeds and db.on_show(region_id) is some(edition) {
+    result.catalog == edition.catalog and result.number == edition.number
+  }
+
   state.Edition { number, released, note, catalog, .. } =
     db.on_show(region_id) else fail no_catalog()
   Published { number, released_at: released.at, note, catalog }

@@ -15,6 +15,8 @@ pub data Sowing { key id: Text, variety_id: Text, title: Text, date: MonthDay }
 pub data MyGarden { region_id: Text?, catalog: Catalog?, sowings: List<Sowing> }
 
 export query mine(user: User, db: State) -> MyGarden {
+  claim if succeeds and result.region_id is some(id) { result.catalog == db.on_show(id)?.catalog }
+
   garden = db.garden_of(user)
   region_id = garden.region_id else return MyGarden { region_id: none, catalog: none, sowings: [] }
   sowings = garden.sowings.map(it => Sowing {

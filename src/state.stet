@@ -155,15 +155,30 @@ fn State.compile(self, region_id: Str) -> Catalog? {
     }
   }
 
+  // Each listing is a saved variety with today's figures, and none comes twice.
+  claim if result is some(made) {
+    every listing in made.listings { @varieties.row(listing.id)?.variety == listing.variety }
+  }
+
+  claim if result is some(made) { made.listings.all_distinct(it => it.id) }
+
   place = try @regions.get(region_id)
   catalog.compile(place.region, @candidates())
 }
 
 fn State.candidates(self) -> List<Candidate> {
-  @varieties
-    .all_by(it => it.name)
-    .to_list()
-    .map(((id, saved)) => Candidate { id, variety: saved.variety })
+  claim every it in result { @varieties.row(it.id)?.variety == it.variety }
+  claim every id: Text {
+    if @varieties.row(id) is not none {
+      any it in result { it.id == id }
+    }
+  }
+
+  claim result.all_distinct(it => it.id)
+
+  // A Map keeps the index's order, and shows the prover that no id comes twice.
+  by_id = @varieties.all_by(it => it.name).to_map()
+  by_id.map((id, saved) => Candidate { id, variety: saved.variety })
 }
 
 // For the proof in secrecy.stet, which can't reach these tables itself.

@@ -63,7 +63,11 @@ test "only an editor can change what gardeners see" (role: Role) {
 }
 
 test "an edition is only withdrawn, or replaced by the next one, from today's figures" {
+  saved = Candidate { id: "melon", variety: melon() }
   wrong = each(
+    edition(2, catalog.compile(valley(), [saved, saved])),
+    edition(2, catalog.compile(valley(), [saved, Candidate { ..saved, id: "removed" }])),
+    edition(2, catalog.compile(valley(july: 30.0), [saved])),
     edition(1, catalog_with(melon())),
     edition(3, catalog_with(melon())),
     edition(2, catalog_with(melon(warmth: 800))),
