@@ -52,6 +52,13 @@ pub fn own(user: User, stored: Private<Garden>) -> Garden? {
   stored.read(private_rows.read_as(user.id))
 }
 
+// The garden of whoever is making this change. A proof can't tell that a mutation's `User` is the
+// one that the rules see, so a mutation uses this.
+pub fn State.garden_to_change(self, tx: saved_state.Tx) -> Garden {
+  stored = @gardens.get(tx.user_id) else return Garden {}
+  stored.read(private_rows.read_as(tx.user_id)) else panic("a garden is saved under its owner's id")
+}
+
 pub fn State.put_garden(edit self, tx: saved_state.Tx, take garden: Garden) {
   @gardens.put(tx.user_id, Private(tx.user_id, garden))
 }

@@ -34,21 +34,21 @@ export query my_region(user: User?, db: State) -> Text? by anyone {
 }
 
 // The sowings stay, and are judged by the new region's catalog.
-export mutation choose_region(user: User, edit db: State, edit tx: Tx, region_id: Text) {
+export mutation choose_region(_: User, edit db: State, edit tx: Tx, region_id: Text) {
   if db.on_show(region_id) is none { fail catalogs.no_catalog() }
-  db.put_garden(tx, state.Garden { ..db.garden_of(user), region_id })
+  db.put_garden(tx, state.Garden { ..db.garden_to_change(tx), region_id })
 }
 
 // A first sowing also chooses the garden's region.
 export mutation plan(
-  user: User,
+  _: User,
   edit db: State,
   edit tx: Tx,
   region_id: Text,
   variety_id: Text,
   date: MonthDay,
 ) {
-  var garden = db.garden_of(user)
+  var garden = db.garden_to_change(tx)
   if (garden.region_id else region_id) != region_id {
     fail calls.invalid("Your garden is in another region. Make this your region first.")
   }
@@ -94,8 +94,8 @@ fn listing_to_sow(catalog: Catalog, variety_id: Str, date: MonthDay) -> Listing 
   listing
 }
 
-export mutation remove(user: User, edit db: State, edit tx: Tx, id: Text) {
-  var garden = db.garden_of(user)
+export mutation remove(_: User, edit db: State, edit tx: Tx, id: Text) {
+  var garden = db.garden_to_change(tx)
   at = garden.sowings.find_where(it => it.id == id)
     else fail calls.not_found("That sowing isn't in your garden.")
   _ = garden.sowings.remove(at)

@@ -17,8 +17,12 @@ import ./routes
 import ./secrecy
 import ./state { database }
 
-// Only state.own can look inside a saved garden.
-claim never uses private_rows.read_as except [state.own]
+// A saved garden is only opened for its owner, or for the rules, which can't send it anywhere.
+claim never uses private_rows.read_as except [
+  state.own,
+  state.State.garden_to_change,
+  state.State.rules,
+]
 
 fn main() {
   system.private_file_modes()  // so that this machine's other users can't read what it saves

@@ -100,6 +100,27 @@ pub State is saved_state.Stored {
     kept_gardens = tx.keeps_rule("only its gardener can change a garden", only_own_garden)
     proved require kept_gardens
 
+    are_listed = gardens.all_changes(before.gardens, (id, previous, next) => {
+      (was, now) = (opened(id, previous), opened(id, next))
+      now.sowings.all(sowing => was.sowings.has(sowing) or after.is_listed(now.region_id, sowing))
+    })
+
+    kept_listed = tx.keeps_rule(
+      "a new sowing is on a listed day of the edition on show in its garden's region",
+      are_listed,
+    )
+    proved require kept_listed
+
+    is_release = not editions.all_changes(before.editions, (_, _, _) => false)
+    none_lost = gardens.all_changes(before.gardens, (id, previous, next) => {
+      (was, now) = (opened(id, previous), opened(id, next))
+      is_move = now.region_id != was.region_id
+      not (is_release or is_move) or was.sowings.all(sowing => now.sowings.has(sowing))
+    })
+
+    kept_sowings = tx.keeps_rule("a release or a move never removes a sowing", none_lost)
+    proved require kept_sowings
+
     is_grower = role is :grower | :admin
     by_grower = regions.all_changes(before.regions, (_, _, _) => is_grower)
       and varieties.all_changes(before.varieties, (_, _, _) => is_grower)
@@ -127,7 +148,12 @@ pub State is saved_state.Stored {
   }
 
   fn invariants(before: State, after: State, edit checks: saved_state.Checks) {
-    State { regions, editions, .. } = after
+    State { regions, editions, gardens, .. } = after
+
+    // Otherwise its gardener couldn't open it, and the rules above would take it for empty.
+    has_owner = gardens.all_changes(before.gardens, (id, _, next) => (next?.owner else id) == id)
+    kept_owners = checks.keeps_rule("a garden is saved under its owner's id", has_owner)
+    proved require kept_owners
 
     // Otherwise there could be a catalog that no screen lets the editor withdraw.
     has_region = editions.all_changes(
@@ -141,6 +167,23 @@ pub State is saved_state.Stored {
     kept_regions = checks.keeps_rule("a catalog that's on show has a region", has_region)
     proved require kept_regions
   }
+}
+
+// Only the rules may call this, as main.stet claims. A garden that isn't saved is an empty one.
+fn opened(owner: Str, stored: Private<Garden>?) -> Garden {
+  row = stored else return Garden {}
+  row.read(private_rows.read_as(owner)) else Garden {}
+}
+
+// For the rules. It leaves `on_show` and `Catalog.listing` to the code that it checks.
+fn State.is_listed(self, region_id: Text?, sowing: Sowing) -> Bool {
+  id = region_id else return false
+  edition = @editions.get(id) else return false
+  day = edition.catalog.region.climate.day_of(sowing.date)
+  not edition.is_withdrawn
+    and edition.catalog.listings.any(
+      it => it.id == sowing.variety_id and it.windows.sowing.has(day)
+    )
 }
 
 // The catalog that a region would have if it were released now.

@@ -1,6 +1,6 @@
 // These tests break each rule in `State.rules` on purpose. The mutations never do, so nothing else
 // would notice if a rule were weakened or removed.
-import ../share/figures { melon, moor, valley }
+import ../share/figures { melon, moor, on, valley }
 
 const stamp = Stamp { user_id: "gus", at: Moment.epoch() }
 
@@ -19,12 +19,15 @@ fn sample_state() -> State {
 }
 
 // Returns whether the rules let Ann make this edit, if she has that role.
-fn is_allowed(role: Role, make_edit: fn(edit State)) -> Bool {
-  before = sample_state()
-  var after = copy before, tx = saved_state.fake_tx("ann", Moment.epoch(), role.rank())
+fn State.allows(self, role: Role, make_edit: fn(edit State)) -> Bool {
+  var after = copy self, tx = saved_state.fake_tx("ann", Moment.epoch(), role.rank())
   make_edit(edit after)
-  saved_state.run_rules(before, after, edit tx)
+  saved_state.run_rules(self, after, edit tx)
   tx.broken_rule is none
+}
+
+fn is_allowed(role: Role, make_edit: fn(edit State)) -> Bool {
+  sample_state().allows(role, make_edit)
 }
 
 test "only an admin can set someone else's name" (role: Role) {
@@ -83,4 +86,66 @@ test "a catalog that's on show has a region" {
     withdraw_valley(edit db)
     db.regions.remove("valley")
   })
+}
+
+// ## Sowings
+
+fn sowing(date: MonthDay) -> Sowing {
+  Sowing { id: "{date.number()}", variety_id: "melon", title: "Amber (Melon)", date }
+}
+
+// An earlier edition listed this day, and today's doesn't.
+const spoiled = sowing(on(:july, 1))
+
+fn put_anns(edit db: State, region_id: Text?, sowings: List<Sowing>) {
+  db.gardens.put("ann", Private("ann", Garden { region_id, sowings }))
+}
+
+// The valley's edition lists the melon from May 11 to June 18. By the growers' newer figures, it
+// could be sown until September. The moor's edition leaves it out.
+fn planted_state() -> State {
+  var db = sample_state()
+  db.editions.put("valley", edition(2, catalog_with(melon())))
+  db.editions.put("moor", edition(1, Catalog { region: moor(), listings: [] }))
+  db.varieties.put("melon", SavedVariety { variety: melon(warmth: 5), revised: stamp })
+  put_anns(edit db, "valley", [spoiled])
+  db
+}
+
+fn may_save(region_id: Text?, sowings: List<Sowing>) -> Bool {
+  planted_state().allows(:admin, db => put_anns(edit db, region_id, sowings))
+}
+
+test "a new sowing is on a listed day of the edition on show in its garden's region" {
+  for date in [on(:may, 11), on(:june, 18)] { expect may_save("valley", [spoiled, sowing(date)]) }
+  for date in [on(:may, 10), on(:june, 19)] {
+    expect not may_save("valley", [spoiled, sowing(date)])
+    expect not may_save("valley", [Sowing { ..spoiled, date }])
+  }
+
+  listed = sowing(on(:june, 15))
+  expect not may_save("valley", [spoiled, Sowing { ..listed, variety_id: "radish" }])
+  expect not may_save("moor", [spoiled, listed]) and not may_save(none, [spoiled, listed])
+
+  var withdrawn = planted_state()
+  withdraw_valley(edit withdrawn)
+  expect not withdrawn.allows(:admin, db => put_anns(edit db, "valley", [spoiled, listed]))
+}
+
+test "a release or a move never removes a sowing, though its gardener may" {
+  expect may_save("valley", [])
+  expect may_save("moor", [spoiled]) and not may_save("moor", [])
+  expect not planted_state().allows(:admin, db => db.gardens.remove("ann"))
+
+  is_tidied = each(false, true)
+  is_released = planted_state().allows(:editor, db => {
+    db.editions.put("valley", edition(3, catalog_with(melon(warmth: 5))))
+    if is_tidied { put_anns(edit db, "valley", []) }
+  })
+
+  expect is_released == not is_tidied
+}
+
+test "a garden is saved under its owner's id" {
+  expect not is_allowed(:admin, db => db.gardens.put("ann", Private("bo", Garden {})))
 }
