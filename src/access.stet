@@ -40,7 +40,12 @@ pub fn State.all_on_show(self) -> List<(Text, Edition)> {
 // ## Gardens
 // Each is private to its gardener, even from admins.
 
+// For claims. No code can call it.
+pub spec fn State.saved_garden(self, owner: Str) -> Garden { opened(owner, @gardens.row(owner)) }
+
 pub fn State.garden_of(self, user: User) -> Garden {
+  claim result == @saved_garden(user.id)
+
   stored = @gardens.get(user.id) else return Garden {}
   own(user, stored) else panic("a garden is saved under its owner's id")
 }
@@ -55,6 +60,8 @@ pub fn own(user: User, stored: Private<Garden>) -> Garden? {
 // The garden of whoever is making this change. A proof can't tell that a mutation's `User` is the
 // one that the rules see, so a mutation uses this.
 pub fn State.garden_to_change(self, tx: saved_state.Tx) -> Garden {
+  claim result == @saved_garden(tx.user_id)
+
   stored = @gardens.get(tx.user_id) else return Garden {}
   stored.read(private_rows.read_as(tx.user_id)) else panic("a garden is saved under its owner's id")
 }

@@ -15,6 +15,7 @@ pub data Sowing { key id: Text, variety_id: Text, title: Text, date: MonthDay }
 pub data MyGarden { region_id: Text?, catalog: Catalog?, sowings: List<Sowing> }
 
 export query mine(user: User, db: State) -> MyGarden {
+  claim if succeeds { result.region_id == db.saved_garden(user.id).region_id }
   claim if succeeds and result.region_id is some(id) { result.catalog == db.on_show(id)?.catalog }
 
   garden = db.garden_of(user)
@@ -35,6 +36,12 @@ export query my_region(user: User?, db: State) -> Text? by anyone {
 
 // The sowings stay, and are judged by the new region's catalog.
 export mutation choose_region(_: User, edit db: State, edit tx: Tx, region_id: Text) {
+  spec was = (old db).saved_garden(old tx.user_id)
+  claim succeeds == ((old db).on_show(region_id) is not none)
+  claim if succeeds {
+    db.saved_garden(tx.user_id) == state.Garden { ..was, region_id }
+  }
+
   if db.on_show(region_id) is none { fail catalogs.no_catalog() }
   db.put_garden(tx, state.Garden { ..db.garden_to_change(tx), region_id })
 }
@@ -48,6 +55,23 @@ export mutation plan(
   variety_id: Text,
   date: MonthDay,
 ) {
+  spec was = (old db).saved_garden(old tx.user_id)
+  claim succeeds
+    == ((was.region_id is none or was.region_id == region_id)
+      and (old db).on_show(region_id) is some(shown)
+      and is_safe_by(shown.catalog, variety_id, date)
+      and was.sowings.size < 300
+      and every it in was.sowings { it.variety_id != variety_id or it.date != date })
+
+  // It adds just the sowing that was asked for, and keeps the others.
+  claim if succeeds {
+    now = db.saved_garden(tx.user_id)
+    now.region_id == region_id
+      and now.sowings.last() is some(added)
+      and (added.variety_id == variety_id and added.date == date)
+      and now.sowings == was.sowings + [added]
+  }
+
   var garden = db.garden_to_change(tx)
   if (garden.region_id else region_id) != region_id {
     fail calls.invalid("Your garden is in another region. Make this your region first.")
@@ -74,15 +98,15 @@ export mutation plan(
   db.put_garden(tx, garden)
 }
 
+spec fn is_safe_by(catalog: Catalog, variety_id: Str, date: MonthDay) -> Bool {
+  climate = catalog.region.climate
+  catalog.listing(variety_id) is some(found)
+    and ripening.is_safe_to_sow(climate, found.variety.need, climate.day_of(date))
+}
+
 // The gardener's screen may show an older edition, so the day is checked against the one on show.
 fn listing_to_sow(catalog: Catalog, variety_id: Str, date: MonthDay) -> Listing {
-  claim succeeds
-    == (catalog.listing(variety_id) is some(found)
-      and ripening.is_safe_to_sow(
-        catalog.region.climate,
-        found.variety.need,
-        catalog.region.climate.day_of(date),
-      ))
+  claim succeeds == is_safe_by(catalog, variety_id, date)
 
   listing = catalog.listing(variety_id)
     else fail calls.invalid("That variety isn't in this region's catalog.")
@@ -95,6 +119,14 @@ fn listing_to_sow(catalog: Catalog, variety_id: Str, date: MonthDay) -> Listing 
 }
 
 export mutation remove(_: User, edit db: State, edit tx: Tx, id: Text) {
+  spec was = (old db).saved_garden(old tx.user_id)
+  claim succeeds == any it in was.sowings { it.id == id }
+  claim if succeeds {
+    now = db.saved_garden(tx.user_id)
+    now.region_id == was.region_id
+      and any i, it in was.sowings { it.id == id and now.sowings == was.sowings.without(i) }
+  }
+
   var garden = db.garden_to_change(tx)
   at = garden.sowings.find_where(it => it.id == id)
     else fail calls.not_found("That sowing isn't in your garden.")
