@@ -1,4 +1,5 @@
 import json
+import ./calendar { MonthDay }
 import ./figures { melon, moor, radish, valley }
 
 const candidates = [
@@ -18,4 +19,20 @@ test "a catalog whose sowing runs a day late can't even be read" {
 
   // Day 168 is June 18, the melon's last.
   expect json.decode<Catalog>(text.replace(`"last":168`, `"last":169`)) fails _
+}
+
+// A release compares digests of the JSON, so a figure that it left out could change unseen.
+test "a catalog's JSON has every figure" (
+  name: variety.Name,
+  description: variety.Description,
+  spring_frost: MonthDay,
+  fall_frost: MonthDay,
+  averages: [region.MonthlyAverage; 12],
+  varieties: List<Candidate>,
+) {
+  climate = region.Climate { spring_frost, fall_frost, temperatures: averages.map(it => it) }
+  for place in [valley(), Region { name, description, climate }] {
+    made = compile(place, varieties)
+    expect json.decode<Catalog>(json.encode(made)) == made
+  }
 }

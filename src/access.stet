@@ -40,9 +40,6 @@ pub fn State.all_on_show(self) -> List<(Text, Edition)> {
 // ## Gardens
 // Each is private to its gardener, even from admins.
 
-// For claims. No code can call it.
-pub spec fn State.saved_garden(self, owner: Str) -> Garden { opened(owner, @gardens.row(owner)) }
-
 pub fn State.garden_of(self, user: User) -> Garden {
   claim result == @saved_garden(user.id)
 

@@ -13,6 +13,7 @@ import server/http
 import server/private_rows
 import server/saved_state
 import ./people
+import ./releases
 import ./routes
 import ./secrecy
 import ./state { database }
@@ -23,6 +24,10 @@ claim never uses private_rows.read_as except [
   state.State.garden_to_change,
   state.State.rules,
 ]
+
+// Only these two check what the editor saw, so no other route may release or withdraw.
+claim never uses state.State.release except [releases.release]
+claim never uses state.State.withdraw except [releases.withdraw]
 
 fn main() {
   system.private_file_modes()  // so that this machine's other users can't read what it saves

@@ -24,6 +24,8 @@ export query one(staff: Staff, db: State, id: Text) -> RegionRow {
 }
 
 export mutation add(_: Staff, edit db: State, edit tx: Tx, region: Region) -> Text {
+  claim if succeeds { db.saved_region(result) == region }
+
   id = tx.new_id()
   db.put_region(tx, id, region)
   id
@@ -36,6 +38,13 @@ export mutation revise(
   id: Text,
   change: Edit<Region>,
 ) -> Region {
+  // It only replaces the figures that the grower's form began with.
+  claim if succeeds {
+    (old db).saved_region(id) is some(was)
+      and change.over(was) == result
+      and db.saved_region(id) == result
+  }
+
   state.permit(staff.role, :revise)
   region = change.over(db.region(staff, id).region)
   db.put_region(tx, id, region)
@@ -43,6 +52,10 @@ export mutation revise(
 }
 
 export mutation remove(staff: Staff, edit db: State, edit tx: Tx, id: Text, seen: Seen<Region>) {
+  claim if succeeds {
+    (old db).saved_region(id) == seen.value and db.saved_region(id) is none
+  }
+
   state.permit(staff.role, :revise)
   seen.check_unchanged(db.region(staff, id).region)
   db.remove_region(tx, id)

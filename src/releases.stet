@@ -9,6 +9,7 @@ import ../share/catalog { Catalog }
 import ../share/variety { Description }
 import ./account
 import ./account { Byline }
+import ./roles
 import ./state { Edition, State }
 
 pub type Status = unreleased | changed | current | withdrawn
@@ -55,6 +56,12 @@ export query overview(staff: Staff, db: State) -> List<Summary> {
 // All that an editor's decision to release rests on. The digest stands for the whole catalog.
 pub data Proposal { region_id: Text, number: Int, status: Status, digest: Text }
 
+// Two catalogs could only share a digest by a collision in SHA-256, or if their JSON left out a
+// figure. share/catalog.tests tests that it doesn't.
+spec fn Proposal.is_for(self, catalog: Catalog) -> Bool {
+  @digest == codec.hex(sha256.sha256(json.encode(catalog)))
+}
+
 fn Proposal.new(region_id: Str, latest: Edition?, next: Catalog) -> Proposal {
   Proposal {
     region_id,
@@ -68,6 +75,10 @@ pub data LastRelease { number: Int, released: Byline, catalog: Catalog }
 pub data Review { proposal: Proposal, next: Catalog, last: LastRelease? }
 
 export query review(staff: Staff, db: State, region_id: Text) -> Review {
+  claim if succeeds {
+    result.proposal.region_id == region_id and result.proposal.is_for(result.next)
+  }
+
   (latest, next) = (db.latest_edition(staff, region_id), db.next_catalog(staff, region_id))
   last = latest.map(edition => LastRelease {
     number: edition.number,
@@ -85,6 +96,24 @@ export mutation release(
   seen: Seen<Proposal>,
   note: Description,
 ) {
+  // What goes on show is what the editor saw, and nobody has released or withdrawn it since.
+  claim if succeeds {
+    db.on_show(seen.value.region_id) is some(edition)
+      and seen.value.is_for(edition.catalog)
+      and edition.number == seen.value.number
+      and edition.note == note
+  }
+
+  claim if succeeds {
+    latest = (old db).saved_edition(seen.value.region_id)
+    seen.value.number == (latest?.number else 0) + 1
+      and (seen.value.status is :withdrawn) == (latest?.is_withdrawn == true)
+  }
+
+  claim every other: Text {
+    other == seen.value.region_id or db.saved_edition(other) == (old db).saved_edition(other)
+  }
+
   state.permit(staff.role, :release)
   id = seen.value.region_id
   seen.check_unchanged(
@@ -92,6 +121,23 @@ export mutation release(
     "This catalog has changed since you saw it. Look it over, and release it again.",
   )
   db.release(tx, id, note)
+}
+
+// A proof, which nothing calls. If nothing has changed since the review, an editor's release isn't
+// refused, and puts that very catalog on show.
+pub fn fresh_review_is_released(
+  staff: Staff,
+  edit db: State,
+  edit tx: Tx,
+  region_id: Text,
+  note: Description,
+) -> Bool fails nothing {
+  claim result
+
+  if roles.with_rank(staff.role) is not :editor | :admin or tx.role != staff.role { return true }
+  seen = review(staff, db, region_id) catch _ { return true }
+  release(staff, edit db, edit tx, Seen.of(seen.proposal), note) catch _ { return false }
+  db.on_show(region_id)?.catalog == seen.next
 }
 
 // `seen_number` keeps a late call from withdrawing a newer edition.
@@ -102,6 +148,14 @@ export mutation withdraw(
   region_id: Text,
   seen_number: Seen<Int>,
 ) {
+  claim if succeeds {
+    (old db).on_show(region_id)?.number == seen_number.value and db.on_show(region_id) is none
+  }
+
+  claim every other: Text {
+    other == region_id or db.saved_edition(other) == (old db).saved_edition(other)
+  }
+
   state.permit(staff.role, :release)
   seen_number.check_unchanged(
     db.latest_edition(staff, region_id)?.number else 0,

@@ -224,6 +224,14 @@ fn State.candidates(self) -> List<Candidate> {
   by_id.map((id, saved) => Candidate { id, variety: saved.variety })
 }
 
+// ## For claims
+// Other modules' claims read the private tables through these. No code can call them.
+
+pub spec fn State.saved_region(self, id: Str) -> Region? { @regions.row(id)?.region }
+pub spec fn State.saved_variety(self, id: Str) -> Variety? { @varieties.row(id)?.variety }
+pub spec fn State.saved_edition(self, region_id: Str) -> Edition? { @editions.row(region_id) }
+pub spec fn State.saved_garden(self, owner: Str) -> Garden { opened(owner, @gardens.row(owner)) }
+
 // For the proof in secrecy.stet, which can't reach these tables itself.
 pub fn State.with_figures_of(self, other: State) -> State {
   var revised = copy self

@@ -24,6 +24,8 @@ export query one(staff: Staff, db: State, id: Text) -> VarietyRow {
 }
 
 export mutation add(_: Staff, edit db: State, edit tx: Tx, variety: Variety) -> Text {
+  claim if succeeds { db.saved_variety(result) == variety }
+
   id = tx.new_id()
   db.put_variety(tx, id, variety)
   id
@@ -36,6 +38,13 @@ export mutation revise(
   id: Text,
   change: Edit<Variety>,
 ) -> Variety {
+  // It only replaces the figures that the grower's form began with.
+  claim if succeeds {
+    (old db).saved_variety(id) is some(was)
+      and change.over(was) == result
+      and db.saved_variety(id) == result
+  }
+
   state.permit(staff.role, :revise)
   variety = change.over(db.variety(staff, id).variety)
   db.put_variety(tx, id, variety)
@@ -43,6 +52,10 @@ export mutation revise(
 }
 
 export mutation remove(staff: Staff, edit db: State, edit tx: Tx, id: Text, seen: Seen<Variety>) {
+  claim if succeeds {
+    (old db).saved_variety(id) == seen.value and db.saved_variety(id) is none
+  }
+
   state.permit(staff.role, :revise)
   seen.check_unchanged(db.variety(staff, id).variety)
   db.remove_variety(tx, id)
