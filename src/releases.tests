@@ -1,9 +1,10 @@
+import json
 import tasks
 import test_tabs { css }
 import server/scenarios { anonymous, becomes_true, kill, start, wait }
 import server/two_worlds
 import ../share/calendar
-import ../share/figures { melon, moor, on, radish, valley }
+import ../share/figures { melon, moor, on, radish, southland, valley }
 import ./account { joined, signed_in }
 import ./catalogs
 import ./fixtures { company, proposal, release, withdraw }
@@ -53,6 +54,32 @@ test "nothing that a gardener or a visitor is sent depends on unreleased figures
       firm.gus.post_call(Server.regions.remove(firm.moor, Seen.of(moor())))
     })
 
+    ann.send(Server.gardens.plan(firm.valley, firm.melon, on(:june, 1)))
+  })
+}
+
+test "nor does it depend on a region or a variety that has been added since the release" {
+  set_time_limit(5m)
+  adds_region = each(true, false)
+  two_worlds.run(play, worlds => {
+    (firm, ann) = (company(), joined("ann"))
+    release(firm.edda, firm.valley)
+    added = worlds.secretly(owner: firm.gus, outsiders: [ann, anonymous()], () => {
+      if adds_region { return firm.gus.post_call(Server.regions.add(southland())) }
+      firm.gus.post_call(Server.varieties.add(variety.Variety {
+        ..melon(warmth: 5),
+        name: "Quick",
+      }))
+    })
+
+    // She has somehow got hold of its id.
+    id = json.decode<Text>(added.body)
+    expect ann.send(Server.catalogs.one(id)) fails e and e.kind is :not_found
+    expect ann.send(Server.gardens.choose_region(id)) fails e and e.kind is :not_found
+    expect ann.send(Server.gardens.plan(id, firm.melon, on(:december, 1))) fails e
+      and e.kind is :not_found
+    expect ann.send(Server.gardens.plan(firm.valley, id, on(:june, 1))) fails e
+      and e.kind is :invalid
     ann.send(Server.gardens.plan(firm.valley, firm.melon, on(:june, 1)))
   })
 }

@@ -230,12 +230,32 @@ fn State.candidates(self) -> List<Candidate> {
 pub spec fn State.saved_region(self, id: Str) -> Region? { @regions.row(id)?.region }
 pub spec fn State.saved_variety(self, id: Str) -> Variety? { @varieties.row(id)?.variety }
 pub spec fn State.saved_edition(self, region_id: Str) -> Edition? { @editions.row(region_id) }
+
+pub spec fn State.has_same_garden_as(self, other: State, owner: Str) -> Bool {
+  identical(@gardens.row(owner), other.gardens.row(owner))
+}
+
 pub spec fn State.saved_garden(self, owner: Str) -> Garden { opened(owner, @gardens.row(owner)) }
 
-// For the proof in secrecy.stet, which can't reach these tables itself.
+// These two are for the proofs in secrecy.stet, which would say nothing if they swapped nothing.
 pub fn State.with_figures_of(self, other: State) -> State {
+  // This names every table, so a new one won't compile until it's put on one side or the other.
+  claim {
+    State { names, regions, varieties, editions, gardens } = result
+    identical((regions, varieties), (other.regions, other.varieties))
+      and identical((names, editions, gardens), (@names, @editions, @gardens))
+  }
+
   var revised = copy self
   revised.regions = copy other.regions
   revised.varieties = copy other.varieties
   revised
+}
+
+pub fn State.with_gardens_of(self, other: State) -> State {
+  claim identical(result, State { ..self, gardens: other.gardens })
+
+  var replanted = copy self
+  replanted.gardens = copy other.gardens
+  replanted
 }
