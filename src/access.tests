@@ -2,8 +2,9 @@ import calls { Edit, Seen }
 import server/access_test { Customer }
 import server/scenarios { anonymous, TestClient }
 import server/two_worlds
-import ../share/figures { melon, on, valley }
-import ../share/region { Region }
+import ../share/calendar { Month }
+import ../share/figures { melon, moor, on, valley }
+import ../share/region { Climate, Region }
 import ../share/variety { Variety }
 import ./account { joined, signed_in }
 import ./fixtures { release, withdraw }
@@ -12,6 +13,8 @@ import ./people { invited }
 import ./regions
 import ./varieties
 import ./gardens
+import ./releases
+import ./sample
 
 // This fails if a user can see or change what's another's, or use what's only for staff. It finds
 // each export by itself. What the app is meant to share is listed here.
@@ -41,6 +44,22 @@ test "only admins can tell what a member's email address is" with scenarios {
       () => admin.post_call(Server.people.invite("Ann", "ann@example.com", :gardener)),
       () => admin.post_call(Server.people.invite("Ann", "amy@example.com", :gardener)),
     )
+
+    // The test can't make up arguments for these.
+    admin.send(Server.sample.load())
+    id = admin.send(Server.regions.add(valley()))
+    planning = Server.gardens.plan(id, admin.send(Server.varieties.add(melon())), on(:june, 1))
+    release(admin, id)
+    bo.send(planning)
+    expect anonymous().post_call(planning).status() == 401
+    for (outsider, status) in [(copy bo, 403), (anonymous(), 401)] {
+      expect outsider.post_call(Server.sample.load()).status() == status
+      expect outsider.post_call(Server.regions.add(moor())).status() == status
+      expect outsider.post_call(Server.regions.revise(id, Edit.of(valley(), moor()))).status()
+        == status
+      expect outsider.post_call(Server.regions.remove(id, Seen.of(valley()))).status() == status
+      expect outsider.post_call(Server.releases.withdraw(id, Seen.of(1))).status() == status
+    }
   })
 }
 
@@ -71,8 +90,13 @@ fn set_up_users(name: Str) -> Customer {
   // A released variety is public, so its name mustn't be one that the test takes for a user's
   // secret.
   number = grower.send(Server.varieties.list()).size
-  variety_id = grower.send(Server.varieties.add(Variety { ..melon(), name: "Melon {number}" }))
-  user.send(Server.gardens.plan(released_region(grower, editor, name), variety_id, on(:june, 1)))
+  variety_id =
+    grower.send(Server.varieties.add(Variety { ..melon(warmth: 10), name: "Melon {number}" }))
+  region_id = released_region(grower, editor, name)
+  for month in Month.all {
+    user.send(Server.gardens.plan(region_id, variety_id, on(month, 15)))
+  }
+
   Customer {
     people: [user],
     staff: [copy admin, copy grower, copy editor],
@@ -88,13 +112,29 @@ fn set_up_users(name: Str) -> Customer {
 
 // The test can't make up a valid climate, so this shows it the calls that need one.
 fn released_region(grower: TestClient, editor: TestClient, name: Str) -> Text {
-  region = Region { ..valley(), name: "Valley of {name}" }
-  spare = Region { ..region, name: "Spare of {name}" }
+  for month in Month.all {
+    spare = year_round("Spare of {name}", month)
+    spare_id = grower.send(Server.regions.add(spare))
+    _ = grower.send(Server.regions.revise(spare_id, Edit.of(spare, spare)))
+    grower.send(Server.regions.remove(spare_id, Seen.of(spare)))
+  }
+
+  region = year_round("Valley of {name}", :january)
   id = grower.send(Server.regions.add(region))
   _ = grower.send(Server.regions.revise(id, Edit.of(region, region)))
-  grower.send(Server.regions.remove(grower.send(Server.regions.add(spare)), Seen.of(spare)))
   release(editor, id)
   withdraw(editor, id)
   release(editor, id)
   id
+}
+
+// It's warm all year, apart from two days of frost.
+fn year_round(name: Str, frost_month: Month) -> Region {
+  climate = Climate {
+    spring_frost: on(frost_month, 2),
+    fall_frost: on(frost_month, 1),
+    temperatures: Month.all.map(_ => 20.0),
+  }
+
+  Region { ..valley(), name, climate }
 }

@@ -7,6 +7,7 @@ import ./account { joined, sign_in_by_form, signed_in }
 import ./catalogs { drawn }
 import ./fixtures { Company, company, release, withdraw }
 import ./main { play }
+import ./sample
 import ./varieties
 import ../share/variety
 
@@ -93,6 +94,9 @@ test "a full garden takes no more until a sowing is removed" {
 test "nobody else, not even an admin, can tell what's in a garden" {
   set_time_limit(5m)
   two_worlds.run(play, worlds => {
+    // This shows the test a call that only works on an empty server.
+    signed_in("admin").send(Server.sample.load())
+
     (firm, ann, bo) = (with_catalogs(), joined("ann"), joined("bo"))
     _ = worlds.secretly(owner: ann, outsiders: [bo, signed_in("admin")], () => {
       ann.post_call(Server.gardens.plan(firm.valley, firm.melon, on(:june, 1)))
