@@ -1,0 +1,240 @@
+// The server against a plain model of one region, one variety and one garden. Each step may come
+// from a screen that's out of date, and several may come at once.
+import calls { Edit, Seen }
+import concurrency_check
+import sim
+import tasks
+import server/scenarios { anonymous, kill, start, TestClient }
+import ../share/calendar
+import ../share/figures { melon, on, valley }
+import ../share/region { Region }
+import ./account { signed_in }
+import ./catalogs
+import ./fixtures { proposal }
+import ./gardens
+import ./main { play }
+import ./regions
+import ./releases { Proposal }
+import ./varieties
+
+with scenarios
+
+table Frost | september_day: Int {
+  late      | 20
+  early     | 10
+}
+
+table Melon | warmth: Int {
+  quick     | 900
+  middling  | 910
+  slow      | 1_182
+}
+
+// May 11, June 13 and June 18.
+table Sown | day: Int {
+  first    | 130
+  later    | 163
+  last     | 168
+}
+
+// These were worked out by hand, from figures.tests.
+table last_sowing_day(frost: Frost, kind: Melon) -> Int? {
+  :late  | :quick    => 168
+  :late  | :middling => 167
+  :late  | :slow     => 130
+  :early | :quick    => 163
+  :early | :middling => 162
+  :early | :slow     => none
+}
+
+// The editor releases or withdraws whatever they last reviewed.
+type Step =
+  | release
+  | withdraw
+  | revise_frost(Frost, Frost)
+  | revise_melon(Melon, Melon)
+  | plan(Sown)
+  | read_catalog
+  | read_garden
+  | read_frost
+  | read_melon
+
+const reads = [Step.read_catalog, :read_garden, :read_frost, :read_melon]
+
+// ## The model
+
+data Desk { frost: Frost = :late, kind: Melon = :quick, edition: Int = 0, is_on_show: Bool = false }
+
+data Model {
+  desk: Desk = Desk {},
+  reviewed: Desk = Desk {},
+  last_listed: Int? = none,
+  sowings: List<Int> = [],
+}
+
+fn Model.reply(edit self, step: Step) -> Text {
+  match step {
+    :release => {
+      if @reviewed != @desk { return "changed" }
+      @desk = Desk { ..@desk, edition: @desk.edition + 1, is_on_show: true }
+      @last_listed = last_sowing_day(@desk.frost, @desk.kind)
+    }
+    :withdraw => {
+      if @reviewed.edition != @desk.edition { return "changed" }
+      if not @desk.is_on_show { return "invalid" }
+      @desk.is_on_show = false
+    }
+    :revise_frost(was, now) => if was == @desk.frost { @desk.frost = now } else { return "changed" }
+    :revise_melon(was, now) => if was == @desk.kind { @desk.kind = now } else { return "changed" }
+    :plan(sown) => {
+      if not @desk.is_on_show { return "not_found" }
+      last = @last_listed else return "invalid"
+      if sown.day > last or @sowings.has(sown.day) { return "invalid" }
+      @sowings.push(sown.day)
+    }
+    :read_catalog => return if @desk.is_on_show {
+      cover(@desk.edition, @last_listed)
+    } else {
+      "not_found"
+    }
+    :read_garden => return days(@sowings)
+    :read_frost => return "{@desk.frost.september_day}"
+    :read_melon => return "{@desk.kind.warmth}"
+  }
+
+  "done"
+}
+
+fn cover(edition: Int, last_day: Int?) -> Text {
+  "edition {edition}, sow until {last_day.map(calendar.label) else "never"}"
+}
+
+fn days(sown: [Int]) -> Text { sown.map(calendar.label).join(", ") }
+
+// ## The server
+// The admin plays every part, since each invitation would make a run longer, and so the runs fewer.
+
+data Office { admin: TestClient, region_id: Text, variety_id: Text, reviewed: Seen<Proposal> }
+
+fn open_office() -> Office {
+  admin = signed_in("admin")
+  region_id = admin.send(Server.regions.add(valley()))
+  variety_id = admin.send(Server.varieties.add(melon()))
+  Office { reviewed: proposal(admin, region_id), admin, region_id, variety_id }
+}
+
+fn Frost.region(self) -> Region { valley(fall_frost: on(:september, @september_day)) }
+
+fn Office.send(self, step: Step) -> Text {
+  match step {
+    :release => @admin.send(Server.releases.release(@reviewed, ""))
+    :withdraw =>
+      @admin.send(Server.releases.withdraw(@region_id, Seen.of(@reviewed.value.number - 1)))
+    :revise_frost(was, now) => {
+      _ = @admin.send(Server.regions.revise(@region_id, Edit.of(was.region(), now.region())))
+    }
+    :revise_melon(was, now) => {
+      change = Edit.of(melon(warmth: was.warmth), melon(warmth: now.warmth))
+      _ = @admin.send(Server.varieties.revise(@variety_id, change))
+    }
+    :plan(sown) =>
+      @admin.send(Server.gardens.plan(@region_id, @variety_id, calendar.date_on(sown.day)))
+    :read_frost => {
+      saved = @admin.send(Server.regions.one(@region_id)).region
+      return "{saved.climate.fall_frost.day}"
+    }
+    :read_melon => return "{@admin.send(Server.varieties.one(@variety_id)).variety.need.warmth}"
+    :read_catalog => {
+      shown = anonymous().send(Server.catalogs.one(@region_id))
+      return cover(shown.number, shown.catalog.listings.first()?.windows.sowing.last)
+    }
+    :read_garden =>
+      return days(@admin.send(Server.gardens.mine()).sowings.map(it => it.date.number()))
+  }
+
+  "done"
+}
+
+fn Office.reply(self, step: Step) -> Text {
+  @send(step) catch e {
+    if e.code == "changed_elsewhere" { "changed" } else { e.kind.name }
+  }
+}
+
+// ## The tests
+
+type Event = step(Step) | review | review_and_release | restart
+type Events = List<Event> where it.size <= 30
+
+test "the server agrees with the model, through stale screens and restarts" (events: Events) {
+  set_time_limit(5m)
+  play(() => {
+    var office = open_office(), model = Model {}
+    for event in events {
+      match event {
+        :step(step) => expect office.reply(step) == model.reply(step)
+        :review | :review_and_release => {
+          (office.reviewed, model.reviewed) = (proposal(office.admin, office.region_id), model.desk)
+          if event is :review_and_release { expect office.reply(:release) == model.reply(:release) }
+        }
+        :restart => {
+          kill()
+          start([])
+        }
+      }
+
+      for step in reads { expect office.reply(step) == model.reply(step) }
+    }
+  })
+}
+
+// Sends the steps at once, to a server with one edition on show and a revision waiting. Some order
+// of them has to explain every reply, and what's saved afterward.
+fn race(steps: [Step]) {
+  var office = open_office(), model = Model {}
+  for step in [Step.release, :revise_melon(:quick, :middling)] {
+    expect office.reply(step) == model.reply(step)
+  }
+
+  (office.reviewed, model.reviewed) = (proposal(office.admin, office.region_id), model.desk)
+  pace = concurrency_check.Timing { gaps: [0ms, 0ms, 1ms, 2ms, 5ms] }
+  var made = simulate(only: [], () => tasks.map_index(steps.size, i => {
+    List.filled(1, concurrency_check.call(steps[i], pace, step => office.reply(step)))
+  }))
+
+  made.push(reads.map(it => concurrency_check.call(it, pace, step => office.reply(step))))
+  unexplained = concurrency_check.find_violation(
+    model,
+    concurrency_check.merge(made),
+    (state, call) => { state.reply(call.request) == call.result },
+  )
+
+  expect unexplained is none
+}
+
+test "any steps that are sent at once act as if they'd come one at a time" (steps: [Step; 4]) {
+  set_time_limit(5m)
+  play(() => race(steps))
+}
+
+// Each seed gives these races another order.
+
+test "two releases race a revision" (_seed: sim.Seed) {
+  set_time_limit(5m)
+  play(() => race([:release, :release, :revise_melon(:middling, :slow), :read_catalog]))
+}
+
+test "sowings race each other, and a release that closes one's window" (_seed: sim.Seed) {
+  set_time_limit(5m)
+  play(() => race([:plan(:first), :plan(:first), :plan(:later), :plan(:last), :release]))
+}
+
+test "a withdrawal races a release and a sowing" (_seed: sim.Seed) {
+  set_time_limit(5m)
+  play(() => race([:withdraw, :release, :plan(:last), :read_catalog]))
+}
+
+test "two growers race to revise one variety" (_seed: sim.Seed) {
+  set_time_limit(5m)
+  play(() => race([:revise_melon(:middling, :quick), :revise_melon(:middling, :slow), :read_melon]))
+}
