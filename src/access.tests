@@ -11,6 +11,7 @@ import ./fixtures { release, withdraw }
 import ./main { play }
 import ./people { invited }
 import ./regions
+import ./roles { Role }
 import ./varieties
 import ./gardens
 import ./releases
@@ -37,7 +38,7 @@ test "each route keeps users apart" with scenarios {
 test "only admins can tell what a member's email address is" with scenarios {
   set_time_limit(5m)
   two_worlds.run(play, worlds => {
-    (admin, (bo, _)) = (signed_in("admin"), invited("bo"))
+    (admin, (bo, bo_id)) = (signed_in("admin"), invited("bo"))
     _ = worlds.secretly_either(
       owner: admin,
       outsiders: [bo, anonymous()],
@@ -52,7 +53,10 @@ test "only admins can tell what a member's email address is" with scenarios {
     release(admin, id)
     bo.send(planning)
     expect anonymous().post_call(planning).status() == 401
+    keeping_role = Server.people.set_role(bo_id, Seen.of(Role.gardener), :gardener)
+    admin.send(keeping_role)
     for (outsider, status) in [(copy bo, 403), (anonymous(), 401)] {
+      expect outsider.post_call(keeping_role).status() == status
       expect outsider.post_call(Server.sample.load()).status() == status
       expect outsider.post_call(Server.regions.add(moor())).status() == status
       expect outsider.post_call(Server.regions.revise(id, Edit.of(valley(), moor()))).status()

@@ -7,6 +7,8 @@ import ./account { joined, sign_in_by_form, signed_in }
 import ./catalogs { drawn }
 import ./fixtures { Company, company, release, withdraw }
 import ./main { play }
+import ./people { invited }
+import ./roles { Role }
 import ./sample
 import ./varieties
 import ../share/variety
@@ -94,11 +96,13 @@ test "a full garden takes no more until a sowing is removed" {
 test "nobody else, not even an admin, can tell what's in a garden" {
   set_time_limit(5m)
   two_worlds.run(play, worlds => {
-    // This shows the test a call that only works on an empty server.
-    signed_in("admin").send(Server.sample.load())
+    // The test can't find these calls by itself.
+    (admin, (_, cy_id)) = (signed_in("admin"), invited("cy"))
+    admin.send(Server.sample.load())
+    admin.send(Server.people.set_role(cy_id, calls.Seen.of(Role.gardener), :gardener))
 
     (firm, ann, bo) = (with_catalogs(), joined("ann"), joined("bo"))
-    _ = worlds.secretly(owner: ann, outsiders: [bo, signed_in("admin")], () => {
+    _ = worlds.secretly(owner: ann, outsiders: [bo, admin], () => {
       ann.post_call(Server.gardens.plan(firm.valley, firm.melon, on(:june, 1)))
     })
   })

@@ -3,6 +3,7 @@
 //
 // Nothing here sets a password or an address, since whoever can do that can sign in as anyone, and
 // read what's private to them. People choose their own passwords, by a link that's mailed to them.
+import calls { Seen }
 import fields
 import server/backend { After, Staff, Tx }
 import server/members
@@ -83,8 +84,18 @@ export mutation withdraw(staff: Staff, edit db: State, edit tx: Tx, id: Text) {
   db.names.remove(id)
 }
 
-export mutation set_role(staff: Staff, edit _db: State, edit tx: Tx, id: Text, role: Role) {
+// `seen` keeps a late call from undoing another admin's decision.
+export mutation set_role(
+  staff: Staff,
+  edit _db: State,
+  edit tx: Tx,
+  id: Text,
+  seen: Seen<Role>,
+  role: Role,
+) {
   state.permit(staff.role, :manage)
+  member = tx.members.get(id) else fail calls.not_found("That person has no account.")
+  seen.check_unchanged(roles.with_rank(member.role), "Their role has changed since you saw it.")
   members.set_role(edit tx, id, role.rank(), members.as_staff(staff), database)
 }
 

@@ -1,5 +1,5 @@
-import test_tabs { open_tab }
-import server/scenarios { TestClient, anonymous, checkpoint }
+import test_tabs { css, open_tab }
+import server/scenarios { TestClient, anonymous, becomes_true, checkpoint, wait }
 import ./account { mailed_code, signed_in }
 import ./main { play }
 import ./people
@@ -49,7 +49,8 @@ test "a grower or an editor can't list, invite, promote or disable anyone" with 
     inviting = Server.people.invite("cy", "cy@example.com", :gardener)
     expect ann.send(inviting) fails e and e.kind is :forbidden
     for person in signed_in("admin").send(Server.people.list()) {
-      expect ann.send(Server.people.set_role(person.id, :grower)) fails e and e.kind is :forbidden
+      expect ann.send(Server.people.set_role(person.id, Seen.of(person.role), :grower)) fails e
+        and e.kind is :forbidden
       expect ann.send(Server.people.set_disabled(person.id, true)) fails e and e.kind is :forbidden
     }
   })
@@ -61,5 +62,27 @@ test "an admin can disable another, even the first, but not themselves" with sce
     ann.send(Server.people.set_disabled(id_of(ann, "admin"), true))
     expect first.send(Server.people.list()) fails e and e.kind is :signed_out
     expect ann.send(Server.people.set_disabled(ann_id, true)) fails e and e.kind is :forbidden
+  })
+}
+
+test "a late change of role doesn't undo another admin's" with scenarios, test_tabs {
+  play(() => {
+    ((ann, ann_id), (bo, _)) = (invited("ann", :grower), invited("bo", :admin))
+    office = signed_in("admin").open_tab("/people")
+    office.click("Change ann@example.com")
+    office.set_network(:late_request(5s))
+    office.click("Make editor")
+    bo.send(Server.people.set_role(ann_id, Seen.of(Role.grower), :gardener))
+    office.set_network(:ok)
+    expect becomes_true(20s, () => office.has_text(css("body"), "has changed since you saw it"))
+    expect ann.send(Server.account.profile()).role is :gardener
+
+    // Having been told, they can decide again, and then change their own mind.
+    for role in [Role.editor, :grower] {
+      wait(10s)
+      office.click("Change ann@example.com")
+      office.click("Make {role.name}")
+      expect ann.send(Server.account.profile()).role == role
+    }
   })
 }

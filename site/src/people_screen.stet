@@ -1,4 +1,5 @@
 // The admins' list of accounts. For anyone else the query is refused, and they get the error page.
+import calls
 import icons { Icon }
 import extra/data_table { DataTable }
 import widgets/dialog
@@ -47,10 +48,12 @@ view PeopleScreen() at "/people" in Shell {
 }
 
 view PersonMenu(person: Person) {
+  live decision = calls.deciding_on(person.role)
+
   <menus.Menu aria-label="Change {person.email}" class="icon ghost small">
     view label() { <Icon name={icons.ellipsis}/> }
     for role in Role.all if role != person.role {
-      <menus.MenuItem on.click={await Server.people.set_role(person.id, role)}>
+      <menus.MenuItem on.click={await Server.people.set_role(person.id, @decision.seen, role)}>
         "Make {role.name}"
       </menus.MenuItem>
     }
