@@ -39,7 +39,11 @@ pub data Person {
 
 pub Person is fields.Fields
 
+pub spec fn is_admin(staff: Staff) -> Bool { staff.role == Role.admin.rank() }
+
 export query list(staff: Staff) -> List<Person> {
+  claim if succeeds { is_admin(staff) }
+
   state.permit(staff.role, :manage)
   database.members().list().items.map(member => Person {
     id: member.id,
@@ -61,6 +65,8 @@ export mutation invite(
   email: Text,
   role: Role,
 ) -> After<Invitation, ()> {
+  claim if succeeds { is_admin(staff) }
+
   state.permit(staff.role, :manage)
   account_mail.check_can_send()
   After(Invitation { name, email, role })
@@ -70,6 +76,8 @@ data Invitation { name: UserName, email: Text, role: Role }
 
 Invitation is backend.Change {
   fn save(self, staff: Staff, edit db: State, edit tx: Tx) {
+    claim if succeeds { is_admin(staff) }
+
     state.permit(staff.role, :manage)
     member = password_reset.invite(edit tx, @email, members.as_staff(staff), database)
     members.set_role(edit tx, member.id, @role.rank(), members.as_staff(staff), database)
@@ -79,6 +87,8 @@ Invitation is backend.Change {
 
 // Removes someone who hasn't accepted, which ends their link and frees their address.
 export mutation withdraw(staff: Staff, edit db: State, edit tx: Tx, id: Text) {
+  claim if succeeds { is_admin(staff) }
+
   state.permit(staff.role, :manage)
   members.withdraw_invitation(edit tx, id, members.as_staff(staff), database)
   db.names.remove(id)
@@ -93,6 +103,8 @@ export mutation set_role(
   seen: Seen<Role>,
   role: Role,
 ) {
+  claim if succeeds { is_admin(staff) }
+
   state.permit(staff.role, :manage)
   member = tx.members.get(id) else fail calls.not_found("That person has no account.")
   seen.check_unchanged(roles.with_rank(member.role), "Their role has changed since you saw it.")
@@ -107,6 +119,8 @@ export mutation set_disabled(
   id: Text,
   is_disabled: Bool,
 ) {
+  claim if succeeds { is_admin(staff) }
+
   state.permit(staff.role, :manage)
   if is_disabled {
     members.disable(edit tx, id, members.as_staff(staff), database)

@@ -18,6 +18,20 @@ pub table with_rank(rank: Int) -> Role {
   else => :gardener
 }
 
+// The rules and the routes both call `with_rank`, so only these would notice a mistake in it.
+claim every role: Role { with_rank(role.rank()) == role }
+
+claim every rank: Int {
+  with_rank(rank) is :gardener or with_rank(rank).rank() == rank
+}
+
+// A new account has rank 0, and only the other roles count as `Staff`.
+claim Role.gardener.rank() == 0
+
+claim every role: Role {
+  (role.rank() >= Role.grower.rank()) == (role is not :gardener)
+}
+
 pub type Duty = revise | release | manage
 
 pub table Role.may(self, duty: Duty) -> Bool {

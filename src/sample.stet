@@ -4,10 +4,14 @@ import server/backend { Staff, Tx }
 import ../share/calendar { Month, MonthDay }
 import ../share/region { Climate, Region }
 import ../share/variety { Need, Variety }
+import ./people
 import ./state { State }
 
 // It releases nothing, and it's never mixed with real figures.
 export mutation load(staff: Staff, edit db: State, edit tx: Tx) {
+  claim if succeeds { people.is_admin(staff) }
+  claim every id: Text { db.saved_edition(id) == (old db).saved_edition(id) }
+
   state.permit(staff.role, :manage)
   if not db.all_regions(staff).is_empty() or not db.all_varieties(staff).is_empty() {
     fail calls.invalid("The sample can only be loaded while there are no regions or varieties.")

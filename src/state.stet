@@ -169,10 +169,14 @@ pub State is saved_state.Stored {
   }
 }
 
-// Only the rules may call this, as main.stet claims. A garden that isn't saved is an empty one.
-fn opened(owner: Str, stored: Private<Garden>?) -> Garden {
-  row = stored else return Garden {}
-  row.read(private_rows.read_as(owner)) else Garden {}
+const no_garden = Garden {}
+
+// Only the rules and claims may call this (see main.stet).
+fn opened(owner: Str, stored: Private<Garden>?) -> read Garden {
+  from stored
+
+  row = stored else return no_garden
+  row.read(private_rows.read_as(owner)) else no_garden
 }
 
 // For the rules. It leaves `on_show` and `Catalog.listing` to the code that it checks.
