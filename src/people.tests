@@ -86,3 +86,15 @@ test "a late change of role doesn't undo another admin's" with scenarios, test_t
     }
   })
 }
+
+test "a second invitation replaces the first, but not once that's been accepted" with scenarios {
+  play(() => {
+    admin = signed_in("admin")
+    admin.send(Server.people.invite("Annie", "ann@example.com", :editor))
+    wait(5m)
+    (ann, _) = invited("ann", :grower)
+    expect admin.post_call(Server.people.invite("Anna", "ann@example.com", :admin)).status() == 409
+    me = ann.send(Server.account.profile())
+    expect me.name == "ann" and me.role is :grower
+  })
+}

@@ -80,6 +80,18 @@ test "an edition is only withdrawn, or replaced by the next one, from today's fi
   expect not is_allowed(:admin, db => db.editions.remove("valley"))
 }
 
+test "a catalog is in order of crop and name, whichever was added first" {
+  var db = sample_state()
+  for (id, crop, name) in [("a", "Radish", "Ace"), ("b", "melon", "Zest"), ("z", "Bean", "Zip")] {
+    db.varieties.put(id, SavedVariety {
+      variety: Variety { ..melon(), crop, name },
+      revised: stamp,
+    })
+  }
+
+  expect (db.compile("valley") else never).listings.map(it => it.id) == ["z", "melon", "b", "a"]
+}
+
 test "a catalog that's on show has a region" {
   expect not is_allowed(:admin, db => db.regions.remove("valley"))
   expect is_allowed(:admin, db => {
