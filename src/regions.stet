@@ -45,6 +45,10 @@ export mutation revise(
       and db.saved_region(id) == result
   }
 
+  claim every other: Text {
+    other == id or db.saved_region(other) == (old db).saved_region(other)
+  }
+
   state.permit(staff.role, :revise)
   region = change.over(db.region(staff, id).region)
   db.put_region(tx, id, region)
@@ -54,6 +58,10 @@ export mutation revise(
 export mutation remove(staff: Staff, edit db: State, edit tx: Tx, id: Text, seen: Seen<Region>) {
   claim if succeeds {
     (old db).saved_region(id) == seen.value and db.saved_region(id) is none
+  }
+
+  claim every other: Text {
+    other == id or db.saved_region(other) == (old db).saved_region(other)
   }
 
   state.permit(staff.role, :revise)

@@ -45,6 +45,10 @@ export mutation revise(
       and db.saved_variety(id) == result
   }
 
+  claim every other: Text {
+    other == id or db.saved_variety(other) == (old db).saved_variety(other)
+  }
+
   state.permit(staff.role, :revise)
   variety = change.over(db.variety(staff, id).variety)
   db.put_variety(tx, id, variety)
@@ -54,6 +58,10 @@ export mutation revise(
 export mutation remove(staff: Staff, edit db: State, edit tx: Tx, id: Text, seen: Seen<Variety>) {
   claim if succeeds {
     (old db).saved_variety(id) == seen.value and db.saved_variety(id) is none
+  }
+
+  claim every other: Text {
+    other == id or db.saved_variety(other) == (old db).saved_variety(other)
   }
 
   state.permit(staff.role, :revise)
