@@ -37,6 +37,8 @@
 - A fall frost that's earlier in the calendar than the spring frost is in the next year, as it is
   south of the equator.
 - Whoever joins by themselves is a gardener.
+- A change of role is refused if that person's role is no longer the one that the admin saw.
+- Until an invitation is accepted, a second one to that address replaces its name and role.
 - No two regions share a name, and nor do two varieties of one crop. Capitals don't count.
 - A region is refused unless some of its warmest month is between its frosts, which catches swapped
   dates.

@@ -23,20 +23,46 @@ Open http://127.0.0.1:8081 and sign in. To try it out, load the sample under Reg
 Start reading at share/ripening.stet, which has the calculation. src/state.stet has the saved data and its rules, and src/access.stet says who may see and do what. The screens are in site/src/.
 
 ## What's proved
-- Every sowing day in a catalog is after the spring frost and gathers enough warmth before the fall frost, and every such day is listed. Its picking dates are the days on which the first and last sowings ripen. Turning dates into days of the season, and finding each day's temperature, are only tested.
-- A variety with no such day is never listed. A release lists every other variety, with the figures that are saved at that moment.
-- Changing the growers' figures makes no difference to the three queries that show figures to gardeners: the list of catalogs, a catalog and a garden. That no other call gives them away is only tested.
-- Only a grower or an admin can change the figures, and only an editor or an admin can release or withdraw. An edition is never changed in any other way, and a region can't be removed while its catalog is on show.
-- Only its gardener can change a garden. The check on a new sowing accepts exactly the safe days of the catalog that it's given. That it's given the one on show is only tested.
+**Dates** (share/ripening.stet and share/region.stet)
+- Every sowing day in a catalog is after the spring frost and gathers enough warmth before the fall frost, and every such day is listed. Its picking dates are the days on which the first and last sowings ripen.
+- The frosts fall on the dates that were entered, and each day has its own month's temperature. That the months have their real lengths is only tested.
 
-The proofs take Stet's store and its accounts on trust.
+**Releases** (src/state.stet and src/releases.stet)
+- A release lists exactly the saved varieties that can ripen, once each, with the figures that are saved at that moment. Their order is only tested.
+- What goes on show has the SHA-256 digest of the catalog that the editor reviewed, and no other region's edition changes. If nothing has changed since the review, an editor's release is accepted. It's only tested that the digest covers every figure, and that the page sends the one that it showed.
+- A withdrawal only hides the edition that the editor saw. An edition is never changed in any other way, and a region can't be removed while its catalog is on show.
+- The catalog that's sent for a region, or with a garden, is that region's latest edition, unless it's been withdrawn. What the list of catalogs says about each is only tested.
+
+**Figures** (src/regions.stet and src/varieties.stet)
+- A call to revise or remove a region or a variety only succeeds if that's still as the grower saw it. It saves what they sent, and leaves the rest of that table alone. That good figures are accepted is only tested.
+
+**Gardens** (src/state.stet and src/gardens.stet)
+- Whichever route saves it, a new sowing is on a listed day of the edition on show in its garden's region. No release or move removes a sowing.
+- A sowing is accepted exactly when it's on such a day, isn't there already, and there's room. Adding or removing one leaves the rest as they were. That a gardener is sent all of their sowings is only tested.
+
+**Secrets** (src/secrecy.stet)
+- The growers' unreleased figures make no difference to any of the six queries that a gardener or a visitor may call, or to choosing a region, planning a sowing or removing one. That includes each refusal.
+- Nor do other people's gardens. No garden makes a difference to the staff's queries about regions, varieties and releases either.
+- These proofs list the calls by hand. They leave out signing in and the other changes to accounts, the list of people, the staff's writes, the stream that tells an open page to refresh, and how long a reply takes.
+
+**Roles** (src/state.stet, src/people.stet and src/sample.stet)
+- Whichever route is called, only a grower or an admin changes the figures, only an editor or an admin releases or withdraws, and only its gardener changes a garden.
+- The calls that list, invite, promote or disable people, or load the sample, only succeed for an admin. Loading the sample releases nothing.
+
+The proofs take Stet's store and its accounts on trust, including that changes take effect one at a time. They say nothing of a call that panics, which saves nothing, or of rows that another build saved.
+
+## What's checked as it runs
+- Only an admin can set someone else's name, and no two regions, or varieties of one crop, share a name. A change that broke either would save nothing.
+- A saved catalog's dates are worked out again from its own figures when it's read from the disk.
+- When a new build starts on older data, each catalog on show has to have a region, and each garden has to be under its owner's id.
 
 ## What's only tested
-- The editor releases just what they saw, and a late or simultaneous save doesn't undo another.
-- Nobody can see someone else's garden. The compiler also checks that only one function can open a saved garden.
-- Each role can do its own work, and is refused the rest. A save is made once, through lost replies and crashes.
-- Everything on the page, including the charts, which tests read back and compare with answers that were worked out by hand.
-- The calculation agrees with a slow model that uses a real calendar, and the built server copes with 40 regions and 600 varieties.
+- Gardeners and visitors are refused the staff's queries, and each role can do its own work. A save is made once, through lost replies and crashes.
+- No route tells an outsider about an unreleased figure, a garden or an email address. Each of those tests plays a scene with and without the secret, and compares the replies.
+- The server agrees with a plain model, through stale screens, restarts and calls that race (src/model.tests). A thorough run plays each of its four named races at least 128 times. Two longer races, with separate people, get only about ten orders.
+- A region whose frosts look swapped is refused, and the sample only loads while there are no figures.
+- Everything on the page, including a garden's warnings and the charts, which tests read back and compare with answers that were worked out by hand.
+- The calculation agrees with a slow model that uses a real calendar, over the whole range of figures that can be entered. The built server copes with 40 regions and 600 varieties.
 
 ## Stet's parts
 The page uses the starter's look, extra/data_table, icons, dialogs, toasts, tabs, menus, tooltips and a combobox. Stet has no chart here, so those are drawn in SVG. Three parts that might have fitted were left:
