@@ -69,6 +69,20 @@ test "a name that's taken, or a season with no days, is refused" with scenarios 
   })
 }
 
+test "frosts that put a winter in the season are refused" with scenarios {
+  play(() => {
+    gus = grower()
+
+    // The moor's frosts are swapped, and its August is as warm as its July.
+    var swapped = moor()
+    swapped.climate.temperatures[Int(Month.august)] = 15.0
+    swapped.climate.spring_frost = on(:august, 25)
+    swapped.climate.fall_frost = on(:june, 10)
+    mistyped = valley(fall_frost: on(:april, 20))
+    expect gus.send(Server.regions.add(each(swapped, mistyped))) fails e and e.kind is :invalid
+  })
+}
+
 test "a screen that's out of date can't revise or remove a region" with scenarios {
   play(() => {
     gus = grower()
