@@ -67,3 +67,27 @@ pub fn Climate.season_has_warmest_month(self) -> Bool {
 
   false
 }
+
+// Whether a month that's wholly between the frosts has an average below `floor`.
+pub fn Climate.season_has_month_below(self, floor: Celsius) -> Bool {
+  claim result == any day in @spring() + 1..@fall() {
+    @temperature_on(day) < floor and not @is_in_month_of_frost(day)
+  }
+
+  for day in @spring() + 1..@fall() {
+    if @temperature_on(day) < floor and not @is_in_month_of_frost(day) { return true }
+  }
+
+  false
+}
+
+fn Climate.is_in_month_of_frost(self, day: Day) -> Bool {
+  claim every date: MonthDay {
+    if has_date(day, date) {
+      result == (date.month == @spring_frost.month or date.month == @fall_frost.month)
+    }
+  }
+
+  month = calendar.month_on(day)
+  month == @spring_frost.month or month == @fall_frost.month
+}

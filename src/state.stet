@@ -127,6 +127,15 @@ pub State is saved_state.Stored {
     kept_growers = tx.keeps_rule("only a grower can change the figures", by_grower)
     proved require kept_growers
 
+    // A month that averages below freezing has frosts, whatever dates were entered.
+    no_winter = regions.all_changes(before.regions, (_, _, next) => {
+      saved = next else return true
+      not saved.region.climate.season_has_month_below(0.0)
+    })
+
+    kept_seasons = tx.keeps_rule("a season never runs through a freezing month", no_winter)
+    proved require kept_seasons
+
     by_editor = editions.all_changes(before.editions, (_, _, _) => role is :editor | :admin)
     kept_editors = tx.keeps_rule("only an editor can change what gardeners see", by_editor)
     proved require kept_editors

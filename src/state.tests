@@ -1,6 +1,9 @@
 // These tests break each rule in `State.rules` on purpose. The mutations never do, so nothing else
 // would notice if a rule were weakened or removed.
+import ../share/calendar { Month }
 import ../share/figures { melon, moor, on, valley }
+import ../share/region { Climate }
+import ../share/variety { Celsius }
 
 const stamp = Stamp { user_id: "gus", at: Moment.epoch() }
 
@@ -98,6 +101,47 @@ test "a catalog that's on show has a region" {
     withdraw_valley(edit db)
     db.regions.remove("valley")
   })
+}
+
+// ## Seasons
+
+test "a season never runs through a freezing month" {
+  // The valley's December is 0 °C, and its January is -2.
+  for (fall_frost, is_right) in [(on(:january, 31), true), (on(:february, 1), false)] {
+    saved = SavedRegion { region: valley(fall_frost: fall_frost), revised: stamp }
+    expect is_allowed(:admin, db => db.regions.put("valley", saved)) == is_right
+  }
+}
+
+fn may_enter(climate: Climate) -> Bool {
+  var db = State {}
+  tx = saved_state.fake_tx("gus", Moment.epoch(), Role.grower.rank())
+  db.put_region(tx, "valley", Region { ..valley(), climate }) catch _ { return false }
+  true
+}
+
+type Summer = Celsius where 12.0 <= it <= 30.0
+type Cooling = Celsius where 2.0 <= it <= 6.0
+type DaysAway = Int where 1 <= it <= 90
+
+// Each month is cooler than the last, going either way from the warmest.
+test "frosts around midsummer are taken, and never the wrong way round" (
+  warmest: Month,
+  summer: Summer,
+  cooling: Cooling,
+  days_before: DaysAway,
+  days_after: DaysAway,
+) {
+  temperatures: List<region.MonthlyAverage> = Month.all.map(month => {
+    apart = (Int(month) - Int(warmest)).abs()
+    summer - cooling * min(apart, 12 - apart)
+  })
+
+  midsummer = on(warmest, 15).number()
+  (early, late) =
+    (calendar.date_on(midsummer - days_before), calendar.date_on(midsummer + days_after))
+  expect may_enter(Climate { spring_frost: early, fall_frost: late, temperatures })
+  expect not may_enter(Climate { spring_frost: late, fall_frost: early, temperatures })
 }
 
 // ## Sowings
