@@ -40,8 +40,9 @@
 - A change of role is refused if that person's role is no longer the one that the admin saw.
 - Until an invitation is accepted, a second one to that address replaces its name and role.
 - No two regions share a name, and nor do two varieties of one crop. Capitals don't count.
-- A region is refused unless some of its warmest month is between its frosts, which catches swapped
-  dates.
+- To catch swapped or mistyped frosts, a region is refused unless some of its warmest month is between
+  them. It's also refused if a whole month between them averages below freezing, or is over 5 °C
+  colder than both of the frosts' months.
 - Only a region's latest edition is kept. An editor can withdraw it, and gardeners then see none.
 - A region can't be removed while its catalog is on show. A removed variety stays in each catalog
   until that's released again.

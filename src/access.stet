@@ -114,6 +114,10 @@ pub fn State.put_region(edit self, tx: saved_state.Tx, id: Str, region: Region) 
     )
   }
 
+  if region.climate.season_has_winter() {
+    fail calls.invalid("There's a winter between these frosts. Check their dates and their order.")
+  }
+
   if @regions.get(id)?.region == region { return }
   @regions.put(id, SavedRegion { region, revised: Stamp(tx) })
 }

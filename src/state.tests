@@ -120,6 +120,11 @@ fn may_enter(climate: Climate) -> Bool {
   true
 }
 
+test "a month of the season may be 5 degrees cooler than both frosts' months, and no more" {
+  // The valley's frosts are both in months of 15 °C.
+  expect may_enter(valley(july: 10.0).climate) and not may_enter(valley(july: 9.9).climate)
+}
+
 type Summer = Celsius where 12.0 <= it <= 30.0
 type Cooling = Celsius where 2.0 <= it <= 6.0
 type DaysAway = Int where 1 <= it <= 90
