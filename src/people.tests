@@ -1,4 +1,4 @@
-import test_tabs { css, open_tab }
+import test_tabs { BrowserTab, css, open_tab }
 import server/scenarios { TestClient, anonymous, becomes_true, checkpoint, wait }
 import ./account { mailed_code, signed_in }
 import ./main { play }
@@ -15,9 +15,16 @@ pub fn invited(name: Str, role: Role = :gardener) -> (TestClient, Text) {
   (signed_in(name), id_of(admin, name))
 }
 
-fn id_of(staff: TestClient, name: Str) -> Text {
-  everyone = staff.send(Server.people.list())
-  copy (everyone.first_where(it => it.email == "{name}@example.com") else panic("not listed")).id
+fn listed(admin: TestClient, name: Str) -> Person? {
+  admin.send(Server.people.list()).first_where(it => it.email == "{name}@example.com")
+}
+
+fn id_of(admin: TestClient, name: Str) -> Text { listed(admin, name)?.id else panic("not listed") }
+
+// Picks something from Ann's menu.
+fn choose(office: BrowserTab, choice: Str) {
+  office.click("Change ann@example.com")
+  office.click(choice)
 }
 
 test "an admin invites a grower, demotes them, and disables them" with scenarios, test_tabs {
@@ -84,6 +91,36 @@ test "a late change of role doesn't undo another admin's" with scenarios, test_t
       office.click("Make {role.name}")
       expect ann.send(Server.account.profile()).role == role
     }
+  })
+}
+
+test "a late Enable doesn't let in someone whom another admin has since shut out"
+    with scenarios, test_tabs {
+  play(() => {
+    (_, (bo, _)) = (invited("ann", :grower), invited("bo", :admin))
+    (office, bos_office) = (signed_in("admin").open_tab("/people"), bo.open_tab("/people"))
+    choose(office, "Disable")
+    wait(10s)
+    office.set_network(:late_request(30s))
+    choose(office, "Enable")
+    bos_office.reload()
+    for choice in ["Enable", "Disable"] { choose(bos_office, choice) }
+    office.set_network(:ok)
+    wait(1m)
+    expect anonymous().send(Server.account.sign_in("ann@example.com", "a-password")) fails e
+      and e.kind is :forbidden
+  })
+}
+
+test "an invitation doesn't give back a role that another admin has taken away"
+    with scenarios, test_tabs {
+  play(() => {
+    (admin, (bo, _)) = (signed_in("admin"), invited("bo", :admin))
+    inviting = Server.people.invite("Ann", "ann@example.com", :admin)
+    admin.send(inviting)
+    choose(bo.open_tab("/people"), "Make grower")
+    _ = admin.post_call(inviting)
+    expect listed(admin, "ann")?.role == Role.grower
   })
 }
 
