@@ -21,6 +21,14 @@ fn listed(admin: TestClient, name: Str) -> Person? {
 
 fn id_of(admin: TestClient, name: Str) -> Text { listed(admin, name)?.id else panic("not listed") }
 
+fn invite_by_form(office: BrowserTab, role: Role) {
+  office.click("Invite someone")
+  office.type("Their name", "ann")
+  office.type("Their email", "ann@example.com")
+  office.type("Their role", role.name)
+  office.click("Invite")
+}
+
 // Picks something from Ann's menu.
 fn choose(office: BrowserTab, choice: Str) {
   office.click("Change ann@example.com")
@@ -31,11 +39,7 @@ test "an admin invites a grower, demotes them, and disables them" with scenarios
   play(() => {
     (office, since) = (signed_in("admin").open_tab("/"), checkpoint())
     office.click("People")
-    office.click("Invite someone")
-    office.type("Their name", "ann")
-    office.type("Their email", "ann@example.com")
-    office.type("Their role", "grower")
-    office.click("Invite")
+    invite_by_form(office, :grower)
     anonymous().send(Server.reset.set_password(mailed_code("ann", since), "a-password"))
 
     ann = signed_in("ann")
@@ -133,5 +137,48 @@ test "a second invitation replaces the first, but not once that's been accepted"
     expect admin.post_call(Server.people.invite("Anna", "ann@example.com", :admin)).status() == 409
     me = ann.send(Server.account.profile())
     expect me.name == "ann" and me.role is :grower
+  })
+}
+
+// ## Two admins at once
+
+type Switch = role | access
+type Switches = List<Switch> where 1 <= it.size <= 3
+
+// A switch that's made twice leaves Ann looking just as she did.
+fn Switch.make(self, office: BrowserTab, ann: Person) {
+  choose(office, match self {
+    :role => if ann.role is :grower { "Make editor" } else { "Make grower" }
+    :access => if ann.is_disabled { "Enable" } else { "Disable" }
+  })
+}
+
+type Decision = switch(Switch) | withdraw | invite_as_admin
+
+fn Decision.make(self, office: BrowserTab, ann: Person) {
+  match self {
+    :switch(switch) => switch.make(office, ann)
+    :withdraw => choose(office, "Withdraw the invitation")
+    :invite_as_admin => invite_by_form(office, :admin)
+  }
+}
+
+test "no late decision about a person changes what another admin has decided since" (
+  late: Decision,
+  meanwhile: Switches,
+) with scenarios, test_tabs {
+  set_time_limit(5m)
+  play(() => {
+    (admin, (bo, _)) = (signed_in("admin"), invited("bo", :admin))
+    admin.send(Server.people.invite("ann", "ann@example.com", :grower))
+    (office, bos_office) = (admin.open_tab("/people"), bo.open_tab("/people"))
+    office.set_network(:late_request(10s))
+    late.make(office, listed(admin, "ann") else never)
+    for switch in meanwhile { switch.make(bos_office, listed(bo, "ann") else never) }
+
+    decided = listed(bo, "ann")
+    office.set_network(:ok)
+    wait(15s)
+    expect listed(bo, "ann") == decided
   })
 }
