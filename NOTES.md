@@ -37,8 +37,10 @@
 - A fall frost that's earlier in the calendar than the spring frost is in the next year, as it is
   south of the equator.
 - Whoever joins by themselves is a gardener.
-- A change of role is refused if that person's role is no longer the one that the admin saw.
-- Until an invitation is accepted, a second one to that address replaces its name and role.
+- Giving a role, disabling, enabling or withdrawing an invitation is refused if an admin has changed
+  that person's account since the list was shown, even if they've changed it back.
+- Until an invitation is accepted, a second one with the same name and role sends a new link. One
+  with another name or role is refused.
 - No two regions share a name, and nor do two varieties of one crop. Capitals don't count.
 - To catch swapped or mistyped frosts, a region is refused unless some of its warmest month is between
   them. It's also refused if a whole month between them averages below freezing, or is over 5 °C

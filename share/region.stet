@@ -68,8 +68,8 @@ pub fn Climate.season_has_warmest_month(self) -> Bool {
   false
 }
 
-// Catches wrong frosts that leave some of the warmest month in the season. A month can hardly be free
-// of frost if it's freezing, or if it's much colder than both of the months that have one. The
+// Catches wrong frosts that leave some of the warmest month in the season. A month can hardly be
+// free of frost if it's freezing, or if it's much colder than both of the months that have one. The
 // margin is for tropical highlands, whose coolest months are too cloudy for frost.
 pub fn Climate.season_has_winter(self) -> Bool {
   claim if @season_has_month_below(0.0) { result }

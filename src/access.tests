@@ -9,9 +9,8 @@ import ../share/variety { Variety }
 import ./account { joined, signed_in }
 import ./fixtures { release, withdraw }
 import ./main { play }
-import ./people { invited }
+import ./people { invited, seen_by }
 import ./regions
-import ./roles { Role }
 import ./varieties
 import ./gardens
 import ./releases
@@ -53,7 +52,7 @@ test "only admins can tell what a member's email address is" with scenarios {
     release(admin, id)
     bo.send(planning)
     expect anonymous().post_call(planning).status() == 401
-    keeping_role = Server.people.set_role(bo_id, Seen.of(Role.gardener), :gardener)
+    keeping_role = Server.people.set_role(bo_id, seen_by(admin, bo_id), :gardener)
     admin.send(keeping_role)
     for (outsider, status) in [(copy bo, 403), (anonymous(), 401)] {
       expect outsider.post_call(keeping_role).status() == status
@@ -110,7 +109,12 @@ fn set_up_users(name: Str) -> Customer {
       (grower, not_for_growers),
       (editor, not_for_editors),
     ],
-    leavers: [(leaver, admin.new_call(Server.people.set_disabled(leaver_id, true)))],
+    leavers: [
+      (
+        leaver,
+        admin.new_call(Server.people.set_disabled(leaver_id, seen_by(admin, leaver_id), true)),
+      ),
+    ],
   }
 }
 

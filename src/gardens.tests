@@ -7,8 +7,7 @@ import ./account { joined, sign_in_by_form, signed_in }
 import ./catalogs { drawn }
 import ./fixtures { Company, company, release, withdraw }
 import ./main { play }
-import ./people { invited }
-import ./roles { Role }
+import ./people { invited, seen_by }
 import ./sample
 import ./varieties
 import ../share/variety
@@ -99,7 +98,7 @@ test "nobody else, not even an admin, can tell what's in a garden" {
     // The test can't find these calls by itself.
     (admin, (_, cy_id)) = (signed_in("admin"), invited("cy"))
     admin.send(Server.sample.load())
-    admin.send(Server.people.set_role(cy_id, calls.Seen.of(Role.gardener), :gardener))
+    admin.send(Server.people.set_role(cy_id, seen_by(admin, cy_id), :gardener))
 
     (firm, ann, bo) = (with_catalogs(), joined("ann"), joined("bo"))
     _ = worlds.secretly(owner: ann, outsiders: [bo, admin], () => {

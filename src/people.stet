@@ -35,6 +35,7 @@ pub data Person {
   is_invited: Bool,
   is_disabled: Bool,
   may_change: Bool,
+  revision: Int,
 }
 
 pub Person is fields.Fields
@@ -45,15 +46,36 @@ export query list(staff: Staff) -> List<Person> {
   claim if succeeds { is_admin(staff) }
 
   state.permit(staff.role, :manage)
+
+  // This is read first, so that a revision is never newer than the account that it's sent with.
+  db = database.state()
   database.members().list().items.map(member => Person {
     id: member.id,
-    name: account.name_of(database.state(), member.id),
+    name: account.name_of(db, member.id),
     email: member.name,
     role: roles.with_rank(member.role),
     is_invited: member.invited,
     is_disabled: member.disabled,
     may_change: member.id != staff.id,
+    revision: revision_of(db, member.id),
   })
+}
+
+fn revision_of(db: State, id: Str) -> Int { db.account_revisions.get(id) else 0 }
+
+// Keeps a late call from undoing another admin's decision. Comparing the account itself would miss
+// someone who has been let back in, and then shut out again.
+fn count_decision(edit db: State, id: Str, seen: Seen<Int>) {
+  claim if succeeds { is_next_decision(old db, db, id, seen) }
+
+  revision = revision_of(db, id)
+  seen.check_unchanged(revision, "This person's account has changed since you saw it.")
+  db.account_revisions.put(id, revision + 1)
+}
+
+spec fn is_next_decision(before: State, after: State, id: Str, seen: Seen<Int>) -> Bool {
+  seen.value == (before.account_revisions.row(id) else 0)
+    and after.account_revisions.row(id) == seen.value + 1
 }
 
 // Adds a member, and mails them a link. Until they've used it, inviting them again sends a new one.
@@ -80,48 +102,66 @@ Invitation is backend.Change {
 
     state.permit(staff.role, :manage)
     member = password_reset.invite(edit tx, @email, members.as_staff(staff), database)
+
+    // Only someone who has been invited before has a name already.
+    if db.names.get(member.id) is some(name) {
+      role = roles.with_rank(member.role)
+      if name != @name or role != @role {
+        fail calls.invalid(
+          "They're already invited as {name}, {role.name}. Enter that name and role to send it again, or withdraw it first.",
+          field: "email",
+        )
+      }
+    }
+
     members.set_role(edit tx, member.id, @role.rank(), members.as_staff(staff), database)
     db.names.put(member.id, @name)
+    db.account_revisions.put(member.id, revision_of(db, member.id) + 1)
   }
 }
 
 // Removes someone who hasn't accepted, which ends their link and frees their address.
-export mutation withdraw(staff: Staff, edit db: State, edit tx: Tx, id: Text) {
+export mutation withdraw(staff: Staff, edit db: State, edit tx: Tx, id: Text, seen: Seen<Int>) {
   claim if succeeds { is_admin(staff) }
+  claim if succeeds { seen.value == ((old db).account_revisions.row(id) else 0) }
 
   state.permit(staff.role, :manage)
+  count_decision(edit db, id, seen)
   members.withdraw_invitation(edit tx, id, members.as_staff(staff), database)
   db.names.remove(id)
+  db.account_revisions.remove(id)
 }
 
-// `seen` keeps a late call from undoing another admin's decision.
 export mutation set_role(
   staff: Staff,
-  edit _db: State,
+  edit db: State,
   edit tx: Tx,
   id: Text,
-  seen: Seen<Role>,
+  seen: Seen<Int>,
   role: Role,
 ) {
   claim if succeeds { is_admin(staff) }
+  claim if succeeds { is_next_decision(old db, db, id, seen) }
 
   state.permit(staff.role, :manage)
-  member = tx.members.get(id) else fail calls.not_found("That person has no account.")
-  seen.check_unchanged(roles.with_rank(member.role), "Their role has changed since you saw it.")
+  count_decision(edit db, id, seen)
   members.set_role(edit tx, id, role.rank(), members.as_staff(staff), database)
 }
 
 // For someone who has left. They're signed out and can't sign in, and their rows stay.
 export mutation set_disabled(
   staff: Staff,
-  edit _db: State,
+  edit db: State,
   edit tx: Tx,
   id: Text,
+  seen: Seen<Int>,
   is_disabled: Bool,
 ) {
   claim if succeeds { is_admin(staff) }
+  claim if succeeds { is_next_decision(old db, db, id, seen) }
 
   state.permit(staff.role, :manage)
+  count_decision(edit db, id, seen)
   if is_disabled {
     members.disable(edit tx, id, members.as_staff(staff), database)
   } else {

@@ -1,3 +1,4 @@
+import tasks
 import test_tabs { BrowserTab, css, open_tab }
 import server/scenarios { TestClient, anonymous, becomes_true, checkpoint, wait }
 import ./account { mailed_code, signed_in }
@@ -27,6 +28,12 @@ fn invite_by_form(office: BrowserTab, role: Role) {
   office.type("Their email", "ann@example.com")
   office.type("Their role", role.name)
   office.click("Invite")
+}
+
+// What the admin's list says of that account now.
+pub fn seen_by(admin: TestClient, id: Str) -> Seen<Int> {
+  person = admin.send(Server.people.list()).first_where(it => it.id == id) else panic("not listed")
+  Seen.of(person.revision)
 }
 
 // Picks something from Ann's menu.
@@ -60,9 +67,11 @@ test "a grower or an editor can't list, invite, promote or disable anyone" with 
     inviting = Server.people.invite("cy", "cy@example.com", :gardener)
     expect ann.send(inviting) fails e and e.kind is :forbidden
     for person in signed_in("admin").send(Server.people.list()) {
-      expect ann.send(Server.people.set_role(person.id, Seen.of(person.role), :grower)) fails e
+      seen = Seen.of(person.revision)
+      expect ann.send(Server.people.set_role(person.id, seen, :grower)) fails e
         and e.kind is :forbidden
-      expect ann.send(Server.people.set_disabled(person.id, true)) fails e and e.kind is :forbidden
+      expect ann.send(Server.people.set_disabled(person.id, seen, true)) fails e
+        and e.kind is :forbidden
     }
   })
 }
@@ -70,9 +79,11 @@ test "a grower or an editor can't list, invite, promote or disable anyone" with 
 test "an admin can disable another, even the first, but not themselves" with scenarios {
   play(() => {
     ((ann, ann_id), first) = (invited("ann", :admin), signed_in("admin"))
-    ann.send(Server.people.set_disabled(id_of(ann, "admin"), true))
+    first_id = id_of(ann, "admin")
+    ann.send(Server.people.set_disabled(first_id, seen_by(ann, first_id), true))
     expect first.send(Server.people.list()) fails e and e.kind is :signed_out
-    expect ann.send(Server.people.set_disabled(ann_id, true)) fails e and e.kind is :forbidden
+    expect ann.send(Server.people.set_disabled(ann_id, seen_by(ann, ann_id), true)) fails e
+      and e.kind is :forbidden
   })
 }
 
@@ -83,7 +94,7 @@ test "a late change of role doesn't undo another admin's" with scenarios, test_t
     office.click("Change ann@example.com")
     office.set_network(:late_request(5s))
     office.click("Make editor")
-    bo.send(Server.people.set_role(ann_id, Seen.of(Role.grower), :gardener))
+    bo.send(Server.people.set_role(ann_id, seen_by(bo, ann_id), :gardener))
     office.set_network(:ok)
     expect becomes_true(20s, () => office.has_text(css("body"), "has changed since you saw it"))
     expect ann.send(Server.account.profile()).role is :gardener
@@ -128,19 +139,54 @@ test "an invitation doesn't give back a role that another admin has taken away"
   })
 }
 
-test "a second invitation replaces the first, but not once that's been accepted" with scenarios {
+test "an invitation can be sent again just as it was, until it's accepted" with scenarios {
   play(() => {
     admin = signed_in("admin")
-    admin.send(Server.people.invite("Annie", "ann@example.com", :editor))
+    admin.send(Server.people.invite("ann", "ann@example.com", :grower))
+    first = listed(admin, "ann") else never
+    for (name, role) in [("Annie", Role.grower), ("ann", :editor)] {
+      expect admin.send(Server.people.invite(name, "ANN@example.com", role)) fails e
+        and e.message.starts_with("They're already invited as ann, grower.")
+    }
+
     wait(5m)
     (ann, _) = invited("ann", :grower)
+    expect admin.send(Server.people.withdraw(first.id, Seen.of(first.revision))) fails e
+      and e.code == "changed_elsewhere"
     expect admin.post_call(Server.people.invite("Anna", "ann@example.com", :admin)).status() == 409
     me = ann.send(Server.account.profile())
     expect me.name == "ann" and me.role is :grower
   })
 }
 
+test "a withdrawn invitation's link ends, and its address can be invited afresh"
+    with scenarios, test_tabs {
+  play(() => {
+    (office, since) = (signed_in("admin").open_tab("/people"), checkpoint())
+    invite_by_form(office, :editor)
+    code = mailed_code("ann", since)
+    choose(office, "Withdraw the invitation")
+    expect anonymous().send(Server.reset.set_password(code, "a-password")) fails e
+      and e.kind is :invalid
+    expect invited("ann", :grower).0.send(Server.account.profile()).role is :grower
+  })
+}
+
 // ## Two admins at once
+
+test "of two admins who shut each other out at once, one is left" with scenarios {
+  play(() => {
+    (first, (bo, bo_id)) = (signed_in("admin"), invited("bo", :admin))
+    first_id = id_of(bo, "admin")
+    disabling = Server.people.set_disabled(bo_id, seen_by(first, bo_id), true)
+    demoting = Server.people.set_role(first_id, seen_by(bo, first_id), :gardener)
+    replies = simulate(only: [], () => tasks.map_index(2, i => {
+      if i == 0 { first.post_call(disabling) } else { bo.post_call(demoting) }
+    }))
+
+    expect replies.count(reply => reply.status() == 200) == 1
+  })
+}
 
 type Switch = role | access
 type Switches = List<Switch> where 1 <= it.size <= 3

@@ -61,6 +61,9 @@ pub type State {
   // By user id. Show these to others, and not email addresses.
   pub names: store.Table<Text, UserName> = store.Table(),
 
+  // How many decisions admins have made about each person, by user id.
+  pub account_revisions: store.Table<Text, Int> = store.Table(),
+
   // The growers' working figures, by id. They aren't `pub`, so only access.stet can give them out.
   regions: store.Table<Text, SavedRegion, store.InMemory, RegionIndexes> = store.Table(),
   varieties: store.Table<Text, SavedVariety, store.InMemory, VarietyIndexes> = store.Table(),
@@ -90,7 +93,7 @@ pub State is saved_state.Stored {
   // This runs after every change. If a rule is broken, nothing is saved. The roles are spelled out
   // here, and not taken from `Role.may`, so that a slip in that table can't loosen a rule.
   fn rules(before: State, after: State, edit tx: saved_state.Tx) {
-    State { names, regions, varieties, editions, gardens } = after
+    State { names, account_revisions: _, regions, varieties, editions, gardens } = after
     role = roles.with_rank(tx.role)
 
     only_own_name = names.all_changes(before.names, (member_id, _, _) => member_id == tx.user_id)
@@ -254,9 +257,10 @@ pub spec fn State.saved_garden(self, owner: Str) -> Garden { opened(owner, @gard
 pub fn State.with_figures_of(self, other: State) -> State {
   // This names every table, so a new one won't compile until it's put on one side or the other.
   claim {
-    State { names, regions, varieties, editions, gardens } = result
+    State { names, account_revisions, regions, varieties, editions, gardens } = result
     identical((regions, varieties), (other.regions, other.varieties))
-      and identical((names, editions, gardens), (@names, @editions, @gardens))
+      and identical((names, account_revisions), (@names, @account_revisions))
+      and identical((editions, gardens), (@editions, @gardens))
   }
 
   var revised = copy self

@@ -48,7 +48,7 @@ view PeopleScreen() at "/people" in Shell {
 }
 
 view PersonMenu(person: Person) {
-  live decision = calls.deciding_on(person.role)
+  live decision = calls.deciding_on(person.revision)
 
   <menus.Menu aria-label="Change {person.email}" class="icon ghost small">
     view label() { <Icon name={icons.ellipsis}/> }
@@ -57,11 +57,13 @@ view PersonMenu(person: Person) {
         "Make {role.name}"
       </menus.MenuItem>
     }
-    <menus.MenuItem on.click={await Server.people.set_disabled(person.id, not person.is_disabled)}>
+    <menus.MenuItem
+      on.click={await Server.people.set_disabled(person.id, @decision.seen, not person.is_disabled)}
+    >
       if person.is_disabled { "Enable" } else { "Disable" }
     </menus.MenuItem>
     if person.is_invited {
-      <menus.MenuItem on.click={await Server.people.withdraw(person.id)}>
+      <menus.MenuItem on.click={await Server.people.withdraw(person.id, @decision.seen)}>
         "Withdraw the invitation"
       </menus.MenuItem>
     }
