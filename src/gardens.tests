@@ -10,7 +10,7 @@ import ./main { play }
 import ./people { invited, seen_by }
 import ./sample
 import ./varieties
-import ../share/variety
+import ../share/variety { Variety }
 
 with scenarios
 
@@ -73,7 +73,7 @@ test "a full garden takes no more until a sowing is removed" {
   set_time_limit(2m)
   play(() => {
     (firm, ann) = (company(), joined("ann"))
-    ids = ["A", "B", "C"].map(name => firm.gus.send(Server.varieties.add(variety.Variety {
+    ids = ["A", "B", "C"].map(name => firm.gus.send(Server.varieties.add(Variety {
       ..melon(warmth: 1),
       name,
     })))
@@ -172,5 +172,26 @@ test "a garden warns of a sowing that a new edition or a move has spoiled" with 
     )
     tab.click("Remove Amber (Melon) on Jun 18")
     expect tab.has_text(css("main"), "Nothing is planned yet.")
+  })
+}
+
+// Adds melons that are ripe 19 days after a sowing in mid-May, and releases them in the valley.
+fn Company.release_quick_melons(self, names: [Str]) -> List<Text> {
+  ids = names.map(name => @gus.send(Server.varieties.add(Variety { ..melon(warmth: 100), name })))
+  release(@edda, @valley)
+  ids
+}
+
+const six_names: [Str] = ["Ace", "Bell", "Cub", "Dawn", "Elf", "Fig"]
+
+test "a garden's next jobs name all six sowings of one day" with test_tabs {
+  play(() => {
+    (firm, ann) = (company(), joined("ann"))
+    for id in firm.release_quick_melons(six_names) {
+      ann.send(Server.gardens.plan(firm.valley, id, on(:may, 11)))
+    }
+
+    tab = ann.open_tab("/garden")
+    for name in six_names { expect tab.has_text(css(".stats"), name) }
   })
 }
