@@ -195,3 +195,30 @@ test "a garden's next jobs name all six sowings of one day" with test_tabs {
     for name in six_names { expect tab.has_text(css(".stats"), name) }
   })
 }
+
+type DayOfMay = Int where 11 <= it <= 13
+
+test "each day of a garden's next jobs has all of its jobs, and no day is skipped" (
+  days: [DayOfMay; 6],
+) with test_tabs {
+  set_time_limit(5m)
+  play(() => {
+    (firm, ann) = (company(), joined("ann"))
+    ids = firm.release_quick_melons(six_names)
+
+    // It's March 1, so May 11 is in 71 days.
+    var jobs = Set<(Int, Str)>()
+    for which, day in days {
+      ann.send(Server.gardens.plan(firm.valley, ids[which], on(:may, day)))
+      for wait in [day + 60, day + 60 + 19] { jobs.add((wait, six_names[which])) }
+    }
+
+    tab = ann.open_tab("/garden")
+    (labels, cells) = (tab.texts(css(".stats dt")), tab.texts(css(".stats > div")))
+    waits = labels.map(label => label.words().list()[1].to_int() else never)
+    for wait in 0..=(waits.last() else never) {
+      shown = cells.filter(cell => cell.starts_with("In {wait} days")).join(" ")
+      for name in six_names { expect shown.contains(name) == jobs.has((wait, name)) }
+    }
+  })
+}
