@@ -51,5 +51,6 @@
 - The sample can only be loaded while there are no regions or varieties. It releases nothing.
 - A garden is in one region, and has up to 300 sowings. Each has to be on a listed day when it's
   added. That day may have passed, since a plan is for every year.
+- A garden shows the next four days that have any sowing or picking, with all of each day's jobs.
 - A new edition or a change of region never removes a sowing. The garden warns of any that no longer
   fits.

@@ -63,12 +63,13 @@ view Garden(region_id: Str, catalog: Catalog, sowings: [Sowing]) {
   }
   if not @plans.is_empty() {
     <dl class="stats wordy">
-      for i, job in next_jobs(@plans, today.date.number()) key i {
-        <div>
+      for day in next_workdays(@plans, today.date.number()) {
+        <div class.busy={day.to_sow.size + day.to_pick.size > 2}>
           <dt>
-            if job.wait == 0 { "Today" } else { "In {job.wait.with_noun("day", "days")}" }
+            if day.wait == 0 { "Today" } else { "In {day.wait.with_noun("day", "days")}" }
           </dt>
-          <dd>{job.text}</dd>
+          if not day.to_sow.is_empty() { <dd>"Sow {day.to_sow.join(", ")}"</dd> }
+          if not day.to_pick.is_empty() { <dd>"Pick {day.to_pick.join(", ")}"</dd> }
         </div>
       }
     </dl>
@@ -112,18 +113,20 @@ view Misfit(catalog: Catalog, sowing: Sowing) {
   </div>
 }
 
-// `wait` is in days.
-data Job { wait: Int, text: Text }
+// `wait` is in days, and the lists have varieties' names.
+data Workday { key wait: Int, to_sow: List<Text> = [], to_pick: List<Text> = [] }
 
-// A day that has passed comes round again next year.
-fn next_jobs(plans: [Plan], from: Day) -> List<Job> {
-  var jobs = List<Job>()
+// The next four days that have any work. A day that has passed comes round again next year.
+fn next_workdays(plans: [Plan], from: Day) -> List<Workday> {
+  var by_wait = Map<Int, Workday>()
   for plan in plans {
-    jobs.push(Job { wait: (plan.sown - from).floor_mod(days_in_year), text: "Sow {plan.name}" })
-    jobs.push(Job { wait: (plan.ripe - from).floor_mod(days_in_year), text: "Pick {plan.name}" })
+    sowing = (plan.sown - from).floor_mod(days_in_year)
+    picking = (plan.ripe - from).floor_mod(days_in_year)
+    by_wait.get_or_insert(sowing, Workday { wait: sowing }).to_sow.push(plan.name)
+    by_wait.get_or_insert(picking, Workday { wait: picking }).to_pick.push(plan.name)
   }
 
-  jobs.sort_by(job => job.wait)
-  jobs.truncate(4)
-  jobs
+  var days = by_wait.values().sorted_by(day => day.wait)
+  days.truncate(4)
+  days
 }
