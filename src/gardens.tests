@@ -1,13 +1,15 @@
+import calls { Seen }
 import tasks
 import test_tabs { css, open_tab }
 import server/scenarios { anonymous, becomes_true, wait }
 import server/two_worlds
-import ../share/figures { melon, on }
+import ../share/figures { melon, on, valley }
 import ./account { joined, sign_in_by_form, signed_in }
 import ./catalogs { drawn }
 import ./fixtures { Company, company, release, withdraw }
 import ./main { play }
 import ./people { invited, seen_by }
+import ./regions
 import ./sample
 import ./varieties
 import ../share/variety { Variety }
@@ -220,5 +222,34 @@ test "each day of a garden's next jobs has all of its jobs, and no day is skippe
       shown = cells.filter(cell => cell.starts_with("In {wait} days")).join(" ")
       for name in six_names { expect shown.contains(name) == jobs.has((wait, name)) }
     }
+  })
+}
+
+test "a garden doesn't say that a variety is gone once it's been added again" with test_tabs {
+  play(() => {
+    (firm, ann) = (with_catalogs(), joined("ann"))
+    ann.send(Server.gardens.plan(firm.valley, firm.melon, on(:june, 1)))
+    firm.gus.send(Server.varieties.remove(firm.melon, Seen.of(melon())))
+    _ = firm.gus.send(Server.varieties.add(melon()))
+    release(firm.edda, firm.valley)
+    tab = ann.open_tab("/garden")
+    expect not tab.has_text(css(".misfit"), "isn't in your region's catalog")
+  })
+}
+
+test "a garden whose region is removed and added again says how to get it back" with test_tabs {
+  play(() => {
+    (firm, ann) = (with_catalogs(), joined("ann"))
+    ann.send(Server.gardens.plan(firm.valley, firm.melon, on(:june, 1)))
+    withdraw(firm.edda, firm.valley)
+    firm.gus.send(Server.regions.remove(firm.valley, Seen.of(valley())))
+    release(firm.edda, firm.gus.send(Server.regions.add(valley())))
+    tab = ann.open_tab("/garden")
+    expect tab.has_text(css(".empty p"), "choose a region")
+    for step in ["Choose a region", "Warm Valley", "Make this my region", "My garden"] {
+      tab.click(step)
+    }
+
+    expect tab.texts(css(".dates")) == ["Sow Jun 1", "Pick Aug 23"]
   })
 }
