@@ -253,3 +253,32 @@ test "a garden whose region is removed and added again says how to get it back" 
     expect tab.texts(css(".dates")) == ["Sow Jun 1", "Pick Aug 23"]
   })
 }
+
+// The melon that Ann planned is revised or replaced, and may be renamed, narrowed or held back.
+test "a garden's warning agrees with the catalog that the gardener can read" with test_tabs {
+  (name, warmth) = (each("Amber", "Gold"), each(900, 910, 2_000))
+  is_replaced = each(false, true)
+  play(() => {
+    (firm, ann) = (with_catalogs(), joined("ann"))
+    ann.send(Server.gardens.plan(firm.valley, firm.melon, on(:june, 18)))
+    next = Variety { ..melon(warmth: warmth), name }
+    if is_replaced {
+      firm.gus.send(Server.varieties.remove(firm.melon, Seen.of(melon())))
+      _ = firm.gus.send(Server.varieties.add(next))
+    } else {
+      firm.revise_melon(next)
+    }
+
+    release(firm.edda, firm.valley)
+    tab = ann.open_tab("/garden")
+    warnings = tab.texts(css(".misfit p"))
+    expect warnings.is_empty() == (not is_replaced and warmth == 900)
+
+    tab.click("Choose seeds")
+    listed = tab.texts(css(".calendar-row a"))
+    for warning in warnings {
+      is_listed = listed.any(it => warning.starts_with("{it} (Melon)"))
+      expect warning.contains("isn't in your region's catalog") == not is_listed
+    }
+  })
+}
