@@ -54,3 +54,5 @@
 - A garden shows the next four days that have any sowing or picking, with all of each day's jobs.
 - A new edition or a change of region never removes a sowing. The garden warns of any that no longer
   fits.
+- A region or a variety that's removed and added again counts as a new one. A gardener has to choose
+  that region again, or plan that variety again, and their garden says so.

@@ -234,6 +234,8 @@ test "a garden doesn't say that a variety is gone once it's been added again" wi
     release(firm.edda, firm.valley)
     tab = ann.open_tab("/garden")
     expect not tab.has_text(css(".misfit"), "isn't in your region's catalog")
+    tab.click("Plan it again")
+    expect tab.is_visible("Sow on May 11, and pick from Aug 13.")
   })
 }
 

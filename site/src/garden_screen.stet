@@ -1,7 +1,8 @@
 // A gardener's own sowings, judged by the edition that's on show now.
 import icons { Icon }
+import unicode
 import ../../share/calendar { Day, days_in_year }
-import ../../share/catalog { Catalog }
+import ../../share/catalog { Catalog, Listing }
 import ../../share/ripening { Days, Windows }
 import ../../src/gardens { Sowing }
 import ./calendar_chart { CalendarChart, CalendarRow }
@@ -39,7 +40,7 @@ view GardenScreen() at "/garden" in Shell {
         <p>"Choose your region, and then plan what you'll sow there."</p>
       } else {
         <p>
-          "Your region's catalog has been withdrawn. Your sowings are kept, and will be back with its next edition."
+          "Your region's catalog has been withdrawn. Your sowings are kept. You'll see them if it's released again, or once you choose a region."
         </p>
       }
       <a class="button primary" href="/">"Choose a region"</a>
@@ -55,7 +56,7 @@ view Garden(region_id: Str, catalog: Catalog, sowings: [Sowing]) {
     <hgroup><h1>"My garden"</h1><p>"In {catalog.region.name}. Only you can see this."</p></hgroup>
     <a class="button primary screen-only" href="/catalogs/{region_id}">"Choose seeds"</a>
   </header>
-  for sowing in @misfits { <Misfit catalog={catalog} sowing={sowing}/> }
+  for sowing in @misfits { <Misfit region_id={region_id} catalog={catalog} sowing={sowing}/> }
   if sowings.is_empty() {
     <p class="empty">
       "Nothing is planned yet. Open a variety in the catalog, and pick a day to sow it."
@@ -92,25 +93,37 @@ view Garden(region_id: Str, catalog: Catalog, sowings: [Sowing]) {
 }
 
 // A sowing that a new edition, or a move to another region, has put out of season.
-view Misfit(catalog: Catalog, sowing: Sowing) {
+view Misfit(region_id: Str, catalog: Catalog, sowing: Sowing) {
   live day = calendar.label(sowing.date.number())
+  live listing = catalog.listing(sowing.variety_id)
+  live title = @listing?.variety.title() else sowing.title
 
   <div class="alert warning misfit">
     <p>
-      if catalog.listing(sowing.variety_id) is some(listing) {
-        "{sowing.title} can't be sown on {@day}. Its window is now {listing.windows.sowing.label()}."
+      if @listing is some(listing) {
+        "{@title} can't be sown on {@day}. Its window is now {listing.windows.sowing.label()}."
+      } else if namesake(catalog, sowing) is some(other) {
+        "{@title}, which you planned for {@day}, has a new entry in the catalog. "
+        <a href="/catalogs/{region_id}/{other.id}">"Plan it again"</a>
       } else {
-        "{sowing.title}, which you planned for {@day}, isn't in your region's catalog now."
+        "{@title}, which you planned for {@day}, isn't in your region's catalog now."
       }
     </p>
     <button
       class="small"
-      aria-label="Remove {sowing.title} on {@day}"
+      aria-label="Remove {@title} on {@day}"
       on.click={await Server.gardens.remove(sowing.id)}
     >
       "Remove"
     </button>
   </div>
+}
+
+// A variety that's removed and added again has a new id. It may not be the same seed, so the
+// gardener decides.
+fn namesake(catalog: Catalog, sowing: Sowing) -> Listing? {
+  wanted = unicode.name_key(sowing.title)
+  catalog.listings.first_where(it => unicode.name_key(it.variety.title()) == wanted)
 }
 
 // `wait` is in days, and the lists have varieties' names.
