@@ -26,6 +26,7 @@ Start reading at share/ripening.stet, which has the calculation. src/state.stet 
 **Dates** (share/ripening.stet and share/region.stet)
 - Every sowing day in a catalog is after the spring frost and gathers enough warmth before the fall frost, and every such day is listed. Its picking dates are the days on which the first and last sowings ripen.
 - The frosts fall on the dates that were entered, and each day has its own month's temperature. That the months have their real lengths is only tested.
+- Whichever route saves a region, no whole month between its frosts averages below freezing (src/state.stet). Beyond that, the proofs take the growers' figures as right.
 
 **Releases** (src/state.stet and src/releases.stet)
 - A release lists exactly the saved varieties that can ripen, once each, with the figures that are saved at that moment. Their order is only tested.
@@ -48,6 +49,7 @@ Start reading at share/ripening.stet, which has the calculation. src/state.stet 
 **Roles** (src/state.stet, src/people.stet and src/sample.stet)
 - Whichever route is called, only a grower or an admin changes the figures, only an editor or an admin releases or withdraws, and only its gardener changes a garden.
 - The calls that list, invite, promote or disable people, or load the sample, only succeed for an admin. Loading the sample releases nothing.
+- A call to give a role, disable, enable or withdraw an invitation is refused if another of those has been made about that person since the admin's list was read. That each does what was asked, and that a second invitation can't change the first, is only tested.
 
 The proofs take Stet's store and its accounts on trust, including that changes take effect one at a time. They say nothing of a call that panics, which saves nothing, or of rows that another build saved.
 
@@ -60,7 +62,8 @@ The proofs take Stet's store and its accounts on trust, including that changes t
 - Gardeners and visitors are refused the staff's queries, and each role can do its own work. A save is made once, through lost replies and crashes.
 - No route tells an outsider about an unreleased figure, a garden or an email address. Each of those tests plays a scene with and without the secret, and compares the replies.
 - The server agrees with a plain model, through stale screens, restarts and calls that race (src/model.tests). A thorough run plays each of its four named races at least 128 times. Two longer races, with separate people, get only about ten orders.
-- A region whose frosts look swapped is refused, and the sample only loads while there are no figures.
+- Frosts that are the wrong way round are refused, in climates whose winter is at least 12 °C colder than their summer and whose frosts are within 90 days of midsummer. With a flatter year, a swap may get through.
+- The sample only loads while there are no figures.
 - Everything on the page, including a garden's warnings and the charts, which tests read back and compare with answers that were worked out by hand.
 - The calculation agrees with a slow model that uses a real calendar, over the whole range of figures that can be entered. The built server copes with 40 regions and 600 varieties.
 

@@ -56,7 +56,9 @@ view Garden(region_id: Str, catalog: Catalog, sowings: [Sowing]) {
     <hgroup><h1>"My garden"</h1><p>"In {catalog.region.name}. Only you can see this."</p></hgroup>
     <a class="button primary screen-only" href="/catalogs/{region_id}">"Choose seeds"</a>
   </header>
-  for sowing in @misfits { <Misfit region_id={region_id} catalog={catalog} sowing={sowing}/> }
+  for sowing in @misfits {
+    <Misfit region_id={region_id} catalog={catalog} sowing={sowing}/>
+  }
   if sowings.is_empty() {
     <p class="empty">
       "Nothing is planned yet. Open a variety in the catalog, and pick a day to sow it."
