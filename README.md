@@ -49,7 +49,7 @@ Start reading at share/ripening.stet, which has the calculation. src/state.stet 
 **Roles** (src/state.stet, src/people.stet and src/sample.stet)
 - Whichever route is called, only a grower or an admin changes the figures, only an editor or an admin releases or withdraws, and only its gardener changes a garden.
 - The calls that list, invite, promote or disable people, or load the sample, only succeed for an admin. Loading the sample releases nothing.
-- A call to give a role, disable, enable or withdraw an invitation is refused if another of those has been made about that person since the admin's list was read. That each does what was asked, and that a second invitation can't change the first, is only tested.
+- Giving a role, disabling, enabling or withdrawing an invitation is refused unless the admin has seen the latest decision about that person, going by a count of them. It's only tested that the page sends the count that it was shown, that each call does what was asked, and that a second invitation can't change the first.
 
 The proofs take Stet's store and its accounts on trust, including that changes take effect one at a time. They say nothing of a call that panics, which saves nothing, or of rows that another build saved.
 
