@@ -61,7 +61,7 @@ The proofs take Stet's store and its accounts on trust, including that changes t
 ## What's only tested
 - Gardeners and visitors are refused the staff's queries, and each role can do its own work. A save is made once, through lost replies and crashes.
 - No route tells an outsider about an unreleased figure, a garden or an email address. Each of those tests plays a scene with and without the secret, and compares the replies.
-- The server agrees with a plain model, through stale screens, restarts and calls that race (src/model.tests). A thorough run plays each of its four named races at least 128 times. Two longer races, with separate people, get only about ten orders.
+- The server agrees with a plain model, through stale screens, restarts and calls that race (src/model.tests). A thorough run plays each of its four named races at least 128 times. Three longer races, with separate people, get only about ten orders.
 - Frosts that are the wrong way round are refused, in climates whose winter is at least 12 °C colder than their summer and whose frosts are within 90 days of midsummer. With a flatter year, a swap may get through.
 - The sample only loads while there are no figures.
 - Everything on the page, including a garden's warnings and the charts, which tests read back and compare with answers that were worked out by hand.
