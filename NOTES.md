@@ -1,22 +1,10 @@
 # Notes
 
 ## Open questions
-- **How warm is a given day?** The brief gives only monthly temperatures. Each day is taken to be at
-  its month's average, so that a grower can check any date by hand.
-- **Should a sowing day wait for warm soil?** The brief only asks that it follow the spring frost, so
-  a region's windows all open on the same day. A day that's too cold just adds no warmth.
-- **Should there be a margin for a cool summer?** There's none. Growers who want one can enter an
-  earlier fall frost.
-- **Who may revise which figures?** Any grower may revise any region or variety.
-- **Do gardeners have to sign in?** Not to read a catalog. They do to keep a garden.
-- **What about a region that has no frost?** It can't be entered as it is. A grower has to invent a
-  fall frost and a spring frost a day apart, in its coolest month, and no sowing may cross them.
 - **Should the editor's note carry over to the next edition?** It doesn't. The form starts blank and
   doesn't show the last note, so a release drops that without a warning.
 - **Should names that only look alike count as the same?** They don't, so "Early Gold" can be added
   again with two spaces, or with an invisible character. A name can even be just such a character.
-- **Should a withdrawn invitation be remembered?** It isn't, so an admin who doesn't know of the
-  withdrawal can invite that address again without a warning. That's a gap in rule 5.
 
 ## Rules that always hold
 1. Every listed sowing day falls after the spring frost, and gathers the variety's warmth before the
@@ -39,16 +27,22 @@
 
 ## Other rules
 - Temperatures are in °C, to a tenth of a degree. Needed warmth is in whole degree-days.
+- Each day is at its month's average. There's no wait for warm soil, so a region's windows all open
+  on the same day, and there's no margin for a cool summer.
+- Every region has two frosts. README.md says what to enter for a place that has none.
 - The sowing day and the picking day both count toward warmth. Neither frost day does.
 - Dates have no year, and February has 28 days. A leap day can only add warmth, and a screen treats
   it as March 1, so a countdown across it is a day short.
 - A fall frost that's earlier in the calendar than the spring frost is in the next year, as it is
   south of the equator.
+- Any grower may revise any figure, and reading a catalog needs no account.
 - Whoever joins by themselves is a gardener.
 - Giving a role, disabling, enabling or withdrawing an invitation is refused if an admin has changed
   that person's account since the list was shown, even if they've changed it back.
 - Until an invitation is accepted, a second one with the same name and role sends a new link. One
   with another name or role is refused.
+- Inviting an address whose invitation was withdrawn is a new decision, and undoes nobody's save. It
+  gets no warning.
 - No two regions share a name, and nor do two varieties of one crop. Capitals don't count.
 - To catch swapped or mistyped frosts, a region is refused unless some of its warmest month is
   between them. It's also refused if a whole month between them averages below freezing, or is over

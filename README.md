@@ -7,7 +7,9 @@ A seed catalog that works out each region's sowing and picking dates from its wa
 - **Gardeners** choose a region and read its calendar chart. Once signed in, they can plan sowings in a private garden, which warns them if a new edition spoils one.
 - **Admins** invite people and give roles, and may do all of the above. Any admin can demote or disable another.
 
-NOTES.md has the rules, and the questions that the brief left open.
+NOTES.md has the rules, and the questions that are still open.
+
+**For a place that has no frost,** a grower still enters two, a day apart in its coolest month, with the fall frost first: say a fall frost of January 14 and a spring frost of January 15. Its season is then the other 363 days, and nothing is listed that would be growing on those two.
 
 ## Starting it
 

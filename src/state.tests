@@ -125,6 +125,16 @@ test "a month of the season may be 5 degrees cooler than both frosts' months, an
   expect may_enter(valley(july: 10.0).climate) and not may_enter(valley(july: 9.9).climate)
 }
 
+test "a place that has no frost can be entered as README.md says" {
+  climate = Climate {
+    spring_frost: on(:january, 15),
+    fall_frost: on(:january, 14),
+    temperatures: [12.0, 13.0, 16.0, 19.0, 23.0, 27.0, 29.0, 29.0, 26.0, 22.0, 17.0, 13.0],
+  }
+
+  expect may_enter(climate) and climate.frost_free_days() == 363
+}
+
 type Summer = Celsius where 12.0 <= it <= 30.0
 type Cooling = Celsius where 2.0 <= it <= 6.0
 type DaysAway = Int where 1 <= it <= 90
