@@ -40,6 +40,17 @@ pub fn southland() -> Region {
   Region { name: "Southland", description: "", climate }
 }
 
+// Above 10 °C, it has 4 a day from May 11, 9 in June, 12 in July, 11 in August and 6 in September.
+pub fn lake_plain(name: variety.Name = "Lake Plain") -> Region {
+  climate = Climate {
+    spring_frost: on(:may, 10),
+    fall_frost: on(:october, 1),
+    temperatures: [-8.0, -6.0, 0.0, 7.0, 14.0, 19.0, 22.0, 21.0, 16.0, 9.0, 2.0, -5.0],
+  }
+
+  Region { name, description: "", climate }
+}
+
 pub fn melon(warmth: Int = 900) -> Variety {
   Variety { name: "Amber", crop: "Melon", description: "Sweet.", need: Need { base: 10.0, warmth } }
 }

@@ -3,7 +3,7 @@ import calls { Edit, Seen }
 import server/scenarios { TestClient }
 import ../share/figures { melon, moor, radish, valley }
 import ../share/region { Region }
-import ../share/variety { Variety }
+import ../share/variety { Description, Variety }
 import ./people { invited }
 import ./regions
 import ./releases
@@ -49,8 +49,8 @@ pub fn proposal(staff: TestClient, region_id: Str) -> Seen<releases.Proposal> {
   Seen.of(staff.send(Server.releases.review(region_id)).proposal)
 }
 
-pub fn release(editor: TestClient, region_id: Str) {
-  editor.send(Server.releases.release(proposal(editor, region_id), ""))
+pub fn release(editor: TestClient, region_id: Str, note: Description = "") {
+  editor.send(Server.releases.release(proposal(editor, region_id), note))
 }
 
 pub fn withdraw(editor: TestClient, region_id: Str) {

@@ -1,0 +1,83 @@
+// The editor's note to gardeners, from one edition to the next.
+import calls { Edit }
+import test_tabs { BrowserTab, css }
+import server/scenarios { anonymous, becomes_true, TestClient, wait }
+import ../share/figures { lake_plain }
+import ../share/region { Region }
+import ./account { signed_in }
+import ./catalogs
+import ./fixtures { editor, grower, release, withdraw }
+import ./main { play }
+import ./regions
+
+with scenarios, test_tabs
+
+const box = "A note to gardeners (optional)"
+const march_1 = "Orders close on March 1."
+const march_8 = "Orders close on March 8."
+
+// The number and the note of the edition that gardeners see.
+fn on_show(region_id: Str) -> (Int, Text) {
+  edition = anonymous().send(Server.catalogs.one(region_id))
+  (edition.number, edition.note)
+}
+
+// What the screen says that a release would do to the last note, and then that note.
+fn warning(tab: BrowserTab) -> List<Text> { tab.texts(css(".last-note > *")) }
+
+fn replaces(number: Int, note: Str) -> List<Text> {
+  ["Releasing will replace the note of edition {number}:", note]
+}
+
+fn drops(number: Int, note: Str) -> List<Text> {
+  ["Releasing will drop the note of edition {number}:", note]
+}
+
+test "a note is kept until an editor clears it, even through a withdrawal" {
+  play(() => {
+    (gus, first, second) = (grower(), signed_in("admin"), editor())
+    id = gus.send(Server.regions.add(lake_plain()))
+    release(first, id, note: march_1)
+    described = Region { ..lake_plain(), description: "Open farmland." }
+    _ = gus.send(Server.regions.revise(id, Edit.of(lake_plain(), described)))
+    tab = second.open_tab("/releases/{id}")
+    expect tab.value(box) == march_1 and warning(tab).is_empty()
+    tab.click("Release edition 2")
+    expect on_show(id) == (2, march_1)
+
+    tab.click("Withdraw")
+    tab.click("Withdraw it")
+    expect tab.value(box) == march_1
+    tab.reload()
+    expect tab.value(box) == march_1
+    tab.type(box, "")
+    expect warning(tab) == drops(2, march_1)
+    tab.click("Release edition 3")
+    expect on_show(id) == (3, "")
+    expect tab.value(box) == "" and warning(tab).is_empty()
+  })
+}
+
+test "another editor's note fills an untouched box, and is shown beside what was typed" {
+  play(() => {
+    (first, second) = (signed_in("admin"), editor())
+    id = first.send(Server.regions.add(lake_plain()))
+    for note in [march_1, march_1, ""] { release(first, id, note: note) }
+    tab = second.open_tab("/releases/{id}")
+    has_typed = each(true, false)
+    if has_typed { tab.type(box, "Melons are back.") }
+    expect warning(tab).is_empty()
+
+    release(first, id, note: march_8)
+    expect becomes_true(15s, () => tab.is_visible("Release edition 5"))
+    expected = if has_typed { "Melons are back." } else { march_8 }
+    expect tab.value(box) == expected
+    expect warning(tab) == if has_typed { replaces(4, march_8) } else { [] }
+
+    // She may not have noticed it arrive, so her first press is stopped.
+    tab.click("Release edition 5")
+    expect on_show(id) == (4, march_8) and tab.has_text(css("body"), "changed since")
+    tab.click("Release edition 5")
+    expect on_show(id) == (5, expected)
+  })
+}
