@@ -9,6 +9,7 @@ import ./catalogs
 import ./fixtures { editor, grower, release, withdraw }
 import ./main { play }
 import ./regions
+import ./releases
 
 with scenarios, test_tabs
 
@@ -79,5 +80,62 @@ test "another editor's note fills an untouched box, and is shown beside what was
     expect on_show(id) == (4, march_8) and tab.has_text(css("body"), "changed since")
     tab.click("Release edition 5")
     expect on_show(id) == (5, expected)
+  })
+}
+
+table Note | text: Str {
+  blank    | ""
+  closing  | "Orders close on March 1."
+  melons   | "Melons are back."
+}
+
+// Edda types, presses Release or leaves the screen, and the admin releases or withdraws.
+type Step = enter(Note) | press | reload | leave_and_return | release(Note) | withdraw | pause
+type Steps = List<Step> where it.size <= 8
+
+test "whatever two editors do, a note only goes once the one who releases has been shown it" (
+  first: Note,
+  steps: Steps,
+) {
+  set_time_limit(5m)
+  play(() => {
+    (admin, edda) = (signed_in("admin"), editor())
+    id = admin.send(Server.regions.add(lake_plain()))
+    release(admin, id, note: first.text)
+    tab = edda.open_tab("/releases/{id}")
+    var number = 1, note: Text = first.text, is_withdrawn = false
+    for step in steps + [Step.press, :press] {
+      match step {
+        :enter(typed) => tab.type(box, typed.text)
+        :reload => tab.reload()
+        :leave_and_return => {
+          tab.click("Regions")
+          tab.back()
+        }
+        :pause => wait(15s)
+        :release(other) => {
+          release(admin, id, note: other.text)
+          (number, note, is_withdrawn) = (number + 1, other.text, false)
+        }
+        :withdraw => if not is_withdrawn {
+          withdraw(admin, id)
+          is_withdrawn = true
+        }
+        :press => {
+          (in_box, warned) = (tab.value(box), warning(tab))
+          tab.click(css("main form button"))
+          if admin.send(Server.releases.review(id)).last?.number == number { continue }
+          expect on_show(id) == (number + 1, in_box)
+          if note == "" or note == in_box {
+            expect warned.is_empty()
+          } else {
+            expect warned == if in_box == "" { drops(number, note) } else { replaces(number, note) }
+          }
+
+          (number, note, is_withdrawn) = (number + 1, in_box, false)
+          expect tab.value(box) == note
+        }
+      }
+    }
   })
 }
