@@ -1,8 +1,6 @@
 # Notes
 
 ## Open questions
-- **Should the editor's note carry over to the next edition?** It doesn't. The form starts blank and
-  doesn't show the last note, so a release drops that without a warning.
 - **Should names that only look alike count as the same?** They don't, so "Early Gold" can be added
   again with two spaces, or with an invisible character. A name can even be just such a character.
 
@@ -14,7 +12,8 @@
 4. The editor releases just the catalog that they were looking at.
 5. Nobody's save silently undoes someone else's.
 6. Nobody sees or changes another person's garden.
-7. Each person does only what this table says.
+7. No editor's note is replaced or dropped by someone who wasn't shown it.
+8. Each person does only what this table says.
 
 | | Visitor | Gardener | Grower | Editor | Admin |
 |-|-|-|-|-|-|
@@ -48,6 +47,10 @@
   between them. It's also refused if a whole month between them averages below freezing, or is over
   5 °C colder than both of the frosts' months. That's checked when it's saved, and not at a release.
 - Only a region's latest edition is kept. An editor can withdraw it, and gardeners then see none.
+- The box for the editor's note starts with the latest edition's, even if that's been withdrawn.
+  Whenever a release would replace or drop that note, the screen shows it and says so.
+- If another editor releases meanwhile, an untouched box follows their note, and a box that's been
+  typed in or cleared stays as it is. The next press of Release is stopped once.
 - A region can't be removed while its catalog is on show. A removed variety stays in each catalog
   until that's released again.
 - The sample can only be loaded while there are no regions or varieties. It releases nothing.

@@ -99,3 +99,8 @@ fieldset.plain { display: grid; gap: 1rem; min-width: 0; margin: 0; padding: 0; 
 .changes li, .changes p { margin: 0 }
 .changes del { color: var(--muted-foreground) }
 .changes ins { text-decoration: none }
+
+/* The note that a release would take away */
+.last-note { display: grid; gap: .5rem }
+.last-note > * { margin: 0 }
+.last-note blockquote { color: inherit; white-space: pre-line; overflow-wrap: anywhere }

@@ -1,12 +1,13 @@
 // The editor's note to gardeners, from one edition to the next.
-import calls { Edit }
+import calls { Edit, Seen }
+import json
 import test_tabs { BrowserTab, css }
 import server/scenarios { anonymous, becomes_true, TestClient, wait }
 import ../share/figures { lake_plain }
 import ../share/region { Region }
 import ./account { signed_in }
 import ./catalogs
-import ./fixtures { editor, grower, release, withdraw }
+import ./fixtures { editor, grower, proposal, release, withdraw }
 import ./main { play }
 import ./regions
 import ./releases
@@ -80,6 +81,26 @@ test "another editor's note fills an untouched box, and is shown beside what was
     expect on_show(id) == (4, march_8) and tab.has_text(css("body"), "changed since")
     tab.click("Release edition 5")
     expect on_show(id) == (5, expected)
+  })
+}
+
+test "a page that wasn't sent the last note can't release, even if it's from an earlier build" {
+  play(() => {
+    admin = signed_in("admin")
+    id = admin.send(Server.regions.add(lake_plain()))
+    release(admin, id, note: march_1)
+    seen = proposal(admin, id).value
+    unaware = Seen.of(releases.Proposal { ..seen, last_note: "" })
+    expect admin.send(Server.releases.release(unaware, "")) fails e
+      and e.code == "changed_elsewhere"
+
+    body = json.fill(
+      `{"seen": {"region_id": ?, "number": 2, "status": "current", "digest": ?}, "note": ""}`,
+      id,
+      seen.digest,
+    )
+    reply = admin.post("/_calls/releases/release", body)
+    expect reply.contains("last_note") and on_show(id) == (1, march_1)
   })
 }
 

@@ -53,8 +53,15 @@ export query overview(staff: Staff, db: State) -> List<Summary> {
   })
 }
 
-// All that an editor's decision to release rests on. The digest stands for the whole catalog.
-pub data Proposal { region_id: Text, number: Int, status: Status, digest: Text }
+// All that an editor's decision to release rests on. The digest stands for the whole catalog, and
+// `last_note` is the latest edition's, even if that's been withdrawn.
+pub data Proposal {
+  region_id: Text,
+  number: Int,
+  status: Status,
+  digest: Text,
+  last_note: Description,
+}
 
 // Two catalogs could only share a digest by a collision in SHA-256, or if their JSON left out a
 // figure. share/catalog.tests tests that it doesn't.
@@ -68,6 +75,7 @@ fn Proposal.new(region_id: Str, latest: Edition?, next: Catalog) -> Proposal {
     number: (latest?.number else 0) + 1,
     status: status_of(latest, next),
     digest: codec.hex(sha256.sha256(json.encode(next))),
+    last_note: latest?.note else "",
   }
 }
 
@@ -77,6 +85,10 @@ pub data Review { proposal: Proposal, next: Catalog, last: LastRelease? }
 export query review(staff: Staff, db: State, region_id: Text) -> Review {
   claim if succeeds {
     result.proposal.region_id == region_id and result.proposal.is_for(result.next)
+  }
+
+  claim if succeeds {
+    result.proposal.last_note == (db.saved_edition(region_id)?.note else "")
   }
 
   (latest, next) = (db.latest_edition(staff, region_id), db.next_catalog(staff, region_id))
@@ -108,6 +120,11 @@ export mutation release(
     latest = (old db).saved_edition(seen.value.region_id)
     seen.value.number == (latest?.number else 0) + 1
       and (seen.value.status is :withdrawn) == (latest?.is_withdrawn == true)
+  }
+
+  // The note that it takes the place of is the one that the editor was sent.
+  claim if succeeds and (old db).saved_edition(seen.value.region_id) is some(earlier) {
+    earlier.note == seen.value.last_note
   }
 
   claim every other: Text {

@@ -5,7 +5,7 @@ import widgets/tabs
 import widgets/toasts
 import ../../share/catalog { Catalog }
 import ../../src/account
-import ../../src/releases { LastRelease, Review }
+import ../../src/releases { LastRelease, Proposal, Review }
 import ../../src/varieties
 import ./calendar_chart { CalendarChart, CalendarRow }
 import ./changes
@@ -91,22 +91,47 @@ view Preview(catalog: Catalog) {
 view ReleaseForm(review: Review) {
   live decision = calls.deciding_on(review.proposal)
 
+  // It's none while the box is untouched, and so follows the latest edition's note.
+  var typed: Text? = none
+
   <form
     class="card"
+    key={review.proposal.region_id}
     on.submit={
       number = review.proposal.number
       await Server.releases.release(@decision.seen, form)
       form.reset()
+      @typed = none
       toasts.show("Edition {number} is out.", kind: :success)
     }
   >
     <div>
-      <label>"A note to gardeners (optional)" <textarea name="note" rows="3"></textarea></label>
+      <label>
+        "A note to gardeners (optional)"
+        <textarea
+          name="note"
+          rows="3"
+          value={review.proposal.last_note}
+          on.input={@typed = value}
+        ></textarea>
+      </label>
     </div>
+    if @typed is some(typed) { <LastNote proposal={review.proposal} typed={typed}/> }
     <button class.primary={review.proposal.status != :current}>
       "Release edition {review.proposal.number}"
     </button>
   </form>
+}
+
+// Shows the latest edition's note whenever a release would take it away.
+view LastNote(proposal: Proposal, typed: Str) {
+  if not proposal.last_note.is_blank() and typed != proposal.last_note {
+    fate = if typed.is_blank() { "drop" } else { "replace" }
+    <div class="alert warning last-note" role="status">
+      <p>"Releasing will {fate} the note of edition {proposal.number - 1}:"</p>
+      <blockquote>{proposal.last_note}</blockquote>
+    </div>
+  }
 }
 
 view WithdrawButton(region_id: Str, last: LastRelease) {
