@@ -139,6 +139,16 @@ pub State is saved_state.Stored {
     kept_seasons = tx.keeps_rule("a season never runs through a freezing month", no_winter)
     proved require kept_seasons
 
+    // The rule above never saw the regions that an earlier build saved.
+    no_wintry_edition = editions.all_changes(before.editions, (_, _, next) => {
+      edition = next else return true
+      edition.is_withdrawn or not edition.catalog.region.climate.season_has_month_below(0.0)
+    })
+
+    kept_editions =
+      tx.keeps_rule("no new edition's season runs through a freezing month", no_wintry_edition)
+    proved require kept_editions
+
     by_editor = editions.all_changes(before.editions, (_, _, _) => role is :editor | :admin)
     kept_editors = tx.keeps_rule("only an editor can change what gardeners see", by_editor)
     proved require kept_editors

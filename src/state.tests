@@ -1,7 +1,7 @@
 // These tests break each rule in `State.rules` on purpose. The mutations never do, so nothing else
 // would notice if a rule were weakened or removed.
 import ../share/calendar { Month }
-import ../share/figures { melon, moor, on, valley }
+import ../share/figures { melon, moor, on, southland, valley }
 import ../share/region { Climate }
 import ../share/variety { Celsius }
 
@@ -113,11 +113,46 @@ test "a season never runs through a freezing month" {
   }
 }
 
+// An earlier build has saved the valley with this climate.
+fn saved_earlier(climate: Climate) -> State {
+  var db = sample_state()
+  db.regions.put("valley", SavedRegion { region: Region { ..valley(), climate }, revised: stamp })
+  db
+}
+
+test "no new edition's season runs through a freezing month, though an old one can be withdrawn" {
+  for (fall_frost, is_right) in [(on(:january, 31), true), (on(:february, 1), false)] {
+    var earlier = saved_earlier(valley(fall_frost: fall_frost).climate)
+    next = edition(2, earlier.compile("valley") else never)
+    expect earlier.allows(:admin, db => db.editions.put("valley", next)) == is_right
+    earlier.editions.put("valley", next)
+    expect earlier.allows(:admin, db => withdraw_valley(edit db))
+  }
+}
+
 fn may_enter(climate: Climate) -> Bool {
   var db = State {}
   tx = saved_state.fake_tx("gus", Moment.epoch(), Role.grower.rank())
   db.put_region(tx, "valley", Region { ..valley(), climate }) catch _ { return false }
   true
+}
+
+test "saved frosts are released just when they could be entered today" (
+  spring_frost: MonthDay,
+  fall_frost: MonthDay,
+  averages: [region.MonthlyAverage; 12],
+) {
+  tx = saved_state.fake_tx("edda", Moment.epoch(), Role.editor.rank())
+  for temperatures in [
+    valley().climate.temperatures,
+    southland().climate.temperatures,
+    averages.map(it => it),
+  ] {
+    climate = Climate { spring_frost, fall_frost, temperatures }
+    var db = saved_earlier(climate)
+    _ = db.release(tx, "valley", "") catch _ {}
+    expect (db.on_show("valley")?.number == 2) == may_enter(climate)
+  }
 }
 
 test "a month of the season may be 5 degrees cooler than both frosts' months, and no more" {
