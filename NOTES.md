@@ -13,7 +13,9 @@
 5. Nobody's save silently undoes someone else's.
 6. Nobody sees or changes another person's garden.
 7. No editor's note is replaced or dropped by someone who wasn't shown it.
-8. Each person does only what this table says.
+8. No new edition has a season that runs through a freezing month, whenever its figures were saved.
+9. Data that an earlier build saved still opens, and gardeners see what they saw before.
+10. Each person does only what this table says.
 
 | | Visitor | Gardener | Grower | Editor | Admin |
 |-|-|-|-|-|-|
@@ -45,7 +47,10 @@
 - No two regions share a name, and nor do two varieties of one crop. Capitals don't count.
 - To catch swapped or mistyped frosts, a region is refused unless some of its warmest month is
   between them. It's also refused if a whole month between them averages below freezing, or is over
-  5 °C colder than both of the frosts' months. That's checked when it's saved, and not at a release.
+  5 °C colder than both of the frosts' months.
+- A region whose frosts would be refused today can't be released, even by an admin. Its review screen
+  says why, and that a grower has to mend it. An edition that's already on show stays until it's
+  withdrawn or replaced.
 - Only a region's latest edition is kept. An editor can withdraw it, and gardeners then see none.
 - The box for the editor's note starts with the latest edition's, even if that's been withdrawn.
   Whenever a release would replace or drop that note, the screen shows it and says so.

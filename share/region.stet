@@ -57,9 +57,22 @@ pub fn Climate.temperature_on(self, day: Day) -> Celsius {
   @average_in(calendar.month_on(day))
 }
 
+// Says why a region with these frosts can't be saved or released, if it can't.
+pub fn Climate.frost_problem(self) -> Text? {
+  if not @season_has_warmest_month() {
+    return "The warmest month isn't between these frosts. Are they the wrong way round?"
+  }
+
+  if @season_has_winter() {
+    return "There's a winter between these frosts. Check their dates and their order."
+  }
+
+  none
+}
+
 // If it doesn't, the frosts have most likely been swapped, and gardeners would be told to sow in
 // winter.
-pub fn Climate.season_has_warmest_month(self) -> Bool {
+fn Climate.season_has_warmest_month(self) -> Bool {
   warmest = @temperatures.max()
   for day in @spring() + 1..@fall() {
     if @temperature_on(day) == warmest { return true }
@@ -71,7 +84,7 @@ pub fn Climate.season_has_warmest_month(self) -> Bool {
 // Catches wrong frosts that leave some of the warmest month in the season. A month can hardly be
 // free of frost if it's freezing, or if it's much colder than both of the months that have one. The
 // margin is for tropical highlands, whose coolest months are too cloudy for frost.
-pub fn Climate.season_has_winter(self) -> Bool {
+fn Climate.season_has_winter(self) -> Bool {
   claim if @season_has_month_below(0.0) { result }
 
   colder = min(@average_in(@spring_frost.month), @average_in(@fall_frost.month))

@@ -100,7 +100,7 @@ fieldset.plain { display: grid; gap: 1rem; min-width: 0; margin: 0; padding: 0; 
 .changes del { color: var(--muted-foreground) }
 .changes ins { text-decoration: none }
 
-/* The note that a release would take away */
-.last-note { display: grid; gap: .5rem }
-.last-note > * { margin: 0 }
+/* What stops a release, and the note that one would take away */
+.frost-problem, .last-note { display: grid; gap: .5rem }
+.frost-problem > *, .last-note > * { margin: 0 }
 .last-note blockquote { color: inherit; white-space: pre-line; overflow-wrap: anywhere }

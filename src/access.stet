@@ -78,6 +78,7 @@ pub fn State.next_catalog(self, _: Staff, region_id: Str) -> Catalog {
 pub fn State.release(edit self, tx: saved_state.Tx, region_id: Str, note: Description) {
   permit(tx.role, :release)
   catalog = @compile(region_id) else fail region_is_gone()
+  check_frosts(catalog.region)  // An earlier build may have saved them.
   number = (@editions.get(region_id)?.number else 0) + 1
   @editions.put(region_id, Edition { number, catalog, note, released: Stamp(tx) })
 }
@@ -86,6 +87,10 @@ pub fn State.withdraw(edit self, tx: saved_state.Tx, region_id: Str) {
   permit(tx.role, :release)
   edition = @on_show(region_id) else fail calls.invalid("Gardeners already can't see this catalog.")
   @editions.put(region_id, Edition { ..edition, is_withdrawn: true })
+}
+
+fn check_frosts(region: Region) {
+  if region.climate.frost_problem() is some(problem) { fail calls.invalid(problem) }
 }
 
 fn region_is_gone() -> calls.CallError { calls.not_found("That region has been removed.") }
@@ -108,16 +113,7 @@ pub fn State.put_region(edit self, tx: saved_state.Tx, id: Str, region: Region) 
     fail calls.invalid("Another region has this name.", field: "name")
   }
 
-  if not region.climate.season_has_warmest_month() {
-    fail calls.invalid(
-      "The warmest month isn't between these frosts. Are they the wrong way round?"
-    )
-  }
-
-  if region.climate.season_has_winter() {
-    fail calls.invalid("There's a winter between these frosts. Check their dates and their order.")
-  }
-
+  check_frosts(region)
   if @regions.get(id)?.region == region { return }
   @regions.put(id, SavedRegion { region, revised: Stamp(tx) })
 }

@@ -122,6 +122,11 @@ export mutation release(
       and (seen.value.status is :withdrawn) == (latest?.is_withdrawn == true)
   }
 
+  // Its frosts could be saved today, whenever they were.
+  claim if succeeds and db.on_show(seen.value.region_id) is some(edition) {
+    edition.catalog.region.climate.frost_problem() is none
+  }
+
   // The note that it takes the place of is the one that the editor was sent.
   claim if succeeds and (old db).saved_edition(seen.value.region_id) is some(earlier) {
     earlier.note == seen.value.last_note
@@ -140,8 +145,8 @@ export mutation release(
   db.release(tx, id, note)
 }
 
-// A proof, which nothing calls. If nothing has changed since the review, an editor's release isn't
-// refused, and puts that very catalog on show.
+// A proof, which nothing calls. If nothing has changed since the review, and that showed no problem
+// with the frosts, an editor's release isn't refused, and puts that very catalog on show.
 pub fn fresh_review_is_released(
   staff: Staff,
   edit db: State,
@@ -153,6 +158,7 @@ pub fn fresh_review_is_released(
 
   if roles.with_rank(staff.role) is not :editor | :admin or tx.role != staff.role { return true }
   seen = review(staff, db, region_id) catch _ { return true }
+  if seen.next.region.climate.frost_problem() is not none { return true }
   release(staff, edit db, edit tx, Seen.of(seen.proposal), note) catch _ { return false }
   db.on_show(region_id)?.catalog == seen.next
 }

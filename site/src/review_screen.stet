@@ -25,6 +25,7 @@ view ReviewScreen(
   live review = await Server.releases.review(region_id)
   live everything = await Server.varieties.list()
   live next = @review.next
+  live problem = @next.region.climate.frost_problem()
   live held_back = @everything.filter(row => @next.listing(row.id) is none)
 
   <title>"Release {@next.region.name}"</title>
@@ -43,10 +44,19 @@ view ReviewScreen(
       </div>
     }
   </header>
+  if @problem is some(problem) {
+    <div class="alert danger frost-problem" role="status">
+      <p>{problem}</p>
+      <p>
+        "A grower has to mend " <a href="/regions/{region_id}">"this region's figures"</a>
+        " before its catalog can be released."
+      </p>
+    </div>
+  }
   <div class="workbench lopsided">
     <ChangeList last={@review.last} next={@next}/>
     if @me.duties.has(:release) {
-      <ReleaseForm review={@review}/>
+      <ReleaseForm review={@review} is_blocked={@problem is not none}/>
     } else {
       <p class="card muted">"Only an editor can release this catalog."</p>
     }
@@ -88,7 +98,7 @@ view Preview(catalog: Catalog) {
   }
 }
 
-view ReleaseForm(review: Review) {
+view ReleaseForm(review: Review, is_blocked: Bool) {
   live decision = calls.deciding_on(review.proposal)
 
   // It's none while the box is untouched, and so follows the latest edition's note.
@@ -117,7 +127,7 @@ view ReleaseForm(review: Review) {
       </label>
     </div>
     if @typed is some(typed) { <LastNote proposal={review.proposal} typed={typed}/> }
-    <button class.primary={review.proposal.status != :current}>
+    <button class.primary={review.proposal.status != :current} disabled={is_blocked}>
       "Release edition {review.proposal.number}"
     </button>
   </form>
