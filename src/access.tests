@@ -130,9 +130,11 @@ fn released_region(grower: TestClient, editor: TestClient, name: Str) -> Text {
   region = year_round("Valley of {name}", :january)
   id = grower.send(Server.regions.add(region))
   _ = grower.send(Server.regions.revise(id, Edit.of(region, region)))
-  release(editor, id)
+
+  // Nor can it copy a review whose last note is empty.
+  release(editor, id, note: "Orders close soon.")
   withdraw(editor, id)
-  release(editor, id)
+  release(editor, id, note: "Orders close soon.")
   id
 }
 
