@@ -55,6 +55,10 @@ pub fn melon(warmth: Int = 900) -> Variety {
   Variety { name: "Amber", crop: "Melon", description: "Sweet.", need: Need { base: 10.0, warmth } }
 }
 
+pub fn early_gold(name: variety.Name = "Early Gold", crop: variety.Name = "Melon") -> Variety {
+  Variety { name, crop, description: "", need: Need { base: 10.0, warmth: 300 } }
+}
+
 pub fn radish() -> Variety {
   Variety { name: "Ruby", crop: "Radish", description: "", need: Need { base: 5.0, warmth: 300 } }
 }

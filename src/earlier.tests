@@ -1,15 +1,19 @@
 // Scenes on data that earlier builds really saved, and that today's would refuse.
 // test/earlier/save.mjs says what's in it.
-import calls { Edit }
+import calls { Edit, Seen }
 import test_tabs { css }
 import server/scenarios { anonymous, becomes_true, TestClient }
-import ../share/figures { lake_plain }
+import ../share/figures { early_gold, lake_plain }
+import ../share/region { Region }
+import ../share/variety { Variety }
 import ./account { signed_in }
 import ./catalogs
 import ./fixtures { editor, grower, release, withdraw }
 import ./main { play_on }
 import ./regions
 import ./regions { RegionRow }
+import ./releases
+import ./varieties
 
 with scenarios, test_tabs
 
@@ -81,5 +85,84 @@ test "a wintry edition that's on show stays until it's withdrawn or replaced" {
     _ = admin.send(Server.regions.revise(id, Edit.of(region, mended)))
     release(admin, id)
     expect anonymous().send(Server.catalogs.one(id)).catalog.region == mended
+  })
+}
+
+// ## Names that look the same
+
+const twins_0: [u8] = embed "../test/earlier/twins/state.0"
+const twins_1: [u8] = embed "../test/earlier/twins/state.1"
+const twins_end: [u8] = embed "../test/earlier/twins/state.end"
+
+fn play_on_twins(scene: fn()) { play_on(data_folder(twins_0, twins_1, twins_end), scene) }
+
+test "twins that were saved are on show as before, until one is renamed and released" {
+  play_on_twins(() => {
+    (gus, edda) = (grower(), editor())
+    as_before: List<Text> = ["Lake  Plain", "Lake Plain", "\u{200b}"]
+    expect names_on_show() == as_before
+    for row in edda.send(Server.releases.overview()) {
+      listings = anonymous().send(Server.catalogs.one(row.region_id)).catalog.listings
+      expect listings.map(it => it.variety.name) == ["Early  Gold", "Early Gold", "\u{200b}"]
+      expect row.number == 1 and row.status is :current
+    }
+
+    id = region_named(gus, "Lake  Plain").id
+    tab = gus.open_tab("/regions/{id}")
+    tab.type("Name", "Lake   Plain")
+    tab.click("Save")
+    expect tab.is_visible("Another region has this name.")
+    tab.type("Name", "Lake Shore")
+    tab.click("Save")
+    expect names_on_show() == as_before
+    release(edda, id)
+    expect names_on_show() == ["Lake Plain", "Lake Shore", "\u{200b}"]
+  })
+}
+
+test "a saved twin's figures can still be revised, but it can't be given a third" {
+  play_on_twins(() => {
+    gus = grower()
+    for name in ["Lake Plain", "Lake  Plain"] {
+      RegionRow { id, region, .. } = region_named(gus, name)
+      _ = gus.send(Server.regions.revise(id, Edit.of(region, Region {
+        ..region,
+        description: "Flat.",
+      })))
+    }
+
+    for row in gus.send(Server.varieties.list())[..2] {
+      sweet = Variety { ..row.variety, description: "Sweet." }
+      _ = gus.send(Server.varieties.revise(row.id, Edit.of(row.variety, sweet)))
+    }
+
+    expect gus.send(Server.regions.add(lake_plain(name: "Lake   Plain"))) fails e
+      and e.field == "name"
+    expect gus.send(Server.varieties.add(early_gold(name: "Early   Gold"))) fails e
+      and e.field == "name"
+  })
+}
+
+test "a grower can rename or remove what was saved with a name that shows nothing" {
+  is_removed = each(true, false)
+  play_on_twins(() => {
+    admin = signed_in("admin")
+    desk = admin.open_tab("/releases")
+    for step in ["(no name)", "Withdraw", "Withdraw it"] { desk.click(step) }
+    for (screen, name) in [("/regions", "Lake Shore"), ("/varieties", "Late Gold")] {
+      tab = admin.open_tab(screen)
+      tab.click("(no name)")
+      if is_removed {
+        tab.click("Remove")
+        tab.click("Remove it")
+      } else {
+        tab.type("Name", name)
+        if screen == "/varieties" { tab.type("Crop", "Melon") }
+        tab.click("Save")
+      }
+
+      expect tab.address() == screen
+        and tab.texts(css(".row-link"))[2..] == if is_removed { [] } else { [name] }
+    }
   })
 }

@@ -226,11 +226,12 @@ test "each day of a garden's next jobs has all of its jobs, and no day is skippe
 }
 
 test "a garden doesn't say that a variety is gone once it's been added again" with test_tabs {
+  (name, crop) = each(("Amber", "Melon"), ("Am\u{ad}ber ", "Melon"), ("Amber", " Mel\u{200b}on "))
   play(() => {
     (firm, ann) = (with_catalogs(), joined("ann"))
     ann.send(Server.gardens.plan(firm.valley, firm.melon, on(:june, 1)))
     firm.gus.send(Server.varieties.remove(firm.melon, Seen.of(melon())))
-    _ = firm.gus.send(Server.varieties.add(melon()))
+    _ = firm.gus.send(Server.varieties.add(Variety { ..melon(), name, crop }))
     release(firm.edda, firm.valley)
     tab = ann.open_tab("/garden")
     expect not tab.has_text(css(".misfit"), "isn't in your region's catalog")

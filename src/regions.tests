@@ -1,7 +1,7 @@
 import test_tabs { BrowserTab, css }
 import server/scenarios
 import ../share/calendar { Month }
-import ../share/figures { moor, on, southland, valley }
+import ../share/figures { lake_plain, moor, on, southland, valley }
 import ./account { joined }
 import ./fixtures { company, editor, grower }
 import ./main { play }
@@ -66,6 +66,25 @@ test "a name that's taken, or a season with no days, is refused" with scenarios 
       and e.message == "Another region has this name."
     no_season = Region { ..valley(fall_frost: on(:may, 10)), name: "Icebox" }
     expect gus.send(Server.regions.add(no_season)) fails e and e.message.contains("warmest month")
+  })
+}
+
+test "a name that only looks different, or shows nothing, is refused" with scenarios {
+  play(() => {
+    gus = grower()
+    _ = gus.send(Server.regions.add(lake_plain()))
+    other = gus.send(Server.regions.add(lake_plain(name: "LakePlain")))
+    for (name, message) in [
+      ("Lake  Plain", "Another region has this name."),
+      ("lake\u{a0}plain", "Another region has this name."),
+      ("Lake Pl\u{ad}ain", "Another region has this name."),
+      ("\u{200b}", "Enter a name of up to 60 characters."),
+    ] {
+      refused = lake_plain(name: name)
+      expect gus.send(Server.regions.add(refused)) fails e and e.message == message
+      renaming = Server.regions.revise(other, Edit.of(lake_plain(name: "LakePlain"), refused))
+      expect gus.send(renaming) fails e and e.message == message
+    }
   })
 }
 

@@ -1,6 +1,6 @@
 import test_tabs { css }
 import server/scenarios { anonymous, kill, start }
-import ../share/figures { melon, radish }
+import ../share/figures { early_gold, melon, radish }
 import ./account { joined }
 import ./fixtures { company, editor, grower }
 import ./main { play }
@@ -42,6 +42,59 @@ test "a grower adds a variety, is told of each mistake, and removes it" with sce
     tab.click("Remove")
     tab.click("Remove it")
     expect tab.address() == "/varieties" and tab.texts(css("tbody a")) == ["Amber"]
+  })
+}
+
+test "a variety that only looks different from another of its crop is refused" with scenarios {
+  play(() => {
+    gus = grower()
+    _ = gus.send(Server.varieties.add(early_gold()))
+    for twin in [early_gold(name: "Early  Gold"), early_gold(crop: "Mel\u{200b}on")] {
+      expect gus.send(Server.varieties.add(twin)) fails e
+        and e.message == "That crop already has a variety with this name."
+    }
+
+    _ = gus.send(Server.varieties.add(early_gold(crop: "Tomato")))
+  })
+}
+
+test "a name or a crop that shows nothing is refused as blank" with scenarios, test_tabs {
+  (label, field) = each(("Name", "name"), ("Crop", "crop"))
+  play(() => {
+    gus = grower()
+    id = gus.send(Server.varieties.add(early_gold()))
+    tab = gus.open_tab("/varieties/{id}")
+    tab.type(label, "\u{200b}")
+    tab.click("Save")
+    expect tab.texts(css(".field-error")) == ["Enter a name of up to 60 characters."]
+    expect tab.is_focused(label)
+
+    blank = if field == "name" {
+      early_gold(name: "\u{200b}")
+    } else {
+      early_gold(crop: "\u{200b}")
+    }
+
+    expect gus.send(Server.varieties.add(blank)) fails e and e.field == field
+  })
+}
+
+test "a crop is offered once, however it's been spelled" with scenarios, test_tabs {
+  play(() => {
+    gus = grower()
+    for variety in [melon(), early_gold(crop: "Melon\u{ad}"), radish()] {
+      _ = gus.send(Server.varieties.add(variety))
+    }
+
+    tab = gus.open_tab("/varieties/new")
+    tab.type("Crop", "mel")
+    expect tab.texts(css("[role=option]")) == ["Melon"]
+
+    table = gus.open_tab("/varieties")
+    table.click("Filter by Crop")
+    expect table.count(css("input[value^=Mel]")) == 1
+    table.click(css("input[value=Melon]"))
+    expect table.texts(css(".row-link")) == ["Amber", "Early Gold"]
   })
 }
 

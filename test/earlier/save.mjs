@@ -47,6 +47,16 @@ const histories = {
     await addRegion("Mild Bay", ...frosts, [4, 5, 8, 11, 15, 19, 22, 21, 17, 12, 8, 5]);
     await release(await addRegion("Cold Shore", ...frosts));
   },
+
+  // By commit ef874ad. All three regions are released.
+  async twins() {
+    await addVariety("Early Gold", "Melon");
+    await addVariety("Early  Gold", "Melon");
+    await addVariety("\u200B", "\u200B");
+    for (const name of ["Lake Plain", "Lake  Plain", "\u200B"]) {
+      await release(await addRegion(name, on("may", 10), on("october", 1)));
+    }
+  },
 };
 
 const data = mkdtempSync(join(tmpdir(), "seed-catalogs-"));

@@ -1,0 +1,2 @@
+
+1551525088 9021 16 2 5363
