@@ -1,5 +1,6 @@
 // These tests break each rule in `State.rules` on purpose. The mutations never do, so nothing else
 // would notice if a rule were weakened or removed.
+import unicode
 import ../share/calendar { Month }
 import ../share/figures { melon, moor, on, southland, valley }
 import ../share/region { Climate }
@@ -254,4 +255,86 @@ test "a release or a move never removes a sowing, though its gardener may" {
 
 test "a garden is saved under its owner's id" {
   expect not is_allowed(:admin, db => db.gardens.put("ann", Private("bo", Garden {})))
+}
+
+// ## Names
+
+// They all look different. The last two have a Cyrillic a and an accent.
+table Plain | text: Str {
+  blank     | ""
+  spaced    | "Lake Plain"
+  joined    | "LakePlain"
+  split     | "Lake Pl ain"
+  cyrillic  | "L\u{430}ke Plain"
+  accented  | "Lake\u{301} Plain"
+}
+
+const unseen: [Str] = [
+  "\u{200b}", "\u{ad}", "\u{200d}", "\u{2060}", "\u{feff}", "\u{202c}", "\u{34f}", "\u{fe0f}",
+  "\u{3164}", "\u{e0020}", "\u{1}", "\u{7f}",
+]
+
+const spaces: [Str] = [" ", "\t", "\n", "\u{a0}", "\u{85}", "\u{2009}", "\u{3000}", "\u{2800}"]
+
+// Changes to a name that leave it looking the same. `at` and `which` wrap round.
+type Disguise =
+  | hide(at: u8, which: u8)
+  | widen(which: u8)
+  | swap_spaces(which: u8)
+  | shout
+  | compose
+
+type Disguises = List<Disguise> where it.size <= 5
+
+fn Plain.disguised(self, disguises: Disguises) -> Text {
+  var name: Text = @text
+  for disguise in disguises {
+    name = match disguise {
+      :hide(at, which) => {
+        start = name.first_bytes(Int(at) % (name.size + 1))
+        "{start}{unseen[Int(which) % unseen.size]}{name.strip_prefix(start) else never}"
+      }
+      :widen(which) => {
+        space = spaces[Int(which) % spaces.size]
+        "{space}{name.replace(" ", " {space}")}{space}"
+      }
+      :swap_spaces(which) => name.replace(" ", spaces[Int(which) % spaces.size])
+      :shout => unicode.upper(name)
+      :compose => unicode.nfc(name)
+    }
+  }
+
+  name
+}
+
+type Named = region | variety | crop
+
+// Returns whether a grower may save this name under this id.
+fn State.takes(edit self, named: Named, id: Str, typed: Str) -> Bool {
+  tx = saved_state.fake_tx("gus", Moment.epoch(), Role.grower.rank())
+  name = variety.Name.of(typed) else return false
+  match named {
+    :region => @put_region(tx, id, Region { ..valley(), name })
+    :variety => @put_variety(tx, id, Variety { ..melon(), name })
+    :crop => @put_variety(tx, id, Variety { ..melon(), crop: name })
+  } catch _ {
+    return false
+  }
+
+  true
+}
+
+test "a name is taken just when it shows something, and looks like no other" (
+  named: Named,
+  entries: List<(Plain, Disguises)>,
+) {
+  var db = State {}, taken = List<Plain>()
+  for i, (plain, disguises) in entries {
+    is_new = plain != :blank and not taken.has(plain)
+    expect db.takes(named, "{i}", plain.disguised(disguises)) == is_new
+    taken.push(plain)
+
+    // It's no twin of itself.
+    if is_new { expect db.takes(named, "{i}", plain.text) }
+  }
 }
