@@ -1,8 +1,9 @@
 # Notes
 
 ## Open questions
-- **Should names that only look alike count as the same?** They don't, so "Early Gold" can be added
-  again with two spaces, or with an invisible character. A name can even be just such a character.
+- **Should a release look at names?** It doesn't, so a twin or a blank name that an earlier build
+  saved can be released again. And a renamed region stays on show under its old name until its next
+  release, so another that takes that name can be on show beside it.
 
 ## Rules that always hold
 1. Every listed sowing day falls after the spring frost, and gathers the variety's warmth before the
@@ -44,7 +45,14 @@
   with another name or role is refused.
 - Inviting an address whose invitation was withdrawn is a new decision, and undoes nobody's save. It
   gets no warning.
-- No two regions share a name, and nor do two varieties of one crop. Capitals don't count.
+- A region can't be given another's name, and nor can a variety within its crop. When names or crops
+  are compared, capitals and characters that show nothing don't count, and any run of white space is
+  one space. A name that has nothing left is refused as blank.
+- Characters that show nothing are Unicode's default-ignorable ones and control characters. The
+  blank braille pattern is white space. A name is saved and sorted as it was typed, capitals apart.
+- Twins that an earlier build saved can be revised under the names that they have, renamed or
+  removed. A saved name that shows nothing is listed for the staff as "(no name)", and has to be
+  replaced at its next save.
 - To catch swapped or mistyped frosts, a region is refused unless some of its warmest month is
   between them. It's also refused if a whole month between them averages below freezing, or is over
   5 °C colder than both of the frosts' months.

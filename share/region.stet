@@ -13,8 +13,11 @@ pub data Climate { spring_frost: MonthDay, fall_frost: MonthDay, temperatures: T
 
 pub data Region { name: Name, description: Description, climate: Climate }
 
-// No two regions share this.
+// The order of a list of regions.
 pub fn Region.sort_key(self) -> Text { unicode.name_key(@name) }
+
+// No region can be given another's.
+pub fn Region.look(self) -> Text { variety.look_of(@name) }
 
 // The rule in ripening.stet and its code both call `spring`, `fall` and `temperature_on`, so only
 // their own claims would notice a mistake in them.

@@ -1,9 +1,27 @@
 // A variety, as growers describe it. A form shows the message that follows each `where`.
 import unicode
 
+// Saved names have to fit this, so one that shows nothing is only refused as it's saved.
 pub type Name = Text
   where not unicode.trim(it).is_empty() and it.char_count() <= 60,
     "Enter a name of up to 60 characters."
+
+const braille_blank = '\u{2800}'
+
+// Names that look the same have the same look, which is empty for one that shows nothing. Capitals
+// and characters that show nothing don't count, and a run of white space is one space.
+pub fn look_of(name: Str) -> Text {
+  var shown = ""
+  for c in name.chars {
+    if c.is_space() or c == braille_blank {
+      shown.push(' ')
+    } else if not unicode.is_default_ignorable(c) and unicode.category(c) != :control {
+      shown.push_char(c)
+    }
+  }
+
+  unicode.name_key(unicode.words(shown).join(" "))
+}
 
 pub type Description = Text where it.char_count() <= 400, "Keep this to 400 characters."
 
@@ -18,17 +36,18 @@ pub data Need { base: BaseTemperature, warmth: DegreeDays }
 
 pub data Variety { name: Name, crop: Name, description: Description, need: Need }
 
-// No two varieties share this. Its order is also the order of a catalog.
+// The order of a catalog.
 pub fn Variety.sort_key(self) -> (Text, Text) { (unicode.name_key(@crop), unicode.name_key(@name)) }
+
+// No variety can be given another's.
+pub fn Variety.look(self) -> (Text, Text) { (look_of(@crop), look_of(@name)) }
 
 pub fn Variety.title(self) -> Text { "{@name} ({@crop})" }
 
-// Lists each crop once, as it's first spelled.
-pub fn crops_of(varieties: [Variety]) -> List<Text> {
+// Each crop as it's first spelled, by its look.
+pub fn crops_of(varieties: [Variety]) -> Map<Text, Text> {
   var spellings = Map<Text, Text>()
-  for it in varieties {
-    _ = spellings.get_or_insert(unicode.name_key(it.crop), it.crop)
-  }
+  for it in varieties { _ = spellings.get_or_insert(look_of(it.crop), it.crop) }
 
-  spellings.values()
+  spellings
 }

@@ -98,6 +98,12 @@ fn region_is_gone() -> calls.CallError { calls.not_found("That region has been r
 // ## The growers' figures
 // Reading them takes a `Staff`, which the server never makes for a gardener or a visitor.
 
+fn check_shows(name: Str, field: Str) {
+  if look_of(name).is_empty() {
+    fail calls.invalid("Enter a name of up to 60 characters.", field: field)
+  }
+}
+
 // Returns them by id, in order of name.
 pub fn State.all_regions(self, _: Staff) -> List<(Text, SavedRegion)> {
   @regions.all_by(it => it.name).to_list()
@@ -108,13 +114,22 @@ pub fn State.region(self, _: Staff, id: Str) -> SavedRegion {
 }
 
 pub fn State.put_region(edit self, tx: saved_state.Tx, id: Str, region: Region) {
+  claim if succeeds and (old self).saved_region(id)?.name != region.name {
+    every other: Text { other == id or @saved_region(other)?.look() != region.look() }
+  }
+
   permit(tx.role, :revise)
-  if @regions.find(it => it.name, region.sort_key()) is some((holder, _)) and holder != id {
+  check_shows(region.name, "name")
+
+  // A twin that an earlier build saved may keep its name while its figures are revised.
+  was = @regions.get(id)?.region
+  holders = @regions.all_with_key(it => it.look, region.look()).keys()
+  if was?.name != region.name and holders.any(holder => holder != id) {
     fail calls.invalid("Another region has this name.", field: "name")
   }
 
   check_frosts(region)
-  if @regions.get(id)?.region == region { return }
+  if was == region { return }
   @regions.put(id, SavedRegion { region, revised: Stamp(tx) })
 }
 
@@ -139,12 +154,24 @@ pub fn State.variety(self, _: Staff, id: Str) -> SavedVariety {
 }
 
 pub fn State.put_variety(edit self, tx: saved_state.Tx, id: Str, variety: Variety) {
+  spec earlier = (old self).saved_variety(id)
+  claim if succeeds and (earlier?.name != variety.name or earlier?.crop != variety.crop) {
+    every other: Text {
+      other == id or @saved_variety(other)?.look() != variety.look()
+    }
+  }
+
   permit(tx.role, :revise)
-  if @varieties.find(it => it.name, variety.sort_key()) is some((holder, _)) and holder != id {
+  check_shows(variety.name, "name")
+  check_shows(variety.crop, "crop")
+  was = @varieties.get(id)?.variety
+  is_renamed = was?.name != variety.name or was?.crop != variety.crop
+  holders = @varieties.all_with_key(it => it.look, variety.look()).keys()
+  if is_renamed and holders.any(holder => holder != id) {
     fail calls.invalid("That crop already has a variety with this name.", field: "name")
   }
 
-  if @varieties.get(id)?.variety == variety { return }
+  if was == variety { return }
   @varieties.put(id, SavedVariety { variety, revised: Stamp(tx) })
 }
 

@@ -156,8 +156,8 @@ test "a grower can rename or remove what was saved with a name that shows nothin
         tab.click("Remove")
         tab.click("Remove it")
       } else {
-        tab.type("Name", name)
         if screen == "/varieties" { tab.type("Crop", "Melon") }
+        tab.type("Name", name)
         tab.click("Save")
       }
 

@@ -1,8 +1,9 @@
+import tasks
 import test_tabs { BrowserTab, css }
 import server/scenarios
 import ../share/calendar { Month }
 import ../share/figures { lake_plain, moor, on, southland, valley }
-import ./account { joined }
+import ./account { joined, signed_in }
 import ./fixtures { company, editor, grower }
 import ./main { play }
 
@@ -85,6 +86,18 @@ test "a name that only looks different, or shows nothing, is refused" with scena
       renaming = Server.regions.revise(other, Edit.of(lake_plain(name: "LakePlain"), refused))
       expect gus.send(renaming) fails e and e.message == message
     }
+  })
+}
+
+test "when twins are added at once, just one is saved" with scenarios {
+  play(() => {
+    (admin, names) = (signed_in("admin"), ["Lake Plain", "Lake  Plain"])
+    statuses = simulate(only: [], () => tasks.map_index(2, i => {
+      admin.post_call(Server.regions.add(lake_plain(name: names[i]))).status()
+    }))
+
+    expect statuses.count(status => status == 200) == 1
+    expect admin.send(Server.regions.list()).size == 1
   })
 }
 

@@ -13,7 +13,7 @@ import ../share/calendar { MonthDay }
 import ../share/catalog
 import ../share/catalog { Candidate, Catalog }
 import ../share/region { Region }
-import ../share/variety { Description, Variety }
+import ../share/variety { Description, look_of, Variety }
 import ./roles
 import ./roles { Duty, Role }
 
@@ -26,20 +26,24 @@ pub data Stamp { user_id: Text, at: Moment }
 pub fn Stamp.new(tx: saved_state.Tx) -> Stamp { Stamp { user_id: tx.user_id, at: tx.now } }
 
 pub data SavedRegion { region: Region, revised: Stamp }
-pub data RegionIndexes { name: store.Index<Text> }
+
+// `look` isn't unique, here or for varieties, since an earlier build may have saved twins.
+pub data RegionIndexes { name: store.Index<Text>, look: store.Index<Text> }
 
 pub RegionIndexes is store.Indexes<Text, SavedRegion> {
   fn add_keys(edit self, _id: Text, saved: SavedRegion) {
     @name.add_unique(saved.region.sort_key())
+    @look.add(saved.region.look())
   }
 }
 
 pub data SavedVariety { variety: Variety, revised: Stamp }
-pub data VarietyIndexes { name: store.Index<(Text, Text)> }
+pub data VarietyIndexes { name: store.Index<(Text, Text)>, look: store.Index<(Text, Text)> }
 
 pub VarietyIndexes is store.Indexes<Text, SavedVariety> {
   fn add_keys(edit self, _id: Text, saved: SavedVariety) {
     @name.add_unique(saved.variety.sort_key())
+    @look.add(saved.variety.look())
   }
 }
 
@@ -129,6 +133,28 @@ pub State is saved_state.Stored {
       and varieties.all_changes(before.varieties, (_, _, _) => is_grower)
     kept_growers = tx.keeps_rule("only a grower can change the figures", by_grower)
     proved require kept_growers
+
+    show_something = regions.all_changes(before.regions, (_, _, next) => next?.region.look() != "")
+      and varieties.all_changes(before.varieties, (_, _, next) => {
+        (crop, name) = next?.variety.look() else return true
+        crop != "" and name != ""
+      })
+
+    kept_shown = tx.keeps_rule("a name shows something", show_something)
+    proved require kept_shown
+
+    // Twins that an earlier build saved may stay.
+    no_new_twin = regions.all_new_values(
+      before.regions,
+      saved => saved.region.look(),
+      look => { regions.count_by(it => it.look, look) <= 1 },
+    )
+      and varieties.all_new_values(
+        before.varieties,
+        saved => saved.variety.look(),
+        look => { varieties.count_by(it => it.look, look) <= 1 },
+      )
+    tx.guard_rule("nothing is given a name that looks like another's", no_new_twin)
 
     // A month that averages below freezing has frosts, whatever dates were entered.
     no_winter = regions.all_changes(before.regions, (_, _, next) => {

@@ -46,7 +46,7 @@ test "only its gardener can change a garden" (role: Role) {
 
 test "only a grower can change the figures" (role: Role) {
   may = role is :grower | :admin
-  revised = SavedVariety { variety: melon(warmth: 5), revised: stamp }
+  revised = SavedVariety { variety: Variety { ..melon(warmth: 5), name: "Quick" }, revised: stamp }
   expect is_allowed(role, db => db.varieties.put(each("melon", "new"), revised)) == may
   expect is_allowed(role, db => db.varieties.remove("melon")) == may
 
@@ -336,5 +336,23 @@ test "a name is taken just when it shows something, and looks like no other" (
 
     // It's no twin of itself.
     if is_new { expect db.takes(named, "{i}", plain.text) }
+  }
+}
+
+test "a name shows something, and nothing is given one that looks like another's" {
+  for (name, is_right) in [("Warm  Valley", false), ("\u{200b}", false), ("WarmValley", true)] {
+    saved = SavedRegion { region: Region { ..moor(), name }, revised: stamp }
+    expect is_allowed(:admin, db => db.regions.put(each("moor", "new"), saved)) == is_right
+  }
+
+  for (name, crop, is_right) in [
+    ("Am\u{ad}ber", "Melon", false),
+    ("Amber", "Mel\u{ad}on", false),
+    ("\u{200b}", "Melon", false),
+    ("Amber", "\u{200b}", false),
+    ("Amber", "Tomato", true),
+  ] {
+    saved = SavedVariety { variety: Variety { ..melon(), name, crop }, revised: stamp }
+    expect is_allowed(:admin, db => db.varieties.put("new", saved)) == is_right
   }
 }

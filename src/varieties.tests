@@ -92,8 +92,8 @@ test "a crop is offered once, however it's been spelled" with scenarios, test_ta
 
     table = gus.open_tab("/varieties")
     table.click("Filter by Crop")
-    expect table.count(css("input[value^=Mel]")) == 1
-    table.click(css("input[value=Melon]"))
+    expect table.texts(css("label:has([type=checkbox])")) == ["Melon 2", "Radish 1"]
+    table.click(css("label", text: "Melon 2"))
     expect table.texts(css(".row-link")) == ["Amber", "Early Gold"]
   })
 }

@@ -1,6 +1,5 @@
 // A gardener's own sowings, judged by the edition that's on show now.
 import icons { Icon }
-import unicode
 import ../../share/calendar { Day, days_in_year }
 import ../../share/catalog { Catalog, Listing }
 import ../../share/ripening { Days, Windows }
@@ -124,8 +123,13 @@ view Misfit(region_id: Str, catalog: Catalog, sowing: Sowing) {
 // A variety that's removed and added again has a new id. It may not be the same seed, so the
 // gardener decides.
 fn namesake(catalog: Catalog, sowing: Sowing) -> Listing? {
-  wanted = unicode.name_key(sowing.title)
-  catalog.listings.first_where(it => unicode.name_key(it.variety.title()) == wanted)
+  wanted = look_of_title(sowing.title)
+  catalog.listings.first_where(it => look_of_title(it.variety.title()) == wanted)
+}
+
+// The crop is in brackets, and spaces at its ends don't count.
+fn look_of_title(title: Str) -> Text {
+  variety.look_of(title).replace("( ", "(").replace(" )", ")")
 }
 
 // `wait` is in days, and the lists have varieties' names.

@@ -1,10 +1,18 @@
 // Small pieces that several screens use.
 import icons { Icon }
 import locale
+import ../../share/variety
 import ../../src/account { Byline }
 
 pub view Signed(byline: Byline) {
   <span>"{locale.moment_date(byline.at)} by {byline.name}"</span>
+}
+
+// An earlier build may have saved a name that shows nothing, and its row still needs a link.
+pub view RowLink(name: Str, ...a) {
+  <a class="row-link" ...>
+    if variety.look_of(name).is_empty() { "(no name)" } else { {name} }
+  </a>
 }
 
 pub view BackLink(children: view(), ...a) {

@@ -8,7 +8,7 @@ import ../../src/account { Byline }
 import ../../src/regions { RegionRow }
 import ../../src/sample
 import ./layout { Shell }
-import ./parts { Signed }
+import ./parts { RowLink, Signed }
 
 // The frosts are days of the year, so that they sort by date.
 data Line { id: Text, name: Text, spring: Int, fall: Int, days: Int, warmth: Int, revised: Byline }
@@ -61,7 +61,7 @@ view RegionsScreen() at "/regions" in Shell {
   <DataTable table={@table} label="Regions" empty="There are no regions yet.">
     view cell(line, field) {
       match field {
-        "name" => <a class="row-link" href="/regions/{line.id}">{line.name}</a>
+        "name" => <RowLink href="/regions/{line.id}" name={line.name}/>
         "spring" => "{calendar.label(line.spring)}"
         "fall" => "{calendar.label(line.fall)}"
         "warmth" => "{line.warmth.with_commas()}"

@@ -2,7 +2,7 @@
 import extra/data_table { DataTable }
 import ../../src/releases { Status }
 import ./layout { Shell }
-import ./parts { Signed }
+import ./parts { RowLink, Signed }
 
 const columns = [
   data_table.column("name", "Region"),
@@ -25,7 +25,7 @@ view ReleasesScreen() at "/releases" in Shell {
   <DataTable table={@table} label="Releases" empty="The growers haven't added a region yet.">
     view cell(row, field) {
       match field {
-        "name" => <a class="row-link" href="/releases/{row.region_id}">{row.name}</a>
+        "name" => <RowLink href="/releases/{row.region_id}" name={row.name}/>
         "status" => <StatusBadge status={row.status}/>
         "released.at" => if row.released is some(byline) { <Signed byline={byline}/> }
         else => "{@table.cell_text(row, field)}"

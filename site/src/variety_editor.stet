@@ -118,7 +118,8 @@ view VarietyFields(edit draft: Draft<Variety>, others: [VarietyRow], ...fieldset
 
 // Suggests the crops that are in use, so that one isn't spelled in two ways.
 view CropField(edit crop: Draft<variety.Name>, others: [VarietyRow]) {
-  live crops = variety.crops_of(others.map(row => row.variety))
+  live crops =
+    variety.crops_of(others.map(row => row.variety)).filter((look, _) => look != "").values()
 
   <div class="crop-field">
     <label for="crop">"Crop"</label>
