@@ -9,13 +9,15 @@ A seed catalog that works out each region's sowing and picking dates from its wa
 
 NOTES.md has the rules, and the questions that are still open.
 
+**Names that look the same count as the same,** whatever their capitals, their spacing or any characters that show nothing. Similar letters from different alphabets stay different, so "Lake Plain" with a Cyrillic "а" is accepted beside the real one.
+
 **For a place that has no frost,** a grower still enters two, a day apart in its coolest month, with the fall frost first: say a fall frost of January 14 and a spring frost of January 15. Its season is then the other 363 days, and nothing is listed that would be growing on those two.
 
 ## Starting it
 
     ADMIN_EMAIL=you@example.com ADMIN_PASSWORD=a-long-password stet run --watch
 
-Open http://127.0.0.1:8081 and sign in. To try it out, load the sample under Regions, and then release a catalog under Releases. Mail, such as a code to join, is printed. With no settings it starts too, but has no admin. `stet run --watch` and the tests need Node 22.15 or later.
+Open http://127.0.0.1:8081 and sign in. To try it out, load the sample under Regions, and then release a catalog under Releases. Mail, such as a code to join, is printed. With no settings it starts too, but has no admin. `stet run --watch` and the tests need Node 22.15 or later, and one test needs Chromium.
 
     stet prove              # proves the claims
     stet test --scripts     # runs the tests, and the built server
@@ -28,16 +30,19 @@ Start reading at share/ripening.stet, which has the calculation. src/state.stet 
 **Dates** (share/ripening.stet and share/region.stet)
 - Every sowing day in a catalog is after the spring frost and gathers enough warmth before the fall frost, and every such day is listed. Its picking dates are the days on which the first and last sowings ripen.
 - The frosts fall on the dates that were entered, and each day has its own month's temperature. That the months have their real lengths is only tested.
-- Whichever route saves a region, no whole month between its frosts averages below freezing (src/state.stet). Beyond that, the proofs take the growers' figures as right.
+- Whichever route saves a region or releases an edition, no whole month between its frosts averages below freezing, even if an earlier build saved the figures (src/state.stet). An edition that was already on show may still have such a month. Beyond that, the proofs take the growers' figures as right.
 
 **Releases** (src/state.stet and src/releases.stet)
 - A release lists exactly the saved varieties that can ripen, once each, with the figures that are saved at that moment. Their order is only tested.
-- What goes on show has the SHA-256 digest of the catalog that the editor reviewed, and no other region's edition changes. If nothing has changed since the review, an editor's release is accepted. It's only tested that the digest covers every figure, and that the page sends the one that it showed.
+- What goes on show has the SHA-256 digest of the catalog that the editor reviewed, and no other region's edition changes. It's only tested that the digest covers every figure, and that the page sends the one that it showed.
+- If nothing has changed since the review, an editor's release is accepted just when its frosts pass the check that a save makes. Apart from freezing months, what that check refuses is only tested.
+- A review comes with the latest edition's note, even if that's withdrawn, and a release only succeeds if it sends that same note back. The new edition has the note that the editor sent. That the screen shows the last note is only tested.
 - A withdrawal only hides the edition that the editor saw. An edition is never changed in any other way, and a region can't be removed while its catalog is on show.
 - The catalog that's sent for a region, or with a garden, is that region's latest edition, unless it's been withdrawn. What the list of catalogs says about each is only tested.
 
 **Figures** (src/regions.stet and src/varieties.stet)
 - A call to revise or remove a region or a variety only succeeds if that's still as the grower saw it. It saves what they sent, and leaves the rest of that table alone. That good figures are accepted is only tested.
+- Whichever route saves it, a name or a crop isn't blank. The two functions that save names never give a region another's, or a variety another's in its crop (src/access.stet). Both go by `look_of` in share/variety.stet, and which names that takes for blank or the same is only tested.
 
 **Gardens** (src/state.stet and src/gardens.stet)
 - Whichever route saves it, a new sowing is on a listed day of the edition on show in its garden's region. No release or move removes a sowing.
@@ -56,7 +61,7 @@ Start reading at share/ripening.stet, which has the calculation. src/state.stet 
 The proofs take Stet's store and its accounts on trust, including that changes take effect one at a time. They say nothing of a call that panics, which saves nothing, or of rows that another build saved.
 
 ## What's checked as it runs
-- Only an admin can set someone else's name, and no two regions, or varieties of one crop, share a name. A change that broke either would save nothing.
+- Only an admin can set someone else's name, and no route gives a region, or a variety of one crop, a name that looks like another's. A change that broke either would save nothing.
 - A saved catalog's dates are worked out again from its own figures when it's read from the disk.
 - When a new build starts on older data, each catalog on show has to have a region, and each garden has to be under its owner's id.
 
@@ -65,6 +70,8 @@ The proofs take Stet's store and its accounts on trust, including that changes t
 - No route tells an outsider about an unreleased figure, a garden or an email address. Each of those tests plays a scene with and without the secret, and compares the replies.
 - The server agrees with a plain model, through stale screens, restarts and calls that race (src/model.tests). A thorough run plays each of its four named races at least 128 times. Three longer races, with separate people, get only about ten orders.
 - Frosts that are the wrong way round are refused, in climates whose winter is at least 12 °C colder than their summer and whose frosts are within 90 days of midsummer. With a flatter year, a swap may get through.
+- Data that two earlier builds really saved, with wintry seasons and twin names, opens with its editions unchanged, and can be mended (src/earlier.tests).
+- Through drawn sequences of typing, reloads and another editor's releases, a note is only replaced or dropped while the screen shows it (src/notes.tests).
 - The sample only loads while there are no figures.
 - Everything on the page, including a garden's warnings and the charts, which tests read back and compare with answers that were worked out by hand.
 - The calculation agrees with a slow model that uses a real calendar, over the whole range of figures that can be entered. The built server copes with 40 regions and 600 varieties.
