@@ -8,6 +8,9 @@ pub type Name = Text
 
 const braille_blank = '\u{2800}'
 
+// `unicode.category` would add its table to the page.
+fn is_control(c: Char) -> Bool { c is '\0'..='\u{1f}' | '\u{7f}'..='\u{9f}' }
+
 // Names that look the same have the same look, which is empty for one that shows nothing. Capitals
 // and characters that show nothing don't count, and a run of white space is one space.
 pub fn look_of(name: Str) -> Text {
@@ -15,7 +18,7 @@ pub fn look_of(name: Str) -> Text {
   for c in name.chars {
     if c.is_space() or c == braille_blank {
       shown.push(' ')
-    } else if not unicode.is_default_ignorable(c) and unicode.category(c) != :control {
+    } else if not unicode.is_default_ignorable(c) and not is_control(c) {
       shown.push_char(c)
     }
   }
