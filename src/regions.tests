@@ -1,3 +1,4 @@
+import sim
 import tasks
 import test_tabs { BrowserTab, css }
 import server/scenarios
@@ -89,7 +90,8 @@ test "a name that only looks different, or shows nothing, is refused" with scena
   })
 }
 
-test "when twins are added at once, just one is saved" with scenarios {
+test "when twins are added at once, just one is saved" (_seed: sim.Seed) with scenarios {
+  set_time_limit(5m)
   play(() => {
     (admin, names) = (signed_in("admin"), ["Lake Plain", "Lake  Plain"])
     statuses = simulate(only: [], () => tasks.map_index(2, i => {

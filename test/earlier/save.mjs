@@ -1,6 +1,5 @@
-#!/usr/bin/env node
 // Has an earlier build save data that today's would refuse, for the scenes in src/earlier.tests.
-// Build the commit that's named below, and run: save.mjs PROGRAM NAME
+// Build the commit that's named below, and run: node save.mjs PROGRAM NAME
 import assert from "node:assert/strict";
 import { spawn } from "node:child_process";
 import { once } from "node:events";
