@@ -49,7 +49,8 @@
   are compared, capitals and characters that show nothing don't count, and any run of white space is
   one space. A name that has nothing left is refused as blank.
 - Characters that show nothing are Unicode's default-ignorable ones and control characters. The
-  blank braille pattern is white space. A name is saved and sorted as it was typed, capitals apart.
+  blank braille pattern is white space. A name is saved as it was typed, and its spacing and hidden
+  characters still affect where it's sorted.
 - Twins that an earlier build saved can be revised under the names that they have, renamed or
   removed. A saved name that shows nothing is listed for the staff as "(no name)", and has to be
   replaced at its next save.

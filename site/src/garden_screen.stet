@@ -1,7 +1,7 @@
 // A gardener's own sowings, judged by the edition that's on show now.
 import icons { Icon }
 import ../../share/calendar { Day, days_in_year }
-import ../../share/catalog { Catalog, Listing }
+import ../../share/catalog { Catalog }
 import ../../share/ripening { Days, Windows }
 import ../../src/gardens { Sowing }
 import ./calendar_chart { CalendarChart, CalendarRow }
@@ -50,13 +50,15 @@ view GardenScreen() at "/garden" in Shell {
 view Garden(region_id: Str, catalog: Catalog, sowings: [Sowing]) {
   live plans = sowings.filter_map(sowing => plan_for(catalog, sowing)).sorted_by(plan => plan.sown)
   live misfits = sowings.filter(sowing => plan_for(catalog, sowing) is none)
+  live namesakes = ids_by_title(catalog)
 
   <header>
     <hgroup><h1>"My garden"</h1><p>"In {catalog.region.name}. Only you can see this."</p></hgroup>
     <a class="button primary screen-only" href="/catalogs/{region_id}">"Choose seeds"</a>
   </header>
   for sowing in @misfits {
-    <Misfit region_id={region_id} catalog={catalog} sowing={sowing}/>
+    namesake = @namesakes.get(look_of_title(sowing.title))
+    <Misfit region_id={region_id} catalog={catalog} sowing={sowing} namesake={namesake}/>
   }
   if sowings.is_empty() {
     <p class="empty">
@@ -94,7 +96,7 @@ view Garden(region_id: Str, catalog: Catalog, sowings: [Sowing]) {
 }
 
 // A sowing that a new edition, or a move to another region, has put out of season.
-view Misfit(region_id: Str, catalog: Catalog, sowing: Sowing) {
+view Misfit(region_id: Str, catalog: Catalog, sowing: Sowing, namesake: Text?) {
   live day = calendar.label(sowing.date.number())
   live listing = catalog.listing(sowing.variety_id)
   live title = @listing?.variety.title() else sowing.title
@@ -103,9 +105,9 @@ view Misfit(region_id: Str, catalog: Catalog, sowing: Sowing) {
     <p>
       if @listing is some(listing) {
         "{@title} can't be sown on {@day}. Its window is now {listing.windows.sowing.label()}."
-      } else if namesake(catalog, sowing) is some(other) {
+      } else if namesake is some(other_id) {
         "{@title}, which you planned for {@day}, has a new entry in the catalog. "
-        <a href="/catalogs/{region_id}/{other.id}">"Plan it again"</a>
+        <a href="/catalogs/{region_id}/{other_id}">"Plan it again"</a>
       } else {
         "{@title}, which you planned for {@day}, isn't in your region's catalog now."
       }
@@ -122,9 +124,10 @@ view Misfit(region_id: Str, catalog: Catalog, sowing: Sowing) {
 
 // A variety that's removed and added again has a new id. It may not be the same seed, so the
 // gardener decides.
-fn namesake(catalog: Catalog, sowing: Sowing) -> Listing? {
-  wanted = look_of_title(sowing.title)
-  catalog.listings.first_where(it => look_of_title(it.variety.title()) == wanted)
+fn ids_by_title(catalog: Catalog) -> Map<Text, Text> {
+  var ids = Map<Text, Text>()
+  for it in catalog.listings { _ = ids.get_or_insert(look_of_title(it.variety.title()), it.id) }
+  ids
 }
 
 // The crop is in brackets, and spaces at its ends don't count.
