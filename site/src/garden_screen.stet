@@ -126,7 +126,10 @@ view Misfit(region_id: Str, catalog: Catalog, sowing: Sowing, namesake: Text?) {
 // gardener decides.
 fn ids_by_title(catalog: Catalog) -> Map<Text, Text> {
   var ids = Map<Text, Text>()
-  for it in catalog.listings { _ = ids.get_or_insert(look_of_title(it.variety.title()), it.id) }
+  for it in catalog.listings {
+    _ = ids.get_or_insert(look_of_title(it.variety.title()), it.id)
+  }
+
   ids
 }
 
