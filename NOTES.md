@@ -1,14 +1,13 @@
 # Notes
 
 ## Open questions
-- **Should a release look at names?** It doesn't, so a twin or a blank name that an earlier build
-  saved can be released again. And a renamed region stays on show under its old name until its next
-  release, so another that takes that name can be on show beside it.
+None.
 
 ## Rules that always hold
 1. Every listed sowing day falls after the spring frost, and gathers the variety's warmth before the
    fall frost.
-2. A variety with no such day is left out of that region's catalog, and every other one is in it.
+2. A variety with neither a sowing day nor a planting-out day is left out of that region's catalog,
+   and every other one is in it.
 3. Revised figures reach gardeners only when the editor releases the catalog again.
 4. The editor releases just the catalog that they were looking at.
 5. Nobody's save silently undoes someone else's.
@@ -16,7 +15,11 @@
 7. No editor's note is replaced or dropped by someone who wasn't shown it.
 8. No new edition has a season that runs through a freezing month, whenever its figures were saved.
 9. Data that an earlier build saved still opens, and gardeners see what they saw before.
-10. Each person does only what this table says.
+10. Seedlings are never listed to go out on or before the spring frost, or too late to ripen before
+    the fall frost, and every other day is listed.
+11. Indoor warmth never counts toward a sowing outdoors.
+12. No release or move removes a gardener's plan or changes its dates.
+13. Each person does only what this table says.
 
 | | Visitor | Gardener | Grower | Editor | Admin |
 |-|-|-|-|-|-|
@@ -29,12 +32,22 @@
 
 ## Other rules
 - Temperatures are in °C, to a tenth of a degree. Needed warmth is in whole degree-days.
-- Each day is at its month's average. There's no wait for warm soil, so a region's windows all open
-  on the same day, and there's no margin for a cool summer.
+- Each day is at its month's average. There's no wait for warm soil, so a region's windows for
+  sowing and planting out all open on the same day, and there's no margin for a cool summer.
 - Every region has two frosts. README.md says what to enter for a place that has none.
-- The sowing day and the picking day both count toward warmth. Neither frost day does.
+- The sowing or planting-out day and the picking day both count as days outdoors. Neither frost day
+  does.
+- A variety may have 1 to 12 whole weeks indoors, or none. Each of those days counts as a day at
+  20 °C. A save is refused if that warmth alone reaches the need, since it would be ripe in its pot.
+- A start day is 7 days before its planting-out day for each week. It may be before the spring frost
+  or the new year.
+- A variety that has planting-out days and no sowing day is marked "Start indoors only".
+- A catalog's filter and count for today, and its countdown, go by sowing days and start days, and
+  not by planting-out days. Its orders go by a variety's last day to sow or start, and its first day
+  to pick, either way.
+- "Short by" allows for the warmth indoors, and is rounded up to a whole degree-day.
 - Dates have no year, and February has 28 days. A leap day can only add warmth, and a screen treats
-  it as March 1, so a countdown across it is a day short.
+  it as March 1, so a countdown across it is a day short, and seedlings get a day more indoors.
 - A fall frost that's earlier in the calendar than the spring frost is in the next year, as it is
   south of the equator.
 - Any grower may revise any figure, and reading a catalog needs no account.
@@ -54,6 +67,8 @@
 - Twins that an earlier build saved can be revised under the names that they have, renamed or
   removed. A saved name that shows nothing is listed for the staff as "(no name)", and has to be
   replaced at its next save.
+- A release doesn't look at names. So a twin or a blank name that an earlier build saved can be
+  released again, and a region can be on show under a name that a renamed one is still on show under.
 - To catch swapped or mistyped frosts, a region is refused unless some of its warmest month is
   between them. It's also refused if a whole month between them averages below freezing, or is over
   5 °C colder than both of the frosts' months.
@@ -67,11 +82,16 @@
   typed in or cleared stays as it is. The next press of Release is stopped once.
 - A region can't be removed while its catalog is on show. A removed variety stays in each catalog
   until that's released again.
-- The sample can only be loaded while there are no regions or varieties. It releases nothing.
-- A garden is in one region, and has up to 300 sowings. Each has to be on a listed day when it's
-  added. That day may have passed, since a plan is for every year.
-- A garden shows the next four days that have any sowing or picking, with all of each day's jobs.
-- A new edition or a change of region never removes a sowing. The garden warns of any that no longer
-  fits.
+- The sample can only be loaded while there are no regions or varieties. It releases nothing. Its
+  tomatoes have 6 weeks indoors, and its melons and watermelons have 4.
+- A garden is in one region, and has up to 300 plans. A plan is a sowing, or an indoor start with a
+  start day and a planting-out day. The edition on show has to list that day, or that pair, when it's
+  added. The days may have passed, since a plan is for every year.
+- A plan is only a repeat if its variety, kind and dates all match another's.
+- A garden shows the next four days that have any starting, planting out, sowing or picking, with
+  each day's date, all of its jobs and their crops.
+- A plan that the edition on show doesn't list keeps its dates, and has a warning in place of its
+  jobs and its row on the chart. A start's warning gives the new start day for its planting-out day,
+  or else the new window for planting out, or else says that none is listed.
 - A region or a variety that's removed and added again counts as a new one. A gardener has to choose
   that region again, or plan that variety again, and their garden says so.
