@@ -1,12 +1,12 @@
-// Scenes on data that earlier builds really saved, and that today's would refuse.
+// Scenes on data that earlier builds really saved, some of which today's would refuse.
 // test/earlier/save.mjs says what's in it.
 import calls { Edit, Seen }
 import test_tabs { css }
-import server/scenarios { anonymous, becomes_true, TestClient }
+import server/scenarios { anonymous, becomes_true, checkpoint, TestClient }
 import ../share/figures { early_gold, lake_plain }
 import ../share/region { Region }
 import ../share/variety { Variety }
-import ./account { signed_in }
+import ./account { mailed_code, signed_in }
 import ./catalogs
 import ./fixtures { editor, grower, release, withdraw }
 import ./main { play_on }
@@ -14,6 +14,7 @@ import ./regions
 import ./regions { RegionRow }
 import ./releases
 import ./varieties
+import ./reset
 
 with scenarios, test_tabs
 
@@ -164,5 +165,31 @@ test "a grower can rename or remove what was saved with a name that shows nothin
       expect tab.address() == screen
         and tab.texts(css(".row-link"))[2..] == if is_removed { [] } else { [name] }
     }
+  })
+}
+
+// ## A garden from before there were weeks indoors
+
+const garden_0: [u8] = embed "../test/earlier/garden/state.0"
+const garden_1: [u8] = embed "../test/earlier/garden/state.1"
+const garden_end: [u8] = embed "../test/earlier/garden/state.end"
+
+// A scene can't check a password that a real build hashed, so this sets a new one.
+fn signed_in_as_founder() -> TestClient {
+  since = checkpoint()
+  anonymous().send(Server.reset.send_link("founder@example.com"))
+  anonymous().send(Server.reset.set_password(mailed_code("founder", since), "a-password"))
+  signed_in("founder")
+}
+
+test "a saved edition is still up to date, and a saved sowing keeps its dates" {
+  play_on(data_folder(garden_0, garden_1, garden_end), () => {
+    founder = signed_in_as_founder()
+    [row] = founder.send(Server.releases.overview()) else never
+    expect row.number == 1 and row.status is :current
+    expect anonymous().open_tab("/catalogs/{row.region_id}").texts(css(".dates"))
+      == ["Sow May 11 – Jul 2", "Pick Aug 14 – Sep 30"]
+    tab = founder.open_tab("/garden")
+    expect tab.texts(css(".dates")) == ["Sow May 20", "Pick Aug 18"]
   })
 }

@@ -1,4 +1,4 @@
-// Has an earlier build save data that today's would refuse, for the scenes in src/earlier.tests.
+// Has an earlier build save data for the scenes in src/earlier.tests.
 // Build the commit that's named below, and run: node save.mjs PROGRAM NAME
 import assert from "node:assert/strict";
 import { spawn } from "node:child_process";
@@ -28,8 +28,8 @@ function addRegion(name, spring_frost, fall_frost, temperatures = [-8, -6, 0, 7,
   return call("regions/add", { region: { name, description: "", climate: { spring_frost, fall_frost, temperatures } } });
 }
 
-function addVariety(name, crop) {
-  return call("varieties/add", { variety: { name, crop, description: "", need: { base: 10, warmth: 300 } } });
+function addVariety(name, crop, warmth = 300) {
+  return call("varieties/add", { variety: { name, crop, description: "", need: { base: 10, warmth } } });
 }
 
 async function release(region_id) {
@@ -55,6 +55,14 @@ const histories = {
     for (const name of ["Lake Plain", "Lake  Plain", "\u200B"]) {
       await release(await addRegion(name, on("may", 10), on("october", 1)));
     }
+  },
+
+  // By commit eaa306b, which had no weeks indoors. The admin's garden has one sowing.
+  async garden() {
+    const variety_id = await addVariety("Minnesota Midget", "Melon", 880);
+    const region_id = await addRegion("Lake Plain", on("may", 10), on("october", 1));
+    await release(region_id);
+    await call("gardens/plan", { region_id, variety_id, date: on("may", 20) });
   },
 };
 

@@ -1,0 +1,2 @@
+
+1481645463 7373 11 2 5365
