@@ -1,8 +1,9 @@
-// When a variety can be sown and picked. The server uses this for catalogs, and the page for
-// previews. Warmth is counted in tenths of a degree-day, so nothing is ever rounded.
+// When a variety can be sown, started indoors, planted out and picked. The server uses this for
+// catalogs, and the page for previews. Warmth is counted in tenths of a degree-day, so nothing is
+// ever rounded.
 import ./calendar { Day }
 import ./region { Climate }
-import ./variety { BaseTemperature, Need }
+import ./variety { BaseTemperature, indoor_warmth, Need, Weeks }
 
 // ## The rule
 // These say it as the brief does. They're never run, and the code below is proved against them.
@@ -22,6 +23,31 @@ pub spec fn ripens_on(climate: Climate, need: Need, sown: Day, ripe: Day) -> Boo
   sown <= ripe < climate.fall()
     and gathered(climate, need.base, sown, ripe) < need.warmth * 10
     and gathered(climate, need.base, sown, ripe + 1) >= need.warmth * 10
+}
+
+// Each day indoors counts as a day at 20 °C.
+pub spec fn gathered_indoors(base: BaseTemperature, weeks: Weeks) -> Int {
+  7 * weeks * max(0, 200 - base.units)
+}
+
+pub spec fn is_safe_to_plant_out(climate: Climate, need: Need, weeks: Weeks, day: Day) -> Bool {
+  climate.spring() < day < climate.fall()
+    and gathered_indoors(need.base, weeks) + gathered(climate, need.base, day, climate.fall())
+      >= need.warmth * 10
+}
+
+// As `ripens_on`, for seedlings that go out on `out`.
+pub spec fn seedlings_ripen_on(
+  climate: Climate,
+  need: Need,
+  weeks: Weeks,
+  out: Day,
+  ripe: Day,
+) -> Bool {
+  indoors = gathered_indoors(need.base, weeks)
+  out <= ripe < climate.fall()
+    and indoors + gathered(climate, need.base, out, ripe) < need.warmth * 10
+    and indoors + gathered(climate, need.base, out, ripe + 1) >= need.warmth * 10
 }
 
 proof fn adds_up(climate: Climate, base: BaseTemperature, from: Int, middle: Int, to: Int) {
@@ -54,28 +80,37 @@ pub fn warmth_on(climate: Climate, base: BaseTemperature, day: Day) -> Int {
   if temperature > base { temperature.units - base.units } else { 0 }
 }
 
-// Returns the day on which a sowing is ripe, or none if it would meet either frost.
-pub fn ripening_day(climate: Climate, need: Need, sown: Day) -> Day? {
-  claim (result is not none) == is_safe_to_sow(climate, need, sown)
-  claim if result is some(ripe) { ripens_on(climate, need, sown, ripe) }
+// Whether a plant that goes in the ground on `day` gets `wanted` between the frosts.
+spec fn has_time(climate: Climate, base: BaseTemperature, wanted: Int, day: Day) -> Bool {
+  climate.spring() < day < climate.fall() and gathered(climate, base, day, climate.fall()) >= wanted
+}
 
-  if sown <= climate.spring() { return none }
+// Returns the day by whose end it has that warmth, or none if it would meet either frost.
+fn day_reaching(climate: Climate, base: BaseTemperature, wanted: Int, from: Day) -> Day? {
+  require wanted > 0
+  claim (result is not none) == has_time(climate, base, wanted, from)
+  claim if result is some(day) {
+    from <= day < climate.fall()
+      and gathered(climate, base, from, day) < wanted <= gathered(climate, base, from, day + 1)
+  }
+
+  if from <= climate.spring() { return none }
   var warmth = 0
-  for day in sown..climate.fall() {
-    invariant warmth == gathered(climate, need.base, sown, day) and warmth < need.warmth * 10
+  for day in from..climate.fall() {
+    invariant warmth == gathered(climate, base, from, day) and warmth < wanted
 
-    warmth += warmth_on(climate, need.base, day)
-    proof adds_up(climate, need.base, sown, day + 1, climate.fall())
-    if warmth >= need.warmth * 10 { return day }
+    warmth += warmth_on(climate, base, day)
+    proof adds_up(climate, base, from, day + 1, climate.fall())
+    if warmth >= wanted { return day }
   }
 
   none
 }
 
-// An earlier sowing only gathers more, so this counts back from the fall frost until it has enough.
-fn sowing_days(climate: Climate, need: Need) -> Days? {
+// An earlier day only gathers more, so this counts back from the fall frost until it has enough.
+fn days_with_time(climate: Climate, base: BaseTemperature, wanted: Int) -> Days? {
   claim every day: Day {
-    (result is some(days) and days.has(day)) == is_safe_to_sow(climate, need, day)
+    (result is some(days) and days.has(day)) == has_time(climate, base, wanted, day)
   }
 
   claim if result is some(days) { days.first <= days.last }
@@ -83,14 +118,14 @@ fn sowing_days(climate: Climate, need: Need) -> Days? {
   (first, fall) = (climate.spring() + 1, climate.fall())
   var warmth = 0
   for last in reverse first..fall {
-    invariant warmth == gathered(climate, need.base, last, fall)
-    invariant every day in last..fall { not is_safe_to_sow(climate, need, day) }
+    invariant warmth == gathered(climate, base, last, fall)
+    invariant every day in last..fall { not has_time(climate, base, wanted, day) }
 
-    warmth += warmth_on(climate, need.base, last)
-    proof adds_up(climate, need.base, last, last + 1, fall)
-    if warmth >= need.warmth * 10 {
-      prove every day in first..=last { is_safe_to_sow(climate, need, day) } by {
-        adds_up(climate, need.base, day, last, fall)
+    warmth += warmth_on(climate, base, last)
+    proof adds_up(climate, base, last, last + 1, fall)
+    if warmth >= wanted {
+      prove every day in first..=last { has_time(climate, base, wanted, day) } by {
+        adds_up(climate, base, day, last, fall)
       }
 
       return Days { first, last }
@@ -98,6 +133,17 @@ fn sowing_days(climate: Climate, need: Need) -> Days? {
   }
 
   none
+}
+
+// ## Sowing outdoors
+// Nothing here is given a variety's weeks, so no warmth from indoors can count.
+
+// Returns the day on which a sowing is ripe, or none if it would meet either frost.
+pub fn ripening_day(climate: Climate, need: Need, sown: Day) -> Day? {
+  claim (result is not none) == is_safe_to_sow(climate, need, sown)
+  claim if result is some(ripe) { ripens_on(climate, need, sown, ripe) }
+
+  day_reaching(climate, need.base, need.warmth * 10, sown)
 }
 
 // Whether these windows have every safe sowing day and no other, and say when those ripen.
@@ -109,7 +155,7 @@ pub spec fn are_right(climate: Climate, need: Need, windows: Windows) -> Bool {
     and ripens_on(climate, need, sowing.last, picking.last)
 }
 
-// Returns none if the variety can't ripen in this climate.
+// Returns none if no sowing can ripen in this climate.
 pub fn windows(climate: Climate, need: Need) -> Windows? {
   claim if result is some(found) { are_right(climate, need, found) }
   claim if result is none {
@@ -122,19 +168,98 @@ pub fn windows(climate: Climate, need: Need) -> Windows? {
       and sowing.last <= picking.last < climate.fall()
   }
 
-  sowing = try sowing_days(climate, need)
+  sowing = try days_with_time(climate, need.base, need.warmth * 10)
   first = ripening_day(climate, need, sowing.first) else panic("the first sowing day is safe")
   last = ripening_day(climate, need, sowing.last) else panic("the last sowing day is safe")
   Windows { sowing, picking: Days { first, last } }
 }
 
-// The whole degree-days above `base` that there are between the frosts.
-pub fn season_warmth(climate: Climate, base: BaseTemperature) -> Int {
-  claim result == gathered(climate, base, climate.spring() + 1, climate.fall()) / 10
+// ## Starting indoors
 
-  var warmth = 0
+pub data IndoorWindows { starting: Days, planting_out: Days, picking: Days }
+
+// The day to start the seedlings that go out on `out`.
+pub fn IndoorWindows.start_for(self, out: Day) -> Day {
+  out - (@planting_out.first - @starting.first)
+}
+
+// What seedlings still have to gather once they're out.
+fn wanted_outdoors(need: Need, weeks: Weeks) -> Int {
+  claim result == need.warmth * 10 - gathered_indoors(need.base, weeks)
+
+  need.warmth * 10 - indoor_warmth(need.base, weeks)
+}
+
+// Returns the day on which seedlings are ripe, or none if they would meet either frost.
+pub fn seedlings_ripening_day(climate: Climate, need: Need, weeks: Weeks, out: Day) -> Day? {
+  require not need.is_met_indoors(weeks)
+  claim (result is not none) == is_safe_to_plant_out(climate, need, weeks, out)
+  claim if result is some(ripe) { seedlings_ripen_on(climate, need, weeks, out, ripe) }
+
+  day_reaching(climate, need.base, wanted_outdoors(need, weeks), out)
+}
+
+// Whether these windows have every safe planting-out day and no other, and say when those are
+// started and when they ripen.
+pub spec fn are_right_indoors(
+  climate: Climate,
+  need: Need,
+  weeks: Weeks,
+  windows: IndoorWindows,
+) -> Bool {
+  IndoorWindows { starting, planting_out, picking } = windows
+  planting_out.first <= planting_out.last
+    and (every day: Day {
+      planting_out.has(day) == is_safe_to_plant_out(climate, need, weeks, day)
+    })
+    and starting.first == planting_out.first - 7 * weeks
+    and starting.last == planting_out.last - 7 * weeks
+    and seedlings_ripen_on(climate, need, weeks, planting_out.first, picking.first)
+    and seedlings_ripen_on(climate, need, weeks, planting_out.last, picking.last)
+}
+
+// Returns none if the variety has no weeks indoors, or can't ripen in this climate even with them.
+pub fn indoor_windows(climate: Climate, need: Need, weeks_indoors: Weeks?) -> IndoorWindows? {
+  require if weeks_indoors is some(weeks) { not need.is_met_indoors(weeks) }
+  claim if result is some(found) {
+    weeks_indoors is some(weeks) and are_right_indoors(climate, need, weeks, found)
+  }
+
+  claim if result is none and weeks_indoors is some(weeks) {
+    every day: Day { not is_safe_to_plant_out(climate, need, weeks, day) }
+  }
+
+  // The harm, said without the rule: seedlings are never outdoors on the day of a frost, and never
+  // go out before they're started.
+  claim if result is some(IndoorWindows { starting, planting_out, picking }) {
+    climate.spring() < planting_out.first <= picking.first
+      and planting_out.last <= picking.last < climate.fall()
+      and starting.first < planting_out.first
+      and starting.last < planting_out.last
+  }
+
+  weeks = try weeks_indoors
+  out = try days_with_time(climate, need.base, wanted_outdoors(need, weeks))
+  first =
+    seedlings_ripening_day(climate, need, weeks, out.first) else panic("the first day is safe")
+  last = seedlings_ripening_day(climate, need, weeks, out.last) else panic("the last day is safe")
+  IndoorWindows {
+    starting: Days { first: out.first - 7 * weeks, last: out.last - 7 * weeks },
+    planting_out: out,
+    picking: Days { first, last },
+  }
+}
+
+// ## The whole season
+
+// The whole degree-days above `base` that there are between the frosts, and in any weeks indoors.
+pub fn season_warmth(climate: Climate, base: BaseTemperature, weeks_indoors: Weeks? = none) -> Int {
+  spec indoors = if weeks_indoors is some(weeks) { gathered_indoors(base, weeks) } else { 0 }
+  claim result == (indoors + gathered(climate, base, climate.spring() + 1, climate.fall())) / 10
+
+  var warmth = if weeks_indoors is some(weeks) { indoor_warmth(base, weeks) } else { 0 }
   for day in climate.spring() + 1..climate.fall() {
-    invariant warmth == gathered(climate, base, climate.spring() + 1, day)
+    invariant warmth == indoors + gathered(climate, base, climate.spring() + 1, day)
 
     warmth += warmth_on(climate, base, day)
   }

@@ -37,6 +37,24 @@ pub type DegreeDays = Int where 1 <= it <= 10_000, "Enter 1 to 10,000 degree-day
 // A variety is ripe once its days' degrees above `base` add up to `warmth`.
 pub data Need { base: BaseTemperature, warmth: DegreeDays }
 
+// How long seedlings grow indoors before they're planted out.
+pub type Weeks = Int where 1 <= it <= 12, "Enter 1 to 12 whole weeks, or leave this blank."
+
+pub const indoor_temperature: Celsius = 20.0
+
+// These two are in tenths of a degree-day.
+pub fn daily_indoor_warmth(base: BaseTemperature) -> Int {
+  max(0, indoor_temperature.units - base.units)
+}
+
+pub fn indoor_warmth(base: BaseTemperature, weeks: Weeks) -> Int {
+  7 * weeks * daily_indoor_warmth(base)
+}
+
+pub fn Need.is_met_indoors(self, weeks: Weeks) -> Bool {
+  indoor_warmth(@base, weeks) >= @warmth * 10
+}
+
 pub data Variety { name: Name, crop: Name, description: Description, need: Need }
 
 // The order of a catalog.
