@@ -1,7 +1,7 @@
 // The figures that the tests share. They're round, so that each answer can be worked out by hand.
 import ./calendar { Month, MonthDay }
 import ./region { Climate, MonthlyAverage, Region }
-import ./variety { Need, Variety }
+import ./variety { Need, Variety, Weeks }
 
 pub fn on(month: Month, day: Int) -> MonthDay { MonthDay { month, day } }
 
@@ -61,4 +61,14 @@ pub fn early_gold(name: variety.Name = "Early Gold", crop: variety.Name = "Melon
 
 pub fn radish() -> Variety {
   Variety { name: "Ruby", crop: "Radish", description: "", need: Need { base: 5.0, warmth: 300 } }
+}
+
+// Each week indoors gives these two 70 degree-days.
+pub fn brandywine(warmth: Int = 1_400, weeks: Weeks? = 6) -> Variety {
+  need = Need { base: 10.0, warmth }
+  Variety { name: "Brandywine", crop: "Tomato", description: "", need, weeks_indoors: weeks }
+}
+
+pub fn midget(warmth: Int = 880, weeks: Weeks? = 4) -> Variety {
+  Variety { ..brandywine(warmth: warmth, weeks: weeks), name: "Minnesota Midget", crop: "Melon" }
 }

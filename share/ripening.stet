@@ -220,7 +220,7 @@ pub spec fn are_right_indoors(
 
 // Returns none if the variety has no weeks indoors, or can't ripen in this climate even with them.
 pub fn indoor_windows(climate: Climate, need: Need, weeks_indoors: Weeks?) -> IndoorWindows? {
-  require if weeks_indoors is some(weeks) { not need.is_met_indoors(weeks) }
+  require not need.is_met_indoors(weeks_indoors)
   claim if result is some(found) {
     weeks_indoors is some(weeks) and are_right_indoors(climate, need, weeks, found)
   }

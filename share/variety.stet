@@ -51,11 +51,19 @@ pub fn indoor_warmth(base: BaseTemperature, weeks: Weeks) -> Int {
   7 * weeks * daily_indoor_warmth(base)
 }
 
-pub fn Need.is_met_indoors(self, weeks: Weeks) -> Bool {
-  indoor_warmth(@base, weeks) >= @warmth * 10
+pub fn Need.is_met_indoors(self, weeks_indoors: Weeks?) -> Bool {
+  weeks_indoors is some(weeks) and indoor_warmth(@base, weeks) >= @warmth * 10
 }
 
-pub data Variety { name: Name, crop: Name, description: Description, need: Need }
+pub data Variety {
+  name: Name,
+  crop: Name,
+  description: Description,
+  need: Need,
+  weeks_indoors: Weeks? = none,
+}
+  where not need.is_met_indoors(weeks_indoors),
+    "It would be ripe in its pot. Give it fewer weeks indoors, or check its needed warmth."
 
 // The order of a catalog.
 pub fn Variety.sort_key(self) -> (Text, Text) { (unicode.name_key(@crop), unicode.name_key(@name)) }

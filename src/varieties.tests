@@ -1,6 +1,6 @@
 import test_tabs { css }
 import server/scenarios { anonymous, kill, start }
-import ../share/figures { early_gold, melon, radish }
+import ../share/figures { early_gold, melon, midget, radish }
 import ./account { joined }
 import ./fixtures { company, editor, grower }
 import ./main { play }
@@ -9,10 +9,11 @@ import ./people { invited }
 test "the table lists each variety's figures, in order of crop" with scenarios, test_tabs {
   play(() => {
     gus = grower()
-    for variety in [radish(), melon()] { _ = gus.send(Server.varieties.add(variety)) }
+    for variety in [radish(), midget(), melon()] { _ = gus.send(Server.varieties.add(variety)) }
     cells = gus.open_tab("/varieties").texts(css("tbody td"))
-    expect cells[..5] == ["Amber", "Melon", "10.0", "900", "Mar 1, 2027 by gus"]
-    expect cells[5..] == ["Ruby", "Radish", "5.0", "300", "Mar 1, 2027 by gus"]
+    expect cells[..6] == ["Amber", "Melon", "10.0", "900", "", "Mar 1, 2027 by gus"]
+    expect cells[6..12] == ["Minnesota Midget", "Melon", "10.0", "880", "4", "Mar 1, 2027 by gus"]
+    expect cells[12..] == ["Ruby", "Radish", "5.0", "300", "", "Mar 1, 2027 by gus"]
   })
 }
 
@@ -36,7 +37,7 @@ test "a grower adds a variety, is told of each mistake, and removes it" with sce
     expect tab.is_visible("That crop already has a variety with this name.")
     tab.type("Name", "Early Gold")
     tab.click("Save")
-    expect tab.texts(css("tbody td"))[5..9] == ["Early Gold", "Melon", "12.5", "750"]
+    expect tab.texts(css("tbody td"))[6..10] == ["Early Gold", "Melon", "12.5", "750"]
 
     tab.click("Early Gold")
     tab.click("Remove")
@@ -169,5 +170,75 @@ test "the form says where a variety would ripen, before it's saved" with scenari
     expect tab.texts(css(".outcomes .status")) == ["Sow Jun 11", "Sow May 11 – Aug 10"]
     tab.type("Needed warmth (degree-days)", "")
     expect tab.count(css(".outcomes")) == 0
+  })
+}
+
+// ## Weeks indoors
+
+test "the form takes 1 to 12 whole weeks, or none" with scenarios, test_tabs {
+  play(() => {
+    gus = grower()
+    id = gus.send(Server.varieties.add(melon()))
+    tab = gus.open_tab("/varieties/{id}")
+    for typed in ["0", "13", "2.5"] {
+      tab.type("Weeks indoors", typed)
+      tab.click("Save")
+      expect tab.count(css(".field-error")) == 1 and tab.is_focused("Weeks indoors")
+      expect gus.send(Server.varieties.one(id)).variety == melon()
+    }
+
+    for typed in ["1", "12", ""] {
+      tab.type("Weeks indoors", typed)
+      tab.click("Save")
+      expect gus.send(Server.varieties.one(id)).variety.weeks_indoors == typed.to_int()
+      tab.click("Amber")
+    }
+  })
+}
+
+test "the form refuses a need that would be met in the pot" with scenarios, test_tabs {
+  play(() => {
+    gus = grower()
+    id = gus.send(Server.varieties.add(midget()))
+    tab = gus.open_tab("/varieties/{id}")
+    tab.type("Needed warmth (degree-days)", "280")
+    tab.click("Save")
+    expect tab.has_text(css("form"), "It would be ripe in its pot.")
+    expect gus.send(Server.varieties.one(id)).variety == midget()
+    tab.type("Needed warmth (degree-days)", "281")
+    tab.click("Save")
+    expect gus.send(Server.varieties.one(id)).variety == midget(warmth: 281)
+  })
+}
+
+// No Variety can hold bad figures, so they're sent as text.
+fn midget_json(warmth: Int, weeks: Str) -> Text {
+  `{"name":"Minnesota Midget","crop":"Melon","description":"","need":{"base":10,"warmth":WARMTH},"weeks_indoors":WEEKS}`
+    .replace("WARMTH", "{warmth}")
+    .replace("WEEKS", weeks)
+}
+
+test "the server refuses those weeks and that need too" with scenarios {
+  wrong = each(
+    midget_json(2_000, "0"),
+    midget_json(2_000, "13"),
+    midget_json(2_000, "2.5"),
+    midget_json(280, "4"),
+  )
+  play(() => {
+    gus = grower()
+    for (figures, status) in [(copy wrong, 400), (midget_json(880, "4"), 200)] {
+      adding = `{"variety":NOW}`.replace("NOW", figures)
+      expect gus.post("/_calls/varieties/add", adding).status() == status
+    }
+
+    id = gus.send(Server.varieties.list())[0].id
+    for (figures, status) in [(copy wrong, 400), (midget_json(281, "4"), 200)] {
+      revising = `{"id":"ID","change":{"was":WAS,"now":NOW}}`
+        .replace("WAS", midget_json(880, "4"))
+        .replace("NOW", figures)
+        .replace("ID", id)
+      expect gus.post("/_calls/varieties/revise", revising).status() == status
+    }
   })
 }

@@ -70,13 +70,14 @@ fn region_facts(place: Region) -> Facts {
 }
 
 fn listing_facts(listing: Listing) -> Facts {
-  variety.Variety { name, crop, description, need } = listing.variety
+  variety.Variety { name, crop, description, need, weeks_indoors } = listing.variety
   [
     ("Name", name),
     ("Crop", crop),
     ("Description", description),
     ("Base", "{need.base} °C"),
     ("Degree-days", need.warmth.with_commas()),
+    ("Weeks indoors", weeks_indoors.map(weeks => "{weeks}") else "none"),
     ("Sow", listing.windows.sowing.label()),
     ("Pick", listing.windows.picking.label()),
   ]

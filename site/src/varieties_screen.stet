@@ -28,6 +28,7 @@ const columns = [
   data_table.column("crop", "Crop", filter: true),
   data_table.column("variety.need.base", "Base (°C)"),
   data_table.column("variety.need.warmth", "Degree-days"),
+  data_table.column("variety.weeks_indoors", "Weeks indoors"),
   data_table.column("revised.at", "Last revised", also_shows: ["revised.name"]),
 ]
 

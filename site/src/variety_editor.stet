@@ -110,6 +110,12 @@ view VarietyFields(edit draft: Draft<Variety>, others: [VarietyRow], ...fieldset
     <small class="muted">
       "Each day adds its degrees above the base. With a base of 10 °C, a day at 18 °C adds 8, and a day at 7 °C adds nothing."
     </small>
+    <div class="field-pair">
+      <Field label="Weeks indoors" inputmode="numeric" value={edit @draft.weeks_indoors}/>
+    </div>
+    <small class="muted">
+      "How long its seedlings grow indoors before they're planted out, with each day taken to be at 20 °C. Leave this blank if it's only sown outdoors."
+    </small>
     <div>
       <label>"Description" <textarea rows="3" value={edit @draft.description}></textarea></label>
     </div>
