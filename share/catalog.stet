@@ -1,20 +1,36 @@
 // A region's catalog: the varieties that can ripen there, and their windows.
+import bytes { Bytes }
 import json { Json }
 import ./calendar { Day }
-import ./region { Region }
+import ./region { Climate, Region }
 import ./ripening
-import ./ripening { Windows }
+import ./ripening { IndoorWindows, Windows }
 import ./variety { Variety }
 
 pub data Candidate { key id: Text, variety: Variety }
-pub data Listing { key id: Text, variety: Variety, windows: Windows }
+
+// A variety may be sown outdoors, started indoors, or both.
+pub data Listing {
+  key id: Text,
+  variety: Variety,
+  outdoors: Windows?,
+  indoors: IndoorWindows? = none,
+} where outdoors is not none or indoors is not none
+
+// The page knows it by its new name, so one from a build without indoor starts has to reload.
+pub Listing is Bytes { outdoors as "windows" }
 
 // It has its own copy of every figure, so a later revision can't reach it. No catalog can be made,
 // saved or sent whose dates don't follow from those figures.
 pub data Catalog { region: Region, listings: List<Listing> }
-  where listings.all(it => ripening.windows(region.climate, it.variety.need) == it.windows)
+  where listings.all(it => it.has_right_dates(region.climate))
 
 pub Catalog is Json
+
+fn Listing.has_right_dates(self, climate: Climate) -> Bool {
+  @outdoors == ripening.windows(climate, @variety.need)
+    and @indoors == ripening.indoor_windows(climate, @variety.need, @variety.weeks_indoors)
+}
 
 pub fn Catalog.listing(self, id: Str) -> Listing? {
   claim (result is none) == every it in @listings { it.id != id }
@@ -24,7 +40,10 @@ pub fn Catalog.listing(self, id: Str) -> Listing? {
 }
 
 pub spec fn can_ripen(region: Region, variety: Variety) -> Bool {
-  any day: Day { ripening.is_safe_to_sow(region.climate, variety.need, day) }
+  (any day: Day { ripening.is_safe_to_sow(region.climate, variety.need, day) })
+    or (variety.weeks_indoors is some(weeks) and any day: Day {
+      ripening.is_safe_to_plant_out(region.climate, variety.need, weeks, day)
+    })
 }
 
 spec fn is_listing_of(listing: Listing, candidate: Candidate) -> Bool {
@@ -51,8 +70,10 @@ pub fn compile(region: Region, candidates: [Candidate]) -> Catalog {
 
   var listings = List<Listing>()
   for Candidate { id, variety } in candidates {
-    windows = ripening.windows(region.climate, variety.need) else continue
-    listings.push(Listing { id, variety, windows })
+    outdoors = ripening.windows(region.climate, variety.need)
+    indoors = ripening.indoor_windows(region.climate, variety.need, variety.weeks_indoors)
+    if outdoors is none and indoors is none { continue }
+    listings.push(Listing { id, variety, outdoors, indoors })
   }
 
   Catalog { region, listings }
@@ -65,8 +86,22 @@ pub proof fn keeps_its_promise(catalog: Catalog, listing: Listing, day: Day) {
   spec climate = catalog.region.climate
   spec need = listing.variety.need
   claim can_ripen(catalog.region, listing.variety)
-  claim listing.windows.sowing.has(day)
+
+  // The variety's weeks indoors have no part in this.
+  claim (listing.outdoors is some(windows) and windows.sowing.has(day))
     == (climate.spring() < day < climate.fall()
       and ripening.gathered(climate, need.base, day, climate.fall()) >= need.warmth * 10)
-  claim ripening.are_right(climate, need, listing.windows)
+  claim if listing.outdoors is some(windows) { ripening.are_right(climate, need, windows) }
+
+  claim (listing.indoors is some(windows) and windows.planting_out.has(day))
+    == (listing.variety.weeks_indoors is some(weeks)
+      and climate.spring() < day < climate.fall()
+      and 7 * weeks * max(0, 200 - need.base.units)
+          + ripening.gathered(climate, need.base, day, climate.fall())
+        >= need.warmth * 10)
+  claim if listing.indoors is some(windows) {
+    listing.variety.weeks_indoors is some(weeks)
+      and ripening.are_right_indoors(climate, need, weeks, windows)
+      and windows.start_for(day) == day - 7 * weeks
+  }
 }

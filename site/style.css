@@ -7,6 +7,8 @@
 
   /* The charts' colors. Each chart's own rules are in the sheet beside its views. */
   --sowing: light-dark(#4c8a3f, #7cb86c);
+  --starting: light-dark(#8a5fb0, #b592d6);
+  --planting-out: light-dark(#1f7a85, #55b5c0);
   --picking: light-dark(#dd7d24, #eda04f);
   --season: light-dark(#fbf3dc, #363020);
   --frost: light-dark(#dfebf5, #1f2e3d);

@@ -1,7 +1,7 @@
 import test_tabs { BrowserTab, css, open_blank_tab, open_tab }
 import server/scenarios { becomes_true, wait }
 import ../share/figures { melon, southland }
-import ./fixtures { company, proposal, release, withdraw }
+import ./fixtures { company, nursery, proposal, release, withdraw }
 import ./main { play }
 import ./regions
 import ./releases
@@ -155,5 +155,31 @@ test "a gardener tries sowing days, and sees when each would ripen" {
     expect becomes_true(15s, () => tab.is_visible("Sow on May 11, and pick from Sep 19."))
     tab.visit("/catalogs/{firm.moor}/{firm.melon}")
     expect tab.is_visible("That variety isn't in this region's catalog.")
+  })
+}
+
+// ## Indoor starts
+
+test "the chart shows when to start, plant out and pick, apart from any sowing" {
+  play(() => {
+    tab = open_tab("/catalogs/{nursery().lake}")
+    expect tab.texts(css(".name > *"))
+      == ["Minnesota Midget", "Melon", "Brandywine", "Tomato", "Start indoors only"]
+    expect tab.texts(css("li:first-child .outdoors .dates"))
+      == ["Sow May 11 – Jul 2", "Pick Aug 14 – Sep 30"]
+    expect tab.texts(css("li:first-child .indoors .dates"))
+      == ["Start Apr 13 – Jun 27", "Plant out May 11 – Jul 25", "Pick Jul 21 – Sep 30"]
+    expect tab.texts(css("li:last-child .dates"))
+      == ["Start Mar 30 – May 10", "Plant out May 11 – Jun 21", "Pick Aug 24 – Sep 30"]
+
+    // It would begin in April without the starts. March 1 is day 59, and March 30 is 88.
+    expect tab.texts(css(".scale text")) == ["Mar", "Apr", "May", "Jun", "Jul", "Aug", "Sep", "Oct"]
+    expect tab.attribute(css("li:last-child .track"), "viewBox") == "59 0 245 48"
+    expect drawn(tab, "li:last-child rect.starting") == "88+42"
+    expect drawn(tab, "li:last-child rect.planting-out") == "130+42"
+    expect drawn(tab, "li:last-child rect.picking") == "235+38"
+    expect drawn(tab, "li:last-child rect.frost:nth-child(1)") == "59+71"
+    expect drawn(tab, "li:first-child .outdoors rect.picking") == "225+48"
+    expect drawn(tab, "li:first-child .indoors rect.picking") == "201+72"
   })
 }

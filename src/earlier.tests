@@ -74,7 +74,7 @@ test "a wintry edition that's on show stays until it's withdrawn or replaced" {
     expect release(admin, id) fails e and e.kind is :invalid
     shown = anonymous().send(Server.catalogs.one(id))
     expect shown.number == 1
-      and shown.catalog.listings.map(it => it.windows.sowing.label()) == ["Jul 21 – Sep 15"]
+      and shown.catalog.listings.map(it => it.outdoors?.sowing.label()) == [some("Jul 21 – Sep 15")]
 
     if each(true, false) {
       withdraw(admin, id)

@@ -1,7 +1,7 @@
 // The people and the steps that the scenes share.
 import calls { Edit, Seen }
 import server/scenarios { TestClient }
-import ../share/figures { melon, moor, radish, valley }
+import ../share/figures { brandywine, lake_plain, melon, midget, moor, radish, valley }
 import ../share/region { Region }
 import ../share/variety { Description, Variety }
 import ./people { invited }
@@ -43,6 +43,23 @@ pub fn Company.revise_valley(self, revised: Region) {
 pub fn Company.revise_melon(self, revised: Variety) {
   saved = @gus.send(Server.varieties.one(@melon)).variety
   _ = @gus.send(Server.varieties.revise(@melon, Edit.of(saved, revised)))
+}
+
+// Lake Plain, with Brandywine and Minnesota Midget on show. Both have weeks indoors.
+pub data Nursery { gus: TestClient, edda: TestClient, lake: Text, tomato: Text, melon: Text }
+
+pub fn nursery() -> Nursery {
+  (gus, edda) = (grower(), editor())
+  lake = gus.send(Server.regions.add(lake_plain()))
+  tomato = gus.send(Server.varieties.add(brandywine()))
+  melon_id = gus.send(Server.varieties.add(midget()))
+  release(edda, lake)
+  Nursery { gus, edda, lake, tomato, melon: melon_id }
+}
+
+pub fn Nursery.revise(self, variety_id: Str, revised: Variety) {
+  saved = @gus.send(Server.varieties.one(variety_id)).variety
+  _ = @gus.send(Server.varieties.revise(variety_id, Edit.of(saved, revised)))
 }
 
 pub fn proposal(staff: TestClient, region_id: Str) -> Seen<releases.Proposal> {

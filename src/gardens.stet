@@ -110,7 +110,8 @@ fn listing_to_sow(catalog: Catalog, variety_id: Str, date: MonthDay) -> Listing 
 
   listing = catalog.listing(variety_id)
     else fail calls.invalid("That variety isn't in this region's catalog.")
-  sowing = listing.windows.sowing
+  sowing = listing.outdoors?.sowing
+    else fail calls.invalid("That variety can't be sown outdoors here. Start it indoors.")
   if not sowing.has(catalog.region.climate.day_of(date)) {
     fail calls.invalid("That day isn't in this variety's sowing window, which is {sowing.label()}.")
   }

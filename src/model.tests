@@ -146,7 +146,7 @@ fn Office.send(self, step: Step) -> Text {
     :read_melon => return "{@admin.send(Server.varieties.one(@variety_id)).variety.need.warmth}"
     :read_catalog => {
       shown = anonymous().send(Server.catalogs.one(@region_id))
-      return cover(shown.number, shown.catalog.listings.first()?.windows.sowing.last)
+      return cover(shown.number, shown.catalog.listings.first()?.outdoors?.sowing.last)
     }
     :read_garden =>
       return days(@admin.send(Server.gardens.mine()).sowings.map(it => it.date.number()))

@@ -19,7 +19,7 @@ with scenarios
 // What a visitor is told is the last day to sow each variety.
 fn last_days(region_id: Str) -> List<Text> {
   listings = anonymous().send(Server.catalogs.one(region_id)).catalog.listings
-  listings.map(it => "{it.variety.name} {calendar.label(it.windows.sowing.last)}")
+  listings.map(it => "{it.variety.name} {calendar.label(it.outdoors?.sowing.last else never)}")
 }
 
 test "revised figures reach gardeners only at the next release, even across a restart" {

@@ -234,7 +234,7 @@ fn State.is_listed(self, region_id: Text?, sowing: Sowing) -> Bool {
   day = edition.catalog.region.climate.day_of(sowing.date)
   not edition.is_withdrawn
     and edition.catalog.listings.any(
-      it => it.id == sowing.variety_id and it.windows.sowing.has(day)
+      it => it.id == sowing.variety_id and it.outdoors?.sowing.has(day) == true
     )
 }
 

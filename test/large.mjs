@@ -83,7 +83,7 @@ try {
   assert.deepEqual(covers.map((cover) => cover.variety_count), Array(40).fill(500));
   const { catalog } = await timed("one catalog", () => call("catalogs/one", { region_id: covers[0].region_id }));
   const slowest = catalog.listings.find((listing) => listing.variety.name === "Seed 500");
-  assert.deepEqual(slowest.windows, { sowing: { first: 31, last: 31 }, picking: { first: 330, last: 330 } });
+  assert.deepEqual(slowest.outdoors, { sowing: { first: 31, last: 31 }, picking: { first: 330, last: 330 } });
 } finally {
   server?.kill("SIGKILL");
   rmSync(data, { recursive: true, force: true, maxRetries: 5 });

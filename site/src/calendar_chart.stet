@@ -1,15 +1,26 @@
-// The calendar chart: a row for each variety, with bars for sowing and picking between the frosts.
+// The calendar chart: a row for each variety, with bars for each way to grow it.
 // Its drawings are measured in days, so a bar's x is its first day and its width is its length.
 import icons { Icon }
 import ../../share/calendar
 import ../../share/calendar { Day, days_in_year }
+import ../../share/catalog { Catalog, Listing }
 import ../../share/region { Climate }
-import ../../share/ripening { Days, Windows }
+import ../../share/ripening { Days, IndoorWindows, Windows }
 import ./today
 
-// The whole months that hold the season, with at least ten days of frost at each end.
-pub fn axis_for(climate: Climate) -> Days {
-  (early, late) = (climate.spring() - 10, climate.fall() + 10)
+// What a chart's rows have in common. `first_start` is none if nothing on it is started indoors.
+pub data Frame { climate: Climate, first_start: Day? }
+
+pub fn Frame.of(catalog: Catalog) -> Frame {
+  first_start = catalog.listings.filter_map(it => it.indoors?.starting.first).min()
+  Frame { climate: catalog.region.climate, first_start }
+}
+
+// The whole months that hold every start day and the season, with at least ten days of frost at
+// each end.
+pub fn Frame.axis(self) -> Days {
+  early = min(@climate.spring() - 10, @first_start else @climate.spring())
+  late = @climate.fall() + 10
   (start, end) = (calendar.date_on(early), calendar.date_on(late))
   Days { first: early - start.day + 1, last: late - end.day + end.month.length }
 }
@@ -24,68 +35,124 @@ fn month_starts(axis: Days) -> List<Day> {
   starts
 }
 
-// Where today is on the chart, if it's there.
-fn marked_day(climate: Climate, date: calendar.MonthDay) -> Day? {
-  day = climate.day_of(date)
-  [day, day - days_in_year].first_where(it => axis_for(climate).has(it))
+// Where a date is on the chart. One that's over a year wide may have it twice.
+fn Frame.days_with(self, date: calendar.MonthDay) -> List<Day> {
+  (day, axis) = (@climate.day_of(date), @axis())
+  [day - days_in_year, day].filter(it => axis.has(it))
 }
 
 // Its children are CalendarRows.
-pub view CalendarChart(climate: Climate, children: view()) {
-  <div class="calendar card">
+pub view CalendarChart(frame: Frame, children: view()) {
+  live has_starts = frame.first_start is not none
+
+  <div class="calendar card" class.has-starts={@has_starts}>
     <div class="heading">
-      <Legend shows_today={marked_day(climate, today.date) is not none}/>
-      <MonthScale axis={axis_for(climate)}/>
-      <span class="column">"Sow"</span>
+      <div class="legend" aria-hidden="true">
+        <span class="sowing">"Sow"</span>
+        if @has_starts {
+          <span class="starting">"Start indoors"</span>
+          <span class="planting-out">"Plant out"</span>
+        }
+        <span class="picking">"Pick"</span>
+        <span class="frost">"Frost"</span>
+        if not frame.days_with(today.date).is_empty() { <span class="today">"Today"</span> }
+      </div>
+      <MonthScale axis={frame.axis()}/>
+      <span class="column">
+        if @has_starts { "Sow or start" } else { "Sow" }
+      </span>
       <span class="column">"Pick"</span>
     </div>
     <ul>children()</ul>
   </div>
 }
 
-view Legend(shows_today: Bool) {
-  <div class="legend" aria-hidden="true">
-    <span class="sowing">"Sow"</span>
-    <span class="picking">"Pick"</span>
-    <span class="frost">"Frost"</span>
-    if shows_today { <span class="today">"Today"</span> }
+pub view MonthScale(axis: Days) {
+  live starts = month_starts(axis)
+
+  // The style sheet takes this size as the room that all the months' names need.
+  <div class="scale" style.font-size="{@starts.size * 24}px" aria-hidden="true">
+    <svg>
+      for start in @starts {
+        month = calendar.month_on(start)
+        middle = F64(start - axis.first) + F64(month.length) / 2.0
+        <text x="{(middle * 100.0 / F64(axis.length())).to_fixed(1)}%" y="75%">
+          {month.short_title()}
+        </text>
+      }
+    </svg>
   </div>
 }
 
-pub view MonthScale(axis: Days) {
-  <svg class="scale" aria-hidden="true">
-    for start in month_starts(axis) {
-      month = calendar.month_on(start)
-      middle = F64(start - axis.first) + F64(month.length) / 2.0
-      <text x="{(middle * 100.0 / F64(axis.length())).to_fixed(1)}%" y="75%">
-        {month.short_title()}
-      </text>
-    }
-  </svg>
+// The link's attributes are passed on.
+pub view ListingRow(frame: Frame, listing: Listing, ...a) {
+  <CalendarRow frame={frame} outdoors={listing.outdoors} indoors={listing.indoors}>
+    <a ...>{listing.variety.name}</a>
+    <small>{listing.variety.crop}</small>
+    if listing.outdoors is none { <IndoorsOnlyBadge/> }
+  </CalendarRow>
 }
 
-// Its children say what the row is for.
-pub view CalendarRow(climate: Climate, windows: Windows, children: view()) {
+pub view IndoorsOnlyBadge() {
+  <span class="badge">"Start indoors only"</span>
+}
+
+// Its children say what the row is for. Each way has a track and a picking window of its own.
+pub view CalendarRow(frame: Frame, outdoors: Windows?, indoors: IndoorWindows?, children: view()) {
   <li class="calendar-row">
     <div class="name">children()</div>
-    <Track climate={climate} windows={windows}/>
-    <span class="dates sow">
-      <Icon name={icons.sprout}/>
-      <span class="sr-only">"Sow "</span>
-      {windows.sowing.label()}
-    </span>
-    <span class="dates pick">
-      <Icon name={icons.shopping_basket}/>
-      <span class="sr-only">"Pick "</span>
-      {windows.picking.label()}
-    </span>
+    if outdoors is some(Windows { sowing, picking }) {
+      <div class="way outdoors">
+        <Track frame={frame}>
+          <Stem from={sowing.first} to={picking.first} y={16}/>
+          <Bar job={:sow} days={sowing} y={11}/>
+          <Bar job={:pick} days={picking} y={25}/>
+        </Track>
+        <Dates job={:sow} days={sowing}/>
+        <Dates job={:pick} days={picking}/>
+      </div>
+    }
+    if indoors is some(IndoorWindows { starting, planting_out, picking }) {
+      <div class="way indoors">
+        <Track frame={frame}>
+          <Stem from={starting.first} to={planting_out.first} y={9}/>
+          <Stem from={planting_out.first} to={picking.first} y={23}/>
+          <Bar job={:start} days={starting} y={4}/>
+          <Bar job={:plant_out} days={planting_out} y={18}/>
+          <Bar job={:pick} days={picking} y={32}/>
+        </Track>
+        <div>
+          <Dates job={:start} days={starting}/>
+          <Dates job={:plant_out} days={planting_out}/>
+        </div>
+        <Dates job={:pick} days={picking}/>
+      </div>
+    }
   </li>
 }
 
-view Track(climate: Climate, windows: Windows) {
-  live axis = axis_for(climate)
+pub table Job | verb: Str   | dates_class: Literal | bar_class: Literal {
+  start       | "Start"     | "start"              | "starting"
+  plant_out   | "Plant out" | "plant-out"          | "planting-out"
+  sow         | "Sow"       | "sow"                | "sowing"
+  pick        | "Pick"      | "pick"               | "picking"
+}
 
-  Windows { sowing, picking } = windows
+view Dates(job: Job, days: Days) {
+  <span class="dates {job.dates_class}">
+    match job {
+      :start => <Icon name={icons.house}/>
+      :plant_out => <Icon name={icons.shovel}/>
+      :sow => <Icon name={icons.sprout}/>
+      :pick => <Icon name={icons.shopping_basket}/>
+    }
+    <span class="verb">"{job.verb} "</span>
+    {days.label()}
+  </span>
+}
+
+view Track(frame: Frame, children: view()) {
+  live axis = frame.axis()
 
   <svg
     class="track"
@@ -93,44 +160,40 @@ view Track(climate: Climate, windows: Windows) {
     preserveAspectRatio="none"
     aria-hidden="true"
   >
-    <Backdrop climate={climate} height={48}/>
-    <rect
-      class="growing"
-      x={sowing.first}
-      width={picking.first - sowing.first + 1}
-      y="16"
-      height="2"
-    />
-    <rect
-      class="sowing"
-      x={sowing.first}
-      width={sowing.length()}
-      y="11"
-      height="12"
-      data-tip="Sow {sowing.label()}"
-    />
-    <rect
-      class="picking"
-      x={picking.first}
-      width={picking.length()}
-      y="25"
-      height="12"
-      data-tip="Pick {picking.label()}"
-    />
+    <Backdrop frame={frame} height={48}/>
+    children()
   </svg>
 }
 
+view Bar(job: Job, days: Days, y: Int) {
+  <rect
+    class="bar {job.bar_class}"
+    x={days.first}
+    width={days.length()}
+    y={y}
+    height="12"
+    data-tip="{job.verb} {days.label()}"
+  />
+}
+
+// The thin line that leads from one job to the next.
+view Stem(from: Day, to: Day, y: Int) {
+  <rect class="growing" x={from} width={to - from + 1} y={y} height="2"/>
+}
+
 // The frosts, the months and today, for an svg that's measured in days.
-pub view Backdrop(climate: Climate, height: Int) {
-  live axis = axis_for(climate)
+pub view Backdrop(frame: Frame, height: Int) {
+  live axis = frame.axis()
+
+  (spring, fall) = (frame.climate.spring(), frame.climate.fall())
 
   <g>
-    <rect class="frost" x={@axis.first} width={climate.spring() - @axis.first + 1} height={height}/>
-    <rect class="frost" x={climate.fall()} width={@axis.last - climate.fall() + 1} height={height}/>
+    <rect class="frost" x={@axis.first} width={spring - @axis.first + 1} height={height}/>
+    <rect class="frost" x={fall} width={@axis.last - fall + 1} height={height}/>
     for start in month_starts(@axis) {
       <line class="month" x1={start} x2={start} y2={height}/>
     }
-    if marked_day(climate, today.date) is some(day) {
+    for day in frame.days_with(today.date) {
       <line class="today" x1={F64(day) + 0.5} x2={F64(day) + 0.5} y2={height}/>
     }
   </g>

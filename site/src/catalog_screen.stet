@@ -7,7 +7,7 @@ import ../../share/catalog { Catalog, Listing }
 import ../../src/account
 import ../../src/catalogs
 import ../../src/gardens
-import ./calendar_chart { CalendarChart, CalendarRow }
+import ./calendar_chart { CalendarChart, Frame, ListingRow }
 import ./garden_buttons { MyRegionButton }
 import ./layout { Shell }
 import ./parts { BackLink }
@@ -29,9 +29,10 @@ view CatalogScreen(
   live my_region = await Server.gardens.my_region()
   live edition = await Server.catalogs.one(region_id)
   live place = @edition.catalog.region
+  live frame = Frame.of(@edition.catalog)
   live day = @place.climate.day_of(today.date)
   live shown = in_order(@edition.catalog.listings, @order)
-    .filter(it => matches(it, @search) and (not @only_today or it.windows.sowing.has(@day)))
+    .filter(it => matches(it, @search) and (not @only_today or is_open(it, @day)))
 
   <title>"The {@place.name} catalog"</title>
   <BackLink href="/">"All regions"</BackLink>
@@ -77,12 +78,9 @@ view CatalogScreen(
     if @shown.is_empty() {
       <p class="empty">"Nothing in this catalog matches that."</p>
     } else {
-      <CalendarChart climate={@place.climate}>
+      <CalendarChart frame={@frame}>
         for listing in @shown {
-          <CalendarRow climate={@place.climate} windows={listing.windows}>
-            <a href="/catalogs/{region_id}/{listing.id}">{listing.variety.name}</a>
-            <small>{listing.variety.crop}</small>
-          </CalendarRow>
+          <ListingRow frame={@frame} listing={listing} href="/catalogs/{region_id}/{listing.id}"/>
         }
       </CalendarChart>
     }
@@ -96,7 +94,7 @@ view SeasonFigures(catalog: Catalog, day: Day) {
     <div><dt>"Last spring frost"</dt><dd>{calendar.label(@climate.spring())}</dd></div>
     <div><dt>"First fall frost"</dt><dd>{calendar.label(@climate.fall())}</dd></div>
     <div><dt>"Frost-free days"</dt><dd>"{@climate.frost_free_days()}"</dd></div>
-    open = catalog.listings.count(it => it.windows.sowing.has(day))
+    open = catalog.listings.count(it => is_open(it, day))
     if open > 0 {
       <div><dt>"Can be sown today"</dt><dd>"{open} of {catalog.listings.size}"</dd></div>
     } else if not catalog.listings.is_empty() {
@@ -106,6 +104,8 @@ view SeasonFigures(catalog: Catalog, day: Day) {
   </dl>
 }
 
+fn is_open(listing: Listing, day: Day) -> Bool { listing.outdoors?.sowing.has(day) == true }
+
 fn matches(listing: Listing, search: Str) -> Bool {
   text = "{listing.variety.name} {listing.variety.crop} {listing.variety.description}"
   search.words().list().all(word => text_search.contains(text, word))
@@ -114,7 +114,7 @@ fn matches(listing: Listing, search: Str) -> Bool {
 fn in_order(listings: [Listing], order: Order) -> List<Listing> {
   listings.sorted_by(it => match order {
     :crop => 0  // A catalog is already in that order.
-    :deadline => it.windows.sowing.last
-    :harvest => it.windows.picking.first
+    :deadline => it.outdoors?.sowing.last else 0
+    :harvest => it.outdoors?.picking.first else 0
   })
 }

@@ -2,6 +2,7 @@
 import ../../share/calendar { Month }
 import ../../share/catalog { Catalog, Listing }
 import ../../share/region { Region }
+import ../../share/ripening { Days }
 import ../../share/variety
 
 pub data Difference { what: Text, was: Text, now: Text }
@@ -78,7 +79,12 @@ fn listing_facts(listing: Listing) -> Facts {
     ("Base", "{need.base} °C"),
     ("Degree-days", need.warmth.with_commas()),
     ("Weeks indoors", weeks_indoors.map(weeks => "{weeks}") else "none"),
-    ("Sow", listing.windows.sowing.label()),
-    ("Pick", listing.windows.picking.label()),
+    ("Sow", label(listing.outdoors?.sowing)),
+    ("Pick", label(listing.outdoors?.picking)),
+    ("Start indoors", label(listing.indoors?.starting)),
+    ("Plant out", label(listing.indoors?.planting_out)),
+    ("Pick after planting out", label(listing.indoors?.picking)),
   ]
 }
+
+fn label(days: Days?) -> Text { days?.label() else "none" }

@@ -4,7 +4,7 @@ import ../../share/calendar { Day, days_in_year }
 import ../../share/catalog { Catalog }
 import ../../share/ripening { Days, Windows }
 import ../../src/gardens { Sowing }
-import ./calendar_chart { CalendarChart, CalendarRow }
+import ./calendar_chart { CalendarChart, CalendarRow, Frame }
 import ./layout { Shell }
 import ./today
 import ../../share/variety
@@ -50,6 +50,7 @@ view GardenScreen() at "/garden" in Shell {
 view Garden(region_id: Str, catalog: Catalog, sowings: [Sowing]) {
   live plans = sowings.filter_map(sowing => plan_for(catalog, sowing)).sorted_by(plan => plan.sown)
   live misfits = sowings.filter(sowing => plan_for(catalog, sowing) is none)
+  live frame = Frame { climate: catalog.region.climate, first_start: none }
   live namesakes = ids_by_title(catalog)
 
   <header>
@@ -77,9 +78,9 @@ view Garden(region_id: Str, catalog: Catalog, sowings: [Sowing]) {
         </div>
       }
     </dl>
-    <CalendarChart climate={catalog.region.climate}>
+    <CalendarChart frame={@frame}>
       for plan in @plans {
-        <CalendarRow climate={catalog.region.climate} windows={plan.windows()}>
+        <CalendarRow frame={@frame} outdoors={plan.windows()} indoors={none}>
           <a href="/catalogs/{region_id}/{plan.variety_id}">{plan.name}</a>
           <small>{plan.crop}</small>
           <button
@@ -103,8 +104,10 @@ view Misfit(region_id: Str, catalog: Catalog, sowing: Sowing, namesake: Text?) {
 
   <div class="alert warning misfit">
     <p>
-      if @listing is some(listing) {
-        "{@title} can't be sown on {@day}. Its window is now {listing.windows.sowing.label()}."
+      if @listing?.outdoors is some(windows) {
+        "{@title} can't be sown on {@day}. Its window is now {windows.sowing.label()}."
+      } else if @listing is not none {
+        "{@title} can't be sown on {@day}. It can now only be started indoors."
       } else if namesake is some(other_id) {
         "{@title}, which you planned for {@day}, has a new entry in the catalog. "
         <a href="/catalogs/{region_id}/{other_id}">"Plan it again"</a>

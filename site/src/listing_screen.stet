@@ -30,38 +30,41 @@ view ListingScreen(
       <p>"{variety.crop}. {variety.description}"</p>
     </hgroup>
     <dl class="stats wordy">
-      <div><dt>"Sow"</dt><dd>{listing.windows.sowing.label()}</dd></div>
-      <div><dt>"Pick"</dt><dd>{listing.windows.picking.label()}</dd></div>
+      if listing.outdoors is some(windows) {
+        <div><dt>"Sow"</dt><dd>{windows.sowing.label()}</dd></div>
+        <div><dt>"Pick"</dt><dd>{windows.picking.label()}</dd></div>
+      }
       <div>
         <dt>"Degree-days needed above {variety.need.base} °C"</dt>
         <dd>{variety.need.warmth.with_commas()}</dd>
       </div>
     </dl>
-    <Planner climate={@place.climate} listing={listing}>
-      view button(sown) {
-        <PlanButton
-          region_id={region_id}
-          variety_id={variety_id}
-          sown={sown}
-          is_signed_in={@me is not none}
-          my_region={@my_region}
-        />
-      }
-    </Planner>
+    if listing.outdoors is some(windows) {
+      <Planner climate={@place.climate} listing={listing} window={windows.sowing}>
+        view button(sown) {
+          <PlanButton
+            region_id={region_id}
+            variety_id={variety_id}
+            sown={sown}
+            is_signed_in={@me is not none}
+            my_region={@my_region}
+          />
+        }
+      </Planner>
+    }
   } else {
     <p class="empty">"That variety isn't in this region's catalog."</p>
   }
 }
 
-view Planner(climate: Climate, listing: Listing, button: view(Day)) {
+view Planner(climate: Climate, listing: Listing, window: ripening.Days, button: view(Day)) {
   var chosen: Day? = none
-  live window = listing.windows.sowing
   live current_day = climate.day_of(today.date)
 
   // A new edition may narrow the window while this is open.
   live sown = (@chosen
-    else if @window.has(@current_day) { @current_day } else { @window.first }).clamp(
-      @window.first, @window.last,
+    else if window.has(@current_day) { @current_day } else { window.first }).clamp(
+      window.first, window.last,
     )
   live ripe =
     ripening.ripening_day(climate, listing.variety.need, @sown) else panic("a listed day ripens")
@@ -76,8 +79,8 @@ view Planner(climate: Climate, listing: Listing, button: view(Day)) {
         type="range"
         aria-label="Sowing day"
         aria-valuetext={calendar.label(@sown)}
-        min={@window.first}
-        max={@window.last}
+        min={window.first}
+        max={window.last}
         value={@sown}
         on.input={@chosen = value}
       />

@@ -7,7 +7,7 @@ import ../../share/catalog { Catalog }
 import ../../src/account
 import ../../src/releases { LastRelease, Proposal, Review }
 import ../../src/varieties
-import ./calendar_chart { CalendarChart, CalendarRow }
+import ./calendar_chart { CalendarChart, Frame, ListingRow }
 import ./changes
 import ./changes { Change }
 import ./held_back { HeldBackTable }
@@ -84,15 +84,14 @@ view ReviewScreen(
 }
 
 view Preview(catalog: Catalog) {
+  live frame = Frame.of(catalog)
+
   if catalog.listings.is_empty() {
     <p class="empty">"No variety can ripen here, so this catalog would be empty."</p>
   } else {
-    <CalendarChart climate={catalog.region.climate}>
+    <CalendarChart frame={@frame}>
       for listing in catalog.listings {
-        <CalendarRow climate={catalog.region.climate} windows={listing.windows}>
-          <a href="/varieties/{listing.id}">{listing.variety.name}</a>
-          <small>{listing.variety.crop}</small>
-        </CalendarRow>
+        <ListingRow frame={@frame} listing={listing} href="/varieties/{listing.id}"/>
       }
     </CalendarChart>
   }

@@ -3,7 +3,7 @@ import ../../share/calendar { Day }
 import ../../share/region { Climate }
 import ../../share/ripening
 import ../../share/variety { Need }
-import ./calendar_chart { axis_for, Backdrop, MonthScale }
+import ./calendar_chart { Backdrop, Frame, MonthScale }
 
 // The drawing is measured in days across, and is 100 high. It leaves room above for a label.
 const tallest = 85.0
@@ -29,7 +29,8 @@ fn area(climate: Climate, need: Need, sown: Day, from: Day, to: Day) -> Text {
 }
 
 pub view WarmthChart(climate: Climate, need: Need, sown: Day, ripe: Day) {
-  live axis = axis_for(climate)
+  live frame = Frame { climate, first_start: none }
+  live axis = @frame.axis()
   live goal = level(climate, need, need.warmth * 10)
 
   <figure>
@@ -40,7 +41,7 @@ pub view WarmthChart(climate: Climate, need: Need, sown: Day, ripe: Day) {
         role="img"
         aria-label="The warmth gathered since sowing, which is enough on {calendar.label(ripe)}"
       >
-        <Backdrop climate={climate} height={100}/>
+        <Backdrop frame={@frame} height={100}/>
         <polygon class="growing" points={area(climate, need, sown, sown, ripe + 1)}/>
         <polygon class="spare" points={area(climate, need, sown, ripe + 1, climate.fall())}/>
         <line x1={@axis.first} x2={@axis.last + 1} y1={@goal} y2={@goal}/>
