@@ -1,7 +1,7 @@
 // When a variety can be sown, started indoors, planted out and picked. The server uses this for
 // catalogs, and the page for previews. Warmth is counted in tenths of a degree-day, so nothing is
 // ever rounded.
-import ./calendar { Day }
+import ./calendar { Day, days_in_year }
 import ./region { Climate }
 import ./variety { BaseTemperature, indoor_warmth, Need, Weeks }
 
@@ -65,6 +65,13 @@ proof fn adds_up(climate: Climate, base: BaseTemperature, from: Int, middle: Int
 pub data Days { first: Day, last: Day }
 
 pub fn Days.has(self, day: Day) -> Bool { @first <= day <= @last }
+
+// The one of these days that has the same date as `day`, if there is one. A start may be in the
+// year before its season, so a plain `has` would miss it.
+pub fn Days.day_like(self, day: Day) -> Day? {
+  found = @first + (day - @first).floor_mod(days_in_year)
+  if found <= @last { found } else { none }
+}
 
 pub fn Days.length(self) -> Int { @last - @first + 1 }
 

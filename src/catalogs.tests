@@ -1,10 +1,12 @@
 import test_tabs { BrowserTab, css, open_blank_tab, open_tab }
 import server/scenarios { becomes_true, wait }
-import ../share/figures { melon, southland }
+import ../share/figures { brandywine, melon, midget, southland }
 import ./fixtures { company, nursery, proposal, release, withdraw }
 import ./main { play }
 import ./regions
 import ./releases
+import ./varieties
+import ../share/variety
 
 with scenarios, test_tabs
 
@@ -181,5 +183,73 @@ test "the chart shows when to start, plant out and pick, apart from any sowing" 
     expect drawn(tab, "li:last-child rect.frost:nth-child(1)") == "59+71"
     expect drawn(tab, "li:first-child .outdoors rect.picking") == "225+48"
     expect drawn(tab, "li:first-child .indoors rect.picking") == "201+72"
+  })
+}
+
+fn last_figure(tab: BrowserTab) -> List<Text> { tab.texts(css(".stats > div:last-child > *")) }
+
+test "the countdown, and the filter and count for today, take in start days" {
+  play(() => {
+    address = "/catalogs/{nursery().lake}"
+    tab = open_tab(address)
+    expect last_figure(tab) == ["Starting indoors opens in", "29 days"]
+    tab.close()
+
+    // These are April 1, May 10, May 11 and July 2. Planting out doesn't count.
+    for (days, open) in [
+      (31, "Brandywine"),
+      (39, "Minnesota Midget, Brandywine"),
+      (1, "Minnesota Midget"),
+      (52, "Minnesota Midget"),
+    ] {
+      wait(24h * days)
+      later = open_tab(address)
+      later.click("Can be sown or started today")
+      expect names(later).join(", ") == open
+      expect last_figure(later) == ["Can be sown or started today", "{names(later).size} of 2"]
+      later.close()
+    }
+
+    wait(24h)
+    expect last_figure(open_tab(address)) == ["Starting indoors opens in", "270 days"]
+  })
+}
+
+test "once the starts are over, the countdown is to the first sowing" {
+  play(() => {
+    firm = nursery()
+    firm.revise(firm.tomato, brandywine(warmth: 1_667))  // Its only start day is March 30.
+    firm.revise(firm.melon, midget(weeks: none))
+    release(firm.edda, firm.lake)
+    wait(24h * 30)
+    expect last_figure(open_tab("/catalogs/{firm.lake}")) == ["Sowing opens in", "41 days"]
+  })
+}
+
+test "the orders go by the last day to sow or start, and the first to pick, either way" {
+  play(() => {
+    firm = nursery()
+
+    // Late is sown until Jun 28, between Minnesota Midget's last start and its last sowing. Bare is
+    // sown until May 22, between Slow's last sowing on May 11 and its last start on May 25. Early
+    // is picked from Jul 29, between Minnesota Midget's two first pickings.
+    for (name, warmth, weeks) in [
+      ("Late", 920, none),
+      ("Bare", 1_200, none),
+      ("Slow", 1_247, 4),
+      ("Early", 700, none),
+    ] {
+      _ = firm.gus.send(Server.varieties.add(variety.Variety {
+        ..brandywine(warmth: warmth, weeks: weeks),
+        name,
+      }))
+    }
+
+    release(firm.edda, firm.lake)
+    tab = open_tab("/catalogs/{firm.lake}")
+    tab.type("Order", "Soonest to sow or start")
+    expect names(tab) == ["Brandywine", "Bare", "Slow", "Late", "Minnesota Midget", "Early"]
+    tab.type("Order", "Soonest to pick")
+    expect names(tab) == ["Minnesota Midget", "Early", "Late", "Slow", "Brandywine", "Bare"]
   })
 }

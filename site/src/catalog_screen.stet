@@ -13,10 +13,10 @@ import ./layout { Shell }
 import ./parts { BackLink }
 import ./today
 
-table Order | label: Str {
-  crop      | "By crop"
-  deadline  | "Soonest to sow"
-  harvest   | "Soonest to pick"
+table Order | label: Str        | label_with_starts: Str {
+  crop      | "By crop"         | "By crop"
+  deadline  | "Soonest to sow"  | "Soonest to sow or start"
+  harvest   | "Soonest to pick" | "Soonest to pick"
 }
 
 view CatalogScreen(
@@ -30,6 +30,7 @@ view CatalogScreen(
   live edition = await Server.catalogs.one(region_id)
   live place = @edition.catalog.region
   live frame = Frame.of(@edition.catalog)
+  live has_starts = @frame.first_start is not none
   live day = @place.climate.day_of(today.date)
   live shown = in_order(@edition.catalog.listings, @order)
     .filter(it => matches(it, @search) and (not @only_today or is_open(it, @day)))
@@ -57,7 +58,7 @@ view CatalogScreen(
       <small>"From the editor"</small><p>{@edition.note}</p>
     </blockquote>
   }
-  <SeasonFigures catalog={@edition.catalog} day={@day}/>
+  <SeasonFigures catalog={@edition.catalog} day={@day} has_starts={@has_starts}/>
   if @edition.catalog.listings.is_empty() {
     <p class="empty">"None of our varieties can ripen between this region's frosts."</p>
   } else {
@@ -69,10 +70,14 @@ view CatalogScreen(
         value={edit @search}
       />
       <select aria-label="Order" value={edit @order}>
-        for choice in Order.all { <option value={choice.name}>{choice.label}</option> }
+        for choice in Order.all {
+          <option value={choice.name}>
+            if @has_starts { {choice.label_with_starts} } else { {choice.label} }
+          </option>
+        }
       </select>
       <label>
-        <input type="checkbox" role="switch" checked={edit @only_today}/>"Can be sown today"
+        <input type="checkbox" role="switch" checked={edit @only_today}/>{today_label(@has_starts)}
       </label>
     </div>
     if @shown.is_empty() {
@@ -87,7 +92,7 @@ view CatalogScreen(
   }
 }
 
-view SeasonFigures(catalog: Catalog, day: Day) {
+view SeasonFigures(catalog: Catalog, day: Day, has_starts: Bool) {
   live climate = catalog.region.climate
 
   <dl class="stats">
@@ -96,15 +101,34 @@ view SeasonFigures(catalog: Catalog, day: Day) {
     <div><dt>"Frost-free days"</dt><dd>"{@climate.frost_free_days()}"</dd></div>
     open = catalog.listings.count(it => is_open(it, day))
     if open > 0 {
-      <div><dt>"Can be sown today"</dt><dd>"{open} of {catalog.listings.size}"</dd></div>
-    } else if not catalog.listings.is_empty() {
-      wait = (@climate.spring() + 1 - day).floor_mod(days_in_year)
-      <div><dt>"Sowing opens in"</dt><dd>{wait.with_noun("day", "days")}</dd></div>
+      <div><dt>{today_label(has_starts)}</dt><dd>"{open} of {catalog.listings.size}"</dd></div>
+    } else if next_opening(catalog, day) is some((wait, label)) {
+      <div><dt>{label}</dt><dd>{wait.with_noun("day", "days")}</dd></div>
     }
   </dl>
 }
 
-fn is_open(listing: Listing, day: Day) -> Bool { listing.outdoors?.sowing.has(day) == true }
+fn today_label(has_starts: Bool) -> Text {
+  if has_starts { "Can be sown or started today" } else { "Can be sown today" }
+}
+
+fn is_open(listing: Listing, day: Day) -> Bool {
+  listing.outdoors?.sowing.day_like(day) is not none
+    or listing.indoors?.starting.day_like(day) is not none
+}
+
+// How many days it is until the next window opens for sowing or starting, and which that is.
+fn next_opening(catalog: Catalog, day: Day) -> (Int, Text)? {
+  var openings = List<(Day, Text)>()
+  for it in catalog.listings {
+    if it.outdoors is some(windows) { openings.push((windows.sowing.first, "Sowing opens in")) }
+    if it.indoors is some(windows) {
+      openings.push((windows.starting.first, "Starting indoors opens in"))
+    }
+  }
+
+  openings.map(((first, label)) => ((first - day).floor_mod(days_in_year), label)).min()
+}
 
 fn matches(listing: Listing, search: Str) -> Bool {
   text = "{listing.variety.name} {listing.variety.crop} {listing.variety.description}"
@@ -114,7 +138,10 @@ fn matches(listing: Listing, search: Str) -> Bool {
 fn in_order(listings: [Listing], order: Order) -> List<Listing> {
   listings.sorted_by(it => match order {
     :crop => 0  // A catalog is already in that order.
-    :deadline => it.outdoors?.sowing.last else 0
-    :harvest => it.outdoors?.picking.first else 0
+    :deadline => either(it.outdoors?.sowing.last, it.indoors?.starting.last).max() else never
+    :harvest => either(it.outdoors?.picking.first, it.indoors?.picking.first).min() else never
   })
 }
+
+// The days that there are, of a listing's two ways.
+fn either(outdoors: Day?, indoors: Day?) -> List<Day> { [outdoors, indoors].filter_map(it => it) }
