@@ -93,7 +93,7 @@ fieldset.plain { display: grid; gap: 1rem; min-width: 0; margin: 0; padding: 0; 
 .months { display: grid; grid-template-columns: repeat(auto-fill, minmax(4.2rem, 1fr)); gap: .5rem }
 .outcomes { padding: 0; list-style: none; overflow-wrap: anywhere }
 .outcomes li { display: flex; flex-wrap: wrap; justify-content: space-between; gap: 0 1rem; margin: 0; padding-block: .45rem; border-top: 1px solid var(--border) }
-.outcomes .status { min-width: 12.5rem; justify-content: start }
+.outcomes .ways { display: grid; gap: .15rem; justify-items: start; min-width: 12.5rem }
 
 /* The editor's list of changes */
 .changes { display: grid; grid-template-columns: repeat(auto-fill, minmax(min(19rem, 100%), 1fr)); gap: .75rem; padding: 0; list-style: none; overflow-wrap: anywhere }

@@ -4,10 +4,10 @@ import test_tabs { css }
 import server/scenarios { anonymous, becomes_true, kill, start, wait }
 import server/two_worlds
 import ../share/calendar
-import ../share/figures { melon, moor, on, radish, southland, valley }
+import ../share/figures { brandywine, melon, midget, moor, on, radish, southland, valley }
 import ./account { joined, signed_in }
 import ./catalogs
-import ./fixtures { company, proposal, release, withdraw }
+import ./fixtures { company, nursery, proposal, release, withdraw }
 import ./main { play }
 import ./varieties
 import ../share/region
@@ -180,7 +180,7 @@ test "the editor sees what's held back and by how much, releases, and withdraws"
     tab.click("High Moor")
     expect tab.is_visible("Listed (1)") and tab.texts(css(".sow")) == ["Sow Jun 11 – Jul 29"]
     tab.click("Held back (1)")
-    expect tab.texts(css("tbody td")) == ["Amber", "Melon", "10.0", "900", "315", "585"]
+    expect tab.texts(css("tbody td")) == ["Amber", "Melon", "10.0", "900", "315", "", "585"]
 
     tab.type("A note to gardeners (optional)", "A short list.")
     tab.set_network(each(:ok, :lost_reply(1)))
@@ -239,5 +239,54 @@ test "Release is stopped once if a revision arrives while the editor is reading"
     growers_tab = firm.gus.open_tab("/releases/{firm.valley}")
     expect growers_tab.is_visible("Only an editor can release this catalog.")
     expect not growers_tab.is_visible("Withdraw")
+  })
+}
+
+// ## Weeks indoors
+
+test "what a variety is short by allows for its warmth indoors" with test_tabs {
+  play(() => {
+    firm = nursery()
+    firm.revise(firm.tomato, brandywine(warmth: 1_668))
+
+    // It gets 1,175.5 outdoors and 332.5 indoors.
+    need = variety.Need { base: 10.5, warmth: 1_510 }
+    firm.revise(firm.melon, variety.Variety { ..midget(weeks: 5), need })
+    tab = firm.edda.open_tab("/releases/{firm.lake}")
+    tab.click("Held back (2)")
+    expect tab.texts(css("tbody td")).chunks(7).list() == [
+      ["Brandywine", "Tomato", "10.0", "1,668", "1,247", "1,667", "1"],
+      ["Minnesota Midget", "Melon", "10.5", "1,510", "1,175", "1,508", "2"],
+    ]
+  })
+}
+
+test "the editor sees a change of weeks and the dates that it moves, before gardeners do"
+    with test_tabs {
+  play(() => {
+    firm = nursery()
+    (earlier, shown) =
+      (proposal(firm.edda, firm.lake), anonymous().send(Server.catalogs.one(firm.lake)))
+    firm.revise(firm.tomato, brandywine(weeks: 4))
+    expect anonymous().send(Server.catalogs.one(firm.lake)) == shown
+    expect firm.edda.send(Server.releases.release(earlier, "")) fails e
+      and e.code == "changed_elsewhere"
+
+    tab = firm.edda.open_tab("/releases/{firm.lake}")
+    expect tab.is_visible("Changes waiting") and tab.is_visible("Start indoors only")
+    expect tab.texts(css(".changes p")) == [
+      "Weeks indoors: 6 → 4",
+      "Start indoors: Mar 30 – May 10 → Apr 13 – May 8",
+      "Plant out: May 11 – Jun 21 → May 11 – Jun 5",
+      "Pick after planting out: Aug 24 – Sep 30 → Sep 9 – Sep 29",
+    ]
+
+    firm.revise(firm.tomato, brandywine(weeks: none))
+    firm.revise(firm.melon, midget(weeks: none))
+    tab.reload()
+    expect tab.texts(css(".changes .row > *"))
+      == ["Brandywine (Tomato)", "Dropped", "Minnesota Midget (Melon)"]
+    expect tab.texts(css(".changes p"))[..2]
+      == ["Weeks indoors: 4 → none", "Start indoors: Apr 13 – Jun 27 → none"]
   })
 }

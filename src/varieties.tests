@@ -2,7 +2,7 @@ import test_tabs { css }
 import server/scenarios { anonymous, kill, start }
 import ../share/figures { early_gold, melon, midget, radish }
 import ./account { joined }
-import ./fixtures { company, editor, grower }
+import ./fixtures { company, editor, grower, nursery }
 import ./main { play }
 import ./people { invited }
 
@@ -240,5 +240,33 @@ test "the server refuses those weeks and that need too" with scenarios {
         .replace("ID", id)
       expect gus.post("/_calls/varieties/revise", revising).status() == status
     }
+  })
+}
+
+test "the previews show both ways, and allow for the warmth indoors" with scenarios, test_tabs {
+  play(() => {
+    firm = nursery()
+    region = firm.gus.open_tab("/regions/{firm.lake}")
+    expect region.is_visible("2 of 2 varieties, in 143 frost-free days")
+    expect region.texts(css(".ways > *")) == [
+      "Sow May 11 – Jul 2", "Start Apr 13 – Jun 27", "Plant out May 11 – Jul 25",
+      "Start indoors only", "Start Mar 30 – May 10", "Plant out May 11 – Jun 21",
+    ]
+
+    tab = firm.gus.open_tab("/varieties/{firm.tomato}")
+    for (weeks, outcome) in [
+      ("4", "Start indoors only, Start Apr 13 – May 8, Plant out May 11 – Jun 5"),
+      ("2", "13 degree-days short"),
+      ("", "153 degree-days short"),
+      ("13", ""),
+      ("2.5", ""),
+    ] {
+      tab.type("Weeks indoors", weeks)
+      expect tab.texts(css(".ways > *")).join(", ") == outcome
+    }
+
+    tab.type("Weeks indoors", "4")
+    tab.type("Needed warmth (degree-days)", "280")
+    expect tab.has_text(css("aside"), "ripe in its pot") and tab.count(css(".outcomes")) == 0
   })
 }

@@ -31,7 +31,7 @@ ul { margin: 0; padding: 0; list-style: none }
 .name :global(small) { color: var(--muted-foreground) }
 .name :global(a) { color: inherit; font-weight: 600; text-decoration: none }
 .name :global(a:hover) { text-decoration: underline }
-.name .badge { justify-self: start; margin-top: .15rem }
+.name :global(.badge) { justify-self: start; margin-top: .15rem }
 .name:has(:global(.row-action)) { position: relative; padding-inline-end: 2rem }
 .name :global(.row-action) { position: absolute; inset-inline-end: 0; top: 50%; translate: 0 -50% }
 .dates { display: flex; align-items: center; gap: .3em; font-size: .88em; white-space: nowrap }

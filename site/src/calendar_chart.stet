@@ -6,6 +6,7 @@ import ../../share/calendar { Day, days_in_year }
 import ../../share/catalog { Catalog, Listing }
 import ../../share/region { Climate }
 import ../../share/ripening { Days, IndoorWindows, Windows }
+import ./parts { IndoorsOnlyBadge }
 import ./today
 
 // What a chart's rows have in common. `first_start` is none if nothing on it is started indoors.
@@ -91,10 +92,6 @@ pub view ListingRow(frame: Frame, listing: Listing, ...a) {
     <small>{listing.variety.crop}</small>
     if listing.outdoors is none { <IndoorsOnlyBadge/> }
   </CalendarRow>
-}
-
-pub view IndoorsOnlyBadge() {
-  <span class="badge">"Start indoors only"</span>
 }
 
 // Its children say what the row is for. Each way has a track and a picking window of its own.

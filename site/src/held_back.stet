@@ -6,13 +6,24 @@ import ../../share/ripening
 import ../../share/variety { Celsius }
 import ../../src/varieties { VarietyRow }
 
-data Line { id: Text, name: Text, crop: Text, base: Celsius, needs: Int, gets: Int, short: Int }
+data Line {
+  id: Text,
+  name: Text,
+  crop: Text,
+  base: Celsius,
+  needs: Int,
+  gets: Int,
+  with_indoors: Int?,
+  short: Int,
+}
 
 Line is fields.Fields
 
 fn Line.new(climate: Climate, row: VarietyRow) -> Line {
-  variety.Variety { name, crop, need, .. } = row.variety
+  variety.Variety { name, crop, need, weeks_indoors, .. } = row.variety
   gets = ripening.season_warmth(climate, need.base)
+  with_indoors =
+    weeks_indoors.map(weeks => ripening.season_warmth(climate, need.base, weeks_indoors: weeks))
   Line {
     id: row.id,
     name,
@@ -20,7 +31,8 @@ fn Line.new(climate: Climate, row: VarietyRow) -> Line {
     base: need.base,
     needs: need.warmth,
     gets,
-    short: need.warmth - gets,
+    with_indoors,
+    short: need.warmth - (with_indoors else gets),
   }
 }
 
@@ -30,6 +42,7 @@ const columns = [
   data_table.column("base", "Base (°C)"),
   data_table.column("needs", "Degree-days needed"),
   data_table.column("gets", "Between the frosts"),
+  data_table.column("with_indoors", "With weeks indoors"),
   data_table.column("short", "Short by"),
 ]
 
@@ -43,6 +56,7 @@ pub view HeldBackTable(climate: Climate, rows: [VarietyRow]) {
         "name" => <a class="row-link" href="/varieties/{line.id}">{line.name}</a>
         "needs" => "{line.needs.with_commas()}"
         "gets" => "{line.gets.with_commas()}"
+        "with_indoors" => if line.with_indoors is some(total) { "{total.with_commas()}" }
         "short" => <strong>{line.short.with_commas()}</strong>
         else => "{@table.cell_text(line, field)}"
       }

@@ -19,6 +19,10 @@ pub view BackLink(children: view(), ...a) {
   <a class="back-link" ...><Icon name={icons.arrow_left}/>children()</a>
 }
 
+pub view IndoorsOnlyBadge() {
+  <span class="badge">"Start indoors only"</span>
+}
+
 // The end of a form that edits the growers' figures.
 pub view SaveButtons(may_revise: Bool, is_new: Bool, on.cancel, on.remove) {
   if may_revise {

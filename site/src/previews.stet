@@ -1,20 +1,34 @@
 // What a grower's figures would mean, worked out as they're typed.
+import editing { Draft }
 import ../../share/region { Climate }
 import ../../share/ripening
-import ../../share/variety { Need }
+import ../../share/variety { Need, Variety, Weeks }
 import ../../src/regions { RegionRow }
 import ../../src/varieties { VarietyRow }
 import ./climate_chart { ClimateChart }
+import ./parts { IndoorsOnlyBadge }
 
-pub view VarietyPreview(need: Need?, places: [RegionRow]) {
+pub view VarietyPreview(draft: Draft<Variety>, places: [RegionRow]) {
+  live need = draft.need.value()
+  live weeks = draft.weeks_indoors.value()
+
   <aside class="card stack">
     <h2>"Where it ripens"</h2>
     if places.is_empty() {
       <p class="muted">"There are no regions yet."</p>
-    } else if need is some(typed) {
+    } else if @weeks is none and not draft.weeks_indoors.text().is_blank() {
+      <p class="muted">"Enter 1 to 12 whole weeks indoors, or none, to find out."</p>
+    } else if @need?.is_met_indoors(@weeks) == true {
+      <p class="danger">"With that many weeks indoors, it would be ripe in its pot."</p>
+    } else if @need is some(typed) {
       <ul class="outcomes">
         for place in places {
-          <Outcome title={place.region.name} climate={place.region.climate} need={typed}/>
+          <Outcome
+            title={place.region.name}
+            climate={place.region.climate}
+            need={typed}
+            weeks={@weeks}
+          />
         }
       </ul>
     } else {
@@ -27,14 +41,19 @@ pub view RegionPreview(climate: Climate?, seeds: [VarietyRow]) {
   <aside class="card stack">
     <h2>"What ripens here"</h2>
     if climate is some(typed) {
-      ripe = seeds.count(seed => ripening.windows(typed, seed.variety.need) is not none)
+      ripe = seeds.count(seed => ripens(typed, seed.variety))
       <ClimateChart climate={typed}/>
       <p role="status">
         "{ripe} of {seeds.size.with_noun("variety", "varieties")}, in {typed.frost_free_days().with_noun("frost-free day", "frost-free days")}"
       </p>
       <ul class="outcomes">
         for seed in seeds {
-          <Outcome title={seed.variety.title()} climate={typed} need={seed.variety.need}/>
+          <Outcome
+            title={seed.variety.title()}
+            climate={typed}
+            need={seed.variety.need}
+            weeks={seed.variety.weeks_indoors}
+          />
         }
       </ul>
     } else {
@@ -43,14 +62,30 @@ pub view RegionPreview(climate: Climate?, seeds: [VarietyRow]) {
   </aside>
 }
 
-view Outcome(title: Str, climate: Climate, need: Need) {
+fn ripens(climate: Climate, seed: Variety) -> Bool {
+  ripening.windows(climate, seed.need) is not none
+    or ripening.indoor_windows(climate, seed.need, seed.weeks_indoors) is not none
+}
+
+view Outcome(title: Str, climate: Climate, need: Need, weeks: Weeks?) {
+  live outdoors = ripening.windows(climate, need)
+  live indoors = ripening.indoor_windows(climate, need, weeks)
+
   <li>
     <strong>{title}</strong>
-    if ripening.windows(climate, need) is some(windows) {
-      <span class="status success">"Sow {windows.sowing.label()}"</span>
-    } else {
-      short = need.warmth - ripening.season_warmth(climate, need.base)
-      <span class="status danger">"{short.with_noun("degree-day", "degree-days")} short"</span>
-    }
+    <div class="ways">
+      if @outdoors is some(windows) {
+        <span class="status success">"Sow {windows.sowing.label()}"</span>
+      }
+      if @indoors is some(windows) {
+        if @outdoors is none { <IndoorsOnlyBadge/> }
+        <span class="status success">"Start {windows.starting.label()}"</span>
+        <span class="status success">"Plant out {windows.planting_out.label()}"</span>
+      }
+      if @outdoors is none and @indoors is none {
+        short = need.warmth - ripening.season_warmth(climate, need.base, weeks_indoors: weeks)
+        <span class="status danger">"{short.with_noun("degree-day", "degree-days")} short"</span>
+      }
+    </div>
   </li>
 }

@@ -37,7 +37,7 @@ view NewVarietyScreen() at "/varieties/new" in Shell {
       <VarietyFields draft={edit @draft} others={@others} disabled={not @may_revise}/>
       <SaveButtons may_revise={@may_revise} is_new={true} on.cancel={router.push("/varieties")}/>
     </form>
-    <VarietyPreview need={@draft.need.value()} places={@places}/>
+    <VarietyPreview draft={@draft} places={@places}/>
   </div>
 }
 
@@ -83,7 +83,7 @@ view VarietyEditor(id: Text) at "/varieties/{id}" in Shell {
         on.remove={await remove()}
       />
     </form>
-    <VarietyPreview need={@draft.need.value()} places={@places}/>
+    <VarietyPreview draft={@draft} places={@places}/>
   </div>
 }
 
