@@ -1,4 +1,4 @@
-// Each gardener's own region, and the sowings that they've planned there.
+// Each gardener's own region, and what they've planned there.
 import calls
 import server/backend { Tx, User }
 import ../share/calendar { MonthDay }
@@ -7,34 +7,34 @@ import ../share/ripening
 import ./catalogs
 import ./state { State }
 
-const max_sowings = 300
+const max_plans = 300
 
-pub data Sowing { key id: Text, variety_id: Text, title: Text, date: MonthDay }
+pub data Plan { key id: Text, variety_id: Text, title: Text, date: MonthDay }
 
 // `catalog` is none if they haven't chosen a region, or if its catalog has been withdrawn.
-pub data MyGarden { region_id: Text?, catalog: Catalog?, sowings: List<Sowing> }
+pub data MyGarden { region_id: Text?, catalog: Catalog?, plans: List<Plan> }
 
 export query mine(user: User, db: State) -> MyGarden {
   claim if succeeds { result.region_id == db.saved_garden(user.id).region_id }
   claim if succeeds and result.region_id is some(id) { result.catalog == db.on_show(id)?.catalog }
 
   garden = db.garden_of(user)
-  region_id = garden.region_id else return MyGarden { region_id: none, catalog: none, sowings: [] }
-  sowings = garden.sowings.map(it => Sowing {
+  region_id = garden.region_id else return MyGarden { region_id: none, catalog: none, plans: [] }
+  plans = garden.plans.map(it => Plan {
     id: it.id,
     variety_id: it.variety_id,
     title: it.title,
     date: it.date,
   })
 
-  MyGarden { region_id, catalog: db.on_show(region_id)?.catalog, sowings }
+  MyGarden { region_id, catalog: db.on_show(region_id)?.catalog, plans }
 }
 
 export query my_region(user: User?, db: State) -> Text? by anyone {
   db.garden_of(try user).region_id
 }
 
-// The sowings stay, and are judged by the new region's catalog.
+// The plans stay, and are judged by the new region's catalog.
 export mutation choose_region(_: User, edit db: State, edit tx: Tx, region_id: Text) {
   spec was = (old db).saved_garden(old tx.user_id)
   claim succeeds == ((old db).on_show(region_id) is not none)
@@ -46,7 +46,7 @@ export mutation choose_region(_: User, edit db: State, edit tx: Tx, region_id: T
   db.put_garden(tx, state.Garden { ..db.garden_to_change(tx), region_id })
 }
 
-// A first sowing also chooses the garden's region.
+// A first plan also chooses the garden's region.
 export mutation plan(
   _: User,
   edit db: State,
@@ -60,16 +60,16 @@ export mutation plan(
     == ((was.region_id is none or was.region_id == region_id)
       and (old db).on_show(region_id) is some(shown)
       and is_safe_by(shown.catalog, variety_id, date)
-      and was.sowings.size < 300
-      and every it in was.sowings { it.variety_id != variety_id or it.date != date })
+      and was.plans.size < 300
+      and every it in was.plans { it.variety_id != variety_id or it.date != date })
 
-  // It adds just the sowing that was asked for, and keeps the others.
+  // It adds just the plan that was asked for, and keeps the others.
   claim if succeeds {
     now = db.saved_garden(tx.user_id)
     now.region_id == region_id
-      and now.sowings.last() is some(added)
+      and now.plans.last() is some(added)
       and (added.variety_id == variety_id and added.date == date)
-      and now.sowings == was.sowings + [added]
+      and now.plans == was.plans + [added]
   }
 
   var garden = db.garden_to_change(tx)
@@ -79,16 +79,16 @@ export mutation plan(
 
   edition = db.on_show(region_id) else fail catalogs.no_catalog()
   listing = listing_to_sow(edition.catalog, variety_id, date)
-  if garden.sowings.any(it => it.variety_id == variety_id and it.date == date) {
+  if garden.plans.any(it => it.variety_id == variety_id and it.date == date) {
     fail calls.invalid("That sowing is already in your garden.")
   }
 
-  if garden.sowings.size >= max_sowings {
-    fail calls.invalid("A garden has room for {max_sowings} sowings. Remove one first.")
+  if garden.plans.size >= max_plans {
+    fail calls.invalid("A garden has room for {max_plans} plans. Remove one first.")
   }
 
   garden.region_id = region_id
-  garden.sowings.push(state.Sowing {
+  garden.plans.push(state.Plan {
     id: tx.new_id(),
     variety_id,
     title: listing.variety.title(),
@@ -121,16 +121,16 @@ fn listing_to_sow(catalog: Catalog, variety_id: Str, date: MonthDay) -> Listing 
 
 export mutation remove(_: User, edit db: State, edit tx: Tx, id: Text) {
   spec was = (old db).saved_garden(old tx.user_id)
-  claim succeeds == any it in was.sowings { it.id == id }
+  claim succeeds == any it in was.plans { it.id == id }
   claim if succeeds {
     now = db.saved_garden(tx.user_id)
     now.region_id == was.region_id
-      and any i, it in was.sowings { it.id == id and now.sowings == was.sowings.without(i) }
+      and any i, it in was.plans { it.id == id and now.plans == was.plans.without(i) }
   }
 
   var garden = db.garden_to_change(tx)
-  at = garden.sowings.find_where(it => it.id == id)
-    else fail calls.not_found("That sowing isn't in your garden.")
-  _ = garden.sowings.remove(at)
+  at = garden.plans.find_where(it => it.id == id)
+    else fail calls.not_found("That plan isn't in your garden.")
+  _ = garden.plans.remove(at)
   db.put_garden(tx, garden)
 }

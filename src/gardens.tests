@@ -34,8 +34,7 @@ test "a sowing is taken on the first and last listed days, and not a day outside
         and e.message.ends_with("which is May 11 – Jun 18.")
     }
 
-    expect ann.send(Server.gardens.mine()).sowings.map(it => it.date)
-      == [on(:may, 11), on(:june, 18)]
+    expect ann.send(Server.gardens.mine()).plans.map(it => it.date) == [on(:may, 11), on(:june, 18)]
   })
 }
 
@@ -66,7 +65,7 @@ test "sowings that are sent at once are all kept, and a repeated one only once" 
       plans = [1, 2, 2, 3].map(day => Server.gardens.plan(firm.valley, firm.melon, on(:june, day)))
       replies = tasks.map_index(plans.size, i => ann.post_call(plans[i]))
       expect replies.count(reply => reply.status() == 200) == 3
-      expect ann.send(Server.gardens.mine()).sowings.map(it => it.date.day).sorted() == [1, 2, 3]
+      expect ann.send(Server.gardens.mine()).plans.map(it => it.date.day).sorted() == [1, 2, 3]
     })
   })
 }
@@ -88,8 +87,8 @@ test "a full garden takes no more until a sowing is removed" {
     }
 
     one_more = Server.gardens.plan(firm.valley, firm.melon, on(:june, 1))
-    expect ann.send(one_more) fails e and e.message.contains("room for 300 sowings")
-    ann.send(Server.gardens.remove(ann.send(Server.gardens.mine()).sowings[0].id))
+    expect ann.send(one_more) fails e and e.message.contains("room for 300 plans")
+    ann.send(Server.gardens.remove(ann.send(Server.gardens.mine()).plans[0].id))
     ann.send(one_more)
   })
 }
@@ -163,7 +162,7 @@ test "a garden warns of a sowing that a new edition or a move has spoiled" with 
     too_late = "Amber (Melon) can't be sown on Jun 18. Its window is now May 11 – Jun 17."
     expect becomes_true(15s, () => tab.is_visible(too_late)) and tab.count(css(".dates")) == 0
     withdraw(firm.edda, firm.valley)
-    expect becomes_true(15s, () => tab.has_text(css("main"), "Your sowings are kept"))
+    expect becomes_true(15s, () => tab.has_text(css("main"), "Your plans are kept"))
 
     tab.visit("/catalogs/{firm.moor}/{firm.radish}")
     expect not tab.is_visible("Add to my garden")

@@ -149,7 +149,7 @@ fn Office.send(self, step: Step) -> Text {
       return cover(shown.number, shown.catalog.listings.first()?.outdoors?.sowing.last)
     }
     :read_garden =>
-      return days(@admin.send(Server.gardens.mine()).sowings.map(it => it.date.number()))
+      return days(@admin.send(Server.gardens.mine()).plans.map(it => it.date.number()))
   }
 
   "done"

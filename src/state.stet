@@ -57,9 +57,11 @@ pub data Edition {
 }
 
 // It keeps the variety's title, so that it still makes sense if a later edition drops that.
-pub data Sowing { id: Text, variety_id: Text, title: Text, date: MonthDay }
+pub data Plan { id: Text, variety_id: Text, title: Text, date: MonthDay }
 
-pub data Garden { region_id: Text? = none, sowings: List<Sowing> = [] }
+pub data Garden { region_id: Text? = none, plans: List<Plan> = [] }
+
+pub Garden is store.Row { plans as "sowings" }
 
 pub type State {
   // By user id. Show these to others, and not email addresses.
@@ -109,11 +111,11 @@ pub State is saved_state.Stored {
 
     are_listed = gardens.all_changes(before.gardens, (id, previous, next) => {
       (was, now) = (opened(id, previous), opened(id, next))
-      now.sowings.all(sowing => was.sowings.has(sowing) or after.is_listed(now.region_id, sowing))
+      now.plans.all(plan => was.plans.has(plan) or after.is_listed(now.region_id, plan))
     })
 
     kept_listed = tx.keeps_rule(
-      "a new sowing is on a listed day of the edition on show in its garden's region",
+      "a new plan has dates that are listed in the edition on show in its garden's region",
       are_listed,
     )
     proved require kept_listed
@@ -122,11 +124,12 @@ pub State is saved_state.Stored {
     none_lost = gardens.all_changes(before.gardens, (id, previous, next) => {
       (was, now) = (opened(id, previous), opened(id, next))
       is_move = now.region_id != was.region_id
-      not (is_release or is_move) or was.sowings.all(sowing => now.sowings.has(sowing))
+      not (is_release or is_move) or was.plans.all(plan => now.plans.has(plan))
     })
 
-    kept_sowings = tx.keeps_rule("a release or a move never removes a sowing", none_lost)
-    proved require kept_sowings
+    kept_plans =
+      tx.keeps_rule("a release or a move never removes a plan or changes its dates", none_lost)
+    proved require kept_plans
 
     is_grower = role is :grower | :admin
     by_grower = regions.all_changes(before.regions, (_, _, _) => is_grower)
@@ -228,13 +231,13 @@ fn opened(owner: Str, stored: Private<Garden>?) -> read Garden {
 }
 
 // For the rules. It leaves `on_show` and `Catalog.listing` to the code that it checks.
-fn State.is_listed(self, region_id: Text?, sowing: Sowing) -> Bool {
+fn State.is_listed(self, region_id: Text?, plan: Plan) -> Bool {
   id = region_id else return false
   edition = @editions.get(id) else return false
-  day = edition.catalog.region.climate.day_of(sowing.date)
+  day = edition.catalog.region.climate.day_of(plan.date)
   not edition.is_withdrawn
     and edition.catalog.listings.any(
-      it => it.id == sowing.variety_id and it.outdoors?.sowing.has(day) == true
+      it => it.id == plan.variety_id and it.outdoors?.sowing.has(day) == true
     )
 }
 

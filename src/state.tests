@@ -197,15 +197,15 @@ test "frosts around midsummer are taken, and never the wrong way round" (
 
 // ## Sowings
 
-fn sowing(date: MonthDay) -> Sowing {
-  Sowing { id: "{date.number()}", variety_id: "melon", title: "Amber (Melon)", date }
+fn sowing(date: MonthDay) -> Plan {
+  Plan { id: "{date.number()}", variety_id: "melon", title: "Amber (Melon)", date }
 }
 
 // An earlier edition listed this day, and today's doesn't.
 const spoiled = sowing(on(:july, 1))
 
-fn put_anns(edit db: State, region_id: Text?, sowings: List<Sowing>) {
-  db.gardens.put("ann", Private("ann", Garden { region_id, sowings }))
+fn put_anns(edit db: State, region_id: Text?, plans: List<Plan>) {
+  db.gardens.put("ann", Private("ann", Garden { region_id, plans }))
 }
 
 // The valley's edition lists the melon from May 11 to June 18. By the growers' newer figures, it
@@ -219,19 +219,19 @@ fn planted_state() -> State {
   db
 }
 
-fn may_save(region_id: Text?, sowings: List<Sowing>) -> Bool {
-  planted_state().allows(:admin, db => put_anns(edit db, region_id, sowings))
+fn may_save(region_id: Text?, plans: List<Plan>) -> Bool {
+  planted_state().allows(:admin, db => put_anns(edit db, region_id, plans))
 }
 
-test "a new sowing is on a listed day of the edition on show in its garden's region" {
+test "a new plan has dates that are listed in the edition on show in its garden's region" {
   for date in [on(:may, 11), on(:june, 18)] { expect may_save("valley", [spoiled, sowing(date)]) }
   for date in [on(:may, 10), on(:june, 19)] {
     expect not may_save("valley", [spoiled, sowing(date)])
-    expect not may_save("valley", [Sowing { ..spoiled, date }])
+    expect not may_save("valley", [Plan { ..spoiled, date }])
   }
 
   listed = sowing(on(:june, 15))
-  expect not may_save("valley", [spoiled, Sowing { ..listed, variety_id: "radish" }])
+  expect not may_save("valley", [spoiled, Plan { ..listed, variety_id: "radish" }])
   expect not may_save("moor", [spoiled, listed]) and not may_save(none, [spoiled, listed])
 
   var withdrawn = planted_state()
@@ -239,7 +239,7 @@ test "a new sowing is on a listed day of the edition on show in its garden's reg
   expect not withdrawn.allows(:admin, db => put_anns(edit db, "valley", [spoiled, listed]))
 }
 
-test "a release or a move never removes a sowing, though its gardener may" {
+test "a release or a move never removes a plan, though its gardener may" {
   expect may_save("valley", [])
   expect may_save("moor", [spoiled]) and not may_save("moor", [])
   expect not planted_state().allows(:admin, db => db.gardens.remove("ann"))

@@ -1,25 +1,25 @@
-// A gardener's own sowings, judged by the edition that's on show now.
+// A gardener's own plans, judged by the edition that's on show now.
 import icons { Icon }
 import ../../share/calendar { Day, days_in_year }
 import ../../share/catalog { Catalog }
 import ../../share/ripening { Days, Windows }
-import ../../src/gardens { Sowing }
+import ../../src/gardens { Plan }
 import ./calendar_chart { CalendarChart, CalendarRow, Frame }
 import ./layout { Shell }
 import ./today
 import ../../share/variety
 
 // A sowing that will ripen.
-data Plan { key id: Text, variety_id: Text, name: Text, crop: Text, sown: Day, ripe: Day }
+data Schedule { key id: Text, variety_id: Text, name: Text, crop: Text, sown: Day, ripe: Day }
 
-fn plan_for(catalog: Catalog, sowing: Sowing) -> Plan? {
-  variety.Variety { name, crop, need, .. } = (try catalog.listing(sowing.variety_id)).variety
-  sown = catalog.region.climate.day_of(sowing.date)
+fn schedule_for(catalog: Catalog, plan: Plan) -> Schedule? {
+  variety.Variety { name, crop, need, .. } = (try catalog.listing(plan.variety_id)).variety
+  sown = catalog.region.climate.day_of(plan.date)
   ripe = try ripening.ripening_day(catalog.region.climate, need, sown)
-  Plan { id: sowing.id, variety_id: sowing.variety_id, name, crop, sown, ripe }
+  Schedule { id: plan.id, variety_id: plan.variety_id, name, crop, sown, ripe }
 }
 
-fn Plan.windows(self) -> Windows {
+fn Schedule.windows(self) -> Windows {
   Windows {
     sowing: Days { first: @sown, last: @sown },
     picking: Days { first: @ripe, last: @ripe },
@@ -31,7 +31,7 @@ view GardenScreen() at "/garden" in Shell {
 
   <title>"My garden"</title>
   if @garden.region_id is some(region_id) and @garden.catalog is some(catalog) {
-    <Garden region_id={region_id} catalog={catalog} sowings={@garden.sowings}/>
+    <Garden region_id={region_id} catalog={catalog} plans={@garden.plans}/>
   } else {
     <h1>"My garden"</h1>
     <div class="empty">
@@ -39,7 +39,7 @@ view GardenScreen() at "/garden" in Shell {
         <p>"Choose your region, and then plan what you'll sow there."</p>
       } else {
         <p>
-          "Your region's catalog has been withdrawn. Your sowings are kept. You'll see them if it's released again, or once you choose a region."
+          "Your region's catalog has been withdrawn. Your plans are kept. You'll see them if it's released again, or once you choose a region."
         </p>
       }
       <a class="button primary" href="/">"Choose a region"</a>
@@ -47,9 +47,10 @@ view GardenScreen() at "/garden" in Shell {
   }
 }
 
-view Garden(region_id: Str, catalog: Catalog, sowings: [Sowing]) {
-  live plans = sowings.filter_map(sowing => plan_for(catalog, sowing)).sorted_by(plan => plan.sown)
-  live misfits = sowings.filter(sowing => plan_for(catalog, sowing) is none)
+view Garden(region_id: Str, catalog: Catalog, plans: [Plan]) {
+  live schedules =
+    plans.filter_map(plan => schedule_for(catalog, plan)).sorted_by(schedule => schedule.sown)
+  live misfits = plans.filter(plan => schedule_for(catalog, plan) is none)
   live frame = Frame { climate: catalog.region.climate, first_start: none }
   live namesakes = ids_by_title(catalog)
 
@@ -57,18 +58,18 @@ view Garden(region_id: Str, catalog: Catalog, sowings: [Sowing]) {
     <hgroup><h1>"My garden"</h1><p>"In {catalog.region.name}. Only you can see this."</p></hgroup>
     <a class="button primary screen-only" href="/catalogs/{region_id}">"Choose seeds"</a>
   </header>
-  for sowing in @misfits {
-    namesake = @namesakes.get(look_of_title(sowing.title))
-    <Misfit region_id={region_id} catalog={catalog} sowing={sowing} namesake={namesake}/>
+  for plan in @misfits {
+    namesake = @namesakes.get(look_of_title(plan.title))
+    <Misfit region_id={region_id} catalog={catalog} plan={plan} namesake={namesake}/>
   }
-  if sowings.is_empty() {
+  if plans.is_empty() {
     <p class="empty">
       "Nothing is planned yet. Open a variety in the catalog, and pick a day to sow it."
     </p>
   }
-  if not @plans.is_empty() {
+  if not @schedules.is_empty() {
     <dl class="stats wordy">
-      for day in next_workdays(@plans, today.date.number()) {
+      for day in next_workdays(@schedules, today.date.number()) {
         <div class.busy={day.to_sow.size + day.to_pick.size > 2}>
           <dt>
             if day.wait == 0 { "Today" } else { "In {day.wait.with_noun("day", "days")}" }
@@ -79,14 +80,14 @@ view Garden(region_id: Str, catalog: Catalog, sowings: [Sowing]) {
       }
     </dl>
     <CalendarChart frame={@frame}>
-      for plan in @plans {
-        <CalendarRow frame={@frame} outdoors={plan.windows()} indoors={none}>
-          <a href="/catalogs/{region_id}/{plan.variety_id}">{plan.name}</a>
-          <small>{plan.crop}</small>
+      for schedule in @schedules {
+        <CalendarRow frame={@frame} outdoors={schedule.windows()} indoors={none}>
+          <a href="/catalogs/{region_id}/{schedule.variety_id}">{schedule.name}</a>
+          <small>{schedule.crop}</small>
           <button
             class="icon ghost small row-action screen-only"
-            aria-label="Remove {plan.name} on {calendar.label(plan.sown)}"
-            on.click={await Server.gardens.remove(plan.id)}
+            aria-label="Remove {schedule.name} on {calendar.label(schedule.sown)}"
+            on.click={await Server.gardens.remove(schedule.id)}
           >
             <Icon name={icons.x}/>
           </button>
@@ -97,10 +98,10 @@ view Garden(region_id: Str, catalog: Catalog, sowings: [Sowing]) {
 }
 
 // A sowing that a new edition, or a move to another region, has put out of season.
-view Misfit(region_id: Str, catalog: Catalog, sowing: Sowing, namesake: Text?) {
-  live day = calendar.label(sowing.date.number())
-  live listing = catalog.listing(sowing.variety_id)
-  live title = @listing?.variety.title() else sowing.title
+view Misfit(region_id: Str, catalog: Catalog, plan: Plan, namesake: Text?) {
+  live day = calendar.label(plan.date.number())
+  live listing = catalog.listing(plan.variety_id)
+  live title = @listing?.variety.title() else plan.title
 
   <div class="alert warning misfit">
     <p>
@@ -118,7 +119,7 @@ view Misfit(region_id: Str, catalog: Catalog, sowing: Sowing, namesake: Text?) {
     <button
       class="small"
       aria-label="Remove {@title} on {@day}"
-      on.click={await Server.gardens.remove(sowing.id)}
+      on.click={await Server.gardens.remove(plan.id)}
     >
       "Remove"
     </button>
@@ -145,13 +146,13 @@ fn look_of_title(title: Str) -> Text {
 data Workday { key wait: Int, to_sow: List<Text> = [], to_pick: List<Text> = [] }
 
 // The next four days that have any work. A day that has passed comes round again next year.
-fn next_workdays(plans: [Plan], from: Day) -> List<Workday> {
+fn next_workdays(schedules: [Schedule], from: Day) -> List<Workday> {
   var by_wait = Map<Int, Workday>()
-  for plan in plans {
-    sowing = (plan.sown - from).floor_mod(days_in_year)
-    picking = (plan.ripe - from).floor_mod(days_in_year)
-    by_wait.get_or_insert(sowing, Workday { wait: sowing }).to_sow.push(plan.name)
-    by_wait.get_or_insert(picking, Workday { wait: picking }).to_pick.push(plan.name)
+  for schedule in schedules {
+    sowing = (schedule.sown - from).floor_mod(days_in_year)
+    picking = (schedule.ripe - from).floor_mod(days_in_year)
+    by_wait.get_or_insert(sowing, Workday { wait: sowing }).to_sow.push(schedule.name)
+    by_wait.get_or_insert(picking, Workday { wait: picking }).to_pick.push(schedule.name)
   }
 
   var days = by_wait.values().sorted_by(day => day.wait)
