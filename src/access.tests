@@ -93,11 +93,12 @@ fn set_up_users(name: Str) -> Customer {
   // A released variety is public, so its name mustn't be one that the test takes for a user's
   // secret.
   number = grower.send(Server.varieties.list()).size
-  variety_id =
-    grower.send(Server.varieties.add(Variety { ..melon(warmth: 10), name: "Melon {number}" }))
+  variety = Variety { ..melon(warmth: 100), name: "Melon {number}", weeks_indoors: 1 }
+  variety_id = grower.send(Server.varieties.add(variety))
   region_id = released_region(grower, editor, name)
   for month in Month.all {
     user.send(Server.gardens.plan(region_id, variety_id, on(month, 15)))
+    user.send(Server.gardens.plan(region_id, variety_id, on(month, 15), start: on(month, 8)))
   }
 
   Customer {

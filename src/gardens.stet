@@ -1,7 +1,8 @@
 // Each gardener's own region, and what they've planned there.
 import calls
 import server/backend { Tx, User }
-import ../share/calendar { MonthDay }
+import ../share/calendar
+import ../share/calendar { Day, MonthDay }
 import ../share/catalog { Catalog, Listing }
 import ../share/ripening
 import ./catalogs
@@ -9,7 +10,8 @@ import ./state { State }
 
 const max_plans = 300
 
-pub data Plan { key id: Text, variety_id: Text, title: Text, date: MonthDay }
+// A sowing is on `date`. An indoor start begins on `start`, and is planted out on `date`.
+pub data Plan { key id: Text, variety_id: Text, title: Text, date: MonthDay, start: MonthDay? }
 
 // `catalog` is none if they haven't chosen a region, or if its catalog has been withdrawn.
 pub data MyGarden { region_id: Text?, catalog: Catalog?, plans: List<Plan> }
@@ -18,6 +20,16 @@ export query mine(user: User, db: State) -> MyGarden {
   claim if succeeds { result.region_id == db.saved_garden(user.id).region_id }
   claim if succeeds and result.region_id is some(id) { result.catalog == db.on_show(id)?.catalog }
 
+  // Whatever is on show, each plan is sent with the dates that it was saved with.
+  spec saved = db.saved_garden(user.id).plans
+  claim if succeeds and result.region_id is not none {
+    result.plans.size == saved.size and every i, it in result.plans {
+      it.variety_id == saved[i].variety_id
+        and it.date == saved[i].date
+        and it.start == saved[i].start
+    }
+  }
+
   garden = db.garden_of(user)
   region_id = garden.region_id else return MyGarden { region_id: none, catalog: none, plans: [] }
   plans = garden.plans.map(it => Plan {
@@ -25,6 +37,7 @@ export query mine(user: User, db: State) -> MyGarden {
     variety_id: it.variety_id,
     title: it.title,
     date: it.date,
+    start: it.start,
   })
 
   MyGarden { region_id, catalog: db.on_show(region_id)?.catalog, plans }
@@ -46,7 +59,8 @@ export mutation choose_region(_: User, edit db: State, edit tx: Tx, region_id: T
   db.put_garden(tx, state.Garden { ..db.garden_to_change(tx), region_id })
 }
 
-// A first plan also chooses the garden's region.
+// With a `start`, it's an indoor start that goes out on `date`. A first plan also chooses the
+// garden's region.
 export mutation plan(
   _: User,
   edit db: State,
@@ -54,21 +68,24 @@ export mutation plan(
   region_id: Text,
   variety_id: Text,
   date: MonthDay,
+  start: MonthDay? = none,
 ) {
   spec was = (old db).saved_garden(old tx.user_id)
   claim succeeds
     == ((was.region_id is none or was.region_id == region_id)
       and (old db).on_show(region_id) is some(shown)
-      and is_safe_by(shown.catalog, variety_id, date)
+      and is_safe_by(shown.catalog, variety_id, date, start)
       and was.plans.size < 300
-      and every it in was.plans { it.variety_id != variety_id or it.date != date })
+      and every it in was.plans {
+        it.variety_id != variety_id or it.date != date or it.start != start
+      })
 
   // It adds just the plan that was asked for, and keeps the others.
   claim if succeeds {
     now = db.saved_garden(tx.user_id)
     now.region_id == region_id
       and now.plans.last() is some(added)
-      and (added.variety_id == variety_id and added.date == date)
+      and (added.variety_id == variety_id and added.date == date and added.start == start)
       and now.plans == was.plans + [added]
   }
 
@@ -78,9 +95,10 @@ export mutation plan(
   }
 
   edition = db.on_show(region_id) else fail catalogs.no_catalog()
-  listing = listing_to_sow(edition.catalog, variety_id, date)
-  if garden.plans.any(it => it.variety_id == variety_id and it.date == date) {
-    fail calls.invalid("That sowing is already in your garden.")
+  listing = listing_to_plan(edition.catalog, variety_id, date, start)
+  if garden.plans.any(it => it.variety_id == variety_id and it.date == date and it.start == start) {
+    kind = if start is none { "sowing" } else { "start" }
+    fail calls.invalid("That {kind} is already in your garden.")
   }
 
   if garden.plans.size >= max_plans {
@@ -93,30 +111,63 @@ export mutation plan(
     variety_id,
     title: listing.variety.title(),
     date,
+    start,
   })
 
   db.put_garden(tx, garden)
 }
 
-spec fn is_safe_by(catalog: Catalog, variety_id: Str, date: MonthDay) -> Bool {
+spec fn is_safe_by(catalog: Catalog, variety_id: Str, date: MonthDay, start: MonthDay?) -> Bool {
   climate = catalog.region.climate
+  day = climate.day_of(date)
   catalog.listing(variety_id) is some(found)
-    and ripening.is_safe_to_sow(climate, found.variety.need, climate.day_of(date))
+    and if start is some(started) {
+      found.variety.weeks_indoors is some(weeks)
+        and ripening.is_safe_to_plant_out(climate, found.variety.need, weeks, day)
+        and calendar.has_date(day - 7 * weeks, started)
+    } else {
+      ripening.is_safe_to_sow(climate, found.variety.need, day)
+    }
 }
 
-// The gardener's screen may show an older edition, so the day is checked against the one on show.
-fn listing_to_sow(catalog: Catalog, variety_id: Str, date: MonthDay) -> Listing {
-  claim succeeds == is_safe_by(catalog, variety_id, date)
+// The gardener's screen may show an older edition, so the days are checked against the one on show.
+fn listing_to_plan(catalog: Catalog, variety_id: Str, date: MonthDay, start: MonthDay?) -> Listing {
+  claim succeeds == is_safe_by(catalog, variety_id, date, start)
 
   listing = catalog.listing(variety_id)
     else fail calls.invalid("That variety isn't in this region's catalog.")
-  sowing = listing.outdoors?.sowing
-    else fail calls.invalid("That variety can't be sown outdoors here. Start it indoors.")
-  if not sowing.has(catalog.region.climate.day_of(date)) {
-    fail calls.invalid("That day isn't in this variety's sowing window, which is {sowing.label()}.")
+  day = catalog.region.climate.day_of(date)
+  if start is some(started) {
+    check_start(listing, started, day)
+  } else {
+    check_sowing(listing, day)
   }
 
   listing
+}
+
+fn check_sowing(listing: Listing, day: Day) {
+  sowing = listing.outdoors?.sowing
+    else fail calls.invalid("That variety can't be sown outdoors here. Start it indoors.")
+  if not sowing.has(day) {
+    fail calls.invalid("That day isn't in this variety's sowing window, which is {sowing.label()}.")
+  }
+}
+
+fn check_start(listing: Listing, start: MonthDay, out: Day) {
+  windows = listing.indoors else fail calls.invalid("No indoor start is listed for that variety.")
+  if not windows.planting_out.has(out) {
+    fail calls.invalid(
+      "That day isn't in this variety's window for planting out, which is {windows.planting_out.label()}."
+    )
+  }
+
+  listed = windows.start_for(out)
+  if calendar.date_on(listed) != start {
+    fail calls.invalid(
+      "Going out on {calendar.label(out)} means starting on {calendar.label(listed)}."
+    )
+  }
 }
 
 export mutation remove(_: User, edit db: State, edit tx: Tx, id: Text) {

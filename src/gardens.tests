@@ -1,12 +1,13 @@
 import calls { Seen }
 import tasks
 import test_tabs { css, open_tab }
-import server/scenarios { anonymous, becomes_true, wait }
+import server/scenarios { anonymous, becomes_true, TestClient, wait }
 import server/two_worlds
-import ../share/figures { melon, on, valley }
+import ../share/calendar { MonthDay }
+import ../share/figures { brandywine, melon, on, valley }
 import ./account { joined, sign_in_by_form, signed_in }
 import ./catalogs { drawn }
-import ./fixtures { Company, company, release, withdraw }
+import ./fixtures { Company, company, Nursery, nursery, release, withdraw }
 import ./main { play }
 import ./people { invited, seen_by }
 import ./regions
@@ -70,24 +71,28 @@ test "sowings that are sent at once are all kept, and a repeated one only once" 
   })
 }
 
-test "a full garden takes no more until a sowing is removed" {
+test "a full garden takes no more of either kind until a plan is removed" {
   set_time_limit(2m)
   play(() => {
     (firm, ann) = (company(), joined("ann"))
     ids = ["A", "B", "C"].map(name => firm.gus.send(Server.varieties.add(Variety {
-      ..melon(warmth: 1),
+      ..melon(warmth: 71),
       name,
+      weeks_indoors: 1,
     })))
 
     release(firm.edda, firm.valley)
     for id in ids {
       for day in 130..230 {
-        ann.send(Server.gardens.plan(firm.valley, id, calendar.date_on(day)))
+        start = if day % 2 == 0 { some(calendar.date_on(day - 7)) } else { none }
+        ann.send(Server.gardens.plan(firm.valley, id, calendar.date_on(day), start: start))
       }
     }
 
     one_more = Server.gardens.plan(firm.valley, firm.melon, on(:june, 1))
     expect ann.send(one_more) fails e and e.message.contains("room for 300 plans")
+    one_more_start = Server.gardens.plan(firm.valley, ids[0], on(:may, 12), start: on(:may, 5))
+    expect ann.send(one_more_start) fails e and e.message.contains("room for 300 plans")
     ann.send(Server.gardens.remove(ann.send(Server.gardens.mine()).plans[0].id))
     ann.send(one_more)
   })
@@ -105,6 +110,58 @@ test "nobody else, not even an admin, can tell what's in a garden" {
     _ = worlds.secretly(owner: ann, outsiders: [bo, admin], () => {
       ann.post_call(Server.gardens.plan(firm.valley, firm.melon, on(:june, 1)))
     })
+  })
+}
+
+// ## Indoor starts
+
+fn Nursery.start(self, gardener: TestClient, variety_id: Str, start: MonthDay, out: MonthDay) {
+  gardener.send(Server.gardens.plan(@lake, variety_id, out, start: start))
+}
+
+// All three go in the ground on May 20.
+fn Nursery.plan_three(self, gardener: TestClient) {
+  @start(gardener, @tomato, on(:april, 8), on(:may, 20))
+  @start(gardener, @melon, on(:april, 22), on(:may, 20))
+  gardener.send(Server.gardens.plan(@lake, @melon, on(:may, 20)))
+}
+
+test "a start is refused unless its pair of days is listed, and is new to the garden" {
+  play(() => {
+    (firm, ann) = (nursery(), joined("ann"))
+    firm.plan_three(ann)
+    for (start, out, ending) in [
+      (on(:april, 8), on(:may, 20), "That start is already in your garden."),
+      (on(:march, 29), on(:may, 10), "planting out, which is May 11 – Jun 21."),
+      (on(:may, 11), on(:june, 22), "planting out, which is May 11 – Jun 21."),
+      (on(:april, 9), on(:may, 20), "Going out on May 20 means starting on Apr 8."),
+    ] {
+      expect firm.start(ann, firm.tomato, start, out) fails e and e.message.ends_with(ending)
+    }
+
+    expect ann.send(Server.gardens.plan(firm.lake, firm.tomato, on(:may, 20))) fails e
+      and e.message == "That variety can't be sown outdoors here. Start it indoors."
+
+    firm.start(ann, firm.tomato, on(:march, 30), on(:may, 11))
+    firm.start(ann, firm.tomato, on(:may, 10), on(:june, 21))
+    expect ann.send(Server.gardens.mine()).plans.map(it => it.start)
+      == [some(on(:april, 8)), on(:april, 22), none, on(:march, 30), on(:may, 10)]
+  })
+}
+
+test "a start is judged by the weeks on show, and keeps its dates when those change" {
+  play(() => {
+    (firm, ann, bo) = (nursery(), joined("ann"), joined("bo"))
+    firm.revise(firm.tomato, brandywine(weeks: 4))
+    expect firm.start(ann, firm.tomato, on(:april, 22), on(:may, 20)) fails e and e.kind is :invalid
+    firm.start(ann, firm.tomato, on(:april, 8), on(:may, 20))
+    planned = ann.send(Server.gardens.mine()).plans
+
+    release(firm.edda, firm.lake)
+    expect ann.send(Server.gardens.mine()).plans == planned
+    expect firm.start(bo, firm.tomato, on(:april, 8), on(:may, 20)) fails e
+      and e.message == "Going out on May 20 means starting on Apr 22."
+    firm.start(ann, firm.tomato, on(:april, 22), on(:may, 20))
   })
 }
 

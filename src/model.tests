@@ -8,6 +8,7 @@ import server/scenarios { anonymous, kill, start, TestClient }
 import ../share/calendar
 import ../share/figures { melon, on, valley }
 import ../share/region { Region }
+import ../share/variety { Variety }
 import ./account { signed_in }
 import ./catalogs
 import ./fixtures { proposal }
@@ -24,27 +25,44 @@ table Frost | september_day: Int {
   early     | 10
 }
 
-table Melon | warmth: Int {
-  quick     | 900
-  middling  | 910
-  slow      | 1_182
+table Melon | warmth: Int | weeks: Int? {
+  quick     | 900         | none
+  middling  | 910         | none
+  slow      | 1_182       | none
+  brief     | 900         | 2
+  potted    | 900         | 4
 }
 
-// May 11, June 13 and June 18.
-table Sown | day: Int {
-  first    | 130
-  later    | 163
-  last     | 168
+// May 11, June 13, June 18 and July 10.
+table Planted | day: Int {
+  first       | 130
+  later       | 163
+  last        | 168
+  july        | 190
 }
 
-// These were worked out by hand, from figures.tests.
+// How long before it's planted out a start is.
+table Lead  | days: Int {
+  fortnight | 14
+  month     | 28
+}
+
+// These two were worked out by hand, from figures.tests.
 table last_sowing_day(frost: Frost, kind: Melon) -> Int? {
-  :late  | :quick    => 168
-  :late  | :middling => 167
-  :late  | :slow     => 130
-  :early | :quick    => 163
-  :early | :middling => 162
-  :early | :slow     => none
+  :late  | :quick or :brief or :potted => 168
+  :late  | :middling                   => 167
+  :late  | :slow                       => 130
+  :early | :quick or :brief or :potted => 163
+  :early | :middling                   => 162
+  :early | :slow                       => none
+}
+
+table last_day_out(frost: Frost, kind: Melon) -> Int? {
+  :late  | :brief  => 182
+  :late  | :potted => 194
+  :early | :brief  => 177
+  :early | :potted => 189
+  _      | _       => none
 }
 
 // The editor releases or withdraws whatever they last reviewed.
@@ -53,7 +71,8 @@ type Step =
   | withdraw
   | revise_frost(Frost, Frost)
   | revise_melon(Melon, Melon)
-  | plan(Sown)
+  | plan(Planted)
+  | start(Lead, Planted)
   | read_catalog
   | read_garden
   | read_frost
@@ -68,8 +87,8 @@ data Desk { frost: Frost = :late, kind: Melon = :quick, edition: Int = 0, is_on_
 data Model {
   desk: Desk = Desk {},
   reviewed: Desk = Desk {},
-  last_listed: Int? = none,
-  sowings: List<Int> = [],
+  released: Desk = Desk {},
+  plans: List<Text> = [],
 }
 
 fn Model.reply(edit self, step: Step) -> Text {
@@ -77,7 +96,7 @@ fn Model.reply(edit self, step: Step) -> Text {
     :release => {
       if @reviewed != @desk { return "changed" }
       @desk = Desk { ..@desk, edition: @desk.edition + 1, is_on_show: true }
-      @last_listed = last_sowing_day(@desk.frost, @desk.kind)
+      @released = @desk
     }
     :withdraw => {
       if @reviewed.edition != @desk.edition { return "changed" }
@@ -88,28 +107,37 @@ fn Model.reply(edit self, step: Step) -> Text {
     :revise_melon(was, now) => if was == @desk.kind { @desk.kind = now } else { return "changed" }
     :plan(sown) => {
       if not @desk.is_on_show { return "not_found" }
-      last = @last_listed else return "invalid"
-      if sown.day > last or @sowings.has(sown.day) { return "invalid" }
-      @sowings.push(sown.day)
+      last = last_sowing_day(@released.frost, @released.kind) else return "invalid"
+      if sown.day > last or @plans.has(dates(none, sown.day)) { return "invalid" }
+      @plans.push(dates(none, sown.day))
     }
-    :read_catalog => return if @desk.is_on_show {
-      cover(@desk.edition, @last_listed)
-    } else {
-      "not_found"
+    :start(lead, out) => {
+      if not @desk.is_on_show { return "not_found" }
+      last = last_day_out(@released.frost, @released.kind) else return "invalid"
+      if out.day > last or @released.kind.weeks != lead.days / 7 { return "invalid" }
+      if @plans.has(dates(out.day - lead.days, out.day)) { return "invalid" }
+      @plans.push(dates(out.day - lead.days, out.day))
     }
-    :read_garden => return days(@sowings)
+    :read_catalog => {
+      if not @desk.is_on_show { return "not_found" }
+      Desk { frost, kind, edition, .. } = @released
+      return cover(edition, last_sowing_day(frost, kind), last_day_out(frost, kind))
+    }
+    :read_garden => return @plans.join(", ")
     :read_frost => return "{@desk.frost.september_day}"
-    :read_melon => return "{@desk.kind.warmth}"
+    :read_melon => return "{@desk.kind.warmth}, {@desk.kind.weeks else 0} weeks"
   }
 
   "done"
 }
 
-fn cover(edition: Int, last_day: Int?) -> Text {
-  "edition {edition}, sow until {last_day.map(calendar.label) else "never"}"
+fn label(day: Int?) -> Text { day.map(calendar.label) else "never" }
+
+fn cover(edition: Int, last_sown: Int?, last_out: Int?) -> Text {
+  "edition {edition}, sow until {label(last_sown)}, plant out until {label(last_out)}"
 }
 
-fn days(sown: [Int]) -> Text { sown.map(calendar.label).join(", ") }
+fn dates(start: Int?, planted: Int) -> Text { "indoors {label(start)} and out {label(planted)}" }
 
 // ## The server
 // The admin plays every part, since each invitation would make a run longer, and so the runs fewer.
@@ -125,6 +153,8 @@ fn open_office() -> Office {
 
 fn Frost.region(self) -> Region { valley(fall_frost: on(:september, @september_day)) }
 
+fn Melon.variety(self) -> Variety { Variety { ..melon(warmth: @warmth), weeks_indoors: @weeks } }
+
 fn Office.send(self, step: Step) -> Text {
   match step {
     :release => @admin.send(Server.releases.release(@reviewed, ""))
@@ -134,22 +164,36 @@ fn Office.send(self, step: Step) -> Text {
       _ = @admin.send(Server.regions.revise(@region_id, Edit.of(was.region(), now.region())))
     }
     :revise_melon(was, now) => {
-      change = Edit.of(melon(warmth: was.warmth), melon(warmth: now.warmth))
+      change = Edit.of(was.variety(), now.variety())
       _ = @admin.send(Server.varieties.revise(@variety_id, change))
     }
     :plan(sown) =>
       @admin.send(Server.gardens.plan(@region_id, @variety_id, calendar.date_on(sown.day)))
+    :start(lead, out) => {
+      (started, date) = (calendar.date_on(out.day - lead.days), calendar.date_on(out.day))
+      @admin.send(Server.gardens.plan(@region_id, @variety_id, date, start: started))
+    }
     :read_frost => {
       saved = @admin.send(Server.regions.one(@region_id)).region
       return "{saved.climate.fall_frost.day}"
     }
-    :read_melon => return "{@admin.send(Server.varieties.one(@variety_id)).variety.need.warmth}"
+    :read_melon => {
+      saved = @admin.send(Server.varieties.one(@variety_id)).variety
+      return "{saved.need.warmth}, {saved.weeks_indoors else 0} weeks"
+    }
     :read_catalog => {
       shown = anonymous().send(Server.catalogs.one(@region_id))
-      return cover(shown.number, shown.catalog.listings.first()?.outdoors?.sowing.last)
+      listing = shown.catalog.listings.first()
+      return cover(
+        shown.number,
+        listing?.outdoors?.sowing.last,
+        listing?.indoors?.planting_out.last,
+      )
     }
-    :read_garden =>
-      return days(@admin.send(Server.gardens.mine()).plans.map(it => it.date.number()))
+    :read_garden => {
+      plans = @admin.send(Server.gardens.mine()).plans
+      return plans.map(it => dates(it.start?.number(), it.date.number())).join(", ")
+    }
   }
 
   "done"
@@ -159,6 +203,10 @@ fn Office.reply(self, step: Step) -> Text {
   @send(step) catch e {
     if e.code == "changed_elsewhere" { "changed" } else { e.kind.name }
   }
+}
+
+fn Office.review(edit self, edit model: Model) {
+  (@reviewed, model.reviewed) = (proposal(@admin, @region_id), model.desk)
 }
 
 // ## The tests
@@ -174,7 +222,7 @@ test "the server agrees with the model, through stale screens and restarts" (eve
       match event {
         :step(step) => expect office.reply(step) == model.reply(step)
         :review | :review_and_release => {
-          (office.reviewed, model.reviewed) = (proposal(office.admin, office.region_id), model.desk)
+          office.review(edit model)
           if event is :review_and_release { expect office.reply(:release) == model.reply(:release) }
         }
         :restart => {
@@ -190,13 +238,18 @@ test "the server agrees with the model, through stale screens and restarts" (eve
 
 // Sends the steps at once, to a server with one edition on show and a revision waiting. Some order
 // of them has to explain every reply, and what's saved afterward.
-fn race(steps: [Step]) {
+fn race(steps: [Step], shown: Melon = :quick, waiting: Melon = :middling) {
   var office = open_office(), model = Model {}
-  for step in [Step.release, :revise_melon(:quick, :middling)] {
+  if shown != :quick {
+    expect office.reply(:revise_melon(:quick, shown)) == model.reply(:revise_melon(:quick, shown))
+    office.review(edit model)
+  }
+
+  for step in [Step.release, :revise_melon(shown, waiting)] {
     expect office.reply(step) == model.reply(step)
   }
 
-  (office.reviewed, model.reviewed) = (proposal(office.admin, office.region_id), model.desk)
+  office.review(edit model)
   pace = concurrency_check.Timing { gaps: [0ms, 0ms, 1ms, 2ms, 5ms] }
   var made = simulate(only: [], () => tasks.map_index(steps.size, i => {
     List.filled(1, concurrency_check.call(steps[i], pace, step => office.reply(step)))
@@ -227,6 +280,13 @@ test "two releases race a revision" (_seed: sim.Seed) {
 test "sowings race each other, and a release that closes one's window" (_seed: sim.Seed) {
   set_time_limit(5m)
   play(() => race([:plan(:first), :plan(:first), :plan(:later), :plan(:last), :release]))
+}
+
+test "starts race each other, a sowing, and a release that changes their weeks" (_seed: sim.Seed) {
+  set_time_limit(5m)
+  (old_pair, new_pair) = (Step.start(:month, :first), Step.start(:fortnight, :first))
+  steps = [old_pair, old_pair, new_pair, :plan(:first), :release]
+  play(() => race(steps, shown: :potted, waiting: :brief))
 }
 
 test "a withdrawal races a release and a sowing" (_seed: sim.Seed) {

@@ -41,14 +41,14 @@ spec fn agree<T: Exact>(pair: (T, T)) -> Bool { identical(pair.0, pair.1) }
 
 pub type Change =
   | choose_region(region_id: Text)
-  | plan(region_id: Text, variety_id: Text, date: MonthDay)
+  | plan(region_id: Text, variety_id: Text, date: MonthDay, start: MonthDay?)
   | remove(id: Text)
 
 fn Change.make(self, user: User, edit db: State, edit tx: Tx) {
   match self {
     :choose_region(region_id) => gardens.choose_region(user, edit db, edit tx, region_id)
-    :plan(region_id, variety_id, date) =>
-      gardens.plan(user, edit db, edit tx, region_id, variety_id, date)
+    :plan(region_id, variety_id, date, start) =>
+      gardens.plan(user, edit db, edit tx, region_id, variety_id, date, start: start)
     :remove(id) => gardens.remove(user, edit db, edit tx, id)
   }
 }

@@ -9,7 +9,7 @@ import server/private_rows
 import server/private_rows { Private }
 import server/saved_state
 import server/store
-import ../share/calendar { MonthDay }
+import ../share/calendar { Day, days_in_year, MonthDay }
 import ../share/catalog
 import ../share/catalog { Candidate, Catalog }
 import ../share/region { Region }
@@ -56,8 +56,10 @@ pub data Edition {
   is_withdrawn: Bool = false,
 }
 
-// It keeps the variety's title, so that it still makes sense if a later edition drops that.
-pub data Plan { id: Text, variety_id: Text, title: Text, date: MonthDay }
+// It keeps the variety's title, so that it still makes sense if a later edition drops that. `date`
+// is when it goes in the ground. Only an indoor start has a `start`, which is kept as it was
+// planned and never worked out again.
+pub data Plan { id: Text, variety_id: Text, title: Text, date: MonthDay, start: MonthDay? = none }
 
 pub data Garden { region_id: Text? = none, plans: List<Plan> = [] }
 
@@ -236,9 +238,14 @@ fn State.is_listed(self, region_id: Text?, plan: Plan) -> Bool {
   edition = @editions.get(id) else return false
   day = edition.catalog.region.climate.day_of(plan.date)
   not edition.is_withdrawn
-    and edition.catalog.listings.any(
-      it => it.id == plan.variety_id and it.outdoors?.sowing.has(day) == true
-    )
+    and edition.catalog.listings.any(it => it.id == plan.variety_id and lists(it, day, plan.start))
+}
+
+fn lists(listing: catalog.Listing, day: Day, start: MonthDay?) -> Bool {
+  started = start else return listing.outdoors?.sowing.has(day) == true
+  weeks = listing.variety.weeks_indoors else return false
+  listing.indoors?.planting_out.has(day) == true
+    and started.number() == (day - 7 * weeks).floor_mod(days_in_year)
 }
 
 // The catalog that a region would have if it were released now.

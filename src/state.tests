@@ -2,7 +2,7 @@
 // would notice if a rule were weakened or removed.
 import unicode
 import ../share/calendar { Month }
-import ../share/figures { melon, moor, on, southland, valley }
+import ../share/figures { brandywine, melon, moor, on, southland, valley }
 import ../share/region { Climate }
 import ../share/variety { Celsius }
 
@@ -195,7 +195,7 @@ test "frosts around midsummer are taken, and never the wrong way round" (
   expect not may_enter(Climate { spring_frost: late, fall_frost: early, temperatures })
 }
 
-// ## Sowings
+// ## Plans
 
 fn sowing(date: MonthDay) -> Plan {
   Plan { id: "{date.number()}", variety_id: "melon", title: "Amber (Melon)", date }
@@ -251,6 +251,47 @@ test "a release or a move never removes a plan, though its gardener may" {
   })
 
   expect is_released == not is_tidied
+}
+
+// With 6 weeks it can go out in the valley from May 11 to May 31, and it can't be sown there.
+fn started_state() -> State {
+  var db = planted_state()
+  db.editions.put("valley", edition(2, catalog_with(brandywine(warmth: 1_500))))
+  db
+}
+
+fn started(start: MonthDay, out: MonthDay) -> Plan { Plan { ..sowing(out), start } }
+
+test "a new start has a pair of days that's listed, and isn't taken for a sowing" {
+  for (plan, is_right) in [
+    (started(on(:march, 30), on(:may, 11)), true),
+    (started(on(:april, 19), on(:may, 31)), true),
+    (started(on(:march, 29), on(:may, 10)), false),
+    (started(on(:april, 20), on(:june, 1)), false),
+    (started(on(:march, 31), on(:may, 11)), false),
+    (sowing(on(:may, 11)), false),
+  ] {
+    expect started_state().allows(:admin, db => put_anns(edit db, "valley", [plan])) == is_right
+  }
+
+  // This edition only lists sowings.
+  expect not may_save("valley", [started(on(:march, 30), on(:may, 11))])
+}
+
+test "a release never moves a start, even to a day that it lists" {
+  var db = started_state()
+  put_anns(edit db, "valley", [started(on(:march, 30), on(:may, 11))])
+  shorter = brandywine(weeks: 4)
+  db.varieties.put("melon", SavedVariety { variety: shorter, revised: stamp })
+  is_moved = each(false, true)
+  is_released = db.allows(:editor, after => {
+    after.editions.put("valley", edition(3, catalog_with(shorter)))
+    if is_moved {
+      put_anns(edit after, "valley", [started(on(:april, 13), on(:may, 11))])
+    }
+  })
+
+  expect is_released == not is_moved
 }
 
 test "a garden is saved under its owner's id" {
