@@ -253,3 +253,46 @@ test "the orders go by the last day to sow or start, and the first to pick, eith
     expect names(tab) == ["Minnesota Midget", "Early", "Late", "Slow", "Brandywine", "Bare"]
   })
 }
+
+test "a gardener tries a day for each way that's listed, and only a start has warmth from indoors" {
+  play(() => {
+    firm = nursery()
+    tab = open_tab("/catalogs/{firm.lake}/{firm.melon}")
+    expect tab.texts(css("dd")) == [
+      "May 11 – Jul 2", "Aug 14 – Sep 30", "880", "Apr 13 – Jun 27", "May 11 – Jul 25",
+      "Jul 21 – Sep 30",
+    ]
+    tab.type("Sowing day", "139")
+    tab.type("Planting-out day", "139")
+    expect tab.texts(css(".verdict")) == [
+      "Sow on May 20, and pick from Aug 18.",
+      "Start indoors on Apr 22, plant out on May 20, and pick from Jul 24.",
+    ]
+    expect tab.count(css("polygon.indoors")) == 1 and not tab.is_visible("Start indoors only")
+
+    tab.visit("/catalogs/{firm.lake}/{firm.tomato}")
+    expect tab.is_visible("Start indoors only") and not tab.is_visible("Sowing day")
+    expect tab.is_visible("Start indoors on Mar 30, plant out on May 11, and pick from Aug 24.")
+    expect tab.has_text(
+      css("figcaption"),
+      "6 weeks indoors, where each day is taken to be at 20 °C",
+    )
+
+    // From April 8, it has 230 by May 1, 420 as it goes out, 468 by June 1, and 1,407 by the end of
+    // August 27. The 1,667 that it could have are drawn 85 high.
+    tab.type("Planting-out day", "139")
+    expect tab.attribute(css(".plot svg"), "viewBox") == "59 0 245 100"
+    expect tab.attribute(css("polygon.indoors"), "points")
+      == "97,100 97,100.0 120,88.3 139,78.6 139,100"
+    expect tab.attribute(css("polygon.growing"), "points")
+      == "139,100 139,78.6 151,76.1 181,62.4 212,43.4 239,28.3 239,100"
+    expect is_near(tab, ".plot svg > line", "y1", 28.6)
+    expect tab.is_visible("That's 99 days after planting out, and 35 days before the fall frost.")
+
+    // Today is offered first, once it's a start day.
+    tab.close()
+    wait(24h * 31)
+    expect open_tab("/catalogs/{firm.lake}/{firm.tomato}").texts(css(".verdict strong"))[..2]
+      == ["Apr 1", "May 13"]
+  })
+}

@@ -18,23 +18,35 @@ pub view MyRegionBadge() {
   <span class="badge success"><Icon name={icons.map_pin}/>"Your region"</span>
 }
 
+// With a `start`, it plans seedlings that go out on `planted`. It sends just the days that it's
+// given.
 pub view PlanButton(
   region_id: Str,
   variety_id: Str,
-  sown: Day,
+  planted: Day,
+  start: Day?,
   is_signed_in: Bool,
   my_region: Text?,
 ) {
   fn plan() {
-    day = sown
-    await Server.gardens.plan(region_id, variety_id, calendar.date_on(day))
-    toasts.show("It's in your garden for {calendar.label(day)}.", kind: :success)
+    (day, started) = (planted, start)
+    date = calendar.date_on(day)
+    await Server.gardens.plan(region_id, variety_id, date, start: started.map(calendar.date_on))
+    days = if started is some(first) {
+      "to start on {calendar.label(first)} and go out on {calendar.label(day)}"
+    } else {
+      "for {calendar.label(day)}"
+    }
+
+    toasts.show("It's in your garden {days}.", kind: :success)
   }
 
   if not is_signed_in {
     <a class="button" href="/garden">"Sign in to plan a garden"</a>
   } else if (my_region else region_id) == region_id {
-    <button class="primary" on.click={await plan()}>"Add to my garden"</button>
+    <button class="primary" on.click={await plan()}>
+      if start is none { "Add to my garden" } else { "Add this start to my garden" }
+    </button>
   } else {
     <p class="muted">"Your garden is in another region."</p>
     <MyRegionButton region_id={region_id} my_region={my_region}/>

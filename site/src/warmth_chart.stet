@@ -1,37 +1,48 @@
-// How a sowing's warmth builds up, from the day that it's sown until the fall frost.
+// How a plant's warmth builds up, from the day that it's sown or started until the fall frost.
 import ../../share/calendar { Day }
-import ../../share/region { Climate }
 import ../../share/ripening
-import ../../share/variety { Need }
+import ../../share/variety { Need, Weeks }
 import ./calendar_chart { Backdrop, Frame, MonthScale }
 
 // The drawing is measured in days across, and is 100 high. It leaves room above for a label.
 const tallest = 85.0
 
-// The scale is set by the whole season's warmth, so it holds still while the sowing day moves.
-fn level(climate: Climate, need: Need, tenths: Int) -> F64 {
-  100.0 - tallest * F64(tenths) / F64(ripening.season_warmth(climate, need.base) * 10)
+// A plant that goes in the ground on `planted`. A sowing has no `weeks`, even if its variety does.
+pub data Growth { frame: Frame, need: Need, weeks: Weeks?, planted: Day }
+
+pub fn Growth.first_day(self) -> Day { @planted - 7 * (@weeks else 0) }
+
+// The scale is set by the whole season's warmth, so it holds still while the day moves.
+fn Growth.level(self, tenths: Int) -> F64 {
+  most = ripening.season_warmth(@frame.climate, @need.base, weeks_indoors: @weeks)
+  100.0 - tallest * F64(tenths) / F64(most * 10)
 }
 
-// The area under the running total, from the start of `from` to the start of `to`. Warmth grows at
-// one rate all month, so the line only bends where a month begins.
-fn area(climate: Climate, need: Need, sown: Day, from: Day, to: Day) -> Text {
+// The area under the running total, from the start of `from` to the start of `to`. Outdoors, warmth
+// grows at one rate all month, so the line only bends where a month begins.
+fn Growth.area(self, from: Day, to: Day) -> Text {
   var points: Text = "{from},100", warmth = 0
-  for day in sown..=to {
+  for day in @first_day()..=to {
     if day == from or day == to or (day > from and calendar.date_on(day).day == 1) {
-      points.add(" {day},{level(climate, need, warmth).to_fixed(1)}")
+      points.add(" {day},{@level(warmth).to_fixed(1)}")
     }
 
-    warmth += ripening.warmth_on(climate, need.base, day)
+    warmth += if day < @planted {
+      variety.daily_indoor_warmth(@need.base)
+    } else {
+      ripening.warmth_on(@frame.climate, @need.base, day)
+    }
   }
 
   "{points} {to},100"
 }
 
-pub view WarmthChart(climate: Climate, need: Need, sown: Day, ripe: Day) {
-  live frame = Frame { climate, first_start: none }
-  live axis = @frame.axis()
-  live goal = level(climate, need, need.warmth * 10)
+pub view WarmthChart(growth: Growth, ripe: Day) {
+  live axis = growth.frame.axis()
+  live goal = growth.level(growth.need.warmth * 10)
+
+  Growth { frame, need, weeks, planted } = growth
+  since = if weeks is none { "sowing" } else { "starting indoors" }
 
   <figure>
     <div class="plot">
@@ -39,11 +50,14 @@ pub view WarmthChart(climate: Climate, need: Need, sown: Day, ripe: Day) {
         viewBox="{@axis.first} 0 {@axis.length()} 100"
         preserveAspectRatio="none"
         role="img"
-        aria-label="The warmth gathered since sowing, which is enough on {calendar.label(ripe)}"
+        aria-label="The warmth gathered since {since}, which is enough on {calendar.label(ripe)}"
       >
-        <Backdrop frame={@frame} height={100}/>
-        <polygon class="growing" points={area(climate, need, sown, sown, ripe + 1)}/>
-        <polygon class="spare" points={area(climate, need, sown, ripe + 1, climate.fall())}/>
+        <Backdrop frame={frame} height={100}/>
+        if weeks is not none {
+          <polygon class="indoors" points={growth.area(growth.first_day(), planted)}/>
+        }
+        <polygon class="growing" points={growth.area(planted, ripe + 1)}/>
+        <polygon class="spare" points={growth.area(ripe + 1, frame.climate.fall())}/>
         <line x1={@axis.first} x2={@axis.last + 1} y1={@goal} y2={@goal}/>
       </svg>
       <span class="goal" style.top="{@goal}%">
@@ -52,7 +66,12 @@ pub view WarmthChart(climate: Climate, need: Need, sown: Day, ripe: Day) {
     </div>
     <MonthScale axis={@axis}/>
     <figcaption>
-      "Green is the warmth that it gathers as it grows. Orange is what's to spare before the frost."
+      if weeks is some(count) {
+        "Purple is the warmth of its {count.with_noun("week", "weeks")} indoors, where each day is taken to be at 20 °C. Green is what it gathers once it's out. "
+      } else {
+        "Green is the warmth that it gathers as it grows. "
+      }
+      "Orange is what's to spare before the frost."
     </figcaption>
   </figure>
 }
