@@ -3,7 +3,7 @@
 import calls { Edit, Seen }
 import test_tabs { css }
 import server/scenarios { anonymous, becomes_true, checkpoint, TestClient }
-import ../share/figures { early_gold, lake_plain }
+import ../share/figures { early_gold, lake_plain, midget }
 import ../share/region { Region }
 import ../share/variety { Variety }
 import ./account { mailed_code, signed_in }
@@ -182,7 +182,7 @@ fn signed_in_as_founder() -> TestClient {
   signed_in("founder")
 }
 
-test "a saved edition is still up to date, and a saved sowing keeps its dates" {
+test "a saved edition is still up to date, and a saved sowing stays one when its variety gets weeks" {
   play_on(data_folder(garden_0, garden_1, garden_end), () => {
     founder = signed_in_as_founder()
     [row] = founder.send(Server.releases.overview()) else never
@@ -191,5 +191,12 @@ test "a saved edition is still up to date, and a saved sowing keeps its dates" {
       == ["Sow May 11 – Jul 2", "Pick Aug 14 – Sep 30"]
     tab = founder.open_tab("/garden")
     expect tab.texts(css(".dates")) == ["Sow May 20", "Pick Aug 18"]
+
+    [saved] = founder.send(Server.varieties.list()) else never
+    _ = founder.send(Server.varieties.revise(saved.id, Edit.of(midget(weeks: none), midget())))
+    release(founder, row.region_id)
+    tab.reload()
+    expect tab.texts(css(".dates")) == ["Sow May 20", "Pick Aug 18"]
+    expect tab.count(css(".misfit")) == 0
   })
 }

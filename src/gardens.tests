@@ -4,7 +4,7 @@ import test_tabs { css, open_tab }
 import server/scenarios { anonymous, becomes_true, TestClient, wait }
 import server/two_worlds
 import ../share/calendar { MonthDay }
-import ../share/figures { brandywine, melon, on, valley }
+import ../share/figures { brandywine, melon, midget, on, valley }
 import ./account { joined, sign_in_by_form, signed_in }
 import ./catalogs { drawn }
 import ./fixtures { Company, company, Nursery, nursery, release, withdraw }
@@ -189,10 +189,16 @@ test "a gardener signs in, plans two sowings, and sees what's next" with test_ta
     tab.click("My garden")
     expect tab.texts(css(".dates")) == ["Sow May 11", "Pick Jun 6", "Sow Jun 1", "Pick Aug 23"]
     expect drawn(tab, "li:last-child rect.picking") == "234+1"
-    expect tab.texts(css("dt")) == ["In 71 days", "In 92 days", "In 97 days", "In 175 days"]
-    expect tab.texts(css("dd")) == ["Sow Ruby", "Sow Amber", "Pick Ruby", "Pick Amber"]
+    expect tab.texts(css("dt")) == [
+      "In 71 days, on May 11",
+      "In 92 days, on Jun 1",
+      "In 97 days, on Jun 6",
+      "In 175 days, on Aug 23",
+    ]
+    expect tab.texts(css("dd"))
+      == ["Sow Ruby (Radish)", "Sow Amber (Melon)", "Pick Ruby (Radish)", "Pick Amber (Melon)"]
     tab.click("Remove Ruby on May 11")
-    expect tab.texts(css("dd")) == ["Sow Amber", "Pick Amber"]
+    expect tab.texts(css("dd")) == ["Sow Amber (Melon)", "Pick Amber (Melon)"]
     tab.click("Catalogs")
     expect tab.texts(css(".cover h2")) == ["Warm Valley", "High Moor"]
   })
@@ -204,7 +210,8 @@ test "a sowing day that has passed comes round again next year" with test_tabs {
     signed_in("ann").send(Server.gardens.plan(firm.valley, firm.radish, on(:may, 11)))
     wait(24h * 97)
     tab = signed_in("ann").open_tab("/garden")
-    expect tab.texts(css(".stats div > *")) == ["Today", "Pick Ruby", "In 339 days", "Sow Ruby"]
+    expect tab.texts(css(".stats div > *"))
+      == ["Today, Jun 6", "Pick Ruby (Radish)", "In 339 days, on May 11", "Sow Ruby (Radish)"]
   })
 }
 
@@ -339,5 +346,132 @@ test "a garden's warning agrees with the catalog that the gardener can read" wit
       is_listed = listed.any(it => warning.starts_with("{it} (Melon)"))
       expect warning.contains("isn't in your region's catalog") == not is_listed
     }
+  })
+}
+
+// ## Indoor starts, through the page
+
+test "a gardener plans two starts and a sowing, and sees each day's jobs" with test_tabs {
+  play(() => {
+    firm = nursery()
+    tab = joined("ann").open_tab("/catalogs/{firm.lake}/{firm.tomato}")
+    tab.type("Planting-out day", "139")
+    tab.click("Add this start to my garden")
+    expect tab.is_visible("It's in your garden to start on Apr 8 and go out on May 20.")
+    tab.visit("/catalogs/{firm.lake}/{firm.melon}")
+    for slider in ["Sowing day", "Planting-out day"] { tab.type(slider, "139") }
+    for step in ["Add to my garden", "Add this start to my garden", "My garden"] { tab.click(step) }
+
+    expect tab.texts(css(".stats div > *")) == [
+      "In 38 days, on Apr 8",
+      "Start Brandywine (Tomato)",
+      "In 52 days, on Apr 22",
+      "Start Minnesota Midget (Melon)",
+      "In 80 days, on May 20",
+      "Plant out Brandywine (Tomato), Minnesota Midget (Melon)",
+      "Sow Minnesota Midget (Melon)",
+      "In 145 days, on Jul 24",
+      "Pick Minnesota Midget (Melon)",
+    ]
+    expect tab.texts(css(".dates")) == [
+      "Start Apr 8", "Plant out May 20", "Pick Aug 27",
+      "Start Apr 22", "Plant out May 20", "Pick Jul 24",
+      "Sow May 20", "Pick Aug 18",
+    ]
+    expect drawn(tab, "li:first-child rect.starting") == "97+1"
+    expect tab.count(css(".misfit")) == 0 and not tab.is_visible("Start indoors only")
+
+    tab.click("Remove Minnesota Midget to start on Apr 22 and go out on May 20")
+    expect tab.texts(css(".dates"))[3..] == ["Sow May 20", "Pick Aug 18"]
+  })
+}
+
+test "a start that a release leaves unlisted keeps its dates, and says what's listed now"
+    with test_tabs {
+  play(() => {
+    (firm, ann) = (nursery(), joined("ann"))
+    firm.plan_three(ann)
+    firm.start(ann, firm.tomato, on(:may, 10), on(:june, 21))
+    tab = ann.open_tab("/garden")
+    as_planned = tab.screen()
+    firm.revise(firm.tomato, brandywine(weeks: 4))
+    tab.reload()
+    expect tab.screen() == as_planned
+
+    release(firm.edda, firm.lake)
+    tab.reload()
+    expect tab.texts(css(".misfit p")) == [
+      "Brandywine (Tomato) is no longer listed to start on Apr 8 and go out on May 20. Going out on May 20 now means starting on Apr 22.",
+      "Brandywine (Tomato) is no longer listed to start on May 10 and go out on Jun 21. Planting out is now May 11 – Jun 5.",
+    ]
+    expect tab.texts(css(".calendar-row a")) == ["Minnesota Midget", "Minnesota Midget"]
+
+    firm.start(ann, firm.tomato, on(:april, 22), on(:may, 20))
+    firm.revise(firm.tomato, brandywine(weeks: none))
+    release(firm.edda, firm.lake)
+    tab.reload()
+    expect tab.texts(css(".misfit p"))
+      == [
+        "Apr 8 and go out on May 20",
+        "May 10 and go out on Jun 21",
+        "Apr 22 and go out on May 20",
+      ].map(
+        days => "Brandywine (Tomato), which you planned to start on {days}, isn't in your region's catalog now. No day is listed for planting it out."
+      )
+  })
+}
+
+test "a page that still offers an earlier edition's pair is refused" with test_tabs {
+  play(() => {
+    (firm, bo) = (nursery(), joined("bo"))
+    tab = bo.open_tab("/catalogs/{firm.lake}/{firm.tomato}")
+    tab.type("Planting-out day", "139")
+    tab.set_network(:late_request(10s))
+    tab.click("Add this start to my garden")
+    firm.revise(firm.tomato, brandywine(weeks: 4))
+    release(firm.edda, firm.lake)
+    tab.set_network(:ok)
+    expect becomes_true(30s, () => tab.has_text(css("body"), "means starting on Apr 22."))
+    wait(15s)
+    expect bo.send(Server.gardens.mine()).plans.is_empty()
+  })
+}
+
+test "a plan isn't turned into the other kind when its own is no longer listed" with test_tabs {
+  (revised, warning, left) = each(
+    (
+      midget(weeks: none),
+      "Minnesota Midget (Melon) is no longer listed to start on Apr 22 and go out on May 20. No day is listed for planting it out.",
+      "Sow May 20",
+    ),
+    (
+      midget(warmth: 1_300),
+      "Minnesota Midget (Melon) can't be sown on May 20. It can now only be started indoors.",
+      "Start Apr 22",
+    ),
+  )
+  play(() => {
+    (firm, ann) = (nursery(), joined("ann"))
+    firm.plan_three(ann)
+    firm.revise(firm.melon, revised)
+    release(firm.edda, firm.lake)
+    tab = ann.open_tab("/garden")
+    expect tab.texts(css(".misfit p")) == [warning]
+    expect tab.count(css(".calendar-row")) == 2 and tab.texts(css(".dates"))[3] == left
+  })
+}
+
+test "a move keeps a start's dates, and warns if the new region doesn't list them" with test_tabs {
+  play(() => {
+    (firm, ann) = (nursery(), joined("ann"))
+    firm.start(ann, firm.tomato, on(:may, 10), on(:june, 21))
+    warm = firm.gus.send(Server.regions.add(valley()))
+    release(firm.edda, warm)
+    ann.send(Server.gardens.choose_region(warm))
+    tab = ann.open_tab("/garden")
+    expect tab.has_text(css(".misfit"), "Planting out is now May 11 – Jun 10.")
+    ann.send(Server.gardens.choose_region(firm.lake))
+    tab.reload()
+    expect tab.texts(css(".dates")) == ["Start May 10", "Plant out Jun 21", "Pick Sep 30"]
   })
 }
