@@ -25,7 +25,13 @@ export mutation load(staff: Staff, edit db: State, edit tx: Tx) {
   for it in Seed.all {
     id = tx.new_id()
     need = Need { base: it.base, warmth: it.warmth }
-    db.put_variety(tx, id, Variety { name: it.title, crop: it.crop, description: it.about, need })
+    db.put_variety(tx, id, Variety {
+      name: it.title,
+      crop: it.crop,
+      description: it.about,
+      need,
+      weeks_indoors: it.weeks,
+    })
   }
 }
 
@@ -80,20 +86,20 @@ const regions = [
 ]
 
 table Seed | crop: Str | title: Str | base: variety.BaseTemperature | warmth: variety.DegreeDays
-    | about: Str {
-  bean         | "Bean"       | "Provider"          | 10.0 | 560   | "A dependable bush bean."
-  beet         | "Beet"       | "Chioggia"          | 4.5  | 780   | "Ringed in red and white."
-  carrot       | "Carrot"     | "Scarlet Nantes"    | 4.0  | 1_050 | "Blunt, crisp and sweet."
-  cucumber     | "Cucumber"   | "Marketmore"        | 10.0 | 720   | "Dark, and never bitter."
-  lettuce      | "Lettuce"    | "Little Gem"        | 4.0  | 640   | "A small, dense romaine."
-  melon        | "Melon"      | "Charentais"        | 10.0 | 1_450 | "Orange and perfumed."
-  quick_melon  | "Melon"      | "Minnesota Midget"  | 10.0 | 880   | "Tiny, for short summers."
-  okra         | "Okra"       | "Clemson Spineless" | 15.0 | 750   | "Loves a hot month."
-  pea          | "Pea"        | "Sugar Ann"         | 4.5  | 700   | "An early dwarf snap pea."
-  radish       | "Radish"     | "French Breakfast"  | 4.0  | 340   | "Mild, and very quick."
-  squash       | "Squash"     | "Waltham Butternut" | 10.0 | 1_200 | "Keeps until spring."
-  corn         | "Sweet corn" | "Golden Bantam"     | 10.0 | 980   | "Eight rows of gold."
-  tomato       | "Tomato"     | "Brandywine"        | 10.0 | 1_400 | "Huge, pink and slow."
-  quick_tomato | "Tomato"     | "Glacier"           | 8.0  | 900   | "Sets fruit in the cold."
-  watermelon   | "Watermelon" | "Moon and Stars"    | 13.0 | 1_250 | "Speckled like the sky."
+    | weeks: variety.Weeks? | about: Str {
+  bean         | "Bean"       | "Provider"          | 10.0 | 560   | none | "A dependable bush bean."
+  beet         | "Beet"       | "Chioggia"          | 4.5  | 780   | none | "Ringed in red and white."
+  carrot       | "Carrot"     | "Scarlet Nantes"    | 4.0  | 1_050 | none | "Blunt, crisp and sweet."
+  cucumber     | "Cucumber"   | "Marketmore"        | 10.0 | 720   | none | "Dark, and never bitter."
+  lettuce      | "Lettuce"    | "Little Gem"        | 4.0  | 640   | none | "A small, dense romaine."
+  melon        | "Melon"      | "Charentais"        | 10.0 | 1_450 | 4    | "Orange and perfumed."
+  quick_melon  | "Melon"      | "Minnesota Midget"  | 10.0 | 880   | 4    | "Tiny, for short summers."
+  okra         | "Okra"       | "Clemson Spineless" | 15.0 | 750   | none | "Loves a hot month."
+  pea          | "Pea"        | "Sugar Ann"         | 4.5  | 700   | none | "An early dwarf snap pea."
+  radish       | "Radish"     | "French Breakfast"  | 4.0  | 340   | none | "Mild, and very quick."
+  squash       | "Squash"     | "Waltham Butternut" | 10.0 | 1_200 | none | "Keeps until spring."
+  corn         | "Sweet corn" | "Golden Bantam"     | 10.0 | 980   | none | "Eight rows of gold."
+  tomato       | "Tomato"     | "Brandywine"        | 10.0 | 1_400 | 6    | "Huge, pink and slow."
+  quick_tomato | "Tomato"     | "Glacier"           | 8.0  | 900   | 6    | "Sets fruit in the cold."
+  watermelon   | "Watermelon" | "Moon and Stars"    | 13.0 | 1_250 | 4    | "Speckled like the sky."
 }

@@ -1,9 +1,14 @@
-import test_tabs { css }
-import server/scenarios
+import calls { Edit }
+import test_tabs { css, open_tab }
+import server/scenarios { wait }
 import ./account { signed_in }
-import ./catalogs
-import ./fixtures { grower }
+import ./catalogs { drawn }
+import ./fixtures { grower, release }
 import ./main { play }
+import ./regions
+import ./varieties
+import ./releases
+import ./gardens
 
 test "only an admin loads the sample, only once, and it releases nothing"
     with scenarios, test_tabs {
@@ -18,5 +23,65 @@ test "only an admin loads the sample, only once, and it releases nothing"
     expect admin.send(Server.sample.load()) fails e
       and e.message.contains("no regions or varieties")
     expect admin.send(Server.catalogs.list()).is_empty()
+  })
+}
+
+test "indoor starts ripen 6 of the 15 tomatoes and melons that were held back" with scenarios {
+  play(() => {
+    admin = signed_in("admin")
+    admin.send(Server.sample.load())
+    seeds = admin.send(Server.varieties.list()).filter(it => it.variety.weeks_indoors is not none)
+    expect seeds.map(it => "{it.variety.crop} {it.variety.weeks_indoors else 0}")
+      == ["Melon 4", "Melon 4", "Tomato 6", "Tomato 6", "Watermelon 4"]
+
+    var unsown = 0, saved = List<Text>()
+    for row in admin.send(Server.regions.list()) {
+      next = admin.send(Server.releases.review(row.id)).next
+      for seed in seeds {
+        if next.listing(seed.id)?.outdoors is not none { continue }
+        unsown += 1
+        if next.listing(seed.id) is not none {
+          saved.push("{row.region.name}: {seed.variety.crop}")
+        }
+      }
+    }
+
+    expect unsown == 15 and saved.size == 6 and saved.has("Larch Highlands: Tomato")
+  })
+}
+
+test "a start window may open before the new year" with scenarios, test_tabs {
+  play(() => {
+    admin = signed_in("admin")
+    admin.send(Server.sample.load())
+    coast =
+      admin.send(Server.regions.list()).first_where(it => it.region.name == "Fog Coast") else never
+    row = admin.send(Server.varieties.list()).first_where(it => it.variety.name == "Brandywine")
+      else never
+    expect admin.send(Server.releases.review(coast.id)).next.listing(row.id) is none
+
+    longer = Variety { ..row.variety, weeks_indoors: 12 }
+    _ = admin.send(Server.varieties.revise(row.id, Edit.of(row.variety, longer)))
+    release(admin, coast.id)
+    admin.send(Server.gardens.plan(coast.id, row.id, on(:march, 13), start: on(:december, 19)))
+
+    // It's then December 20, which is on the chart twice. December 1 is day -31.
+    wait(24h * 294)
+    tab = open_tab("/catalogs/{coast.id}?only_today=true")
+    expect tab.texts(css(".dates"))
+      == ["Start Dec 19 – Apr 12", "Plant out Mar 13 – Jul 5", "Pick Sep 5 – Oct 31"]
+    expect tab.attribute(css(".track"), "viewBox") == "-31 0 396 48"
+    expect drawn(tab, "rect.starting") == "-13+115"
+    expect tab.count(css("line.today[x1='-11.5']")) == 1 and tab.count(css("line.today")) == 2
+    tab.close()
+
+    wait(24h * 16)  // until January 5
+    expect open_tab("/catalogs/{coast.id}?only_today=true").texts(css(".calendar-row a"))
+      == ["Brandywine"]
+    garden = signed_in("admin").open_tab("/garden")
+    expect garden.texts(css(".dates")) == ["Start Dec 19", "Plant out Mar 13", "Pick Sep 5"]
+    expect garden.attribute(css(".track"), "viewBox") == "-31 0 396 48"
+    expect garden.texts(css("dt"))
+      == ["In 67 days, on Mar 13", "In 243 days, on Sep 5", "In 348 days, on Dec 19"]
   })
 }
