@@ -1,6 +1,7 @@
 // A region's catalog: the varieties that can ripen there, and their windows.
-import bytes { Bytes }
+
 import json { Json }
+import server/store
 import ./calendar { Day }
 import ./region { Climate, Region }
 import ./ripening
@@ -15,22 +16,25 @@ pub data Listing {
   variety: Variety,
   outdoors: Windows?,
   indoors: IndoorWindows? = none,
-} where outdoors is not none or indoors is not none
+}
 
 // The page knows it by its new name, so one from a build without indoor starts has to reload.
-pub Listing is Bytes { outdoors as "windows" }
+pub Listing is store.Row { outdoors as "windows" }
+
+// Returns none if the variety is held back, which is when it has neither way.
+pub fn ways(climate: Climate, variety: Variety) -> (Windows?, IndoorWindows?)? {
+  outdoors = ripening.windows(climate, variety.need)
+  indoors = ripening.indoor_windows(climate, variety.need, variety.weeks_indoors)
+  if outdoors is none and indoors is none { return none }
+  (outdoors, indoors)
+}
 
 // It has its own copy of every figure, so a later revision can't reach it. No catalog can be made,
 // saved or sent whose dates don't follow from those figures.
 pub data Catalog { region: Region, listings: List<Listing> }
-  where listings.all(it => it.has_right_dates(region.climate))
+  where listings.all(it => ways(region.climate, it.variety) == (it.outdoors, it.indoors))
 
 pub Catalog is Json
-
-fn Listing.has_right_dates(self, climate: Climate) -> Bool {
-  @outdoors == ripening.windows(climate, @variety.need)
-    and @indoors == ripening.indoor_windows(climate, @variety.need, @variety.weeks_indoors)
-}
 
 pub fn Catalog.listing(self, id: Str) -> Listing? {
   claim (result is none) == every it in @listings { it.id != id }
@@ -70,9 +74,7 @@ pub fn compile(region: Region, candidates: [Candidate]) -> Catalog {
 
   var listings = List<Listing>()
   for Candidate { id, variety } in candidates {
-    outdoors = ripening.windows(region.climate, variety.need)
-    indoors = ripening.indoor_windows(region.climate, variety.need, variety.weeks_indoors)
-    if outdoors is none and indoors is none { continue }
+    (outdoors, indoors) = ways(region.climate, variety) else continue
     listings.push(Listing { id, variety, outdoors, indoors })
   }
 

@@ -3,7 +3,7 @@
 // ever rounded.
 import ./calendar { Day, days_in_year }
 import ./region { Climate }
-import ./variety { BaseTemperature, indoor_warmth, Need, Weeks }
+import ./variety { BaseTemperature, indoor_warmth, Need, Variety, Weeks }
 
 // ## The rule
 // These say it as the brief does. They're never run, and the code below is proved against them.
@@ -87,14 +87,16 @@ pub fn warmth_on(climate: Climate, base: BaseTemperature, day: Day) -> Int {
   if temperature > base { temperature.units - base.units } else { 0 }
 }
 
+// The warmth that's still to gather, which is at most a whole need.
+type Wanted = Int where 1 <= it <= 100_000
+
 // Whether a plant that goes in the ground on `day` gets `wanted` between the frosts.
 spec fn has_time(climate: Climate, base: BaseTemperature, wanted: Int, day: Day) -> Bool {
   climate.spring() < day < climate.fall() and gathered(climate, base, day, climate.fall()) >= wanted
 }
 
 // Returns the day by whose end it has that warmth, or none if it would meet either frost.
-fn day_reaching(climate: Climate, base: BaseTemperature, wanted: Int, from: Day) -> Day? {
-  require wanted > 0
+fn day_reaching(climate: Climate, base: BaseTemperature, wanted: Wanted, from: Day) -> Day? {
   claim (result is not none) == has_time(climate, base, wanted, from)
   claim if result is some(day) {
     from <= day < climate.fall()
@@ -115,7 +117,7 @@ fn day_reaching(climate: Climate, base: BaseTemperature, wanted: Int, from: Day)
 }
 
 // An earlier day only gathers more, so this counts back from the fall frost until it has enough.
-fn days_with_time(climate: Climate, base: BaseTemperature, wanted: Int) -> Days? {
+fn days_with_time(climate: Climate, base: BaseTemperature, wanted: Wanted) -> Days? {
   claim every day: Day {
     (result is some(days) and days.has(day)) == has_time(climate, base, wanted, day)
   }
@@ -176,8 +178,11 @@ pub fn windows(climate: Climate, need: Need) -> Windows? {
   }
 
   sowing = try days_with_time(climate, need.base, need.warmth * 10)
-  first = ripening_day(climate, need, sowing.first) else panic("the first sowing day is safe")
-  last = ripening_day(climate, need, sowing.last) else panic("the last sowing day is safe")
+
+  // The claims prove that both ripen. A panic here, even one that can't be reached, would have
+  // `catalog.compile` work out every date a second time, to check its Catalog's `where`.
+  first = try ripening_day(climate, need, sowing.first)
+  last = try ripening_day(climate, need, sowing.last)
   Windows { sowing, picking: Days { first, last } }
 }
 
@@ -190,8 +195,19 @@ pub fn IndoorWindows.start_for(self, out: Day) -> Day {
   out - (@planting_out.first - @starting.first)
 }
 
+// No variety can be made, saved or sent that would be ripe in its pot, and no other is refused.
+pub proof fn is_never_ripe_in_its_pot(seed: Variety, need: Need, weeks: Weeks) {
+  claim if seed.weeks_indoors is some(own) {
+    gathered_indoors(seed.need.base, own) < seed.need.warmth * 10
+  }
+
+  claim need.is_met_indoors(weeks) == (gathered_indoors(need.base, weeks) >= need.warmth * 10)
+  claim not need.is_met_indoors(none)
+}
+
 // What seedlings still have to gather once they're out.
-fn wanted_outdoors(need: Need, weeks: Weeks) -> Int {
+fn wanted_outdoors(need: Need, weeks: Weeks) -> Wanted {
+  require not need.is_met_indoors(weeks)
   claim result == need.warmth * 10 - gathered_indoors(need.base, weeks)
 
   need.warmth * 10 - indoor_warmth(need.base, weeks)
@@ -247,9 +263,8 @@ pub fn indoor_windows(climate: Climate, need: Need, weeks_indoors: Weeks?) -> In
 
   weeks = try weeks_indoors
   out = try days_with_time(climate, need.base, wanted_outdoors(need, weeks))
-  first =
-    seedlings_ripening_day(climate, need, weeks, out.first) else panic("the first day is safe")
-  last = seedlings_ripening_day(climate, need, weeks, out.last) else panic("the last day is safe")
+  first = try seedlings_ripening_day(climate, need, weeks, out.first)
+  last = try seedlings_ripening_day(climate, need, weeks, out.last)
   IndoorWindows {
     starting: Days { first: out.first - 7 * weeks, last: out.last - 7 * weeks },
     planting_out: out,

@@ -2,7 +2,7 @@ import time
 import ./calendar { label }
 import ./figures { lake_plain, melon, moor, on, radish, southland, valley }
 import ./region { MonthlyAverage, Region }
-import ./variety { Celsius, Variety }
+import ./variety { Celsius }
 
 fn dates(place: Region, plant: Variety) -> Text {
   Windows { sowing, picking } = windows(place.climate, plant.need) else return "left out"

@@ -1,5 +1,6 @@
 // What a grower's figures would mean, worked out as they're typed.
 import editing { Draft }
+import ../../share/catalog
 import ../../share/region { Climate }
 import ../../share/ripening
 import ../../share/variety { Need, Variety, Weeks }
@@ -41,7 +42,7 @@ pub view RegionPreview(climate: Climate?, seeds: [VarietyRow]) {
   <aside class="card stack">
     <h2>"What ripens here"</h2>
     if climate is some(typed) {
-      ripe = seeds.count(seed => ripens(typed, seed.variety))
+      ripe = seeds.count(seed => catalog.ways(typed, seed.variety) is not none)
       <ClimateChart climate={typed}/>
       <p role="status">
         "{ripe} of {seeds.size.with_noun("variety", "varieties")}, in {typed.frost_free_days().with_noun("frost-free day", "frost-free days")}"
@@ -60,11 +61,6 @@ pub view RegionPreview(climate: Climate?, seeds: [VarietyRow]) {
       <p class="muted">"Enter both frosts and all twelve months to find out."</p>
     }
   </aside>
-}
-
-fn ripens(climate: Climate, seed: Variety) -> Bool {
-  ripening.windows(climate, seed.need) is not none
-    or ripening.indoor_windows(climate, seed.need, seed.weeks_indoors) is not none
 }
 
 view Outcome(title: Str, climate: Climate, need: Need, weeks: Weeks?) {
