@@ -1,6 +1,7 @@
 #!/usr/bin/env node
 // Runs the built server with a large seed house's figures: 40 regions with long seasons, and 600
-// varieties with the longest descriptions. It releases every catalog, restarts, and reads them back.
+// varieties with the longest descriptions, most of which have the most weeks indoors. It releases
+// every catalog, fills a garden with starts, restarts, and reads them back.
 import assert from "node:assert/strict";
 import { spawn } from "node:child_process";
 import { once } from "node:events";
@@ -55,13 +56,22 @@ async function enterFigures() {
   }
   for (let n = 1; n <= 600; n++) {
     const need = { base: 10, warmth: n * 6 };
-    await call("varieties/add", { variety: { name: `Seed ${n}`, crop: "Melon", description, need } });
+    const weeks_indoors = n > 140 && n <= 550 ? 12 : null; // Those add 840 degree-days.
+    await call("varieties/add", { variety: { name: `Seed ${n}`, crop: "Melon", description, need, weeks_indoors } });
   }
 }
 
 async function release(region_id) {
   const { proposal } = await call("releases/review", { region_id });
   await call("releases/release", { seen: proposal, note: "" });
+}
+
+async function fillGarden(region_id) {
+  const { catalog } = await call("catalogs/one", { region_id });
+  const days = { start: { month: "november", day: 9 }, date: { month: "february", day: 1 } };
+  for (const { id } of catalog.listings.filter((listing) => listing.indoors).slice(0, 300)) {
+    await call("gardens/plan", { region_id, variety_id: id, ...days });
+  }
 }
 
 try {
@@ -72,18 +82,25 @@ try {
   await timed("40 releases", async () => {
     for (const { region_id } of regions) await release(region_id);
   });
+  await timed("300 starts", () => fillGarden(regions[0].region_id));
 
   server.kill("SIGKILL");
   await once(server, "exit");
   await timed("a restart", start);
+  assert.equal((await timed("a full garden", () => call("gardens/mine"))).plans.length, 300);
   cookie = "";
 
-  // Only the 500 varieties that need up to 3,000 degree-days can ripen.
+  // Only the 500 varieties that need up to 3,000 degree-days can be sown, and 50 more have weeks.
   const covers = await timed("the list of catalogs", () => call("catalogs/list"));
-  assert.deepEqual(covers.map((cover) => cover.variety_count), Array(40).fill(500));
+  assert.deepEqual(covers.map((cover) => cover.variety_count), Array(40).fill(550));
   const { catalog } = await timed("one catalog", () => call("catalogs/one", { region_id: covers[0].region_id }));
   const slowest = catalog.listings.find((listing) => listing.variety.name === "Seed 500");
   assert.deepEqual(slowest.outdoors, { sowing: { first: 31, last: 31 }, picking: { first: 330, last: 330 } });
+  assert.deepEqual(slowest.indoors, {
+    starting: { first: -53, last: 31 },
+    planting_out: { first: 31, last: 115 },
+    picking: { first: 246, last: 330 },
+  });
 } finally {
   server?.kill("SIGKILL");
   rmSync(data, { recursive: true, force: true, maxRetries: 5 });
