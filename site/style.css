@@ -23,6 +23,7 @@ h1 { overflow-wrap: anywhere }
 h1 .badge { font-family: var(--font-sans); font-size: .8rem; letter-spacing: 0; vertical-align: middle }
 main > .stats { margin-block: 1.5rem }
 .stats.wordy dd { font-size: clamp(1.1rem, 2.2vw, 1.5rem) }
+.stats.wordy dd + dd { font-family: var(--font-heading); font-weight: 600; line-height: 1.15; color: inherit }
 .stats.wordy .busy dd { font-size: 1rem; line-height: 1.4 }
 
 @media (width < 66rem) { .account-name { display: none } }

@@ -1,6 +1,6 @@
 import test_tabs { BrowserTab, css, open_blank_tab, open_tab }
 import server/scenarios { becomes_true, wait }
-import ../share/figures { brandywine, melon, midget, southland }
+import ../share/figures { brandywine, melon, midget, on, southland }
 import ./fixtures { company, nursery, proposal, release, withdraw }
 import ./main { play }
 import ./regions
@@ -192,7 +192,7 @@ test "the countdown, and the filter and count for today, take in start days" {
   play(() => {
     address = "/catalogs/{nursery().lake}"
     tab = open_tab(address)
-    expect last_figure(tab) == ["Starting indoors opens in", "29 days"]
+    expect last_figure(tab) == ["Indoor starts open in", "29 days"]
     tab.close()
 
     // These are April 1, May 10, May 11 and July 2. Planting out doesn't count.
@@ -211,7 +211,7 @@ test "the countdown, and the filter and count for today, take in start days" {
     }
 
     wait(24h)
-    expect last_figure(open_tab(address)) == ["Starting indoors opens in", "270 days"]
+    expect last_figure(open_tab(address)) == ["Indoor starts open in", "270 days"]
   })
 }
 
@@ -294,5 +294,35 @@ test "a gardener tries a day for each way that's listed, and only a start has wa
     wait(24h * 31)
     expect open_tab("/catalogs/{firm.lake}/{firm.tomato}").texts(css(".verdict strong"))[..2]
       == ["Apr 1", "May 13"]
+  })
+}
+
+test "the widest chart keeps its dates and its months apart, on a phone and on paper" {
+  set_time_limit(2m)
+  play(() => {
+    firm = nursery()
+    climate = region.Climate {
+      spring_frost: on(:march, 24),
+      fall_frost: on(:march, 23),
+      temperatures: List.filled(12, 20.0),
+    }
+
+    id = firm.gus.send(Server.regions.add(region.Region { ..southland(), climate }))
+    firm.revise(firm.tomato, brandywine(weeks: 12))
+    release(firm.edda, id)
+    tab = open_tab("/catalogs/{id}")
+    for (width, is_paper) in [(320, false), (700, true)] {
+      tab.resize(width, 1_500)
+      tab.set_printing(is_paper)
+      expect tab.count(css(".scale text")) == 17
+        and not tab.overflows_horizontally(css(".calendar"))
+
+      // Only every other month is named here.
+      boxes = tab.bounding_boxes(css(".dates, .track, .scale text:nth-child(odd)"))
+      for i, box in boxes { expect not boxes[..i].any(other => other.overlaps(box)) }
+      for i in 0..tab.count(css(".calendar-row")) {
+        expect not tab.overflows_horizontally(css(".calendar-row:nth-child({i + 1})"))
+      }
+    }
   })
 }

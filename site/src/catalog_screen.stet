@@ -123,7 +123,7 @@ fn next_opening(catalog: Catalog, day: Day) -> (Int, Text)? {
   for it in catalog.listings {
     if it.outdoors is some(windows) { openings.push((windows.sowing.first, "Sowing opens in")) }
     if it.indoors is some(windows) {
-      openings.push((windows.starting.first, "Starting indoors opens in"))
+      openings.push((windows.starting.first, "Indoor starts open in"))
     }
   }
 

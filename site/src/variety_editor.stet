@@ -110,9 +110,7 @@ view VarietyFields(edit draft: Draft<Variety>, others: [VarietyRow], ...fieldset
     <small class="muted">
       "Each day adds its degrees above the base. With a base of 10 °C, a day at 18 °C adds 8, and a day at 7 °C adds nothing."
     </small>
-    <div class="field-pair">
-      <Field label="Weeks indoors" inputmode="numeric" value={edit @draft.weeks_indoors}/>
-    </div>
+    <Field label="Weeks indoors" inputmode="numeric" value={edit @draft.weeks_indoors}/>
     <small class="muted">
       "How long its seedlings grow indoors before they're planted out, with each day taken to be at 20 °C. Leave this blank if it's only sown outdoors."
     </small>
