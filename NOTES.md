@@ -44,7 +44,10 @@ None.
 - A variety that has planting-out days and no sowing day is marked "Start indoors only".
 - A catalog's filter and count for today, and its countdown, go by sowing days and start days, and
   not by planting-out days. Its orders go by a variety's last day to sow or start, and its first day
-  to pick, either way.
+  to pick, either way. A catalog that lists no start doesn't mention starting.
+- A chart shows today wherever its date comes, which may be twice. It names every other month if
+  there's no room for them all.
+- A variety's page first offers today, if that's a day to sow or start, or else the first listed day.
 - "Short by" allows for the warmth indoors, and is rounded up to a whole degree-day.
 - Dates have no year, and February has 28 days. A leap day can only add warmth, and a screen treats
   it as March 1, so a countdown across it is a day short, and seedlings get a day more indoors.

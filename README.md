@@ -1,10 +1,10 @@
 # Seed Catalogs by Climate
 
-A seed catalog that works out each region's sowing and picking dates from its warmth and frosts, and leaves out the varieties that can't ripen there.
+A seed catalog that works out each region's dates for sowing, starting indoors, planting out and picking from its warmth and frosts, and leaves out the varieties that can't ripen there.
 
-- **Growers** enter regions and varieties, and see what would ripen as they type.
+- **Growers** enter regions and varieties, with any weeks indoors, and see what would ripen as they type.
 - **Editors** see what has changed and what's held back, and release each region's catalog.
-- **Gardeners** choose a region and read its calendar chart. Once signed in, they can plan sowings in a private garden, which warns them if a new edition spoils one.
+- **Gardeners** choose a region and read its calendar chart. Once signed in, they can plan sowings and indoor starts in a private garden, which warns them if a new edition spoils one.
 - **Admins** invite people and give roles, and may do all of the above. Any admin can demote or disable another.
 
 NOTES.md has the rules, and the questions that are still open.
@@ -17,7 +17,7 @@ NOTES.md has the rules, and the questions that are still open.
 
     ADMIN_EMAIL=you@example.com ADMIN_PASSWORD=a-long-password stet run --watch
 
-Open http://127.0.0.1:8081 and sign in. To try it out, load the sample under Regions, and then release a catalog under Releases. Mail, such as a code to join, is printed. With no settings it starts too, but has no admin. `stet run --watch` and the tests need Node 22.15 or later, and one test needs Chromium.
+Open http://127.0.0.1:8081 and sign in. To try it out, load the sample under Regions, and then release a catalog under Releases. Mail, such as a code to join, is printed. With no settings it starts too, but has no admin. `stet run --watch` and the tests need Node 22.15 or later, and a few tests need Chromium.
 
     stet prove              # proves the claims
     stet test --scripts     # runs the tests, and the built server
@@ -27,13 +27,15 @@ Open http://127.0.0.1:8081 and sign in. To try it out, load the sample under Reg
 Start reading at share/ripening.stet, which has the calculation. src/state.stet has the saved data and its rules, and src/access.stet says who may see and do what. The screens are in site/src/.
 
 ## What's proved
-**Dates** (share/ripening.stet and share/region.stet)
-- Every sowing day in a catalog is after the spring frost and gathers enough warmth before the fall frost, and every such day is listed. Its picking dates are the days on which the first and last sowings ripen.
+**Dates** (share/ripening.stet, share/catalog.stet and share/region.stet)
+- Every sowing day in a catalog is after the spring frost and gathers enough warmth before the fall frost, and every such day is listed. Its picking dates are the days on which the first and last sowings ripen. No warmth from indoors counts toward any of those.
+- For a listed variety with weeks indoors, every planting-out day is after the spring frost, and gathers enough warmth before the fall frost once its days indoors are added at 20 °C. Every such day is listed. Its start days are exactly 7 days earlier for each week, and its picking dates are the days on which the first and last seedlings ripen. A variety with no weeks has none of these.
+- No variety can be saved whose warmth indoors reaches its need. That the form and the server say so, and refuse weeks outside 1 to 12, is only tested.
 - The frosts fall on the dates that were entered, and each day has its own month's temperature. That the months have their real lengths is only tested.
 - Whichever route saves a region or releases an edition, no whole month between its frosts averages below freezing, even if an earlier build saved the figures (src/state.stet). An edition that was already on show may still have such a month. Beyond that, the proofs take the growers' figures as right.
 
 **Releases** (src/state.stet and src/releases.stet)
-- A release lists exactly the saved varieties that can ripen, once each, with the figures that are saved at that moment. Their order is only tested.
+- A release lists exactly the saved varieties that can ripen either way, once each, with the figures that are saved at that moment. Their order is only tested.
 - What goes on show has the SHA-256 digest of the catalog that the editor reviewed, and no other region's edition changes. It's only tested that the digest covers every figure, and that the page sends the one that it showed.
 - If nothing has changed since the review, an editor's release is accepted just when its frosts pass the check that a save makes. Apart from freezing months, what that check refuses is only tested.
 - A review comes with the latest edition's note, even if that's withdrawn, and a release only succeeds if it sends that same note back. The new edition has the note that the editor sent. That the screen shows the last note is only tested.
@@ -45,11 +47,12 @@ Start reading at share/ripening.stet, which has the calculation. src/state.stet 
 - Whichever route saves it, a name or a crop isn't blank. The two functions that save names never give a region another's, or a variety another's in its crop (src/access.stet). Both go by `look_of` in share/variety.stet, and which names that takes for blank or the same is only tested.
 
 **Gardens** (src/state.stet and src/gardens.stet)
-- Whichever route saves it, a new sowing is on a listed day of the edition on show in its garden's region. No release or move removes a sowing.
-- A sowing is accepted exactly when it's on such a day, isn't there already, and there's room. Adding or removing one leaves the rest as they were. That a gardener is sent all of their sowings is only tested.
+- Whichever route saves it, a new plan is listed by the edition on show in its garden's region: a sowing's day, or both of a start's days. No release or move removes a plan or changes its dates.
+- A plan is accepted exactly when it's for the garden's region, is listed in that way, isn't there already with the same variety, kind and dates, and there's room among the 300. It's saved with the days that were sent. That the page sends the days that it showed is only tested.
+- Adding or removing a plan leaves the rest as they were. A gardener who has a region is sent all of their plans, with the dates that were saved.
 
 **Secrets** (src/secrecy.stet)
-- The growers' unreleased figures make no difference to any of the six queries that a gardener or a visitor may call, or to choosing a region, planning a sowing or removing one. That includes each refusal.
+- The growers' unreleased figures make no difference to any of the six queries that a gardener or a visitor may call, or to choosing a region, planning a sowing or a start, or removing one. That includes each refusal.
 - Nor do other people's gardens. No garden makes a difference to the staff's queries about regions, varieties and releases either.
 - These proofs list the calls by hand. They leave out signing in and the other changes to accounts, the list of people, the staff's writes, the stream that tells an open page to refresh, and how long a reply takes.
 
@@ -68,19 +71,19 @@ The proofs take Stet's store and its accounts on trust, including that changes t
 ## What's only tested
 - Gardeners and visitors are refused the staff's queries, and each role can do its own work. A save is made once, through lost replies and crashes.
 - No route tells an outsider about an unreleased figure, a garden or an email address. Each of those tests plays a scene with and without the secret, and compares the replies.
-- The server agrees with a plain model, through stale screens, restarts and calls that race (src/model.tests). A thorough run plays each of its four named races at least 128 times. Three longer races, with separate people, get only about ten orders.
+- The server agrees with a plain model, through stale screens, restarts and calls that race (src/model.tests). A thorough run plays each of its five named races at least 128 times. Three longer races, with separate people, get only about ten orders.
 - Frosts that are the wrong way round are refused, in climates whose winter is at least 12 °C colder than their summer and whose frosts are within 90 days of midsummer. With a flatter year, a swap may get through.
-- Data that two earlier builds really saved, with wintry seasons and twin names, opens with its editions unchanged, and can be mended (src/earlier.tests).
+- Data that three earlier builds really saved opens with its editions and its garden unchanged, and its wintry seasons and twin names can be mended (src/earlier.tests).
 - Through drawn sequences of typing, reloads and another editor's releases, a note is only replaced or dropped while the screen shows it (src/notes.tests).
 - The sample only loads while there are no figures.
-- Everything on the page, including a garden's warnings and the charts, which tests read back and compare with answers that were worked out by hand.
-- The calculation agrees with a slow model that uses a real calendar, over the whole range of figures that can be entered. The built server copes with 40 regions and 600 varieties.
+- Everything on the page, including a garden's jobs and warnings, the countdown, "Short by" and the charts, which tests read back and compare with answers that were worked out by hand. One test lays out the widest chart for a phone and for paper.
+- The calculation agrees with a slow model that uses a real calendar, over the whole range of figures that can be entered. The built server copes with 40 regions, 600 varieties and a full garden.
 
 ## Stet's parts
 The page uses the starter's look, extra/data_table, icons, dialogs, toasts, tabs, menus, tooltips and a combobox. Stet has no chart here, so those are drawn in SVG. Three parts that might have fitted were left:
 - extra/data_table isn't used for the calendar chart, whose rows are one drawing under a shared scale of months.
 - extra/diff_view compares prose or code, and the editor needs to see which figures have changed.
-- widgets/range_slider has two thumbs, and a sowing day needs one.
+- widgets/range_slider has two thumbs, and a day to sow or plant out needs one.
 
 ## Putting it online
 For a hosting service, run `stet release --verify --target x86_64-linux-gnu` and then `stet deploy docker`, which adds a Dockerfile and out/backup. Ship everything in out/, and give it these settings. `stet doc DEPLOY BACKUPS` has the rest.
