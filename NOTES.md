@@ -1,7 +1,9 @@
 # Notes
 
 ## Open questions
-None.
+- Should an editor be able to change the note of an edition whose frosts would be refused today? Only
+  an earlier build can have released one. Saving a note makes a new edition, which rule 8 forbids for
+  a season with a freezing month. So for now it's refused whenever a release of those frosts would be.
 
 ## Rules that always hold
 1. Every listed sowing day falls after the spring frost, and gathers the variety's warmth before the
@@ -19,7 +21,8 @@ None.
     the fall frost, and every other day is listed.
 11. Indoor warmth never counts toward a sowing outdoors.
 12. No release or move removes a gardener's plan or changes its dates.
-13. Each person does only what this table says.
+13. One Save of a note makes at most one edition, even if its reply is lost and it's sent again.
+14. Each person does only what this table says.
 
 | | Visitor | Gardener | Grower | Editor | Admin |
 |-|-|-|-|-|-|
@@ -27,7 +30,7 @@ None.
 | Keep a garden of their own | | yes | yes | yes | yes |
 | See unreleased figures, and what's held back | | | yes | yes | yes |
 | Add, revise and remove regions and varieties | | | yes | | yes |
-| Release or withdraw a catalog | | | | yes | yes |
+| Release or withdraw a catalog, or change its note | | | | yes | yes |
 | Invite people, give roles, load the sample | | | | | yes |
 
 ## Other rules
@@ -79,10 +82,18 @@ None.
   says why, and that a grower has to mend it. An edition that's already on show stays until it's
   withdrawn or replaced.
 - Only a region's latest edition is kept. An editor can withdraw it, and gardeners then see none.
-- The box for the editor's note starts with the latest edition's, even if that's been withdrawn.
-  Whenever a release would replace or drop that note, the screen shows it and says so.
+- The review screen's box for the note starts with the latest edition's, even if that's been
+  withdrawn. Whenever a release would replace or drop that note, the screen shows it and says so.
 - If another editor releases meanwhile, an untouched box follows their note, and a box that's been
-  typed in or cleared stays as it is. The next press of Release is stopped once.
+  typed in or cleared stays as it is. The next Release, or a note's next Save, is stopped once.
+- A catalog's own page offers an editor or an admin "Edit the note", or "Add a note", and prints
+  neither. If the note changes while that box is open, the new one is shown beside it.
+- Saving a note there releases the next edition, under that editor's name and today's date. It has
+  the figures of the edition on show, by rule 4, so growers' revisions go on waiting for a review.
+- A note has up to 400 characters. On a catalog's page, one that's only white space counts as none,
+  and any other is saved as it was typed. A Save that leaves the note as it is releases nothing.
+- A note's Save is refused if the catalog has been withdrawn, or if the frosts of the edition on show
+  would be refused today.
 - A region can't be removed while its catalog is on show. A removed variety stays in each catalog
   until that's released again.
 - The sample can only be loaded while there are no regions or varieties. It releases nothing. Its
@@ -94,7 +105,8 @@ None.
 - A garden shows the next four days that have any starting, planting out, sowing or picking, with
   each day's date, all of its jobs and their crops.
 - A plan that the edition on show doesn't list keeps its dates, and has a warning in place of its
-  jobs and its row on the chart. A start's warning gives the new start day for its planting-out day,
-  or else the new window for planting out, or else says that none is listed.
+  jobs and its row on the chart. That goes for a start too, since a job might send seedlings out into
+  a frost. A start's warning gives the new start day for its planting-out day, or else the new window
+  for planting out, or else says that none is listed.
 - A region or a variety that's removed and added again counts as a new one. A gardener has to choose
   that region again, or plan that variety again, and their garden says so.
