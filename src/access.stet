@@ -83,6 +83,31 @@ pub fn State.release(edit self, tx: saved_state.Tx, region_id: Str, note: Descri
   @editions.put(region_id, Edition { number, catalog, note, released: Stamp(tx) })
 }
 
+// The new edition has the catalog that's on show, since its editor hasn't reviewed any revisions.
+// Returns its number, or none if the note is as it was.
+pub fn State.change_note(
+  edit self,
+  tx: saved_state.Tx,
+  region_id: Str,
+  typed: Description,
+) -> Int? {
+  permit(tx.role, :release)
+  shown = @on_show(region_id) else fail calls.invalid("This catalog has been withdrawn.")
+  note: Description = if typed.is_blank() { "" } else { typed }
+  if note == shown.note or (typed.is_blank() and shown.note.is_blank()) { return none }
+
+  // An earlier build may have released them.
+  if shown.catalog.region.climate.frost_problem() is not none {
+    fail calls.invalid(
+      "This edition's frosts are wrong, so it can't be released again. Once a grower has mended them, change the note under Releases."
+    )
+  }
+
+  number = shown.number + 1
+  @editions.put(region_id, Edition { number, catalog: shown.catalog, note, released: Stamp(tx) })
+  number
+}
+
 pub fn State.withdraw(edit self, tx: saved_state.Tx, region_id: Str) {
   permit(tx.role, :release)
   edition = @on_show(region_id) else fail calls.invalid("Gardeners already can't see this catalog.")

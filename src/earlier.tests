@@ -8,7 +8,7 @@ import ../share/region { Region }
 import ../share/variety { Variety }
 import ./account { mailed_code, signed_in }
 import ./catalogs
-import ./fixtures { editor, grower, release, withdraw }
+import ./fixtures { change_note, editor, grower, release, withdraw }
 import ./main { play_on }
 import ./regions
 import ./regions { RegionRow }
@@ -86,6 +86,21 @@ test "a wintry edition that's on show stays until it's withdrawn or replaced" {
     _ = admin.send(Server.regions.revise(id, Edit.of(region, mended)))
     release(admin, id)
     expect anonymous().send(Server.catalogs.one(id)).catalog.region == mended
+  })
+}
+
+test "a wintry edition can't be given a new note, even once its region has been mended" {
+  play_on_winters(() => {
+    admin = signed_in("admin")
+    RegionRow { id, region, .. } = region_named(admin, "Cold Shore")
+    shown = anonymous().send(Server.catalogs.one(id))
+    if each(true, false) {
+      _ = admin.send(Server.regions.revise(id, Edit.of(region, lake_plain(name: "Cold Shore"))))
+    }
+
+    expect change_note(admin, id, "Order soon.") fails e and e.message.contains("frosts are wrong")
+    expect change_note(admin, id, shown.note) is none
+    expect anonymous().send(Server.catalogs.one(id)) == shown
   })
 }
 

@@ -1,9 +1,10 @@
 // The people and the steps that the scenes share.
 import calls { Edit, Seen }
-import server/scenarios { TestClient }
+import server/scenarios { anonymous, TestClient }
 import ../share/figures { brandywine, lake_plain, melon, midget, moor, radish, valley }
 import ../share/region { Region }
 import ../share/variety { Description, Variety }
+import ./catalogs
 import ./people { invited }
 import ./regions
 import ./releases
@@ -68,6 +69,15 @@ pub fn proposal(staff: TestClient, region_id: Str) -> Seen<releases.Proposal> {
 
 pub fn release(editor: TestClient, region_id: Str, note: Description = "") {
   editor.send(Server.releases.release(proposal(editor, region_id), note))
+}
+
+pub fn shown_note(region_id: Str) -> Seen<releases.ShownNote> {
+  edition = anonymous().send(Server.catalogs.one(region_id))
+  Seen.of(releases.ShownNote { number: edition.number, note: edition.note })
+}
+
+pub fn change_note(editor: TestClient, region_id: Str, note: Description) -> Int? {
+  editor.send(Server.releases.change_note(region_id, shown_note(region_id), note))
 }
 
 pub fn withdraw(editor: TestClient, region_id: Str) {

@@ -25,8 +25,9 @@ claim never uses private_rows.read_as except [
   state.State.rules,
 ]
 
-// Only these two check what the editor saw, so no other route may release or withdraw.
+// Only these three check what the editor saw, so no other route may release or withdraw.
 claim never uses state.State.release except [releases.release]
+claim never uses state.State.change_note except [releases.change_note]
 claim never uses state.State.withdraw except [releases.withdraw]
 
 fn main() {

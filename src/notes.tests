@@ -15,11 +15,11 @@ import ./releases
 with scenarios, test_tabs
 
 const box = "A note to gardeners (optional)"
-const march_1 = "Orders close on March 1."
+pub const march_1 = "Orders close on March 1."
 const march_8 = "Orders close on March 8."
 
 // The number and the note of the edition that gardeners see.
-fn on_show(region_id: Str) -> (Int, Text) {
+pub fn on_show(region_id: Str) -> (Int, Text) {
   edition = anonymous().send(Server.catalogs.one(region_id))
   (edition.number, edition.note)
 }

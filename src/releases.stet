@@ -163,6 +163,29 @@ pub fn fresh_review_is_released(
   db.on_show(region_id)?.catalog == seen.next
 }
 
+// The edition on a catalog's page. Its number keeps a late or repeated call from making another.
+pub data ShownNote { number: Int, note: Text }
+
+// Returns the new edition's number, or none if the note is as it was.
+export mutation change_note(
+  staff: Staff,
+  edit db: State,
+  edit tx: Tx,
+  region_id: Text,
+  seen: Seen<ShownNote>,
+  note: Description,
+) -> Int? {
+  state.permit(staff.role, :release)
+  if db.on_show(region_id) is some(shown) {
+    seen.check_unchanged(
+      ShownNote { number: shown.number, note: shown.note },
+      "This catalog has changed since you saw it. Look it over, and save again.",
+    )
+  }
+
+  db.change_note(tx, region_id, note)
+}
+
 // `seen_number` keeps a late call from withdrawing a newer edition.
 export mutation withdraw(
   staff: Staff,

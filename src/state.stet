@@ -190,11 +190,16 @@ pub State is saved_state.Stored {
         return true
       }
 
-      edition.number == (previous?.number else 0) + 1 and edition.catalog == before.compile(id)
+      is_new_note = previous is some(shown)
+        and not shown.is_withdrawn
+        and edition.note != shown.note
+        and edition.catalog == shown.catalog
+      edition.number == (previous?.number else 0) + 1
+        and (is_new_note or edition.catalog == before.compile(id))
     })
 
     kept_only_releases = tx.keeps_rule(
-      "an edition is only withdrawn, or replaced by the next one, from today's figures",
+      "an edition is only withdrawn, or replaced by the next, with today's figures or a new note",
       only_releases,
     )
     proved require kept_only_releases

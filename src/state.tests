@@ -69,7 +69,7 @@ test "only an editor can change what gardeners see" (role: Role) {
   expect is_allowed(role, db => withdraw_valley(edit db)) == may
 }
 
-test "an edition is only withdrawn, or replaced by the next one, from today's figures" {
+test "an edition is only withdrawn, or replaced by the next, with today's figures or a new note" {
   saved = Candidate { id: "melon", variety: melon() }
   wrong = each(
     edition(2, catalog.compile(valley(), [saved, saved])),
@@ -82,6 +82,24 @@ test "an edition is only withdrawn, or replaced by the next one, from today's fi
   )
   expect not is_allowed(:admin, db => db.editions.put("valley", wrong))
   expect not is_allowed(:admin, db => db.editions.remove("valley"))
+}
+
+test "only an editor can change a note, and only in the next edition of what's on show" (
+  role: Role,
+) {
+  noted = Edition { ..edition(2, Catalog { region: valley(), listings: [] }), note: "Order soon." }
+  expect is_allowed(role, db => db.editions.put("valley", noted)) == (role is :editor | :admin)
+  for wrong in [
+    Edition { ..noted, number: 1 },
+    Edition { ..noted, number: 3 },
+    Edition { ..noted, catalog: catalog_with(melon(warmth: 800)) },
+  ] {
+    expect not is_allowed(role, db => db.editions.put("valley", wrong))
+  }
+
+  var withdrawn = sample_state()
+  withdraw_valley(edit withdrawn)
+  expect not withdrawn.allows(role, db => db.editions.put("valley", noted))
 }
 
 test "a catalog is in order of crop and name, whichever was added first" {
