@@ -15,7 +15,7 @@ import ./fixtures { proposal }
 import ./gardens
 import ./main { play }
 import ./regions
-import ./releases { Proposal }
+import ./releases { Proposal, ShownNote }
 import ./varieties
 
 with scenarios
@@ -65,10 +65,18 @@ table last_day_out(frost: Frost, kind: Melon) -> Int? {
   _      | _       => none
 }
 
-// The editor releases or withdraws whatever they last reviewed.
+table Note | typed: Str    | saved: Str {
+  empty    | ""            | ""
+  spaces   | "   "         | ""
+  closing  | "Order soon." | "Order soon."
+  melons   | "No melons."  | "No melons."
+}
+
+// The editor releases, withdraws or changes the note of whatever they last reviewed.
 type Step =
   | release
   | withdraw
+  | save_note(Note)
   | revise_frost(Frost, Frost)
   | revise_melon(Melon, Melon)
   | plan(Planted)
@@ -88,6 +96,7 @@ data Model {
   desk: Desk = Desk {},
   reviewed: Desk = Desk {},
   released: Desk = Desk {},
+  note: Text = "",
   plans: List<Text> = [],
 }
 
@@ -96,7 +105,14 @@ fn Model.reply(edit self, step: Step) -> Text {
     :release => {
       if @reviewed != @desk { return "changed" }
       @desk = Desk { ..@desk, edition: @desk.edition + 1, is_on_show: true }
-      @released = @desk
+      (@released, @note) = (@desk, "")
+    }
+    :save_note(note) => {
+      if not @desk.is_on_show { return "invalid" }
+      if @reviewed.edition != @desk.edition { return "changed" }
+      if note.saved == @note { return "as it was" }
+      (@desk.edition, @note) = (@desk.edition + 1, note.saved)
+      return "edition {@desk.edition}"
     }
     :withdraw => {
       if @reviewed.edition != @desk.edition { return "changed" }
@@ -120,8 +136,8 @@ fn Model.reply(edit self, step: Step) -> Text {
     }
     :read_catalog => {
       if not @desk.is_on_show { return "not_found" }
-      Desk { frost, kind, edition, .. } = @released
-      return cover(edition, last_sowing_day(frost, kind), last_day_out(frost, kind))
+      Desk { frost, kind, .. } = @released
+      return cover(@desk.edition, @note, last_sowing_day(frost, kind), last_day_out(frost, kind))
     }
     :read_garden => return @plans.join(", ")
     :read_frost => return "{@desk.frost.september_day}"
@@ -133,8 +149,8 @@ fn Model.reply(edit self, step: Step) -> Text {
 
 fn label(day: Int?) -> Text { day.map(calendar.label) else "never" }
 
-fn cover(edition: Int, last_sown: Int?, last_out: Int?) -> Text {
-  "edition {edition}, sow until {label(last_sown)}, plant out until {label(last_out)}"
+fn cover(edition: Int, note: Str, last_sown: Int?, last_out: Int?) -> Text {
+  "edition {edition} ({note}), sow until {label(last_sown)}, plant out until {label(last_out)}"
 }
 
 fn dates(start: Int?, planted: Int) -> Text { "indoors {label(start)} and out {label(planted)}" }
@@ -160,6 +176,11 @@ fn Office.send(self, step: Step) -> Text {
     :release => @admin.send(Server.releases.release(@reviewed, ""))
     :withdraw =>
       @admin.send(Server.releases.withdraw(@region_id, Seen.of(@reviewed.value.number - 1)))
+    :save_note(note) => {
+      seen = ShownNote { number: @reviewed.value.number - 1, note: @reviewed.value.last_note }
+      made = @admin.send(Server.releases.change_note(@region_id, Seen.of(seen), note.typed))
+      return made.map(number => "edition {number}") else "as it was"
+    }
     :revise_frost(was, now) => {
       _ = @admin.send(Server.regions.revise(@region_id, Edit.of(was.region(), now.region())))
     }
@@ -186,6 +207,7 @@ fn Office.send(self, step: Step) -> Text {
       listing = shown.catalog.listings.first()
       return cover(
         shown.number,
+        shown.note,
         listing?.outdoors?.sowing.last,
         listing?.indoors?.planting_out.last,
       )
@@ -292,6 +314,11 @@ test "starts race each other, a sowing, and a release that changes their weeks" 
 test "a withdrawal races a release and a sowing" (_seed: sim.Seed) {
   set_time_limit(5m)
   play(() => race([:withdraw, :release, :plan(:last), :read_catalog]))
+}
+
+test "two notes race each other, a release and a withdrawal" (_seed: sim.Seed) {
+  set_time_limit(5m)
+  play(() => race([:save_note(:closing), :save_note(:melons), :release, :withdraw, :read_catalog]))
 }
 
 test "two growers race to revise one variety" (_seed: sim.Seed) {
