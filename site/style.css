@@ -29,7 +29,8 @@ main > .stats { margin-block: 1.5rem }
 @media (width < 66rem) { .account-name { display: none } }
 @media (40rem < width < 56rem) { .shell > header nav svg { display: none } }
 @media (width <= 40rem) { .toasts { --toasts-inset: auto 1rem 5rem auto } }
-@media print { .screen-only, .back-link { display: none } }
+@media print { .screen-only, .back-link { display: none !important } }
+@media screen { .print-only { display: none } }
 
 /* Two cards side by side, such as a form and its preview */
 .workbench {
@@ -77,7 +78,9 @@ fieldset[name=code] { display: contents }
 .cover h2 a::after { content: ""; position: absolute; inset: 0 }
 
 /* Catalogs and gardens */
-.editors-note { margin-inline: 0; padding: .75rem 1rem; border: 0; border-radius: var(--radius); background: var(--season); color: inherit }
+.note-row { display: flex; flex-wrap: wrap; align-items: center; gap: .5rem }
+.note-row > form, .editors-note { flex: 1 1 24rem; min-width: 0; margin: 0 }
+.editors-note { padding: .75rem 1rem; border: 0; border-radius: var(--radius); background: var(--season); color: inherit }
 .editors-note p { font-family: var(--font-heading); font-size: 1.1em; white-space: pre-line; overflow-wrap: anywhere }
 .filters input[type=search] { flex: 1 1 12rem; max-width: 20rem }
 .filters select { width: auto }

@@ -1,18 +1,21 @@
 // Changing the editor's note from a catalog's own page.
 import calls { Seen }
 import json
-import server/scenarios { anonymous, TestClient }
+import test_tabs { BrowserTab, css, open_tab }
+import server/scenarios { anonymous, becomes_true, kill, start, TestClient, wait }
 import ../share/figures { melon, on, valley }
-import ./account { joined, signed_in }
+import ./account { joined, sign_in_by_form, signed_in }
 import ./catalogs
 import ./fixtures { change_note, company, editor, grower, release, shown_note, withdraw }
+import ./gardens
 import ./main { play }
 import ./notes { march_1, on_show }
+import ./people { invited }
 import ./regions
 import ./releases { ShownNote }
 import ./sample
 
-with scenarios
+with scenarios, test_tabs
 
 const march_15 = "Orders close on March 15."
 const sold_out = "Sold out of melons."
@@ -114,5 +117,261 @@ test "a Save makes one edition, even if the server crashes, or the old note has 
     expect change_note(admin, lake, march_1) == 3
     expect edda.send(saving) fails e and e.code == "changed_elsewhere"
     expect on_show(lake) == (3, march_1)
+  })
+}
+
+// ## Through the page
+
+const box = "A note to gardeners"
+
+fn open_box(editor: TestClient, region_id: Str) -> BrowserTab {
+  tab = editor.open_tab("/catalogs/{region_id}")
+  tab.click("Edit the note")
+  tab
+}
+
+fn save(tab: BrowserTab, note: Str) {
+  tab.type(box, note)
+  tab.click("Save")
+}
+
+fn is_closed(tab: BrowserTab) -> Bool { tab.count(css("textarea")) == 0 }
+
+// What's shown beside the box about an edition that has come out since it was opened.
+fn newer(tab: BrowserTab) -> List<Text> { tab.texts(css("form .last-note > *")) }
+
+fn came_out(number: Int, note: Str) -> List<Text> {
+  if note == "" {
+    return ["Edition {number} has come out meanwhile, with no note."]
+  }
+
+  ["Edition {number} has come out meanwhile, with this note:", note]
+}
+
+test "a second editor mends the note, and stays where they were" {
+  play(() => {
+    (lake, (eli, _)) = (house().lake, invited("eli", :editor))
+    wait(24h)
+    (visitor, tab) = (open_tab("/catalogs/{lake}"), eli.open_tab("/catalogs/{lake}"))
+    tab.type("Search", "tomato")
+    tab.type("Order", "Soonest to pick")
+    address = tab.address()
+    tab.click("Edit the note")
+    expect tab.value(box) == march_1 and tab.is_focused(box)
+    save(tab, march_15)
+    expect tab.is_visible("Edition 2 is out.") and is_closed(tab)
+    expect tab.is_focused("Edit the note") and tab.address() == address
+    expect tab.texts(css(".calendar-row a")) == ["Glacier", "Brandywine"]
+    tab.type("Order", "By crop")
+    expect tab.texts(css(".calendar-row a")) == ["Brandywine", "Glacier"]
+
+    // A visitor's page doesn't have to be reloaded.
+    expect becomes_true(15s, () => visitor.is_visible(march_15))
+    for is_restarted in [false, true] {
+      if is_restarted {
+        kill()
+        start([])
+        visitor.reload()
+      }
+
+      expect visitor.texts(css(".editors-note > *")) == ["From the editor", march_15]
+      expect visitor.has_text(css("hgroup p"), "Edition 2, released Mar 2, 2027.")
+      tab.visit("/releases")
+      expect tab.texts(css("tbody tr:nth-child(3) td"))
+        == ["Lake Plain", "Up to date", "13", "2", "2", "Mar 2, 2027 by eli"]
+      tab.click("Lake Plain")
+      expect tab.value("A note to gardeners (optional)") == march_15
+    }
+  })
+}
+
+test "a Save keeps the filter for today, too" {
+  play(() => {
+    House { edda, lake, .. } = house()
+    tab = open_box(edda, lake)
+    tab.click("Can be sown or started today")
+    save(tab, march_15)
+    expect tab.is_visible(march_15) and tab.is_visible("Nothing in this catalog matches that.")
+  })
+}
+
+test "a new note spoils no plan" {
+  play(() => {
+    (House { edda, lake, .. }, ann) = (house(), joined("ann"))
+    listings = ann.send(Server.catalogs.one(lake)).catalog.listings
+    tomato = listings.first_where(it => it.variety.name == "Brandywine") else never
+    ann.send(Server.gardens.plan(lake, tomato.id, on(:may, 20), start: on(:april, 8)))
+    save(open_box(edda, lake), march_15)
+    expect on_show(lake) == (2, march_15)
+    garden = ann.open_tab("/garden")
+    expect garden.texts(css(".dates")) == ["Start Apr 8", "Plant out May 20", "Pick Aug 25"]
+    expect garden.count(css(".misfit")) == 0
+  })
+}
+
+test "Cancel, the same note and one of 401 characters all release nothing" {
+  set_time_limit(2m)
+  play(() => {
+    House { edda, lake, .. } = house()
+    tab = open_box(edda, lake)
+    tab.type(box, march_15)
+    tab.click("Cancel")
+    expect is_closed(tab) and tab.is_visible(march_1)
+    tab.click("Edit the note")
+    expect tab.value(box) == march_1
+    tab.click("Save")
+    expect is_closed(tab) and not tab.screen().contains("is out")
+
+    tab.click("Edit the note")
+    save(tab, "🍈".repeat(401))
+    expect tab.is_visible("Keep this to 400 characters.") and tab.value(box) == "🍈".repeat(401)
+    expect on_show(lake) == (1, march_1)
+    save(tab, "🍈".repeat(400))
+    expect on_show(lake) == (2, "🍈".repeat(400))
+  })
+}
+
+test "an admin takes the note away, and adds another" {
+  play(() => {
+    House { admin, lake, .. } = house()
+    tab = open_box(admin, lake)
+    save(tab, "   ")
+    expect on_show(lake) == (2, "")
+    expect not tab.is_visible("From the editor") and not tab.is_visible("Edit the note")
+    tab.click("Add a note")
+    expect tab.value(box) == ""
+    tab.click("Save")
+    expect on_show(lake) == (2, "") and is_closed(tab)
+    tab.click("Add a note")
+    save(tab, "Our melons are back.")
+    expect on_show(lake) == (3, "Our melons are back.") and tab.is_visible("Edition 3 is out.")
+  })
+}
+
+test "a visitor, a gardener and a grower see neither button" {
+  set_time_limit(2m)
+  play(() => {
+    House { edda, lake, .. } = house()
+    note = each(march_1, "")
+    _ = change_note(edda, lake, note)
+    for outsider in [anonymous(), joined("ann"), grower()] {
+      tab = outsider.open_tab("/catalogs/{lake}")
+      expect tab.is_visible("Lake Plain") and tab.is_visible("From the editor") == (note != "")
+      expect not tab.is_visible("Edit the note") and not tab.is_visible("Add a note")
+    }
+  })
+}
+
+test "another editor's note is shown beside the box, and the next Save is stopped once" {
+  set_time_limit(2m)
+  play(() => {
+    House { admin, edda, lake } = house()
+    tab = open_box(edda, lake)
+    (has_typed, has_heard, theirs) = (each(true, false), each(true, false), each(sold_out, ""))
+    if has_typed { tab.type(box, march_15) }
+    if has_heard {
+      _ = change_note(admin, lake, theirs)
+      expect becomes_true(15s, () => newer(tab) == came_out(2, theirs))
+      tab.click("Save")
+    } else {
+      tab.set_network(:late_request(5s))
+      tab.click("Save")
+      _ = change_note(admin, lake, theirs)
+    }
+
+    wait(15s)
+    expect on_show(lake) == (2, theirs) and tab.has_text(css("form"), "changed since")
+    expect newer(tab) == came_out(2, theirs)
+    expect tab.value(box) == if has_typed { march_15 } else { theirs }
+    tab.click("Save")
+    expect is_closed(tab) and on_show(lake) == if has_typed { (3, march_15) } else { (2, theirs) }
+  })
+}
+
+test "a Save that arrives after a withdrawal leaves the catalog withdrawn" {
+  play(() => {
+    House { admin, edda, lake } = house()
+    tab = open_box(edda, lake)
+    tab.set_network(:late_request(5s))
+    save(tab, march_15)
+    withdraw(admin, lake)
+    wait(30s)
+    expect tab.is_visible("There's no catalog for that region.")
+    expect not tab.screen().contains("is out")
+    expect anonymous().send(Server.catalogs.list()).is_empty()
+    expect admin.send(Server.releases.review(lake)).proposal.last_note == march_1
+  })
+}
+
+test "a Save that's lost, late or repeated makes one edition" {
+  set_time_limit(2m)
+  play(() => {
+    House { edda, lake, .. } = house()
+    tab = open_box(edda, lake)
+    tab.set_network(each(:lost_reply(1), :lost_request(1), :late_reply(5s), :repeat(5s)))
+    save(tab, march_15)
+    expect becomes_true(20s, () => tab.is_visible("Edition 2 is out."))
+    wait(1m)
+    expect on_show(lake) == (2, march_15) and is_closed(tab)
+  })
+}
+
+test "if no reply ever comes, saving again by hand makes no second edition" {
+  play(() => {
+    House { edda, lake, .. } = house()
+    tab = open_box(edda, lake)
+    tab.set_network(:lost_reply(1_000))
+    save(tab, march_15)
+    wait(2m)
+    tab.set_network(:ok)
+    expect newer(tab) == came_out(2, march_15)
+    for _ in 0..2 {
+      if not is_closed(tab) { tab.click("Save") }
+    }
+
+    expect on_show(lake) == (2, march_15) and is_closed(tab)
+  })
+}
+
+test "the box keeps what was typed while the editor signs in again" {
+  play(() => {
+    House { edda, lake, .. } = house()
+    tab = open_box(edda, lake)
+    tab.type(box, march_15)
+    expect edda.post("/_calls/sign_out", "").status() == 204
+    tab.click("Save")
+    wait(20s)
+    expect on_show(lake) == (1, march_1)
+    sign_in_by_form(tab, "edda", "a-password")
+    tab.click("Save")
+    expect on_show(lake) == (2, march_15)
+  })
+}
+
+test "the box fits a phone, and only the note is printed" {
+  set_time_limit(2m)
+  play(() => {
+    House { admin, edda, lake } = house()
+    tab = open_box(edda, lake)
+    tab.resize(320, 700)
+    tab.type(box, "w".repeat(400))
+    _ = change_note(admin, lake, "m".repeat(400))
+    expect becomes_true(15s, () => not newer(tab).is_empty())
+    for part in tab.bounding_boxes(css("form, form *")) {
+      expect part.x >= 0.0 and part.x + part.width <= 320.0
+    }
+
+    expect not tab.overflows_horizontally(css("form"))
+    tab.set_printing(true)
+    expect tab.is_visible("From the editor") and not tab.is_visible("Save")
+    tab.set_printing(false)
+    tab.click("Cancel")
+    for (note, button) in [(march_15, "Edit the note"), ("", "Add a note")] {
+      _ = change_note(admin, lake, note)
+      expect becomes_true(15s, () => tab.is_visible(button))
+      tab.set_printing(true)
+      expect not tab.is_visible(button)
+      tab.set_printing(false)
+    }
   })
 }

@@ -7,7 +7,9 @@ import ../../share/catalog { Catalog, Listing }
 import ../../src/account
 import ../../src/catalogs
 import ../../src/gardens
+import ../../src/releases { ShownNote }
 import ./calendar_chart { CalendarChart, Frame, ListingRow }
+import ./editors_note { EditorsNote }
 import ./garden_buttons { MyRegionButton }
 import ./layout { Shell }
 import ./parts { BackLink }
@@ -53,11 +55,11 @@ view CatalogScreen(
       }
     </div>
   </header>
-  if not @edition.note.is_blank() {
-    <blockquote class="editors-note">
-      <small>"From the editor"</small><p>{@edition.note}</p>
-    </blockquote>
-  }
+  <EditorsNote
+    region_id={region_id}
+    shown={ShownNote { number: @edition.number, note: @edition.note }}
+    may_edit={@me?.duties.has(:release) == true}
+  />
   <SeasonFigures catalog={@edition.catalog} day={@day} has_starts={@has_starts}/>
   if @edition.catalog.listings.is_empty() {
     <p class="empty">"None of our varieties can ripen between this region's frosts."</p>

@@ -1,0 +1,75 @@
+// The editor's note on a catalog's page, and the box in which an editor changes it.
+import calls
+import icons { Icon }
+import widgets/toasts
+import ../../src/releases { ShownNote }
+
+pub view EditorsNote(region_id: Str, shown: ShownNote, may_edit: Bool) {
+  var is_open = false
+  var has_closed = false  // The button then takes the focus back.
+  live has_note = not shown.note.is_blank()
+  live is_editing = may_edit and @is_open
+
+  if @has_note or may_edit {
+    <div class="note-row" class.screen-only={not @has_note}>
+      if @has_note {
+        <blockquote class="editors-note" class.print-only={@is_editing}>
+          <small>"From the editor"</small><p>{shown.note}</p>
+        </blockquote>
+      }
+      if @is_editing {
+        <NoteBox
+          region_id={region_id}
+          shown={shown}
+          on.close={
+            @is_open = false
+            @has_closed = true
+          }
+        />
+      } else if may_edit {
+        <button class="ghost screen-only" autofocus={@has_closed} on.click={@is_open = true}>
+          <Icon name={icons.pencil}/>
+          if @has_note { "Edit the note" } else { "Add a note" }
+        </button>
+      }
+    </div>
+  }
+}
+
+view NoteBox(region_id: Str, shown: ShownNote, on.close) {
+  live decision = calls.deciding_on(shown)
+  var first_number = shown.number
+
+  <form
+    class="card screen-only"
+    key={region_id}
+    on.submit={
+      made = await Server.releases.change_note(region_id, @decision.seen, form)
+      if made is some(number) { toasts.show("Edition {number} is out.", kind: :success) }
+      await on.close()
+    }
+  >
+    <div>
+      <label>
+        "A note to gardeners"
+        <textarea name="note" rows="3" autofocus value={shown.note}></textarea>
+      </label>
+    </div>
+    if shown.number != @first_number { <NewerNote shown={shown}/> }
+    <div class="row">
+      <button class="primary">"Save"</button>
+      <button type="button" class="ghost" on.click={on.close()}>"Cancel"</button>
+    </div>
+  </form>
+}
+
+view NewerNote(shown: ShownNote) {
+  <div class="alert warning last-note" role="status">
+    if shown.note.is_blank() {
+      <p>"Edition {shown.number} has come out meanwhile, with no note."</p>
+    } else {
+      <p>"Edition {shown.number} has come out meanwhile, with this note:"</p>
+      <blockquote>{shown.note}</blockquote>
+    }
+  </div>
+}
