@@ -375,3 +375,56 @@ test "the box fits a phone, and only the note is printed" {
     }
   })
 }
+
+table Note | text: Str {
+  blank    | ""
+  closing  | "Orders close on March 1."
+  melons   | "Melons are back."
+}
+
+// Edda works in the box, which she opens again whenever it closes, and the admin changes the note.
+type Step = enter(Note) | save | cancel | reload | pause | change(Note)
+type Steps = List<Step> where it.size <= 8
+
+test "whatever two editors do, a Save only replaces a note that was in the box or beside it" (
+  first: Note,
+  steps: Steps,
+) {
+  set_time_limit(5m)
+  play(() => {
+    (admin, edda) = (signed_in("admin"), editor())
+    id = admin.send(Server.regions.add(valley()))
+    release(admin, id, note: first.text)
+    tab = edda.open_tab("/catalogs/{id}")
+    var first_in_box = "", is_unnoticed = false
+    for step in steps + [Step.save, :save] {
+      (number, note) = on_show(id)
+      if is_closed(tab) {
+        wait(15s)
+        tab.click(if note == "" { "Add a note" } else { "Edit the note" })
+        (first_in_box, is_unnoticed) = (tab.value(box), false)
+      }
+
+      match step {
+        :enter(typed) => tab.type(box, typed.text)
+        :cancel => tab.click("Cancel")
+        :reload => tab.reload()
+        :pause => wait(15s)
+        :change(other) => if change_note(admin, id, other.text) is not none { is_unnoticed = true }
+        :save => {
+          (in_box, beside) = (tab.value(box), newer(tab))
+          tab.click("Save")
+          expect is_closed(tab) == not is_unnoticed
+          if is_unnoticed or in_box == note {
+            expect on_show(id) == (number, note)
+          } else {
+            expect on_show(id) == (number + 1, in_box)
+            expect beside == came_out(number, note) or (beside.is_empty() and first_in_box == note)
+          }
+
+          is_unnoticed = false
+        }
+      }
+    }
+  })
+}
