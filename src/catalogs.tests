@@ -297,6 +297,24 @@ test "a gardener tries a day for each way that's listed, and only a start has wa
   })
 }
 
+test "every bar is as thick as the others, and the frost fills even the tallest row" {
+  set_time_limit(2m)
+  play(() => {
+    tab = open_tab("/catalogs/{nursery().lake}")
+    for (width, is_paper) in [(700, true), (320, false), (1_280, false)] {
+      tab.resize(width, 1_500)
+      tab.set_printing(is_paper)
+      bars = tab.bounding_boxes(css(".bar"))
+      expect bars.size == 8 and bars.all(bar => (bar.height - bars[0].height).abs() < 0.1)
+    }
+
+    // This is the row that's marked "Start indoors only". It has a border of one pixel.
+    row = tab.bounding_box(css(".calendar-row:last-child"))
+    frost = tab.bounding_box(css(".calendar-row:last-child .frost:first-child"))
+    expect (row.height - 1.0 - frost.height).abs() < 0.1
+  })
+}
+
 test "the widest chart keeps its dates and its months apart, on a phone and on paper" {
   set_time_limit(2m)
   play(() => {

@@ -41,7 +41,9 @@ ul { margin: 0; padding: 0; list-style: none }
 .calendar:not(.has-starts) .verb, .pick .verb { position: absolute; width: 1px; height: 1px; overflow: hidden; clip-path: inset(50%) }
 .verb { min-width: 4.4em; color: var(--muted-foreground) }
 
-.track { display: block; width: 100%; height: 100%; min-height: 3rem; contain: size }
+.lane { position: relative; display: grid; align-items: center; align-self: stretch; width: 100% }
+.backdrop { position: absolute; width: 100%; height: 100% }
+.track { position: relative; width: 100%; height: 3rem; contain: size }
 .sowing, .sow { --ink: var(--sowing) }
 .starting, .start { --ink: var(--starting) }
 .planting-out, .plant-out { --ink: var(--planting-out) }
@@ -64,13 +66,13 @@ line.today { stroke-width: 1.5; stroke-dasharray: 3 3 }
   @container (width < 50rem) {
     .heading, .calendar-row { grid-template-columns: 1fr 1fr; row-gap: .25rem }
     .calendar-row { padding-block: .3rem .6rem }
-    .legend, .scale, .name, .way, .track { grid-column: 1 / -1 }
+    .legend, .scale, .name, .way, .lane { grid-column: 1 / -1 }
     .way { row-gap: .25rem }
     .way + .way { padding-top: .4rem }
     .has-starts .way { display: flex; flex-wrap: wrap; justify-content: space-between; align-items: end; column-gap: .5rem }
     .column { display: none }
     .name { display: flex; flex-wrap: wrap; align-items: baseline; gap: 0 .5em }
-    .track { height: 2.2rem; min-height: 0 }
+    .track { height: 2.2rem }
     .dates :global(svg) { display: block; color: var(--ink) }
   }
 }
@@ -78,5 +80,5 @@ line.today { stroke-width: 1.5; stroke-dasharray: 3 3 }
 @media print {
   .heading, .calendar-row { grid-template-columns: 9rem minmax(0, 1fr) var(--first-dates, 6rem) 6rem; column-gap: .6rem }
   .has-starts { --first-dates: 10rem }
-  .track { min-height: 2.4rem }
+  .track { height: 2.4rem }
 }

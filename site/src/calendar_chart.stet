@@ -148,18 +148,17 @@ view Dates(job: Job, days: Days) {
   </span>
 }
 
+// The backdrop stretches to fill a tall row, and the bars keep their thickness.
 view Track(frame: Frame, children: view()) {
   live axis = frame.axis()
+  live view_box = "{@axis.first} 0 {@axis.length()} 48"
 
-  <svg
-    class="track"
-    viewBox="{@axis.first} 0 {@axis.length()} 48"
-    preserveAspectRatio="none"
-    aria-hidden="true"
-  >
-    <Backdrop frame={frame} height={48}/>
-    children()
-  </svg>
+  <div class="lane" aria-hidden="true">
+    <svg class="backdrop" viewBox={@view_box} preserveAspectRatio="none">
+      <Backdrop frame={frame} height={48}/>
+    </svg>
+    <svg class="track" viewBox={@view_box} preserveAspectRatio="none">children()</svg>
+  </div>
 }
 
 view Bar(job: Job, days: Days, y: Int) {
