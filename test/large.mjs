@@ -1,7 +1,8 @@
 #!/usr/bin/env node
 // Runs the built server with a large seed house's figures: 40 regions with long seasons, and 600
 // varieties with the longest descriptions, most of which have the most weeks indoors. It releases
-// every catalog, fills a garden with starts, restarts, and reads them back.
+// every catalog, gives each the longest note, fills a garden with starts, restarts, and reads them
+// back.
 import assert from "node:assert/strict";
 import { spawn } from "node:child_process";
 import { once } from "node:events";
@@ -66,6 +67,13 @@ async function release(region_id) {
   await call("releases/release", { seen: proposal, note: "" });
 }
 
+const longestNote = "🍈".repeat(400);
+
+async function changeNote(region_id) {
+  const seen = { number: 1, note: "" };
+  assert.equal(await call("releases/change_note", { region_id, seen, note: longestNote }), 2);
+}
+
 async function fillGarden(region_id) {
   const { catalog } = await call("catalogs/one", { region_id });
   const days = { start: { month: "november", day: 9 }, date: { month: "february", day: 1 } };
@@ -82,6 +90,9 @@ try {
   await timed("40 releases", async () => {
     for (const { region_id } of regions) await release(region_id);
   });
+  await timed("40 notes", async () => {
+    for (const { region_id } of regions) await changeNote(region_id);
+  });
   await timed("300 starts", () => fillGarden(regions[0].region_id));
 
   server.kill("SIGKILL");
@@ -93,7 +104,8 @@ try {
   // Only the 500 varieties that need up to 3,000 degree-days can be sown, and 50 more have weeks.
   const covers = await timed("the list of catalogs", () => call("catalogs/list"));
   assert.deepEqual(covers.map((cover) => cover.variety_count), Array(40).fill(550));
-  const { catalog } = await timed("one catalog", () => call("catalogs/one", { region_id: covers[0].region_id }));
+  const { catalog, note } = await timed("one catalog", () => call("catalogs/one", { region_id: covers[0].region_id }));
+  assert.equal(note, longestNote);
   const slowest = catalog.listings.find((listing) => listing.variety.name === "Seed 500");
   assert.deepEqual(slowest.outdoors, { sowing: { first: 31, last: 31 }, picking: { first: 330, last: 330 } });
   assert.deepEqual(slowest.indoors, {
