@@ -76,6 +76,11 @@ pub fn State.next_catalog(self, _: Staff, region_id: Str) -> Catalog {
 }
 
 pub fn State.release(edit self, tx: saved_state.Tx, region_id: Str, note: Description) {
+  // The rules alone would also let it keep the catalog that's on show, if the note is new.
+  claim if succeeds {
+    @editions.row(region_id)?.catalog == (old self).compile(region_id)
+  }
+
   permit(tx.role, :release)
   catalog = @compile(region_id) else fail region_is_gone()
   check_frosts(catalog.region)  // An earlier build may have saved them.
@@ -93,6 +98,7 @@ pub fn State.change_note(
 ) -> Int? {
   permit(tx.role, :release)
   shown = @on_show(region_id) else fail calls.invalid("This catalog has been withdrawn.")
+  if not @regions.has(region_id) { panic("a catalog that's on show has a region") }
   note: Description = if typed.is_blank() { "" } else { typed }
   if note == shown.note or (typed.is_blank() and shown.note.is_blank()) { return none }
 

@@ -21,7 +21,9 @@ export query list(db: State) -> List<Cover> by anyone {
 export query one(db: State, region_id: Text) -> Published by anyone {
   claim succeeds == (db.on_show(region_id) is not none)
   claim if succeeds and db.on_show(region_id) is some(edition) {
-    result.catalog == edition.catalog and result.number == edition.number
+    result.catalog == edition.catalog
+      and result.number == edition.number
+      and result.note == edition.note
   }
 
   state.Edition { number, released, note, catalog, .. } =

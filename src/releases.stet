@@ -166,6 +166,8 @@ pub fn fresh_review_is_released(
 // The edition on a catalog's page. Its number keeps a late or repeated call from making another.
 pub data ShownNote { number: Int, note: Text }
 
+spec fn is_same_note(a: Str, b: Str) -> Bool { a == b or (a.is_blank() and b.is_blank()) }
+
 // Returns the new edition's number, or none if the note is as it was.
 export mutation change_note(
   staff: Staff,
@@ -175,6 +177,37 @@ export mutation change_note(
   seen: Seen<ShownNote>,
   note: Description,
 ) -> Int? {
+  spec was = (old db).on_show(region_id)
+
+  // Gardeners get no figure that's waiting for a review, and no catalog that was withdrawn.
+  claim every id: Text { db.on_show(id)?.catalog == (old db).on_show(id)?.catalog }
+
+  claim every other: Text {
+    other == region_id or db.saved_edition(other) == (old db).saved_edition(other)
+  }
+
+  // It's accepted from an editor who was shown this edition and its note, unless it would release
+  // frosts that couldn't be saved today.
+  claim succeeds
+    == (roles.with_rank(staff.role) is :editor | :admin
+      and roles.with_rank(old tx.role) is :editor | :admin
+      and was is some(shown)
+      and (seen.value.number == shown.number and seen.value.note == shown.note)
+      and (is_same_note(note, shown.note) or shown.catalog.region.climate.frost_problem() is none))
+
+  // Editions are only numbered upward, so a call that's sent again can't make a second.
+  claim if succeeds and was is some(shown) {
+    if is_same_note(note, shown.note) {
+      result is none and db.on_show(region_id) == shown
+    } else {
+      result == seen.value.number + 1
+        and db.on_show(region_id) is some(edition)
+        and edition.number == result
+        and edition.note == (if note.is_blank() { "" } else { note })
+        and (edition.released.user_id == tx.user_id and edition.released.at == tx.now)
+    }
+  }
+
   state.permit(staff.role, :release)
   if db.on_show(region_id) is some(shown) {
     seen.check_unchanged(
