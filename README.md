@@ -3,7 +3,7 @@
 A seed catalog that works out each region's dates for sowing, starting indoors, planting out and picking from its warmth and frosts, and leaves out the varieties that can't ripen there.
 
 - **Growers** enter regions and varieties, with any weeks indoors, and see what would ripen as they type.
-- **Editors** see what has changed and what's held back, and release each region's catalog.
+- **Editors** see what has changed and what's held back, and release each region's catalog. They can also change its note from the catalog's own page, which makes a new edition with the same figures.
 - **Gardeners** choose a region and read its calendar chart. Once signed in, they can plan sowings and indoor starts in a private garden, which warns them if a new edition spoils one.
 - **Admins** invite people and give roles, and may do all of the above. Any admin can demote or disable another.
 
@@ -35,10 +35,12 @@ Start reading at share/ripening.stet, which has the calculation. src/state.stet 
 - Whichever route saves a region or releases an edition, no whole month between its frosts averages below freezing, even if an earlier build saved the figures (src/state.stet). An edition that was already on show may still have such a month. Beyond that, the proofs take the growers' figures as right.
 
 **Releases** (src/state.stet and src/releases.stet)
-- A release lists exactly the saved varieties that can ripen either way, once each, with the figures that are saved at that moment. Their order is only tested.
+- A release from the review screen lists exactly the saved varieties that can ripen either way, once each, with the figures that are saved at that moment. Their order is only tested.
 - What goes on show has the SHA-256 digest of the catalog that the editor reviewed, and no other region's edition changes. It's only tested that the digest covers every figure, and that the page sends the one that it showed.
 - If nothing has changed since the review, an editor's release is accepted just when its frosts pass the check that a save makes. Apart from freezing months, what that check refuses is only tested.
 - A review comes with the latest edition's note, even if that's withdrawn, and a release only succeeds if it sends that same note back. The new edition has the note that the editor sent. That the screen shows the last note is only tested.
+- Saving a note from a catalog's page never changes the figures or dates on show, or brings back a withdrawn catalog. It's accepted just when an editor or an admin sends back the number and the note of the edition on show, unless it would release frosts that couldn't be saved today. That the page shows the note that it sends back is only tested.
+- Such a Save releases nothing if the note is as it was. Otherwise it makes the edition after the one that was seen, with that note, or none for white space, and that editor and time. Numbers only go up, so the same call can't make a second edition.
 - A withdrawal only hides the edition that the editor saw. An edition is never changed in any other way, and a region can't be removed while its catalog is on show.
 - The catalog that's sent for a region, or with a garden, is that region's latest edition, unless it's been withdrawn. What the list of catalogs says about each is only tested.
 
@@ -57,7 +59,7 @@ Start reading at share/ripening.stet, which has the calculation. src/state.stet 
 - These proofs list the calls by hand. They leave out signing in and the other changes to accounts, the list of people, the staff's writes, the stream that tells an open page to refresh, and how long a reply takes.
 
 **Roles** (src/state.stet, src/people.stet and src/sample.stet)
-- Whichever route is called, only a grower or an admin changes the figures, only an editor or an admin releases or withdraws, and only its gardener changes a garden.
+- Whichever route is called, only a grower or an admin changes the figures, only an editor or an admin releases, withdraws or changes a note, and only its gardener changes a garden.
 - The calls that list, invite, promote or disable people, or load the sample, only succeed for an admin. Loading the sample releases nothing.
 - Giving a role, disabling, enabling or withdrawing an invitation is refused unless the admin has seen the latest decision about that person, going by a count of them. It's only tested that the page sends the count that it was shown, that each call does what was asked, and that a second invitation can't change the first.
 
@@ -71,18 +73,19 @@ The proofs take Stet's store and its accounts on trust, including that changes t
 ## What's only tested
 - Gardeners and visitors are refused the staff's queries, and each role can do its own work. A save is made once, through lost replies and crashes.
 - No route tells an outsider about an unreleased figure, a garden or an email address. Each of those tests plays a scene with and without the secret, and compares the replies.
-- The server agrees with a plain model, through stale screens, restarts and calls that race (src/model.tests). A thorough run plays each of its five named races at least 128 times. Three longer races, with separate people, get only about ten orders.
+- The server agrees with a plain model, through stale screens, restarts and calls that race (src/model.tests). A thorough run plays each of its six named races at least 128 times. Three longer races, with separate people, get only about ten orders.
 - Frosts that are the wrong way round are refused, in climates whose winter is at least 12 °C colder than their summer and whose frosts are within 90 days of midsummer. With a flatter year, a swap may get through.
 - Data that three earlier builds really saved opens with its editions and its garden unchanged, and its wintry seasons and twin names can be mended (src/earlier.tests).
-- Through drawn sequences of typing, reloads and another editor's releases, a note is only replaced or dropped while the screen shows it (src/notes.tests).
+- Through drawn sequences of typing, reloads and another editor's releases, a note is only replaced or dropped while the review screen shows it (src/notes.tests). On a catalog's page, it has to be the one that the box opened with, or the one beside it (src/note_changes.tests).
 - The sample only loads while there are no figures.
-- Everything on the page, including a garden's jobs and warnings, the countdown, "Short by" and the charts, which tests read back and compare with answers that were worked out by hand. One test lays out the widest chart for a phone and for paper.
+- Everything on the page, including a garden's jobs and warnings, the countdown, "Short by" and the charts, which tests read back and compare with answers that were worked out by hand. Tests lay out the widest chart, the bars' thickness and the note's box for a phone and for paper.
 - The calculation agrees with a slow model that uses a real calendar, over the whole range of figures that can be entered. The built server copes with 40 regions, 600 varieties and a full garden.
 
 ## Stet's parts
-The page uses the starter's look, extra/data_table, icons, dialogs, toasts, tabs, menus, tooltips and a combobox. Stet has no chart here, so those are drawn in SVG. Three parts that might have fitted were left:
+The page uses the starter's look, extra/data_table, icons, dialogs, toasts, tabs, menus, tooltips and a combobox. Stet has no chart here, so those are drawn in SVG. Four parts that might have fitted were left:
 - extra/data_table isn't used for the calendar chart, whose rows are one drawing under a shared scale of months.
 - extra/diff_view compares prose or code, and the editor needs to see which figures have changed.
+- widgets/dialog isn't used for the note's box, since it would cover the catalog that the note is about, and be printed in its place.
 - widgets/range_slider has two thumbs, and a day to sow or plant out needs one.
 
 ## Putting it online
