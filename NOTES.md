@@ -87,7 +87,7 @@
 - If another editor releases meanwhile, an untouched box follows their note, and a box that's been
   typed in or cleared stays as it is. The next Release, or a note's next Save, is stopped once.
 - A catalog's own page offers an editor or an admin "Edit the note", or "Add a note", and prints
-  neither. If the note changes while that box is open, the new one is shown beside it.
+  neither. If any edition comes out while that box is open, its note is shown beside it.
 - Saving a note there releases the next edition, under that editor's name and today's date. It has
   the figures of the edition on show, by rule 4, so growers' revisions go on waiting for a review.
 - A note has up to 400 characters. On a catalog's page, one that's only white space counts as none,
