@@ -27,41 +27,45 @@ Open http://127.0.0.1:8081 and sign in. To try it out, load the sample under Reg
 Start reading at share/ripening.stet, which has the calculation. src/state.stet has the saved data and its rules, and src/access.stet says who may see and do what. The screens are in site/src/.
 
 ## What's proved
+These are about the calculation and the server. That the page shows what the server sent, and sends back what it showed, is only tested.
+
 **Dates** (share/ripening.stet, share/catalog.stet and share/region.stet)
 - Every sowing day in a catalog is after the spring frost and gathers enough warmth before the fall frost, and every such day is listed. Its picking dates are the days on which the first and last sowings ripen. No warmth from indoors counts toward any of those.
 - For a listed variety with weeks indoors, every planting-out day is after the spring frost, and gathers enough warmth before the fall frost once its days indoors are added at 20 °C. Every such day is listed. Its start days are exactly 7 days earlier for each week, and its picking dates are the days on which the first and last seedlings ripen. A variety with no weeks has none of these.
 - No variety can be saved whose warmth indoors reaches its need. That the form and the server say so, and refuse weeks outside 1 to 12, is only tested.
 - The frosts fall on the dates that were entered, and each day has its own month's temperature. That the months have their real lengths is only tested.
-- Whichever route saves a region or releases an edition, no whole month between its frosts averages below freezing, even if an earlier build saved the figures (src/state.stet). An edition that was already on show may still have such a month. Beyond that, the proofs take the growers' figures as right.
+- Whichever route saves a region or releases an edition, no whole month between its frosts averages below freezing, even if an earlier build saved the figures (src/state.stet). An edition that was already on show may still have such a month.
+- Beyond that, the proofs take the growers' figures as right. A frost's own month may be freezing, so a mistyped frost can still list sowings in one.
 
 **Releases** (src/state.stet and src/releases.stet)
 - A release from the review screen lists exactly the saved varieties that can ripen either way, once each, with the figures that are saved at that moment. Their order is only tested.
-- What goes on show has the SHA-256 digest of the catalog that the editor reviewed, and no other region's edition changes. It's only tested that the digest covers every figure, and that the page sends the one that it showed.
-- If nothing has changed since the review, an editor's release is accepted just when its frosts pass the check that a save makes. Apart from freezing months, what that check refuses is only tested.
-- A review comes with the latest edition's note, even if that's withdrawn, and a release only succeeds if it sends that same note back. The new edition has the note that the editor sent. That the screen shows the last note is only tested.
-- Saving a note from a catalog's page never changes the figures or dates on show, or brings back a withdrawn catalog. It's accepted just when an editor or an admin sends back the number and the note of the edition on show, unless it would release frosts that couldn't be saved today. That the page shows the note that it sends back is only tested.
-- Such a Save releases nothing if the note is as it was. Otherwise it makes the edition after the one that was seen, with that note, or none for white space, and that editor and time. Numbers only go up, so the same call can't make a second edition.
-- A withdrawal only hides the edition that the editor saw. An edition is never changed in any other way, and a region can't be removed while its catalog is on show.
+- What goes on show is the catalog that the editor reviewed, and no other region's edition changes. The two catalogs are compared by a fingerprint (SHA-256), and it's only tested that this covers every figure.
+- If nothing has changed since the review, an editor's release is accepted just when a grower could save its frosts today. Apart from freezing months, which frosts are refused is only tested.
+- A release only replaces the note that came with the editor's review, which is the latest edition's, even if that's withdrawn. The new edition has the note that the editor sent.
+- Saving a note from a catalog's page never changes the figures or dates on show, or brings back a withdrawn catalog. It's accepted just when it comes from an editor or an admin whose page has the edition on show, unless it would release frosts that couldn't be saved today. Stopping a Save once, after another editor's note has reached the page, is only tested.
+- That Save releases nothing if the note is as it was. Otherwise it makes the next edition, with that note, and records that editor and the time. White space counts as no note. If the same Save is sent again, it makes no second edition.
+- A withdrawal only hides the edition that the editor saw. An edition is only ever withdrawn or replaced by the next, and a region can't be removed while its catalog is on show.
 - The catalog that's sent for a region, or with a garden, is that region's latest edition, unless it's been withdrawn. What the list of catalogs says about each is only tested.
 
 **Figures** (src/regions.stet and src/varieties.stet)
 - A call to revise or remove a region or a variety only succeeds if that's still as the grower saw it. It saves what they sent, and leaves the rest of that table alone. That good figures are accepted is only tested.
-- Whichever route saves it, a name or a crop isn't blank. The two functions that save names never give a region another's, or a variety another's in its crop (src/access.stet). Both go by `look_of` in share/variety.stet, and which names that takes for blank or the same is only tested.
+- No name or crop is saved blank. Adding or revising never gives a region another's name, or a variety another's in its crop (src/access.stet). Which names count as blank, or as the same, is only tested (`look_of` in share/variety.stet).
 
 **Gardens** (src/state.stet and src/gardens.stet)
 - Whichever route saves it, a new plan is listed by the edition on show in its garden's region: a sowing's day, or both of a start's days. No release or move removes a plan or changes its dates.
-- A plan is accepted exactly when it's for the garden's region, is listed in that way, isn't there already with the same variety, kind and dates, and there's room among the 300. It's saved with the days that were sent. That the page sends the days that it showed is only tested.
+- A plan is accepted exactly when it's for the garden's region, is listed in that way, isn't there already with the same variety, kind and dates, and there's room among the 300. It's saved with the days that were sent.
 - Adding or removing a plan leaves the rest as they were. A gardener who has a region is sent all of their plans, with the dates that were saved.
 
 **Secrets** (src/secrecy.stet)
 - The growers' unreleased figures make no difference to any of the six queries that a gardener or a visitor may call, or to choosing a region, planning a sowing or a start, or removing one. That includes each refusal.
 - Nor do other people's gardens. No garden makes a difference to the staff's queries about regions, varieties and releases either.
+- That gardeners and visitors are refused the staff's queries, which do show unreleased figures, is only tested.
 - These proofs list the calls by hand. They leave out signing in and the other changes to accounts, the list of people, the staff's writes, the stream that tells an open page to refresh, and how long a reply takes.
 
 **Roles** (src/state.stet, src/people.stet and src/sample.stet)
 - Whichever route is called, only a grower or an admin changes the figures, only an editor or an admin releases, withdraws or changes a note, and only its gardener changes a garden.
 - The calls that list, invite, promote or disable people, or load the sample, only succeed for an admin. Loading the sample releases nothing.
-- Giving a role, disabling, enabling or withdrawing an invitation is refused unless the admin has seen the latest decision about that person, going by a count of them. It's only tested that the page sends the count that it was shown, that each call does what was asked, and that a second invitation can't change the first.
+- Giving a role, disabling, enabling or withdrawing an invitation is refused unless the admin has seen the latest decision about that person, going by a count of them. It's only tested that each call does what was asked, and that a second invitation can't change the first.
 
 The proofs take Stet's store and its accounts on trust, including that changes take effect one at a time. They say nothing of a call that panics, which saves nothing, or of rows that another build saved.
 
@@ -71,7 +75,7 @@ The proofs take Stet's store and its accounts on trust, including that changes t
 - When a new build starts on older data, each catalog on show has to have a region, and each garden has to be under its owner's id.
 
 ## What's only tested
-- Gardeners and visitors are refused the staff's queries, and each role can do its own work. A save is made once, through lost replies and crashes.
+- Each role can do its own work. A save is made once, through lost replies and crashes.
 - No route tells an outsider about an unreleased figure, a garden or an email address. Each of those tests plays a scene with and without the secret, and compares the replies.
 - The server agrees with a plain model, through stale screens, restarts and calls that race (src/model.tests). A thorough run plays each of its six named races at least 128 times. Three longer races, with separate people, get only about ten orders.
 - Frosts that are the wrong way round are refused, in climates whose winter is at least 12 °C colder than their summer and whose frosts are within 90 days of midsummer. With a flatter year, a swap may get through.
