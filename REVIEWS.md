@@ -60,3 +60,51 @@ The first four are gaps that README.md or NOTES.md allows.
 - **Cancel does nothing while a Save is waiting.** Press Save with no connection, and then Cancel. The
   box stays open, under "Waiting for the server", and the note is released if the connection comes
   back while the page is still trying.
+
+## 2027-01-09, at 28791c0
+A second look at the same code, in the places that the review above left. One bug, which loses a
+grower's saved figure. I found no wrong date and no leak. The three bugs above are still open.
+
+**Tried**
+- The growers' forms: two growers at once, a removal or a change of role while one is typing, reloads,
+  Back, leaving during a slow Save, odd numbers and the crop's suggestions. Also a change that arrives
+  while Remove or Withdraw is asking.
+- Accounts: an invitation that meets a join, a reset, a new role or a Disable, lost replies, and two
+  people on one device.
+- The released server: ADMIN_EMAIL set to each kind of account, HOSTS and the proxy's setting, a data
+  folder that's missing, linked or in use, and a mail relay that's down, defers or refuses.
+- In Chromium: the sliders through a southern new year, double clicks on a garden's Remove, four
+  languages, far time zones, and long text on a phone. Also the staff's tables, sorted and searched.
+- Not tried: `stet deploy docker` and out/backup, which need tools that weren't installed.
+
+### Bugs
+1. **A grower's Save can undo another grower's temperature, without ever showing it.**
+   - Input: load the sample. Two growers open Lake Plain. The first changes January from -5.5 to -6.
+     The second changes August from 21 to 18, and saves. The first presses Save, is stopped, presses
+     "Keep mine", and saves again.
+   - Right: January is -6 and August is 18, or else the first grower is shown the August that they'd
+     replace. Rule 5 in NOTES.md says that "nobody's save silently undoes someone else's". On these
+     forms, changes to other separate fields are both kept, and a clash says what the other grower
+     saved, as in "This changed to “1300”".
+   - Seen, in Chromium: under the twelve months, the form says only "This changed while you were
+     editing." It names no month or figure, and August still shows 21.0. After "Keep mine", August is
+     saved as 21.0 again, though the first grower never touched it. Once that's released, Brandywine
+     is listed to go out until June 23, where an August of 18 allows June 13. "Use theirs" drops the
+     first grower's months, so neither button keeps both changes.
+
+### For the owner to decide
+No document rules these out.
+- **An admin who's been disabled can get back in by an earlier invitation.** They invite a second
+  address of theirs as an admin, and another admin then disables them. The link still works, and
+  gives a full admin. The People list doesn't say who sent an invitation.
+- **Two growers' frosts can be mixed into a date that neither entered.** One changes May 9 to May 20,
+  while another saves April 28. The first is stopped, and asked only about the day. "Keep mine" leaves
+  April 20, which is earlier than both. The form does show that date before it's saved.
+- **A straight and a curly apostrophe make different names.** "Kellogg's Breakfast" and "Kellogg’s
+  Breakfast" are both accepted as tomatoes, and are listed one after the other.
+- **Accented letters sort after Z.** "By crop" puts Épinard after Zucchini, and the first screen puts
+  Île-de-France after Yorkshire.
+- **A printed catalog doesn't say that it's been searched.** With "tomato" in the box, the paper is
+  headed "Lake Plain", "Edition 1", and has 2 of its 13 varieties, with no sign of the rest.
+- **A long address in a description runs off a phone's screen.** At 360 pixels, a variety's page with
+  "See https://www.example.org/growing_guides/winter_endive.html" scrolls sideways.
