@@ -16,11 +16,11 @@ pub fn invited(name: Str, role: Role = :gardener) -> (TestClient, Text) {
   (signed_in(name), id_of(admin, name))
 }
 
-fn listed(admin: TestClient, name: Str) -> Person? {
+pub fn listed(admin: TestClient, name: Str) -> Person? {
   admin.send(Server.people.list()).first_where(it => it.email == "{name}@example.com")
 }
 
-fn id_of(admin: TestClient, name: Str) -> Text { listed(admin, name)?.id else panic("not listed") }
+pub fn id_of(admin: TestClient, name: Str) -> Text { listed(admin, name)?.id else panic("not listed") }
 
 fn invite_by_form(office: BrowserTab, role: Role) {
   office.click("Invite someone")
