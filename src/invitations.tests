@@ -86,3 +86,133 @@ test "an invitation stays if it's been accepted, or if another admin sent it las
     }
   })
 }
+
+// ## Any order of events
+
+test "an invitation that races its sender's shutting out lets nobody in" (
+  _seed: sim.Seed,
+  is_demoted: Bool,
+) {
+  set_time_limit(5m)
+  play(() => {
+    (ada, (bo, bo_id), since) = (signed_in("admin"), invited("bo", :admin), checkpoint())
+    seen = seen_by(ada, bo_id)
+    simulate(only: [], () => tasks.map_index(2, i => {
+      if i == 0 {
+        _ = bo.post_call(Server.people.invite("Cy", "cy@example.com", :admin))
+      } else if is_demoted {
+        ada.send(Server.people.set_role(bo_id, seen, :editor))
+      } else {
+        ada.send(Server.people.set_disabled(bo_id, seen, true))
+      }
+    }))
+
+    wait(1m)
+    expect listed(ada, "cy") is none
+    expect since.outgoing_calls("MAIL cy@").is_empty() or not accept(mailed_code("cy", since))
+  })
+}
+
+type Sender = ada | bo
+
+table Guest | role: Role {
+  cy        | :admin
+  di        | :gardener
+  eve       | :editor
+}
+
+// The first admin decides about the two senders, and about their guests.
+type Step =
+  | invite(Sender, Guest)
+  | accept(Guest)
+  | withdraw(Guest)
+  | set_role(Sender, Role)
+  | set_disabled(Sender, Bool)
+  | restart
+
+type Steps = List<Step> where it.size <= 6
+
+data Standing { role: Role = :admin, is_disabled: Bool = false }
+data Link { guest: Guest, sender: Sender, code: Text }
+
+// `open` has the links that should work, and `ended` has the codes of all the others.
+data Model {
+  senders: List<Standing> = [Standing {}, Standing {}],
+  open: List<Link> = [],
+  ended: List<Text> = [],
+  members: List<Guest> = [],
+}
+
+fn Model.may_invite(self, sender: Sender) -> Bool { @senders[Int(sender)] == Standing {} }
+
+fn Model.end(edit self, is_over: fn(Link) -> Bool) {
+  @ended.append(@open.filter(link => is_over(link)).map(link => link.code))
+  @open.retain(link => not is_over(link))
+}
+
+fn Model.take_step(edit self, first: TestClient, step: Step) {
+  match step {
+    :invite(sender, guest) => if @may_invite(sender) and not @members.has(guest) {
+      @end(link => link.guest == guest)
+      @open.push(Link {
+        guest,
+        sender,
+        code: invite(signed_in(sender.name), guest.name, guest.role),
+      })
+    }
+    :accept(guest) => if @open.first_where(it => it.guest == guest) is some(link) {
+      expect accept(link.code)
+      @open.retain(it => it.guest != guest)
+      @members.push(guest)
+    }
+    :withdraw(guest) => if @open.any(link => link.guest == guest) {
+      id = id_of(first, guest.name)
+      first.send(Server.people.withdraw(id, seen_by(first, id)))
+      @end(link => link.guest == guest)
+    }
+    :set_role(sender, role) => {
+      id = id_of(first, sender.name)
+      first.send(Server.people.set_role(id, seen_by(first, id), role))
+      @senders[Int(sender)].role = role
+    }
+    :set_disabled(sender, is_disabled) => {
+      id = id_of(first, sender.name)
+      first.send(Server.people.set_disabled(id, seen_by(first, id), is_disabled))
+      @senders[Int(sender)].is_disabled = is_disabled
+    }
+    :restart => {
+      kill()
+      start([])
+    }
+  }
+
+  shut_out = Sender.all.filter(sender => not @may_invite(sender))
+  @end(link => shut_out.has(link.sender))
+}
+
+test "a link works just while it's the latest, and its sender has been an admin ever since" (
+  before: Steps,
+  after: Steps,
+) {
+  set_time_limit(5m)
+  play(() => {
+    (first, _) = (signed_in("admin"), Sender.all.map(sender => invited(sender.name, :admin)))
+    var model = Model {}
+    opening = [Step.invite(:bo, :cy), :invite(:ada, :di)]
+    for step in opening + before + [Step.set_disabled(:bo, true)] + after {
+      model.take_step(first, step)
+      for guest in Guest.all {
+        is_invited = model.open.any(link => link.guest == guest)
+        expected = if is_invited or model.members.has(guest) {
+          (guest.role, is_invited)
+        } else {
+          none
+        }
+
+        expect listed(first, guest.name).map(it => (it.role, it.is_invited)) == expected
+      }
+    }
+
+    expect not model.ended.any(code => accept(code)) and model.open.all(link => accept(link.code))
+  })
+}
