@@ -22,7 +22,8 @@
 11. Indoor warmth never counts toward a sowing outdoors.
 12. No release or move removes a gardener's plan or changes its dates.
 13. One Save of a note makes at most one edition, even if its reply is lost and it's sent again.
-14. Each person does only what this table says.
+14. Once an admin is disabled or demoted, no invitation that's listed as theirs lets anyone in.
+15. Each person does only what this table says.
 
 | | Visitor | Gardener | Grower | Editor | Admin |
 |-|-|-|-|-|-|
@@ -62,6 +63,10 @@
   that person's account since the list was shown, even if they've changed it back.
 - Until an invitation is accepted, a second one with the same name and role sends a new link. One
   with another name or role is refused.
+- An invitation belongs to whoever last sent it, and People says so, as in "Invited by Bo". One that
+  an earlier build saved has no sender until it's sent again, and says just "Invited".
+- Disabling an admin, or giving them another role, withdraws each invitation of theirs that hasn't
+  been accepted, whatever its role. Enabling or promoting them again brings none back.
 - Inviting an address whose invitation was withdrawn is a new decision, and undoes nobody's save. It
   gets no warning.
 - A region can't be given another's name, and nor can a variety within its crop. When names or crops

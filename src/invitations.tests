@@ -99,7 +99,8 @@ test "an invitation that races its sender's shutting out lets nobody in" (
     seen = seen_by(ada, bo_id)
     simulate(only: [], () => tasks.map_index(2, i => {
       if i == 0 {
-        _ = bo.post_call(Server.people.invite("Cy", "cy@example.com", :admin))
+        reply = bo.post_call(Server.people.invite("Cy", "cy@example.com", :admin))
+        expect [200, if is_demoted { 403 } else { 401 }].has(reply.status())
       } else if is_demoted {
         ada.send(Server.people.set_role(bo_id, seen, :editor))
       } else {

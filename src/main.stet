@@ -10,6 +10,7 @@ import server/compression
 import server/config
 import server/earlier_pages
 import server/http
+import server/members
 import server/private_rows
 import server/saved_state
 import ./people
@@ -29,6 +30,10 @@ claim never uses private_rows.read_as except [
 claim never uses state.State.release except [releases.release]
 claim never uses state.State.change_note except [releases.change_note]
 claim never uses state.State.withdraw except [releases.withdraw]
+
+// The rules only look at the invitations of someone whose revision has changed, as these see to.
+claim never uses members.disable except [people.set_disabled]
+claim never uses members.set_role except [people.set_role, people.Invitation.save]
 
 fn main() {
   system.private_file_modes()  // so that this machine's other users can't read what it saves

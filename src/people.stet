@@ -33,6 +33,7 @@ pub data Person {
   email: Text,
   role: Role,
   is_invited: Bool,
+  inviter: Text?,  // The name of whoever last invited them, if that's known.
   is_disabled: Bool,
   may_change: Bool,
   revision: Int,
@@ -55,6 +56,7 @@ export query list(staff: Staff) -> List<Person> {
     email: member.name,
     role: roles.with_rank(member.role),
     is_invited: member.invited,
+    inviter: db.inviters.get(member.id).map(id => account.name_of(db, id)),
     is_disabled: member.disabled,
     may_change: member.id != staff.id,
     revision: revision_of(db, member.id),
@@ -116,20 +118,31 @@ Invitation is backend.Change {
 
     members.set_role(edit tx, member.id, @role.rank(), members.as_staff(staff), database)
     db.names.put(member.id, @name)
+    db.inviters.put(member.id, tx.user_id)
     db.account_revisions.put(member.id, revision_of(db, member.id) + 1)
   }
 }
 
-// Removes someone who hasn't accepted, which ends their link and frees their address.
 export mutation withdraw(staff: Staff, edit db: State, edit tx: Tx, id: Text, seen: Seen<Int>) {
   claim if succeeds { is_admin(staff) }
   claim if succeeds { seen.value == ((old db).account_revisions.row(id) else 0) }
 
   state.permit(staff.role, :manage)
   count_decision(edit db, id, seen)
+  remove_invitee(staff, edit db, edit tx, id)
+}
+
+// Removes someone who hasn't accepted, which ends their link and frees their address.
+fn remove_invitee(staff: Staff, edit db: State, edit tx: Tx, id: Str) {
   members.withdraw_invitation(edit tx, id, members.as_staff(staff), database)
   db.names.remove(id)
   db.account_revisions.remove(id)
+  db.inviters.remove(id)
+}
+
+// An admin who's shut out could otherwise get back in, by having invited another address of theirs.
+fn withdraw_all_from(staff: Staff, edit db: State, edit tx: Tx, inviter: Str) {
+  for id in db.open_invitations(tx, inviter) { remove_invitee(staff, edit db, edit tx, id) }
 }
 
 export mutation set_role(
@@ -145,6 +158,7 @@ export mutation set_role(
 
   state.permit(staff.role, :manage)
   count_decision(edit db, id, seen)
+  if role is not :admin { withdraw_all_from(staff, edit db, edit tx, id) }
   members.set_role(edit tx, id, role.rank(), members.as_staff(staff), database)
 }
 
@@ -163,6 +177,7 @@ export mutation set_disabled(
   state.permit(staff.role, :manage)
   count_decision(edit db, id, seen)
   if is_disabled {
+    withdraw_all_from(staff, edit db, edit tx, id)
     members.disable(edit tx, id, members.as_staff(staff), database)
   } else {
     members.enable(edit tx, id, members.as_staff(staff), database)

@@ -20,7 +20,9 @@ pub fn listed(admin: TestClient, name: Str) -> Person? {
   admin.send(Server.people.list()).first_where(it => it.email == "{name}@example.com")
 }
 
-pub fn id_of(admin: TestClient, name: Str) -> Text { listed(admin, name)?.id else panic("not listed") }
+pub fn id_of(admin: TestClient, name: Str) -> Text {
+  listed(admin, name)?.id else panic("not listed")
+}
 
 fn invite_by_form(office: BrowserTab, role: Role) {
   office.click("Invite someone")

@@ -25,6 +25,12 @@ pub data Stamp { user_id: Text, at: Moment }
 
 pub fn Stamp.new(tx: saved_state.Tx) -> Stamp { Stamp { user_id: tx.user_id, at: tx.now } }
 
+pub data InviterIndexes { inviter: store.Index<Text> }
+
+pub InviterIndexes is store.Indexes<Text, Text> {
+  fn add_keys(edit self, _invitee: Text, inviter: Text) { @inviter.add(inviter) }
+}
+
 pub data SavedRegion { region: Region, revised: Stamp }
 
 // `look` isn't unique, here or for varieties, since an earlier build may have saved twins.
@@ -72,6 +78,10 @@ pub type State {
   // How many decisions admins have made about each person, by user id.
   pub account_revisions: store.Table<Text, Int> = store.Table(),
 
+  // Which admin last sent each person's invitation, both by user id. The row stays once it's been
+  // accepted. An invitation that an earlier build saved has none.
+  pub inviters: store.Table<Text, Text, store.InMemory, InviterIndexes> = store.Table(),
+
   // The growers' working figures, by id. They aren't `pub`, so only access.stet can give them out.
   regions: store.Table<Text, SavedRegion, store.InMemory, RegionIndexes> = store.Table(),
   varieties: store.Table<Text, SavedVariety, store.InMemory, VarietyIndexes> = store.Table(),
@@ -101,11 +111,25 @@ pub State is saved_state.Stored {
   // This runs after every change. If a rule is broken, nothing is saved. The roles are spelled out
   // here, and not taken from `Role.may`, so that a slip in that table can't loosen a rule.
   fn rules(before: State, after: State, edit tx: saved_state.Tx) {
-    State { names, account_revisions: _, regions, varieties, editions, gardens } = after
+    State { names, account_revisions, inviters, regions, varieties, editions, gardens } = after
     role = roles.with_rank(tx.role)
 
     only_own_name = names.all_changes(before.names, (member_id, _, _) => member_id == tx.user_id)
     tx.guard_rule("only an admin can set someone else's name", only_own_name or role is :admin)
+
+    keeps_sender = inviters.all_changes(before.inviters, (id, _, next) => {
+      inviter = next else return not is_invited(tx, id)
+      inviter == tx.user_id and is_enabled_admin(tx, inviter)
+    })
+
+    tx.guard_rule("an open invitation belongs to the admin who last sent it", keeps_sender)
+
+    // Each decision about a person changes their revision (see main.stet).
+    none_left = account_revisions.all_changes(before.account_revisions, (id, _, _) => {
+      is_enabled_admin(tx, id) or after.open_invitations(tx, id).is_empty()
+    })
+
+    tx.guard_rule("an admin who's disabled or demoted has no open invitation", none_left)
 
     only_own_garden = gardens.all_changes(before.gardens, (id, _, _) => id == tx.user_id)
     kept_gardens = tx.keeps_rule("only its gardener can change a garden", only_own_garden)
@@ -227,6 +251,17 @@ pub State is saved_state.Stored {
   }
 }
 
+fn is_invited(tx: saved_state.Tx, id: Str) -> Bool { tx.members.get(id)?.invited == true }
+
+fn is_enabled_admin(tx: saved_state.Tx, id: Str) -> Bool {
+  tx.members.get(id) is some(member) and member.role == Role.admin.rank() and not member.disabled
+}
+
+// The ids of the people whom that admin was the last to invite, and who haven't accepted.
+pub fn State.open_invitations(self, tx: saved_state.Tx, inviter: Str) -> List<Text> {
+  @inviters.all_with_key(it => it.inviter, inviter).keys().filter(id => is_invited(tx, id))
+}
+
 const no_garden = Garden {}
 
 // Only the rules and claims may call this (see main.stet).
@@ -308,9 +343,9 @@ pub spec fn State.saved_garden(self, owner: Str) -> Garden { opened(owner, @gard
 pub fn State.with_figures_of(self, other: State) -> State {
   // This names every table, so a new one won't compile until it's put on one side or the other.
   claim {
-    State { names, account_revisions, regions, varieties, editions, gardens } = result
+    State { names, account_revisions, inviters, regions, varieties, editions, gardens } = result
     identical((regions, varieties), (other.regions, other.varieties))
-      and identical((names, account_revisions), (@names, @account_revisions))
+      and identical((names, account_revisions, inviters), (@names, @account_revisions, @inviters))
       and identical((editions, gardens), (@editions, @gardens))
   }
 

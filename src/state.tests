@@ -39,6 +39,42 @@ test "only an admin can set someone else's name" (role: Role) {
   expect is_allowed(role, db => db.names.put("bo", "Bo")) == (role is :admin)
 }
 
+// Adds someone who hasn't chosen a password, and returns their id.
+fn add_invitee(edit tx: saved_state.Tx, name: Str, role: Role) -> Text {
+  member = members.add_account(edit tx, "{name}@example.com", members.no_password(), database)
+  members.set_role(edit tx, member.id, role.rank(), members.allowed_by_app(), database)
+  copy member.id
+}
+
+test "only an enabled admin has an open invitation, and it keeps its sender" (
+  role: Role,
+  is_disabled: Bool,
+) {
+  var tx = saved_state.fake_tx("", Moment.epoch(), Role.admin.rank())
+  (ada, bo) = (add_invitee(edit tx, "ada", :admin), add_invitee(edit tx, "bo", role))
+  cy = add_invitee(edit tx, "cy", :grower)
+  if is_disabled {
+    members.disable(edit tx, bo, members.allowed_by_app(), database)
+  }
+
+  var sent = State {}
+  sent.inviters.put(cy, bo)
+  var decided = copy sent
+  decided.account_revisions.put(bo, 1)
+
+  is_admin = role is :admin and not is_disabled
+  expect keeps_rules(State {}, sent, tx, bo) == is_admin
+  expect keeps_rules(sent, decided, tx, ada) == is_admin
+  expect not keeps_rules(State {}, sent, tx, ada) and not keeps_rules(sent, State {}, tx, ada)
+}
+
+fn keeps_rules(before: State, after: State, so_far: saved_state.Tx, user_id: Str) -> Bool {
+  var tx = copy so_far
+  saved_state.act_as(edit tx, user_id)
+  saved_state.run_rules(before, after, edit tx)
+  tx.broken_rule is none
+}
+
 test "only its gardener can change a garden" (role: Role) {
   expect is_allowed(role, db => db.gardens.put("ann", Private("ann", Garden {})))
   expect not is_allowed(role, db => db.gardens.put("bo", Private(each("ann", "bo"), Garden {})))

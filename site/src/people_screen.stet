@@ -36,7 +36,11 @@ view PeopleScreen() at "/people" in Shell {
       match field {
         "name" => {
           "{person.name} "
-          if person.is_invited { <span class="badge">"Invited"</span> }
+          if person.is_invited {
+            <span class="badge">
+              if person.inviter is some(name) { "Invited by {name}" } else { "Invited" }
+            </span>
+          }
           if person.is_disabled { <span class="badge danger">"Disabled"</span> }
         }
         "actions" => if person.may_change { <PersonMenu person={person}/> }
