@@ -10,6 +10,7 @@ import ./account { mailed_code, signed_in }
 import ./catalogs
 import ./fixtures { change_note, editor, grower, release, withdraw }
 import ./main { play_on }
+import ./people
 import ./regions
 import ./regions { RegionRow }
 import ./releases
@@ -213,5 +214,26 @@ test "a saved edition is still up to date, and a saved sowing stays one when its
     tab.reload()
     expect tab.texts(css(".dates")) == ["Sow May 20", "Pick Aug 18"]
     expect tab.count(css(".misfit")) == 0
+  })
+}
+
+// ## Invitations from before their senders were recorded
+
+const invitations_0: [u8] = embed "../test/earlier/invitations/state.0"
+const invitations_1: [u8] = embed "../test/earlier/invitations/state.1"
+const invitations_end: [u8] = embed "../test/earlier/invitations/state.end"
+
+test "a saved invitation has no sender until it's sent again, and outlasts the admin who sent it" {
+  play_on(data_folder(invitations_0, invitations_1, invitations_end), () => {
+    signed_in_as_founder().send(Server.people.invite("Di", "di@example.com", :grower))
+    office = signed_in("admin").open_tab("/people")
+    names = css("tbody tr > :first-child")
+    expect office.texts(names) == ["Admin", "Cy Invited", "Di Invited by Admin", "Admin"]
+    office.click("Change founder@example.com")
+    office.click("Disable")
+    expect office.texts(names) == ["Admin Disabled", "Cy Invited", "Admin"]
+    office.click("Change cy@example.com")
+    office.click("Withdraw the invitation")
+    expect office.texts(names) == ["Admin Disabled", "Admin"]
   })
 }

@@ -64,10 +64,16 @@ const histories = {
     await release(region_id);
     await call("gardens/plan", { region_id, variety_id, date: on("may", 20) });
   },
+
+  // By commit 56a15b4, which didn't record who sent an invitation. Neither has been accepted.
+  async invitations() {
+    await call("people/invite", { name: "Cy", email: "cy@example.com", role: "admin" });
+    await call("people/invite", { name: "Di", email: "di@example.com", role: "grower" });
+  },
 };
 
 const data = mkdtempSync(join(tmpdir(), "seed-catalogs-"));
-const env = { PORT: "8097", DATA: data, ADMIN_EMAIL: admin.email, ADMIN_PASSWORD: admin.password };
+const env = { PORT: "8097", DATA: data, SMTP: "log", ADMIN_EMAIL: admin.email, ADMIN_PASSWORD: admin.password };
 const server = spawn(program, { env, stdio: "ignore", timeout: 60_000 });
 try {
   await sleep(2000);
