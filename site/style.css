@@ -64,6 +64,7 @@ main > .stats { margin-block: 1.5rem }
 .sign-in-again > .row { order: -1 }
 .sign-in-again::backdrop { background: var(--background) }
 fieldset[name=code] { display: contents }
+.badge.inviter { white-space: normal; overflow-wrap: anywhere }
 
 /* Choosing a region */
 .welcome { max-width: 44rem; padding-block: 1.5rem .5rem }

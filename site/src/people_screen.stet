@@ -35,9 +35,9 @@ view PeopleScreen() at "/people" in Shell {
     view cell(person, field) {
       match field {
         "name" => {
-          "{person.name} "
+          <span>"{person.name} "</span>
           if person.is_invited {
-            <span class="badge">
+            <span class="badge inviter">
               if person.inviter is some(name) { "Invited by {name}" } else { "Invited" }
             </span>
           }
