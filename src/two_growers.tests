@@ -1,7 +1,9 @@
 // Two growers who have one region's form open at once.
+import calls { Edit }
 import test_tabs { BrowserTab, css }
 import server/scenarios { anonymous, TestClient, wait }
 import ../share/calendar { Month }
+import ../share/figures { lake_plain }
 import ../share/region { Climate }
 import ./account { signed_in }
 import ./catalogs
@@ -9,6 +11,7 @@ import ./fixtures { grower, release }
 import ./main { play }
 import ./regions
 import ./sample
+import ../share/variety
 
 with scenarios, test_tabs
 
@@ -80,5 +83,96 @@ test "a month that both have changed shows the other's figure, and is all that a
     desks.first.click(choice)
     desks.first.click("Save")
     expect desks.saved_months() == ["-6.0", "23.0", august]
+  })
+}
+
+// ## Any changes
+
+type Figure = january | july | august
+
+// Which of a figure's values it has. The region starts with each one's first.
+type Pick = Int where 0 <= it < 4
+type Picks = [Pick; 3]
+
+table Figure.values(self) -> List<Text> {
+  :january => ["-8.0", "-6.0", "-5.5", "0.0"]
+  :july    => ["22.0", "23.0", "21.5", "30.0"]
+  :august  => ["21.0", "18.0", "20.0", "22.0"]
+}
+
+// The element that has its fields, and any question about it.
+table Figure.place(self) -> Str {
+  :january => ".months > :nth-child(1)"
+  :july    => ".months > :nth-child(7)"
+  :august  => ".months > :nth-child(8)"
+}
+
+fn Figure.enter(self, tab: BrowserTab, pick: Pick) {
+  tab.type(css("{@place()} input"), @values()[pick])
+}
+
+fn region_with(picks: Picks) -> region.Region {
+  var lake = lake_plain()
+  for figure in Figure.all {
+    value = figure.values()[picks[Int(figure)]]
+    month = Month.from_name(figure.name) else never
+    lake.climate.temperatures[Int(month)] = variety.Celsius.read(value) else never
+  }
+
+  lake
+}
+
+// Gus types his figures, and the admin saves hers. None leaves a figure alone.
+data Round { his: [Pick?; 3], hers: [Pick?; 3], has_heard: Bool, keeps_his: [Bool; 3] }
+type Rounds = List<Round> where 1 <= it.size <= 3
+
+test "each figure ends as whoever changed it left it, and if both did, as the later one chose" (
+  rounds: Rounds,
+) {
+  set_time_limit(5m)
+  play(() => {
+    admin = signed_in("admin")
+    id = admin.send(Server.regions.add(lake_plain()))
+    tab = grower().open_tab("/regions/{id}")
+    var saved: Picks = [0; 3], in_form: Picks = [0; 3]
+    for round in rounds {
+      was = copy saved
+      for i, figure in Figure.all {
+        if round.his[i] is some(pick) {
+          figure.enter(tab, pick)
+          in_form[i] = pick
+        }
+
+        saved[i] = round.hers[i] else was[i]
+      }
+
+      if saved == was { continue }
+      has_begun = in_form != was
+      if has_begun and not round.has_heard {
+        tab.set_network(:late_request(1s))
+        tab.click("Save")
+      }
+
+      _ = admin.send(Server.regions.revise(id, Edit.of(region_with(was), region_with(saved))))
+      wait(3s)
+      if has_begun and round.has_heard { tab.click("Save") }
+      for i, figure in Figure.all {
+        is_clash = in_form[i] != was[i] and saved[i] != was[i] and in_form[i] != saved[i]
+        expect tab.count(css("{figure.place()} button")) == if is_clash { 2 } else { 0 }
+        if is_clash {
+          expect tab.has_text(css(figure.place()), "changed to “{figure.values()[saved[i]]}”")
+          choice = if round.keeps_his[i] { "Keep mine" } else { "Use theirs" }
+          tab.click(css("{figure.place()} button", text: choice))
+        }
+
+        if in_form[i] == was[i] or (is_clash and not round.keeps_his[i]) { in_form[i] = saved[i] }
+      }
+    }
+
+    for _ in 0..2 {
+      if tab.address() != "/regions" { tab.click("Save") }
+    }
+
+    expect admin.send(Server.regions.one(id)).region == region_with(in_form)
   })
 }
