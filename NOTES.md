@@ -58,6 +58,9 @@
 - A fall frost that's earlier in the calendar than the spring frost is in the next year, as it is
   south of the equator.
 - Any grower may revise any figure, and reading a catalog needs no account.
+- Each month's temperature is a figure of its own, so two growers' changes to different months are
+  both kept, though the later Save may be stopped once. If they give one month different figures, the
+  later one is shown the other's, and "Keep mine" or "Use theirs" settles only that month.
 - Whoever joins by themselves is a gardener.
 - Giving a role, disabling, enabling or withdrawing an invitation is refused if an admin has changed
   that person's account since the list was shown, even if they've changed it back.

@@ -96,6 +96,8 @@ fieldset.plain { display: grid; gap: 1rem; min-width: 0; margin: 0; padding: 0; 
 .frost-date > div { display: grid; grid-template-columns: 1fr 4.5rem; gap: .5rem }
 .frost-date .field-error { grid-column: 1 / -1 }
 .months { display: grid; grid-template-columns: repeat(auto-fill, minmax(4.2rem, 1fr)); gap: .5rem }
+.months > :has(button) { grid-column: 1 / -1 }
+.months > :has(button) input { max-width: 4.5rem }
 .outcomes { padding: 0; list-style: none; overflow-wrap: anywhere }
 .outcomes li { display: flex; flex-wrap: wrap; justify-content: space-between; gap: 0 1rem; margin: 0; padding-block: .45rem; border-top: 1px solid var(--border) }
 .outcomes .ways { display: grid; gap: .15rem; justify-items: start; min-width: 12.5rem }

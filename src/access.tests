@@ -1,4 +1,4 @@
-import calls { Edit, Seen }
+import calls { Seen }
 import server/access_test { Customer }
 import server/scenarios { anonymous, TestClient }
 import server/two_worlds
@@ -7,7 +7,7 @@ import ../share/figures { melon, moor, on, valley }
 import ../share/region { Climate, Region }
 import ../share/variety { Variety }
 import ./account { joined, signed_in }
-import ./fixtures { release, withdraw }
+import ./fixtures { region_edit, release, withdraw }
 import ./main { play }
 import ./people { invited, seen_by }
 import ./regions
@@ -58,7 +58,7 @@ test "only admins can tell what a member's email address is" with scenarios {
       expect outsider.post_call(keeping_role).status() == status
       expect outsider.post_call(Server.sample.load()).status() == status
       expect outsider.post_call(Server.regions.add(moor())).status() == status
-      expect outsider.post_call(Server.regions.revise(id, Edit.of(valley(), moor()))).status()
+      expect outsider.post_call(Server.regions.revise(id, region_edit(valley(), moor()))).status()
         == status
       expect outsider.post_call(Server.regions.remove(id, Seen.of(valley()))).status() == status
       expect outsider.post_call(Server.releases.withdraw(id, Seen.of(1))).status() == status
@@ -124,13 +124,13 @@ fn released_region(grower: TestClient, editor: TestClient, name: Str) -> Text {
   for month in Month.all {
     spare = year_round("Spare of {name}", month)
     spare_id = grower.send(Server.regions.add(spare))
-    _ = grower.send(Server.regions.revise(spare_id, Edit.of(spare, spare)))
+    _ = grower.send(Server.regions.revise(spare_id, region_edit(spare, spare)))
     grower.send(Server.regions.remove(spare_id, Seen.of(spare)))
   }
 
   region = year_round("Valley of {name}", :january)
   id = grower.send(Server.regions.add(region))
-  _ = grower.send(Server.regions.revise(id, Edit.of(region, region)))
+  _ = grower.send(Server.regions.revise(id, region_edit(region, region)))
 
   // Nor can it copy a review whose last note is empty.
   release(editor, id, note: "Orders close soon.")

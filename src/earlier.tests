@@ -8,7 +8,7 @@ import ../share/region { Region }
 import ../share/variety { Variety }
 import ./account { mailed_code, signed_in }
 import ./catalogs
-import ./fixtures { change_note, editor, grower, release, withdraw }
+import ./fixtures { change_note, editor, grower, region_edit, release, withdraw }
 import ./main { play_on }
 import ./people
 import ./regions
@@ -58,7 +58,7 @@ test "a region that was saved with a winter isn't released until a grower has me
     ]
     expect tab.is_disabled("Release edition 1")
 
-    _ = gus.send(Server.regions.revise(id, Edit.of(region, lake_plain(name: name))))
+    _ = gus.send(Server.regions.revise(id, region_edit(region, lake_plain(name: name))))
     expect becomes_true(15s, () => tab.count(css(".alert")) == 0)
     tab.reload()
     tab.click("Release edition 1")
@@ -84,7 +84,7 @@ test "a wintry edition that's on show stays until it's withdrawn or replaced" {
     }
 
     mended = lake_plain(name: "Cold Shore")
-    _ = admin.send(Server.regions.revise(id, Edit.of(region, mended)))
+    _ = admin.send(Server.regions.revise(id, region_edit(region, mended)))
     release(admin, id)
     expect anonymous().send(Server.catalogs.one(id)).catalog.region == mended
   })
@@ -96,7 +96,7 @@ test "a wintry edition can't be given a new note, even once its region has been 
     RegionRow { id, region, .. } = region_named(admin, "Cold Shore")
     shown = anonymous().send(Server.catalogs.one(id))
     if each(true, false) {
-      _ = admin.send(Server.regions.revise(id, Edit.of(region, lake_plain(name: "Cold Shore"))))
+      _ = admin.send(Server.regions.revise(id, region_edit(region, lake_plain(name: "Cold Shore"))))
     }
 
     expect change_note(admin, id, "Order soon.") fails e and e.message.contains("frosts are wrong")
@@ -142,7 +142,7 @@ test "a saved twin's figures can still be revised, but it can't be given a third
     gus = grower()
     for name in ["Lake Plain", "Lake  Plain"] {
       RegionRow { id, region, .. } = region_named(gus, name)
-      _ = gus.send(Server.regions.revise(id, Edit.of(region, Region {
+      _ = gus.send(Server.regions.revise(id, region_edit(region, Region {
         ..region,
         description: "Flat.",
       })))

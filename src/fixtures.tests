@@ -3,6 +3,7 @@ import calls { Edit, Seen }
 import server/scenarios { anonymous, TestClient }
 import ../share/figures { brandywine, lake_plain, melon, midget, moor, radish, valley }
 import ../share/region { Region }
+import ../share/region_form { RegionForm }
 import ../share/variety { Description, Variety }
 import ./catalogs
 import ./people { invited }
@@ -36,9 +37,13 @@ pub fn company() -> Company {
   }
 }
 
+pub fn region_edit(was: Region, now: Region) -> Edit<RegionForm> {
+  Edit.of(RegionForm(was), RegionForm(now))
+}
+
 pub fn Company.revise_valley(self, revised: Region) {
   saved = @gus.send(Server.regions.one(@valley)).region
-  _ = @gus.send(Server.regions.revise(@valley, Edit.of(saved, revised)))
+  _ = @gus.send(Server.regions.revise(@valley, region_edit(saved, revised)))
 }
 
 pub fn Company.revise_melon(self, revised: Variety) {

@@ -11,7 +11,7 @@ import ../share/region { Region }
 import ../share/variety { Variety }
 import ./account { signed_in }
 import ./catalogs
-import ./fixtures { proposal }
+import ./fixtures { proposal, region_edit }
 import ./gardens
 import ./main { play }
 import ./regions
@@ -182,7 +182,7 @@ fn Office.send(self, step: Step) -> Text {
       return made.map(number => "edition {number}") else "as it was"
     }
     :revise_frost(was, now) => {
-      _ = @admin.send(Server.regions.revise(@region_id, Edit.of(was.region(), now.region())))
+      _ = @admin.send(Server.regions.revise(@region_id, region_edit(was.region(), now.region())))
     }
     :revise_melon(was, now) => {
       change = Edit.of(was.variety(), now.variety())

@@ -1,5 +1,5 @@
 // The editor's note to gardeners, from one edition to the next.
-import calls { Edit, Seen }
+import calls { Seen }
 import json
 import test_tabs { BrowserTab, css }
 import server/scenarios { anonymous, becomes_true, TestClient, wait }
@@ -7,7 +7,7 @@ import ../share/figures { lake_plain }
 import ../share/region { Region }
 import ./account { signed_in }
 import ./catalogs
-import ./fixtures { editor, grower, proposal, release, withdraw }
+import ./fixtures { editor, grower, proposal, region_edit, release, withdraw }
 import ./main { play }
 import ./regions
 import ./releases
@@ -41,7 +41,7 @@ test "a note is kept until an editor clears it, even through a withdrawal" {
     id = gus.send(Server.regions.add(lake_plain()))
     release(first, id, note: march_1)
     described = Region { ..lake_plain(), description: "Open farmland." }
-    _ = gus.send(Server.regions.revise(id, Edit.of(lake_plain(), described)))
+    _ = gus.send(Server.regions.revise(id, region_edit(lake_plain(), described)))
     tab = second.open_tab("/releases/{id}")
     expect tab.value(box) == march_1 and warning(tab).is_empty()
     tab.click("Release edition 2")

@@ -3,6 +3,7 @@ import calls { Edit, Seen }
 import fields
 import server/backend { Staff, Tx }
 import ../share/region { Region }
+import ../share/region_form { RegionForm }
 import ./account
 import ./account { Byline }
 import ./state { SavedRegion, State }
@@ -36,13 +37,13 @@ export mutation revise(
   edit db: State,
   edit tx: Tx,
   id: Text,
-  change: Edit<Region>,
-) -> Region {
+  change: Edit<RegionForm>,
+) -> RegionForm {
   // It only replaces the figures that the grower's form began with.
   claim if succeeds {
     (old db).saved_region(id) is some(was)
-      and change.over(was) == result
-      and db.saved_region(id) == result
+      and change.over(RegionForm(was)) == result
+      and db.saved_region(id) == result.region()
   }
 
   claim every other: Text {
@@ -50,9 +51,9 @@ export mutation revise(
   }
 
   state.permit(staff.role, :revise)
-  region = change.over(db.region(staff, id).region)
-  db.put_region(tx, id, region)
-  region
+  revised = change.over(RegionForm(db.region(staff, id).region))
+  db.put_region(tx, id, revised.region())
+  revised
 }
 
 export mutation remove(staff: Staff, edit db: State, edit tx: Tx, id: Text, seen: Seen<Region>) {

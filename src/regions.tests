@@ -5,7 +5,7 @@ import server/scenarios
 import ../share/calendar { Month }
 import ../share/figures { lake_plain, moor, on, southland, valley }
 import ./account { joined, signed_in }
-import ./fixtures { company, editor, grower }
+import ./fixtures { company, editor, grower, region_edit }
 import ./main { play }
 
 fn type_frost(tab: BrowserTab, label: Str, month: Str, day: Str) {
@@ -84,7 +84,7 @@ test "a name that only looks different, or shows nothing, is refused" with scena
     ] {
       refused = lake_plain(name: name)
       expect gus.send(Server.regions.add(refused)) fails e and e.message == message
-      renaming = Server.regions.revise(other, Edit.of(lake_plain(name: "LakePlain"), refused))
+      renaming = Server.regions.revise(other, region_edit(lake_plain(name: "LakePlain"), refused))
       expect gus.send(renaming) fails e and e.message == message
     }
   })
@@ -121,8 +121,8 @@ test "a screen that's out of date can't revise or remove a region" with scenario
   play(() => {
     gus = grower()
     id = gus.send(Server.regions.add(valley()))
-    _ = gus.send(Server.regions.revise(id, Edit.of(valley(), valley(july: 23.0))))
-    late_edit = Server.regions.revise(id, Edit.of(valley(), valley(july: 21.0)))
+    _ = gus.send(Server.regions.revise(id, region_edit(valley(), valley(july: 23.0))))
+    late_edit = Server.regions.revise(id, region_edit(valley(), valley(july: 21.0)))
     expect gus.send(late_edit) fails e and e.code == "changed_elsewhere"
     expect gus.send(Server.regions.remove(id, Seen.of(valley()))) fails e
       and e.code == "changed_elsewhere"
@@ -134,7 +134,7 @@ test "only a grower changes regions, and gardeners can't read them" with scenari
     (id, ann) = (grower().send(Server.regions.add(valley())), joined("ann"))
     for other in [editor(), copy ann] {
       expect other.send(Server.regions.add(moor())) fails e and e.kind is :forbidden
-      expect other.send(Server.regions.revise(id, Edit.of(valley(), moor()))) fails e
+      expect other.send(Server.regions.revise(id, region_edit(valley(), moor()))) fails e
         and e.kind is :forbidden
       expect other.send(Server.regions.remove(id, Seen.of(valley()))) fails e
         and e.kind is :forbidden

@@ -1,5 +1,4 @@
 // Two growers who have one region's form open at once.
-import calls { Edit }
 import test_tabs { BrowserTab, css }
 import server/scenarios { anonymous, TestClient, wait }
 import ../share/calendar { Month }
@@ -7,7 +6,7 @@ import ../share/figures { lake_plain }
 import ../share/region { Climate }
 import ./account { signed_in }
 import ./catalogs
-import ./fixtures { grower, release }
+import ./fixtures { grower, region_edit, release }
 import ./main { play }
 import ./regions
 import ./sample
@@ -134,6 +133,7 @@ test "each figure ends as whoever changed it left it, and if both did, as the la
     admin = signed_in("admin")
     id = admin.send(Server.regions.add(lake_plain()))
     tab = grower().open_tab("/regions/{id}")
+    tab.type("Description", "Flat.")  // Having begun, he's stopped once after each of her saves.
     var saved: Picks = [0; 3], in_form: Picks = [0; 3]
     for round in rounds {
       was = copy saved
@@ -147,15 +147,14 @@ test "each figure ends as whoever changed it left it, and if both did, as the la
       }
 
       if saved == was { continue }
-      has_begun = in_form != was
-      if has_begun and not round.has_heard {
+      if not round.has_heard {
         tab.set_network(:late_request(1s))
         tab.click("Save")
       }
 
-      _ = admin.send(Server.regions.revise(id, Edit.of(region_with(was), region_with(saved))))
+      _ = admin.send(Server.regions.revise(id, region_edit(region_with(was), region_with(saved))))
       wait(3s)
-      if has_begun and round.has_heard { tab.click("Save") }
+      if round.has_heard { tab.click("Save") }
       for i, figure in Figure.all {
         is_clash = in_form[i] != was[i] and saved[i] != was[i] and in_form[i] != saved[i]
         expect tab.count(css("{figure.place()} button")) == if is_clash { 2 } else { 0 }
@@ -169,10 +168,7 @@ test "each figure ends as whoever changed it left it, and if both did, as the la
       }
     }
 
-    for _ in 0..2 {
-      if tab.address() != "/regions" { tab.click("Save") }
-    }
-
-    expect admin.send(Server.regions.one(id)).region == region_with(in_form)
+    tab.click("Save")
+    expect admin.send(Server.regions.one(id)).region.climate == region_with(in_form).climate
   })
 }

@@ -5,7 +5,7 @@ import router
 import widgets/dialog
 import widgets/toasts
 import ../../share/calendar { Month, MonthDay }
-import ../../share/region { Region }
+import ../../share/region_form { RegionForm }
 import ../../src/account
 import ../../src/regions
 import ./layout { Field, Shell }
@@ -17,29 +17,26 @@ view NewRegionScreen() at "/regions/new" in Shell {
   live me = await Server.account.profile()
   live seeds = await Server.varieties.list()
   live may_revise = @me.duties.has(:revise)
-  var draft = Draft<Region>.blank().preset((edit new) => {
+  var draft = Draft<RegionForm>.blank().preset((edit new) => {
     new.climate.spring_frost.month.set(:may)
     new.climate.fall_frost.month.set(:october)
-    for _ in Month.all { _ = new.climate.temperatures.add() }
+    for month in Month.all { new.climate.months.add().month.set(month) }
   })
+
+  fn add(entered: RegionForm) {
+    _ = await Server.regions.add(entered.region())
+    finish(saved_message)
+  }
 
   <title>"Add a region"</title>
   <BackLink href="/regions">"Regions"</BackLink>
   <h1>"Add a region"</h1>
   <div class="workbench">
-    <form
-      class="card"
-      edits={edit @draft}
-      key={1}
-      on.submit={
-        _ = await Server.regions.add(form)
-        finish(saved_message)
-      }
-    >
+    <form class="card" edits={edit @draft} key={1} on.submit={await add(form)}>
       <RegionFields draft={edit @draft} disabled={not @may_revise}/>
       <SaveButtons may_revise={@may_revise} is_new={true} on.cancel={router.push("/regions")}/>
     </form>
-    <RegionPreview climate={@draft.climate.value()} seeds={@seeds}/>
+    <RegionPreview climate={@draft.climate.value()?.climate()} seeds={@seeds}/>
   </div>
 }
 
@@ -49,7 +46,7 @@ view RegionEditor(id: Text) at "/regions/{id}" in Shell {
   live seeds = await Server.varieties.list()
   live may_revise = @me.duties.has(:revise)
   live decision = calls.deciding_on(@row.region)
-  var draft = Draft.of(@row.region)
+  var draft = Draft.of(RegionForm(@row.region))
 
   fn remove() {
     name = copy @row.region.name
@@ -84,7 +81,7 @@ view RegionEditor(id: Text) at "/regions/{id}" in Shell {
         on.remove={await remove()}
       />
     </form>
-    <RegionPreview climate={@draft.climate.value()} seeds={@seeds}/>
+    <RegionPreview climate={@draft.climate.value()?.climate()} seeds={@seeds}/>
   </div>
 }
 
@@ -93,7 +90,7 @@ fn finish(message: Str) {
   router.push("/regions")
 }
 
-view RegionFields(edit draft: Draft<Region>, ...fieldset) {
+view RegionFields(edit draft: Draft<RegionForm>, ...fieldset) {
   <fieldset class="plain" ...>
     <Field label="Name" value={edit @draft.name} required autocomplete="off"/>
     <div>
@@ -109,7 +106,7 @@ view RegionFields(edit draft: Draft<Region>, ...fieldset) {
         for i, month in Month.all key i {
           <Field
             label={month.short_title()}
-            value={edit @draft.climate.temperatures[i]}
+            value={edit @draft.climate.months[i].average}
             required
             autocomplete="off"
           />
