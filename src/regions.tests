@@ -8,7 +8,7 @@ import ./account { joined, signed_in }
 import ./fixtures { company, editor, grower, region_edit }
 import ./main { play }
 
-fn type_frost(tab: BrowserTab, label: Str, month: Str, day: Str) {
+pub fn type_frost(tab: BrowserTab, label: Str, month: Str, day: Str) {
   tab.type("{label}: month", month)
   tab.type("{label}: day", day)
 }

@@ -8,7 +8,7 @@ import ./account { signed_in }
 import ./catalogs
 import ./fixtures { grower, region_edit, release }
 import ./main { play }
-import ./regions
+import ./regions { type_frost }
 import ./sample
 import ../share/variety
 
@@ -82,6 +82,59 @@ test "a month that both have changed shows the other's figure, and is all that a
     desks.first.click(choice)
     desks.first.click("Save")
     expect desks.saved_months() == ["-6.0", "23.0", august]
+  })
+}
+
+const spring = "Last spring frost"
+const fall = "First fall frost"
+
+fn Desks.saved_frosts(self) -> List<Text> {
+  climate = @saved()
+  [climate.spring_frost, climate.fall_frost].map(date => "{date.month.title} {date.day}")
+}
+
+test "a frost that both have changed is a choice between two whole dates" {
+  set_time_limit(2m)
+  (my_day, their_day) = each(("20", "28"), ("2", "9"))
+  (choice, kept) = each(("Keep mine", "May {my_day}"), ("Use theirs", "April {their_day}"))
+  play(() => {
+    desks = open_desks()
+    desks.first.type("{spring}: day", my_day)
+    type_frost(desks.second, spring, "April", their_day)
+    desks.save_both()
+    questions = desks.first.texts(css(".frost-date .field-error"))
+    desks.first.click(choice)
+    desks.first.click("Save")
+    expect desks.saved_frosts() == [kept, "October 4"]
+    expect questions
+      == ["This changed to “April {their_day}” while you were editing. Keep mine Use theirs"]
+  })
+}
+
+test "changes to different frosts are both kept" {
+  set_time_limit(2m)
+  play(() => {
+    desks = open_desks()
+    desks.first.type("{spring}: day", "20")
+    type_frost(desks.second, fall, "September", "28")
+    desks.save_both()
+    desks.first.click("Save")
+    expect desks.saved_frosts() == ["May 20", "September 28"]
+  })
+}
+
+test "a reload doesn't put half of a typed frost back beside half of another grower's" {
+  set_time_limit(2m)
+  (mine, theirs) = each((("month", "April"), ("day", "20")), (("day", "2"), ("month", "April")))
+  play(() => {
+    desks = open_desks()
+    desks.first.type("{spring}: {mine.0}", mine.1)
+    desks.second.type("{spring}: {theirs.0}", theirs.1)
+    desks.second.click("Save")
+    entered = desks.saved_frosts()
+    desks.first.reload()
+    desks.first.click("Save")
+    expect desks.saved_frosts() == entered
   })
 }
 
