@@ -1,8 +1,8 @@
 // Two growers who have one region's form open at once.
 import test_tabs { BrowserTab, css }
 import server/scenarios { anonymous, TestClient, wait }
-import ../share/calendar { Month }
-import ../share/figures { lake_plain }
+import ../share/calendar { Month, MonthDay }
+import ../share/figures { lake_plain, on }
 import ../share/region { Climate }
 import ./account { signed_in }
 import ./catalogs
@@ -140,16 +140,18 @@ test "a reload doesn't put half of a typed frost back beside half of another gro
 
 // ## Any changes
 
-type Figure = january | july | august
+type Figure = january | july | august | spring | fall
 
 // Which of a figure's values it has. The region starts with each one's first.
 type Pick = Int where 0 <= it < 4
-type Picks = [Pick; 3]
+type Picks = [Pick; 5]
 
 table Figure.values(self) -> List<Text> {
   :january => ["-8.0", "-6.0", "-5.5", "0.0"]
   :july    => ["22.0", "23.0", "21.5", "30.0"]
   :august  => ["21.0", "18.0", "20.0", "22.0"]
+  :spring  => ["May 10", "May 20", "April 10", "April 28"]
+  :fall    => ["October 1", "October 31", "September 1", "September 28"]
 }
 
 // The element that has its fields, and any question about it.
@@ -157,25 +159,43 @@ table Figure.place(self) -> Str {
   :january => ".months > :nth-child(1)"
   :july    => ".months > :nth-child(7)"
   :august  => ".months > :nth-child(8)"
+  :spring  => ".frost-date:first-child"
+  :fall    => ".frost-date:last-child"
 }
 
+fn date_of(value: Str) -> MonthDay {
+  (month, some(day)) = value.cut(' ') else never
+  on(Month.from_name(month.lower_ascii()) else never, day.to_int() else never)
+}
+
+// A frost's month or day is left alone if it's right already.
 fn Figure.enter(self, tab: BrowserTab, pick: Pick) {
-  tab.type(css("{@place()} input"), @values()[pick])
+  (select, input, value) = (css("{@place()} select"), css("{@place()} input"), @values()[pick])
+  if self is not :spring | :fall { return tab.type(input, value) }
+  MonthDay { month, day } = date_of(value)
+  if tab.value(select) != month.name { tab.type(select, month.title) }
+  if tab.value(input) != "{day}" { tab.type(input, "{day}") }
 }
 
 fn region_with(picks: Picks) -> region.Region {
   var lake = lake_plain()
   for figure in Figure.all {
     value = figure.values()[picks[Int(figure)]]
-    month = Month.from_name(figure.name) else never
-    lake.climate.temperatures[Int(month)] = variety.Celsius.read(value) else never
+    match figure {
+      :spring => lake.climate.spring_frost = date_of(value)
+      :fall => lake.climate.fall_frost = date_of(value)
+      else => {
+        month = Month.from_name(figure.name) else never
+        lake.climate.temperatures[Int(month)] = variety.Celsius.read(value) else never
+      }
+    }
   }
 
   lake
 }
 
 // Gus types his figures, and the admin saves hers. None leaves a figure alone.
-data Round { his: [Pick?; 3], hers: [Pick?; 3], has_heard: Bool, keeps_his: [Bool; 3] }
+data Round { his: [Pick?; 5], hers: [Pick?; 5], has_heard: Bool, keeps_his: [Bool; 5] }
 type Rounds = List<Round> where 1 <= it.size <= 3
 
 test "each figure ends as whoever changed it left it, and if both did, as the later one chose" (
@@ -187,7 +207,7 @@ test "each figure ends as whoever changed it left it, and if both did, as the la
     id = admin.send(Server.regions.add(lake_plain()))
     tab = grower().open_tab("/regions/{id}")
     tab.type("Description", "Flat.")  // Having begun, he's stopped once after each of her saves.
-    var saved: Picks = [0; 3], in_form: Picks = [0; 3]
+    var saved: Picks = [0; 5], in_form: Picks = [0; 5]
     for round in rounds {
       was = copy saved
       for i, figure in Figure.all {
