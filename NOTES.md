@@ -23,7 +23,9 @@
 12. No release or move removes a gardener's plan or changes its dates.
 13. One Save of a note makes at most one edition, even if its reply is lost and it's sent again.
 14. Once an admin is disabled or demoted, no invitation that's listed as theirs lets anyone in.
-15. Each person does only what this table says.
+15. When two growers save one region, no temperature or frost is undone unseen, and each is one that
+    somebody entered.
+16. Each person does only what this table says.
 
 | | Visitor | Gardener | Grower | Editor | Admin |
 |-|-|-|-|-|-|
@@ -61,6 +63,10 @@
 - Each month's temperature is a figure of its own, so two growers' changes to different months are
   both kept, though the later Save may be stopped once. If they give one month different figures, the
   later one is shown the other's, and "Keep mine" or "Use theirs" settles only that month.
+- A frost's month and day are one date. If two growers change one frost to different dates, the later
+  one is shown the other's whole date and chooses between the two, whichever fields each changed.
+- If another grower has changed a frost since the form was opened, a reload or Back doesn't put back
+  what was typed for that frost.
 - Whoever joins by themselves is a gardener.
 - Giving a role, disabling, enabling or withdrawing an invitation is refused if an admin has changed
   that person's account since the list was shown, even if they've changed it back.

@@ -4,6 +4,10 @@ import ./calendar { Month, MonthDay }
 import ./region { Climate, MonthlyAverage, Region }
 import ./variety { Description, Name }
 
+// A list whose items have no key is one part. A bare MonthDay would be two, and one grower's month
+// could then be saved with another's day.
+pub type WholeDate = List<MonthDay> where it.size == 1, "Enter one date."
+
 // Without the key, all twelve would be one part.
 pub data MonthRow { key month: Month, average: MonthlyAverage }
 
@@ -11,7 +15,7 @@ pub type MonthRows = List<MonthRow>
   where it.size == 12 and Month.all.all(month => it[Int(month)].month == month),
     "Enter all twelve months."
 
-pub data ClimateForm { spring_frost: MonthDay, fall_frost: MonthDay, months: MonthRows }
+pub data ClimateForm { spring_frost: WholeDate, fall_frost: WholeDate, months: MonthRows }
 pub data RegionForm { name: Name, description: Description, climate: ClimateForm }
 
 // It's sent as a Region.
@@ -28,7 +32,7 @@ pub fn RegionForm.new(region: Region) -> RegionForm {
   RegionForm {
     name: region.name,
     description: region.description,
-    climate: ClimateForm { spring_frost, fall_frost, months },
+    climate: ClimateForm { spring_frost: [spring_frost], fall_frost: [fall_frost], months },
   }
 }
 
@@ -38,5 +42,5 @@ pub fn RegionForm.region(self) -> Region {
 
 pub fn ClimateForm.climate(self) -> Climate {
   temperatures = @months.map(row => row.average)
-  Climate { spring_frost: @spring_frost, fall_frost: @fall_frost, temperatures }
+  Climate { spring_frost: @spring_frost[0], fall_frost: @fall_frost[0], temperatures }
 }

@@ -102,12 +102,13 @@ test "a frost that both have changed is a choice between two whole dates" {
     desks.first.type("{spring}: day", my_day)
     type_frost(desks.second, spring, "April", their_day)
     desks.save_both()
-    questions = desks.first.texts(css(".frost-date .field-error"))
+    expect desks.first.texts(css(".frost-date small")) == [
+      "Another grower has saved April {their_day}.",
+      "This changed while you were editing. Keep mine Use theirs",
+    ]
     desks.first.click(choice)
     desks.first.click("Save")
     expect desks.saved_frosts() == [kept, "October 4"]
-    expect questions
-      == ["This changed to “April {their_day}” while you were editing. Keep mine Use theirs"]
   })
 }
 
@@ -135,6 +136,22 @@ test "a reload doesn't put half of a typed frost back beside half of another gro
     desks.first.reload()
     desks.first.click("Save")
     expect desks.saved_frosts() == entered
+  })
+}
+
+test "a reload puts back a typed frost that nobody else has changed" {
+  set_time_limit(2m)
+  play(() => {
+    desks = open_desks()
+    type_frost(desks.first, spring, "April", "20")
+    desks.first.type("Jan", "-6")
+    type_frost(desks.second, fall, "September", "28")
+    desks.second.click("Save")
+    desks.first.reload()
+    expect desks.first.count(css(".frost-date small")) == 0
+    desks.first.click("Save")
+    expect desks.saved_frosts() == ["April 20", "September 28"]
+      and desks.saved_months()[0] == "-6.0"
   })
 }
 
@@ -232,7 +249,9 @@ test "each figure ends as whoever changed it left it, and if both did, as the la
         is_clash = in_form[i] != was[i] and saved[i] != was[i] and in_form[i] != saved[i]
         expect tab.count(css("{figure.place()} button")) == if is_clash { 2 } else { 0 }
         if is_clash {
-          expect tab.has_text(css(figure.place()), "changed to “{figure.values()[saved[i]]}”")
+          hers = copy figure.values()[saved[i]]
+          shown = if figure is :spring | :fall { "has saved {hers}." } else { "to “{hers}”" }
+          expect tab.has_text(css(figure.place()), shown)
           choice = if round.keeps_his[i] { "Keep mine" } else { "Use theirs" }
           tab.click(css("{figure.place()} button", text: choice))
         }

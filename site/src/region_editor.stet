@@ -5,7 +5,8 @@ import router
 import widgets/dialog
 import widgets/toasts
 import ../../share/calendar { Month, MonthDay }
-import ../../share/region_form { RegionForm }
+import ../../share/region { Climate }
+import ../../share/region_form { RegionForm, WholeDate }
 import ../../src/account
 import ../../src/regions
 import ./layout { Field, Shell }
@@ -18,8 +19,8 @@ view NewRegionScreen() at "/regions/new" in Shell {
   live seeds = await Server.varieties.list()
   live may_revise = @me.duties.has(:revise)
   var draft = Draft<RegionForm>.blank().preset((edit new) => {
-    new.climate.spring_frost.month.set(:may)
-    new.climate.fall_frost.month.set(:october)
+    new.climate.spring_frost.add().month.set(:may)
+    new.climate.fall_frost.add().month.set(:october)
     for month in Month.all { new.climate.months.add().month.set(month) }
   })
 
@@ -73,7 +74,7 @@ view RegionEditor(id: Text) at "/regions/{id}" in Shell {
         finish(saved_message)
       }
     >
-      <RegionFields draft={edit @draft} disabled={not @may_revise}/>
+      <RegionFields draft={edit @draft} saved={@row.region.climate} disabled={not @may_revise}/>
       <SaveButtons
         may_revise={@may_revise}
         is_new={false}
@@ -90,15 +91,23 @@ fn finish(message: Str) {
   router.push("/regions")
 }
 
-view RegionFields(edit draft: Draft<RegionForm>, ...fieldset) {
+view RegionFields(edit draft: Draft<RegionForm>, saved: Climate? = none, ...fieldset) {
   <fieldset class="plain" ...>
     <Field label="Name" value={edit @draft.name} required autocomplete="off"/>
     <div>
       <label>"Description" <textarea rows="2" value={edit @draft.description}></textarea></label>
     </div>
     <div class="field-pair">
-      <FrostFields label="Last spring frost" date={edit @draft.climate.spring_frost}/>
-      <FrostFields label="First fall frost" date={edit @draft.climate.fall_frost}/>
+      <FrostFields
+        label="Last spring frost"
+        date={edit @draft.climate.spring_frost}
+        saved={saved?.spring_frost}
+      />
+      <FrostFields
+        label="First fall frost"
+        date={edit @draft.climate.fall_frost}
+        saved={saved?.fall_frost}
+      />
     </div>
     <fieldset>
       <legend>"Average temperature, over day and night (°C)"</legend>
@@ -116,20 +125,36 @@ view RegionFields(edit draft: Draft<RegionForm>, ...fieldset) {
   </fieldset>
 }
 
-view FrostFields(label: Str, edit date: Draft<MonthDay>) {
-  <fieldset class="frost-date">
+view FrostFields(label: Str, edit date: Draft<WholeDate>, saved: MonthDay?) {
+  live saved_text = saved.map(it => "{it.month.title} {it.day}") else ""
+  var first_text = @saved_text
+  var has_changed = false
+
+  task notice_change {
+    run while @saved_text != @first_text
+
+    @has_changed = true
+  }
+
+  // After a reload or Back, what was typed is put back field by field. The key stops that if the
+  // saved date is another by then.
+  <fieldset class="frost-date" key={@first_text}>
     <legend>{label}</legend>
     <div>
-      <select aria-label="{label}: month" value={edit @date.month}>
+      <select aria-label="{label}: month" value={edit @date[0].month}>
         for month in Month.all { <option value={month.name}>{month.title}</option> }
       </select>
       <input
         aria-label="{label}: day"
         inputmode="numeric"
         placeholder="Day"
-        value={edit @date.day}
+        value={edit @date[0].day}
         required
       />
     </div>
+    // Stet's own question only quotes a part that's one field.
+    if @has_changed and @date[0].value() != saved {
+      <small class="warning" role="status">"Another grower has saved {@saved_text}."</small>
+    }
   </fieldset>
 }
