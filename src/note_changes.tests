@@ -9,16 +9,13 @@ import ./catalogs
 import ./fixtures { change_note, company, editor, grower, release, shown_note, withdraw }
 import ./gardens
 import ./main { play }
-import ./notes { march_1, on_show }
+import ./notes { march_1, march_15, on_show, sold_out }
 import ./people { invited }
 import ./regions
 import ./releases { ShownNote }
 import ./sample
 
 with scenarios, test_tabs
-
-const march_15 = "Orders close on March 15."
-const sold_out = "Sold out of melons."
 
 // The admin has loaded the sample, and Edda has released Lake Plain as edition 1, with `march_1`.
 data House { admin: TestClient, edda: TestClient, lake: Text }

@@ -7,7 +7,7 @@ import ../share/figures { lake_plain }
 import ../share/region { Region }
 import ./account { signed_in }
 import ./catalogs
-import ./fixtures { editor, grower, proposal, region_edit, release, withdraw }
+import ./fixtures { change_note, editor, grower, proposal, region_edit, release, withdraw }
 import ./main { play }
 import ./regions
 import ./releases
@@ -16,6 +16,8 @@ with scenarios, test_tabs
 
 const box = "A note to gardeners (optional)"
 pub const march_1 = "Orders close on March 1."
+pub const march_15 = "Orders close on March 15."
+pub const sold_out = "Sold out of melons."
 const march_8 = "Orders close on March 8."
 
 // The number and the note of the edition that gardeners see.
@@ -81,6 +83,29 @@ test "another editor's note fills an untouched box, and is shown beside what was
     expect on_show(id) == (4, march_8) and tab.has_text(css("body"), "changed since")
     tab.click("Release edition 5")
     expect on_show(id) == (5, expected)
+  })
+}
+
+test "a box that's been cleared or typed in stays so, though an edition has had the same words" {
+  set_time_limit(2m)
+  typed = each("", march_15)
+  play(() => {
+    (first, second) = (signed_in("admin"), editor())
+    id = first.send(Server.regions.add(lake_plain()))
+    release(first, id, note: march_1)
+    tab = first.open_tab("/releases/{id}")
+    tab.type(box, typed)
+    for note in [typed, sold_out] {
+      _ = change_note(second, id, note)
+      wait(15s)
+    }
+
+    expect tab.value(box) == typed
+    expect warning(tab) == if typed == "" { drops(3, sold_out) } else { replaces(3, sold_out) }
+    tab.click("Release edition 4")
+    expect on_show(id) == (3, sold_out)
+    tab.click("Release edition 4")
+    expect on_show(id) == (4, typed)
   })
 }
 
