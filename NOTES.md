@@ -25,7 +25,8 @@
 14. Once an admin is disabled or demoted, no invitation that's listed as theirs lets anyone in.
 15. When two growers save one region, no temperature or frost is undone unseen, and each is one that
     somebody entered.
-16. Each person does only what this table says.
+16. A release does to the note just what its screen said.
+17. Each person does only what this table says.
 
 | | Visitor | Gardener | Grower | Editor | Admin |
 |-|-|-|-|-|-|
@@ -98,8 +99,9 @@
 - Only a region's latest edition is kept. An editor can withdraw it, and gardeners then see none.
 - The review screen's box for the note starts with the latest edition's, even if that's been
   withdrawn. Whenever a release would replace or drop that note, the screen shows it and says so.
-- If another editor releases meanwhile, an untouched box follows their note, and a box that's been
-  typed in or cleared stays as it is. The next Release, or a note's next Save, is stopped once.
+- If another editor releases meanwhile, an untouched box follows their note. A box that's been typed
+  in or cleared keeps its contents, whatever editions come out. The next Release, or a note's next
+  Save, is stopped once.
 - A catalog's own page offers an editor or an admin "Edit the note", or "Add a note", and prints
   neither. If any edition comes out while that box is open, its note is shown beside it.
 - Saving a note there releases the next edition, under that editor's name and today's date. It has

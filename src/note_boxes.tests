@@ -64,7 +64,8 @@ test "a box holds what was typed, or else the latest note, and that's what goes 
     for step in steps + [Step.press, :press] {
       match step {
         :enter(note) => {
-          tab.type(css("textarea"), note.text)
+          // Clearing an empty box takes no keys, so she begins with a slip.
+          for text in ["x", note.text] { tab.type(css("textarea"), text) }
           model.typed = note.text
         }
         :press => {

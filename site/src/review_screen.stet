@@ -120,7 +120,7 @@ view ReleaseForm(review: Review, is_blocked: Bool) {
         <textarea
           name="note"
           rows="3"
-          value={review.proposal.last_note}
+          value={@typed else review.proposal.last_note}
           on.input={@typed = value}
         ></textarea>
       </label>
