@@ -285,6 +285,22 @@ test "another editor's note is shown beside the box, and the next Save is stoppe
   })
 }
 
+test "a Save is stopped once if the other note came out while the page was choosing a region" {
+  play(() => {
+    House { admin, edda, lake } = house()
+    tab = open_box(edda, lake)
+    tab.type(box, march_15)
+    tab.set_network(:late_request(5s))
+    tab.click("Make this my region")
+    _ = change_note(admin, lake, sold_out)
+    wait(20s)
+    tab.click("Save")
+    expect on_show(lake) == (2, sold_out) and newer(tab) == came_out(2, sold_out)
+    tab.click("Save")
+    expect on_show(lake) == (3, march_15)
+  })
+}
+
 test "a Save that arrives after a withdrawal leaves the catalog withdrawn" {
   play(() => {
     House { admin, edda, lake } = house()

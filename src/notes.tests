@@ -109,6 +109,30 @@ test "a box that's been cleared or typed in stays so, though an edition has had 
   })
 }
 
+test "a Release is stopped once if another came out while the page was releasing or withdrawing" {
+  set_time_limit(2m)
+  is_withdrawing = each(true, false)
+  play(() => {
+    (first, second) = (signed_in("admin"), editor())
+    id = first.send(Server.regions.add(lake_plain()))
+    release(first, id, note: march_1)
+    tab = first.open_tab("/releases/{id}")
+    tab.set_network(:late_reply(5s))
+    for button in if is_withdrawing { ["Withdraw", "Withdraw it"] } else { ["Release edition 2"] } {
+      tab.click(button)
+    }
+
+    release(second, id, note: sold_out)
+    (number, _) = on_show(id)
+    wait(20s)
+    tab.type(box, march_15)
+    tab.click("Release edition {number + 1}")
+    expect on_show(id) == (number, sold_out)
+    tab.click("Release edition {number + 1}")
+    expect on_show(id) == (number + 1, march_15)
+  })
+}
+
 test "a page that wasn't sent the last note can't release, even if it's from an earlier build" {
   play(() => {
     admin = signed_in("admin")
