@@ -1,9 +1,10 @@
 // Both boxes for the note, against one plain model of what an editor has typed and been shown.
 import test_tabs { BrowserTab, css }
 import server/scenarios { wait }
-import ../share/figures { valley }
+import ../share/figures { moor, valley }
 import ./account { signed_in }
 import ./fixtures { editor, release }
+import ./gardens
 import ./main { play }
 import ./notes { on_show }
 import ./regions
@@ -18,9 +19,20 @@ table Note | text: Str {
   melons   | "Melons are back."
 }
 
+// What Edda's page is doing as the admin's edition comes out. Her errand is the screen's other
+// change, which is a withdrawal or choosing her region.
+type Doing =
+  | nothing
+  | late_errand
+  | errand_late_answer
+  | late_press
+  | late_answer
+  | press_offline
+  | hidden
+
 // Edda types or presses her button, or the admin releases an edition.
-type Step = enter(Note) | press | release(Note)
-type Steps = List<Step> where it.size <= 12
+type Step = enter(Note) | press | release(Note, Doing)
+type Steps = List<Step> where it.size <= 10
 
 // `typed` is none while her box is untouched.
 data Model { number: Int = 1, note: Text, typed: Text? = none, is_unnoticed: Bool = false }
@@ -37,6 +49,16 @@ fn Model.press(edit self, screen: Screen) {
   (@note, @typed) = (@in_box(), none)
 }
 
+fn Model.release(edit self, screen: Screen, note: Note, doing: Doing) {
+  (was_unnoticed, is_press) = (@is_unnoticed, doing is :late_press | :late_answer | :press_offline)
+  if is_press and (was_unnoticed or doing is :late_answer) { @press(screen) }
+  (@number, @note) = (@number + 1, note.text)
+
+  // A late press is itself the one that's stopped, and a saved box is opened afresh.
+  has_looked = doing is :late_press or (doing is :late_answer and screen is :catalog)
+  @is_unnoticed = was_unnoticed or not has_looked
+}
+
 // What the review screen should say that a release would do to the note.
 fn Model.warning(self) -> List<Text> {
   if @note == "" or @in_box() == @note { return [] }
@@ -48,17 +70,40 @@ fn open_box(tab: BrowserTab) {
   if tab.count(css("textarea")) == 0 { tab.click(css(".note-row > button")) }
 }
 
-test "a box holds what was typed, or else the latest note, and that's what goes out" (
+const her_button = "main form button:first-of-type"
+
+fn Doing.begin(self, tab: BrowserTab, screen: Screen) {
+  match self {
+    :errand_late_answer | :late_answer => tab.set_network(:late_reply(5s), optional: true)
+    :late_errand | :late_press => tab.set_network(:late_request(5s), optional: true)
+    :press_offline => tab.set_network(:offline)
+    :hidden => tab.hide()
+    :nothing => {}
+  }
+
+  if self is :late_press | :late_answer | :press_offline { tab.click(css(her_button)) }
+  if self is not :late_errand | :errand_late_answer { return }
+  buttons = if screen is :review { ["Withdraw", "Withdraw it"] } else { ["Make this my region"] }
+  for button in buttons { tab.click(button) }
+}
+
+fn Doing.finish(self, tab: BrowserTab) {
+  wait(if self is :press_offline { 1m } else { 8s })
+  if self is :hidden { tab.show() }
+  tab.set_network(:ok)
+}
+
+test "what goes out is what was typed, or else the latest note, after one stop for any news" (
   first: Note,
   steps: Steps,
 ) {
   set_time_limit(5m)
   screen = each(Screen.review, :catalog)
   play(() => {
-    admin = signed_in("admin")
-    id = admin.send(Server.regions.add(valley()))
-    release(admin, id, note: first.text)
-    tab = editor().open_tab(if screen is :review { "/releases/{id}" } else { "/catalogs/{id}" })
+    (admin, edda) = (signed_in("admin"), editor())
+    [id, home] = [valley(), moor()].map(it => admin.send(Server.regions.add(it))) else never
+    for region_id in [id, home] { release(admin, region_id, note: first.text) }
+    tab = edda.open_tab(if screen is :review { "/releases/{id}" } else { "/catalogs/{id}" })
     open_box(tab)
     var model = Model { note: first.text }
     for step in steps + [Step.press, :press] {
@@ -69,12 +114,15 @@ test "a box holds what was typed, or else the latest note, and that's what goes 
           model.typed = note.text
         }
         :press => {
-          tab.click(css("main form button:first-of-type"))
+          tab.click(css(her_button))
           model.press(screen)
         }
-        :release(note) => {
+        :release(note, doing) => {
+          doing.begin(tab, screen)
           release(admin, id, note: note.text)
-          (model.number, model.note, model.is_unnoticed) = (model.number + 1, note.text, true)
+          doing.finish(tab)
+          model.release(screen, note, doing)
+          edda.send(Server.gardens.choose_region(home))  // so that she can do her errand again
         }
       }
 
