@@ -101,7 +101,7 @@
   withdrawn. Whenever a release would replace or drop that note, the screen shows it and says so.
 - If another editor releases meanwhile, an untouched box follows their note. A box that's been typed
   in or cleared keeps its contents, whatever editions come out. The next Release, or a note's next
-  Save, is stopped once.
+  Save, is stopped once, whatever else the page was doing when that edition came out.
 - A catalog's own page offers an editor or an admin "Edit the note", or "Add a note", and prints
   neither. If any edition comes out while that box is open, its note is shown beside it.
 - Saving a note there releases the next edition, under that editor's name and today's date. It has

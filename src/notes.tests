@@ -133,6 +133,27 @@ test "a Release is stopped once if another came out while the page was releasing
   })
 }
 
+test "another editor's withdrawal stops a Release once, and one's own doesn't" {
+  is_own = each(true, false)
+  play(() => {
+    (first, second) = (signed_in("admin"), editor())
+    id = first.send(Server.regions.add(lake_plain()))
+    release(first, id, note: march_1)
+    tab = first.open_tab("/releases/{id}")
+    if is_own {
+      for button in ["Withdraw", "Withdraw it"] { tab.click(button) }
+    } else {
+      withdraw(second, id)
+      wait(15s)
+      tab.click("Release edition 2")
+      expect on_show(id) fails e and e.kind is :not_found
+    }
+
+    tab.click("Release edition 2")
+    expect on_show(id) == (2, march_1)
+  })
+}
+
 test "a page that wasn't sent the last note can't release, even if it's from an earlier build" {
   play(() => {
     admin = signed_in("admin")

@@ -1,8 +1,9 @@
 // The editor's note on a catalog's page, and the box in which an editor changes it.
-import calls
 import icons { Icon }
 import widgets/toasts
+import ../../share/variety { Description }
 import ../../src/releases { ShownNote }
+import ./news { watching }
 
 pub view EditorsNote(region_id: Str, shown: ShownNote, may_edit: Bool) {
   var is_open = false
@@ -37,18 +38,19 @@ pub view EditorsNote(region_id: Str, shown: ShownNote, may_edit: Bool) {
 }
 
 view NoteBox(region_id: Str, shown: ShownNote, on.close) {
-  live decision = calls.deciding_on(shown)
+  live news = watching(shown)
   var first_number = shown.number
 
-  <form
-    class="card screen-only"
-    key={region_id}
-    on.submit={
-      made = await Server.releases.change_note(region_id, @decision.seen, form)
-      if made is some(number) { toasts.show("Edition {number} is out.", kind: :success) }
-      await on.close()
-    }
-  >
+  fn save(note: Description) {
+    outcome = ShownNote { number: shown.number + 1, note: if note.is_blank() { "" } else { note } }
+    made =
+      await @news.press(outcome, seen => await Server.releases.change_note(region_id, seen, note))
+    if made is some(number) { toasts.show("Edition {number} is out.", kind: :success) }
+    await on.close()
+  }
+
+  // allow(unchecked-edit): `news` sends the note that this replaces
+  <form class="card screen-only" key={region_id} on.submit={await save(form)}>
     <div>
       <label>
         "A note to gardeners"

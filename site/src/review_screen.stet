@@ -4,6 +4,7 @@ import widgets/dialog
 import widgets/tabs
 import widgets/toasts
 import ../../share/catalog { Catalog }
+import ../../share/variety { Description }
 import ../../src/account
 import ../../src/releases { LastRelease, Proposal, Review }
 import ../../src/varieties
@@ -12,6 +13,7 @@ import ./changes
 import ./changes { Change }
 import ./held_back { HeldBackTable }
 import ./layout { Shell }
+import ./news { watching }
 import ./parts { BackLink, Signed }
 import ./releases_screen { StatusBadge }
 
@@ -27,6 +29,7 @@ view ReviewScreen(
   live next = @review.next
   live problem = @next.region.climate.frost_problem()
   live held_back = @everything.filter(row => @next.listing(row.id) is none)
+  live news = watching(@review.proposal)
 
   <title>"Release {@next.region.name}"</title>
   <BackLink href="/releases">"Releases"</BackLink>
@@ -40,7 +43,9 @@ view ReviewScreen(
     if @review.last is some(last) and @review.proposal.status != :withdrawn {
       <div class="row">
         <a class="button" href="/catalogs/{region_id}">"See what gardeners see"</a>
-        if @me.duties.has(:release) { <WithdrawButton region_id={region_id} last={last}/> }
+        if @me.duties.has(:release) {
+          <WithdrawButton region_id={region_id} last={last} news={@news}/>
+        }
       </div>
     }
   </header>
@@ -56,7 +61,7 @@ view ReviewScreen(
   <div class="workbench lopsided">
     <ChangeList last={@review.last} next={@next}/>
     if @me.duties.has(:release) {
-      <ReleaseForm review={@review} is_blocked={@problem is not none}/>
+      <ReleaseForm review={@review} news={@news} is_blocked={@problem is not none}/>
     } else {
       <p class="card muted">"Only an editor can release this catalog."</p>
     }
@@ -97,21 +102,25 @@ view Preview(catalog: Catalog) {
   }
 }
 
-view ReleaseForm(review: Review, is_blocked: Bool) {
-  live decision = calls.deciding_on(review.proposal)
-
+view ReleaseForm(review: Review, news: watching<Proposal>, is_blocked: Bool) {
   // It's none while the box is untouched, and so follows the latest edition's note.
   var typed: Text? = none
+
+  fn release(note: Description) {
+    number = review.proposal.number
+    outcome = Proposal { ..review.proposal, number: number + 1, status: :current, last_note: note }
+    await news.press(outcome, seen => await Server.releases.release(seen, note))
+    toasts.show("Edition {number} is out.", kind: :success)
+  }
 
   <form
     class="card"
     key={review.proposal.region_id}
     on.submit={
-      number = review.proposal.number
-      await Server.releases.release(@decision.seen, form)
+      // allow(unchecked-edit): `news` sends the note that this replaces
+      await release(form)
       form.reset()
       @typed = none
-      toasts.show("Edition {number} is out.", kind: :success)
     }
   >
     <div>
@@ -143,7 +152,7 @@ view LastNote(proposal: Proposal, typed: Str) {
   }
 }
 
-view WithdrawButton(region_id: Str, last: LastRelease) {
+view WithdrawButton(region_id: Str, last: LastRelease, news: watching<Proposal>) {
   live decision = calls.deciding_on(last.number)
 
   fn withdraw() {
@@ -151,6 +160,7 @@ view WithdrawButton(region_id: Str, last: LastRelease) {
     detail = "Gardeners will have no catalog for this region until you release another."
     if await dialog.confirm(question, detail, accept: "Withdraw it", is_destructive: true) {
       await Server.releases.withdraw(region_id, @decision.seen)
+      news.expect_own(next => { next.status = :withdrawn })
     }
   }
 
