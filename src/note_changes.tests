@@ -301,6 +301,26 @@ test "a Save is stopped once if the other note came out while the page was choos
   })
 }
 
+test "the box keeps its words after a Save that was beaten by the same words" {
+  set_time_limit(2m)
+  typed = each("", march_15)
+  play(() => {
+    House { admin, edda, lake } = house()
+    tab = open_box(edda, lake)
+    tab.set_network(:late_request(5s))
+    save(tab, typed)
+    _ = change_note(admin, lake, typed)
+    wait(15s)
+    tab.set_network(:offline)
+    tab.click("Save")
+    _ = change_note(admin, lake, sold_out)
+    wait(1m)
+    tab.set_network(:ok)
+    expect becomes_true(15s, () => newer(tab) == came_out(3, sold_out))
+    expect tab.value(box) == typed
+  })
+}
+
 test "a Save that arrives after a withdrawal leaves the catalog withdrawn" {
   play(() => {
     House { admin, edda, lake } = house()
