@@ -2,7 +2,7 @@
 import test_tabs { BrowserTab, css }
 import server/scenarios { wait }
 import ../share/figures { moor, valley }
-import ./account { signed_in }
+import ./account { sign_in_by_form, signed_in }
 import ./fixtures { editor, release }
 import ./gardens
 import ./main { play }
@@ -131,6 +131,29 @@ test "what goes out is what was typed, or else the latest note, after one stop f
       expect on_show(id) == (model.number, model.note)
       expect tab.value(css("textarea")) == model.in_box()
       if screen is :review { expect tab.texts(css(".last-note > *")) == model.warning() }
+    }
+  })
+}
+
+test "an edition that came out while the editor was signed out stops her once too" {
+  set_time_limit(2m)
+  screen = each(Screen.review, :catalog)
+  play(() => {
+    (admin, edda) = (signed_in("admin"), editor())
+    id = admin.send(Server.regions.add(valley()))
+    release(admin, id, note: Note.closing.text)
+    tab = edda.open_tab(if screen is :review { "/releases/{id}" } else { "/catalogs/{id}" })
+    open_box(tab)
+    tab.type(css("textarea"), "Order soon.")
+    expect edda.post("/_calls/sign_out", "").status() == 204
+    if each(true, false) { tab.click(css(her_button)) }
+    release(admin, id, note: Note.melons.text)
+    wait(40s)
+    sign_in_by_form(tab, "edda", "a-password")
+    wait(5s)
+    for expected in [(2, Note.melons.text), (3, "Order soon.")] {
+      tab.click(css(her_button))
+      expect on_show(id) == (expected.0, Text(expected.1))
     }
   })
 }

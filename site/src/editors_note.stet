@@ -41,6 +41,9 @@ view NoteBox(region_id: Str, shown: ShownNote, on.close) {
   live news = watching(shown)
   var first_number = shown.number
 
+  // It's none while the box is untouched, and so follows the note that's on show.
+  var typed: Text? = none
+
   fn save(note: Description) {
     outcome = ShownNote { number: shown.number + 1, note: if note.is_blank() { "" } else { note } }
     made =
@@ -54,7 +57,13 @@ view NoteBox(region_id: Str, shown: ShownNote, on.close) {
     <div>
       <label>
         "A note to gardeners"
-        <textarea name="note" rows="3" autofocus value={shown.note}></textarea>
+        <textarea
+          name="note"
+          rows="3"
+          autofocus
+          value={@typed else shown.note}
+          on.input={@typed = value}
+        ></textarea>
       </label>
     </div>
     if shown.number != @first_number { <NewerNote shown={shown}/> }
