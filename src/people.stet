@@ -142,7 +142,17 @@ fn remove_invitee(staff: Staff, edit db: State, edit tx: Tx, id: Str) {
 
 // An admin who's shut out could otherwise get back in, by having invited another address of theirs.
 fn withdraw_all_from(staff: Staff, edit db: State, edit tx: Tx, inviter: Str) {
-  for id in db.open_invitations(tx, inviter) { remove_invitee(staff, edit db, edit tx, id) }
+  claim db.account_revisions.row(inviter) == (old db).account_revisions.row(inviter)
+
+  // Nobody else's invitation goes, and nor does one that has no sender.
+  claim every id: Text {
+    (old db).inviters.row(id) == inviter or db.inviters.row(id) == (old db).inviters.row(id)
+  }
+
+  for id in db.open_invitations(tx, inviter) {
+    if id == inviter { panic("nobody invites themselves") }
+    remove_invitee(staff, edit db, edit tx, id)
+  }
 }
 
 export mutation set_role(
