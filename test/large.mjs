@@ -2,7 +2,7 @@
 // Runs the built server with a large seed house's figures: 40 regions with long seasons, and 600
 // varieties with the longest descriptions, most of which have the most weeks indoors. It releases
 // every catalog, gives each the longest note, fills a garden with starts, restarts, and reads them
-// back.
+// back. Last, it disables an admin who has a thousand invitations open.
 import assert from "node:assert/strict";
 import { spawn } from "node:child_process";
 import { once } from "node:events";
@@ -17,8 +17,8 @@ const data = mkdtempSync(join(tmpdir(), "seed-catalogs-"));
 let server;
 let cookie = "";
 
-async function start() {
-  const env = { ...process.env, DATA: data, ADMIN_EMAIL: admin.email, ADMIN_PASSWORD: admin.password };
+async function start({ email, password } = admin) {
+  const env = { ...process.env, DATA: data, SMTP: "log", ADMIN_EMAIL: email, ADMIN_PASSWORD: password };
   server = spawn(PROGRAM, { env, stdio: "ignore", timeout: 120_000 });
   for (let tries = 0; tries < 600; tries++) {
     if (await fetch(`${site}/healthz`).then((reply) => reply.ok, () => false)) return;
@@ -82,6 +82,28 @@ async function fillGarden(region_id) {
   }
 }
 
+async function restart(newAdmin) {
+  server.kill("SIGKILL");
+  await once(server, "exit");
+  await start(newAdmin);
+}
+
+async function disableBusyAdmin() {
+  await call("account/sign_in", admin);
+  for (let n = 1; n <= 1000; n++) {
+    await call("people/invite", { name: `Guest ${n}`, email: `guest${n}@example.com`, role: "admin" });
+  }
+
+  const second = { ...admin, email: "second@example.com" };
+  await restart(second);
+  await call("account/sign_in", second);
+  const people = await timed("the list of people", () => call("people/list"));
+  assert.equal(people.filter((person) => person.is_invited && person.inviter === "Admin").length, 1000);
+  const { id, revision } = people[0];
+  await timed("1,000 withdrawals", () => call("people/set_disabled", { id, seen: revision, is_disabled: true }));
+  assert.deepEqual((await call("people/list")).map((person) => person.email), [admin.email, second.email]);
+}
+
 try {
   await start();
   await call("account/sign_in", admin);
@@ -95,9 +117,7 @@ try {
   });
   await timed("300 starts", () => fillGarden(regions[0].region_id));
 
-  server.kill("SIGKILL");
-  await once(server, "exit");
-  await timed("a restart", start);
+  await timed("a restart", restart);
   assert.equal((await timed("a full garden", () => call("gardens/mine"))).plans.length, 300);
   cookie = "";
 
@@ -113,6 +133,8 @@ try {
     planting_out: { first: 31, last: 115 },
     picking: { first: 246, last: 330 },
   });
+
+  await disableBusyAdmin();
 } finally {
   server?.kill("SIGKILL");
   rmSync(data, { recursive: true, force: true, maxRetries: 5 });
