@@ -1,9 +1,9 @@
 # Notes
 
 ## Open questions
-- Should an editor be able to change the note of an edition whose frosts would be refused today? Only
-  an earlier build can have released one. Saving a note makes a new edition, which rule 8 forbids for
-  a season with a freezing month. So for now it's refused whenever a release of those frosts would be.
+- Should a variety's base temperature and needed warmth be one figure, as a frost's month and day
+  are? For now they're two. If one grower changes the base and another the warmth, the later Save is
+  stopped once and both changes are kept, though the warmth was meant for the old base.
 
 ## Rules that always hold
 1. Every listed sowing day falls after the spring frost, and gathers the variety's warmth before the
@@ -15,7 +15,7 @@
 5. Nobody's save silently undoes someone else's.
 6. Nobody sees or changes another person's garden.
 7. No editor's note is replaced or dropped by someone who wasn't shown it.
-8. No new edition has a season that runs through a freezing month, whenever its figures were saved.
+8. No new edition has a whole freezing month between its frosts, whenever its figures were saved.
 9. Data that an earlier build saved still opens, and gardeners see what they saw before.
 10. Seedlings are never listed to go out on or before the spring frost, or too late to ripen before
     the fall frost, and every other day is listed.
@@ -52,7 +52,7 @@
 - A catalog's filter and count for today, and its countdown, go by sowing days and start days, and
   not by planting-out days. Its orders go by a variety's last day to sow or start, and its first day
   to pick, either way. A catalog that lists no start doesn't mention starting.
-- A chart shows today wherever its date comes, which may be twice. It names every other month if
+- A chart marks today, and may do so twice if it's over a year wide. It names every other month if
   there's no room for them all.
 - A variety's page first offers today, if that's a day to sow or start, or else the first listed day.
 - "Short by" allows for the warmth indoors, and is rounded up to a whole degree-day.
@@ -90,7 +90,7 @@
   replaced at its next save.
 - A release doesn't look at names. So a twin or a blank name that an earlier build saved can be
   released again, and a region can be on show under a name that a renamed one is still on show under.
-- To catch swapped or mistyped frosts, a region is refused unless some of its warmest month is
+- To catch some swapped or mistyped frosts, a region is refused unless some of its warmest month is
   between them. It's also refused if a whole month between them averages below freezing, or is over
   5 °C colder than both of the frosts' months.
 - A region whose frosts would be refused today can't be released, even by an admin. Its review screen
@@ -100,16 +100,17 @@
 - The review screen's box for the note starts with the latest edition's, even if that's been
   withdrawn. Whenever a release would replace or drop that note, the screen shows it and says so.
 - If another editor releases meanwhile, an untouched box follows their note. A box that's been typed
-  in or cleared keeps its contents, whatever editions come out. The next Release, or a note's next
-  Save, is stopped once, whatever else the page was doing when that edition came out.
+  in or cleared keeps its contents while it's open, whatever editions come out.
+- The next Release, or a note's next Save, is stopped once after another editor's edition, whatever
+  else the page was doing when that came out. A press that was on its way, and is refused, is that stop.
 - A catalog's own page offers an editor or an admin "Edit the note", or "Add a note", and prints
   neither. If any edition comes out while that box is open, its note is shown beside it.
 - Saving a note there releases the next edition, under that editor's name and today's date. It has
   the figures of the edition on show, by rule 4, so growers' revisions go on waiting for a review.
 - A note has up to 400 characters. On a catalog's page, one that's only white space counts as none,
   and any other is saved as it was typed. A Save that leaves the note as it is releases nothing.
-- A note's Save is refused if the catalog has been withdrawn, or if the frosts of the edition on show
-  would be refused today.
+- A note's Save is refused if the catalog has been withdrawn. Nor can a note be changed on an edition
+  whose frosts would be refused today.
 - A region can't be removed while its catalog is on show. A removed variety stays in each catalog
   until that's released again.
 - The sample can only be loaded while there are no regions or varieties. It releases nothing. Its

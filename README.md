@@ -5,13 +5,34 @@ A seed catalog that works out each region's dates for sowing, starting indoors, 
 - **Growers** enter regions and varieties, with any weeks indoors, and see what would ripen as they type.
 - **Editors** see what has changed and what's held back, and release each region's catalog. They can also change its note from the catalog's own page, which makes a new edition with the same figures.
 - **Gardeners** choose a region and read its calendar chart. Once signed in, they can plan sowings and indoor starts in a private garden, which warns them if a new edition spoils one.
-- **Admins** invite people and give roles, and may do all of the above. Any admin can demote or disable another.
+- **Admins** invite people and give roles, and may do all of the above. Any admin can demote or disable another, which withdraws the invitations that they were the last to send.
 
 NOTES.md has the rules, and the questions that are still open.
 
-**Names that look the same count as the same,** whatever their capitals, their spacing or any characters that show nothing. Similar letters from different alphabets stay different, so "Lake Plain" with a Cyrillic "а" is accepted beside the real one.
+**Two names count as the same** if they differ only in their capitals, their spacing or characters that show nothing.
 
 **For a place that has no frost,** a grower still enters two, a day apart in its coolest month, with the fall frost first: say a fall frost of January 14 and a spring frost of January 15. Its season is then the other 363 days, and nothing is listed that would be growing on those two.
+
+## Limits
+**Invitations**
+- One that's been accepted stays when its sender is disabled or demoted, even if it made an admin. People doesn't say who sent it, so look over the other admins too.
+- So does one that an earlier build saved, since it has no sender. People shows just "Invited", and an admin has to withdraw it by hand.
+
+**Frosts**
+- A mistyped frost can list sowings in a freezing month, since only the whole months between the frosts have to be above freezing.
+- Swapped frosts can get through where the year's temperatures are nearly flat.
+
+**Names**
+- Similar letters from different alphabets are different, so "Lake Plain" with a Cyrillic "а" can be released beside the real one. Straight and curly apostrophes are different too.
+- Two catalogs can be on show under one name, if a region is renamed but not released, and another takes its old name.
+- Accented letters sort after Z.
+
+**The page**
+- A chart that's over a year wide may miss the second place where today comes.
+- Cancel does nothing while a note's Save is waiting for the server, and that note may still be released.
+- A reload or Back may only quote what was typed, in a notice, if someone else has changed that note or figure. A withdrawal closes the box on a catalog's page.
+- A printed catalog doesn't say that it's been searched, and so is only part of the list.
+- A long web address in a description runs off a phone's screen.
 
 ## Starting it
 
@@ -42,13 +63,13 @@ These are about the calculation and the server. That the page shows what the ser
 - What goes on show is the catalog that the editor reviewed, and no other region's edition changes. The two catalogs are compared by a fingerprint (SHA-256), and it's only tested that this covers every figure.
 - If nothing has changed since the review, an editor's release is accepted just when a grower could save its frosts today. Apart from freezing months, which frosts are refused is only tested.
 - A release only replaces the note that came with the editor's review, which is the latest edition's, even if that's withdrawn. The new edition has the note that the editor sent.
-- Saving a note from a catalog's page never changes the figures or dates on show, or brings back a withdrawn catalog. It's accepted just when it comes from an editor or an admin whose page has the edition on show, unless it would release frosts that couldn't be saved today. Stopping a Save once, after another editor's note has reached the page, is only tested.
+- Saving a note from a catalog's page never changes the figures or dates on show, or brings back a withdrawn catalog. It's accepted just when it comes from an editor or an admin whose page has the edition on show, unless it would release frosts that couldn't be saved today. Stopping a Save or a Release once, after another editor's note has reached the page, is only tested.
 - That Save releases nothing if the note is as it was. Otherwise it makes the next edition, with that note, and records that editor and the time. White space counts as no note. If the same Save is sent again, it makes no second edition.
 - A withdrawal only hides the edition that the editor saw. An edition is only ever withdrawn or replaced by the next, and a region can't be removed while its catalog is on show.
 - The catalog that's sent for a region, or with a garden, is that region's latest edition, unless it's been withdrawn. What the list of catalogs says about each is only tested.
 
 **Figures** (src/regions.stet and src/varieties.stet)
-- A call to revise or remove a region or a variety only succeeds if that's still as the grower saw it. It saves what they sent, and leaves the rest of that table alone. That good figures are accepted is only tested.
+- A call to revise or remove a region or a variety only succeeds if that's still as the grower saw it. It saves what they sent, and leaves the rest of that table alone. That good figures are accepted is only tested, and so is how the form merges two growers' changes.
 - No name or crop is saved blank. Adding or revising never gives a region another's name, or a variety another's in its crop (src/access.stet). Which names count as blank, or as the same, is only tested (`look_of` in share/variety.stet).
 
 **Gardens** (src/state.stet and src/gardens.stet)
@@ -70,7 +91,8 @@ These are about the calculation and the server. That the page shows what the ser
 The proofs take Stet's store and its accounts on trust, including that changes take effect one at a time. They say nothing of a call that panics, which saves nothing, or of rows that another build saved.
 
 ## What's checked as it runs
-- Only an admin can set someone else's name, and no route gives a region, or a variety of one crop, a name that looks like another's. A change that broke either would save nothing.
+- Only an admin can set someone else's name, and no route gives a region, or a variety of one crop, a name that counts as another's. A change that broke either would save nothing.
+- A change that disables or demotes an admin saves nothing unless it leaves no open invitation listed as theirs. Nor can one be listed as anyone's but the enabled admin who sends it, or lose its sender while it's open.
 - A saved catalog's dates are worked out again from its own figures when it's read from the disk.
 - When a new build starts on older data, each catalog on show has to have a region, and each garden has to be under its owner's id.
 
@@ -79,11 +101,14 @@ The proofs take Stet's store and its accounts on trust, including that changes t
 - No route tells an outsider about an unreleased figure, a garden or an email address. Each of those tests plays a scene with and without the secret, and compares the replies.
 - The server agrees with a plain model, through stale screens, restarts and calls that race (src/model.tests). A thorough run plays each of its six named races at least 128 times. Three longer races, with separate people, get only about ten orders.
 - Frosts that are the wrong way round are refused, in climates whose winter is at least 12 °C colder than their summer and whose frosts are within 90 days of midsummer. With a flatter year, a swap may get through.
-- Data that three earlier builds really saved opens with its editions and its garden unchanged, and its wintry seasons and twin names can be mended (src/earlier.tests).
+- Data that four earlier builds really saved opens with its editions, its garden and its invitations unchanged, and its wintry seasons and twin names can be mended (src/earlier.tests).
+- Through drawn histories and races, an invitation's link that hasn't expired works just while it's the latest, and its sender has been an enabled admin ever since (src/invitations.tests).
+- When two growers change a region, each month and each frost ends as whoever changed it left it. If both did, the later one is shown the other's figure, and chooses (src/two_growers.tests).
+- Both of the note's boxes keep what's typed, and that's what goes out. One press is stopped after another edition, even if the page was waiting, offline, hidden or signed out (src/note_boxes.tests).
 - Through drawn sequences of typing, reloads and another editor's releases, a note is only replaced or dropped while the review screen shows it (src/notes.tests). On a catalog's page, it has to be the one that the box opened with, or the one beside it (src/note_changes.tests).
 - The sample only loads while there are no figures.
 - Everything on the page, including a garden's jobs and warnings, the countdown, "Short by" and the charts, which tests read back and compare with answers that were worked out by hand. Tests lay out the widest chart, the bars' thickness and the note's box for a phone and for paper.
-- The calculation agrees with a slow model that uses a real calendar, over the whole range of figures that can be entered. The built server copes with 40 regions, 600 varieties and a full garden.
+- The calculation agrees with a slow model that uses a real calendar, over the whole range of figures that can be entered. The built server copes with 40 regions, 600 varieties, a full garden and 1,000 invitations from one admin.
 
 ## Stet's parts
 The page uses the starter's look, extra/data_table, icons, dialogs, toasts, tabs, menus, tooltips and a combobox. Stet has no chart here, so those are drawn in SVG. Four parts that might have fitted were left:
