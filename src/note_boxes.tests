@@ -1,6 +1,6 @@
 // Both boxes for the note, against one plain model of what an editor has typed and been shown.
 import test_tabs { BrowserTab, css }
-import server/scenarios { wait }
+import server/scenarios { becomes_true, wait }
 import ../share/figures { moor, valley }
 import ./account { sign_in_by_form, signed_in }
 import ./fixtures { editor, release }
@@ -132,6 +132,25 @@ test "what goes out is what was typed, or else the latest note, after one stop f
       expect tab.value(css("textarea")) == model.in_box()
       if screen is :review { expect tab.texts(css(".last-note > *")) == model.warning() }
     }
+  })
+}
+
+test "one stop covers two editions, whether or not the page has heard of the second" {
+  screen = each(Screen.review, :catalog)
+  play(() => {
+    admin = signed_in("admin")
+    id = admin.send(Server.regions.add(valley()))
+    release(admin, id)
+    tab = editor().open_tab(if screen is :review { "/releases/{id}" } else { "/catalogs/{id}" })
+    open_box(tab)
+    tab.type(css("textarea"), "Order soon.")
+    release(admin, id, note: Note.closing.text)
+    expect becomes_true(15s, () => tab.is_visible(Note.closing.text))
+    release(admin, id, note: Note.melons.text)
+    tab.click(css(her_button))
+    expect on_show(id).0 == 3 and tab.has_text(css(".last-note"), Note.melons.text)
+    tab.click(css(her_button))
+    expect on_show(id) == (4, "Order soon.")
   })
 }
 

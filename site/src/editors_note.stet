@@ -2,6 +2,7 @@
 import icons { Icon }
 import widgets/toasts
 import ../../share/variety { Description }
+import ../../src/catalogs
 import ../../src/releases { ShownNote }
 import ./news { watching }
 
@@ -46,8 +47,11 @@ view NoteBox(region_id: Str, shown: ShownNote, on.close) {
 
   fn save(note: Description) {
     outcome = ShownNote { number: shown.number + 1, note: if note.is_blank() { "" } else { note } }
-    made =
-      await @news.press(outcome, seen => await Server.releases.change_note(region_id, seen, note))
+    made = await @news.press(
+      outcome,
+      () => await fetch_note(region_id),
+      seen => await Server.releases.change_note(region_id, seen, note),
+    )
     if made is some(number) { toasts.show("Edition {number} is out.", kind: :success) }
     await on.close()
   }
@@ -72,6 +76,11 @@ view NoteBox(region_id: Str, shown: ShownNote, on.close) {
       <button type="button" class="ghost" on.click={on.close()}>"Cancel"</button>
     </div>
   </form>
+}
+
+fn fetch_note(region_id: Str) -> ShownNote {
+  edition = await Server.catalogs.one(region_id)
+  ShownNote { number: edition.number, note: edition.note }
 }
 
 view NewerNote(shown: ShownNote) {

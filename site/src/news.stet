@@ -5,29 +5,28 @@ import calls { CallError, Seen }
 // even if it's another editor's edition. This only lets off a change that it's been told to expect.
 pub helper watching<T: Owned + Copy + Equal>(shown: T) {
   var expected: List<T> = [shown]
-  var refusals = 0
-
-  // A press that the server has stopped counts as the stop for what the page then shows. It takes a
-  // task to read that, since a call keeps the `shown` that it began with.
-  task catch_up {
-    restart on @refusals
-
-    @expected = [shown]
-  }
 
   // Makes the call with what's shown, unless this is the first press since someone else changed
-  // that. `outcome` is what the call should turn it into.
-  pub fn press<R: Owned>(outcome: T, call: fn(Seen<T>) -> R fails CallError) -> R {
-    earlier = replace(edit @expected, [shown])
-
-    // allow(unchecked-edit): the next line is the check
+  // that. `outcome` is what the call should turn it into, and `fetch` asks the server what it is.
+  pub fn press<R: Owned>(
+    outcome: T,
+    fetch: fn() -> T fails CallError,
+    call: fn(Seen<T>) -> R fails CallError,
+  ) -> R {
+    // allow(unchecked-edit): it's checked against `expected`
     seen = Seen.of(shown)
-    if not earlier.has(shown) { seen.check_unchanged(earlier[0]) }
-    answer = await call(seen) catch failure {
-      if failure.code == "changed_elsewhere" { @refusals += 1 }
+    answer = {
+      if not @expected.has(shown) { seen.check_unchanged(@expected[0]) }
+      await call(seen)
+    } catch failure {
+      // One stop, here or on the server, covers every change so far, even if the page was behind.
+      if failure.code == "changed_elsewhere" {
+        Server.refresh()
+        @expected = [await fetch()]
+      }
 
       // If it turns out to have been saved, Stet stops the next press to say so.
-      if failure.kind is :uncertain { @expected.push(outcome) }
+      if failure.kind is :uncertain { @expected = [shown, outcome] }
       fail failure
     }
 

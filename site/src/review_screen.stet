@@ -109,7 +109,11 @@ view ReleaseForm(review: Review, news: watching<Proposal>, is_blocked: Bool) {
   fn release(note: Description) {
     number = review.proposal.number
     outcome = Proposal { ..review.proposal, number: number + 1, status: :current, last_note: note }
-    await news.press(outcome, seen => await Server.releases.release(seen, note))
+    await news.press(
+      outcome,
+      () => (await Server.releases.review(outcome.region_id)).proposal,
+      seen => await Server.releases.release(seen, note),
+    )
     toasts.show("Edition {number} is out.", kind: :success)
   }
 
