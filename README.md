@@ -7,7 +7,7 @@ A seed catalog that works out each region's dates for sowing, starting indoors, 
 - **Gardeners** choose a region and read its calendar chart. Once signed in, they can plan sowings and indoor starts in a private garden, which warns them if a new edition spoils one.
 - **Admins** invite people and give roles, and may do all of the above. Any admin can demote or disable another, which withdraws the invitations that they were the last to send.
 
-NOTES.md has the rules, and the questions that are still open.
+Whoever joins by themselves is a gardener. NOTES.md has the rules.
 
 **Two names count as the same** if they differ only in their capitals, their spacing or characters that show nothing.
 
@@ -17,6 +17,10 @@ NOTES.md has the rules, and the questions that are still open.
 **Invitations**
 - One that's been accepted stays when its sender is disabled or demoted, even if it made an admin. People doesn't say who sent it, so look over the other admins too.
 - So does one that an earlier build saved, since it has no sender. People shows just "Invited", and an admin has to withdraw it by hand.
+
+**Warmth**
+- Each day is taken to be at its month's average. There's no wait for warm soil, so a region's windows for sowing and planting out all open on the same day, and there's no margin for a cool summer.
+- A variety's base temperature and needed warmth are two figures. If one grower changes the base while another changes the warmth, the later Save is stopped once and both changes are kept, though the warmth was meant for the old base.
 
 **Frosts**
 - A mistyped frost can list sowings in a freezing month, since only the whole months between the frosts have to be above freezing.
