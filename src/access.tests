@@ -6,15 +6,15 @@ import ../share/calendar { Month }
 import ../share/figures { melon, moor, on, valley }
 import ../share/region { Climate, Region }
 import ../share/variety { Variety }
-import ./account { joined, signed_in }
 import ./fixtures { region_edit, release, withdraw }
-import ./main { play }
-import ./people { invited, seen_by }
-import ./regions
-import ./varieties
 import ./gardens
+import ./main { play }
+import ./people
+import ./people_fixtures { invited, joined, seen_by, signed_in }
+import ./regions
 import ./releases
 import ./sample
+import ./varieties
 
 // This fails if a user can see or change what's another's, or use what's only for staff. It finds
 // each export by itself. What the app is meant to share is listed here.

@@ -1,19 +1,15 @@
 import test_tabs { BrowserTab, css, open_blank_tab, open_tab }
 import server/scenarios { becomes_true, wait }
 import ../share/figures { brandywine, melon, midget, on, southland }
+import ../share/variety
 import ./fixtures { company, nursery, proposal, release, withdraw }
 import ./main { play }
+import ./page_fixtures { drawn }
 import ./regions
 import ./releases
 import ./varieties
-import ../share/variety
 
 with scenarios, test_tabs
-
-// Where a shape is on the chart, in days: "130+39" starts on day 130 and lasts for 39.
-pub fn drawn(tab: BrowserTab, selector: Str) -> Text {
-  "{tab.attribute(css(selector), "x") else "?"}+{tab.attribute(css(selector), "width") else "?"}"
-}
 
 fn is_near(tab: BrowserTab, selector: Str, attribute: Str, expected: F64) -> Bool {
   text = tab.attribute(css(selector), attribute) else return false

@@ -6,16 +6,17 @@ import server/scenarios { anonymous, becomes_true, checkpoint, TestClient }
 import ../share/figures { early_gold, lake_plain, midget }
 import ../share/region { Region }
 import ../share/variety { Variety }
-import ./account { mailed_code, signed_in }
 import ./catalogs
-import ./fixtures { change_note, editor, grower, region_edit, release, withdraw }
+import ./fixtures { change_note, region_edit, release, withdraw }
 import ./main { play_on }
+import ./page_fixtures { choose_for }
 import ./people
+import ./people_fixtures { editor, grower, mailed_code, signed_in }
 import ./regions
 import ./regions { RegionRow }
 import ./releases
-import ./varieties
 import ./reset
+import ./varieties
 
 with scenarios, test_tabs
 
@@ -229,11 +230,9 @@ test "a saved invitation has no sender until it's sent again, and outlasts the a
     office = signed_in("admin").open_tab("/people")
     names = css("tbody tr > :first-child")
     expect office.texts(names) == ["Admin", "Cy Invited", "Di Invited by Admin", "Admin"]
-    office.click("Change founder@example.com")
-    office.click("Disable")
+    choose_for(office, "founder", "Disable")
     expect office.texts(names) == ["Admin Disabled", "Cy Invited", "Admin"]
-    office.click("Change cy@example.com")
-    office.click("Withdraw the invitation")
+    choose_for(office, "cy", "Withdraw the invitation")
     expect office.texts(names) == ["Admin Disabled", "Admin"]
   })
 }

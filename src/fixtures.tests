@@ -1,4 +1,4 @@
-// The people and the steps that the scenes share.
+// The seed houses that the scenes begin with, and the calls that their staff make.
 import calls { Edit, Seen }
 import server/scenarios { anonymous, TestClient }
 import ../share/figures { brandywine, lake_plain, melon, midget, moor, radish, valley }
@@ -6,13 +6,10 @@ import ../share/region { Region }
 import ../share/region_form { RegionForm }
 import ../share/variety { Description, Variety }
 import ./catalogs
-import ./people { invited }
+import ./people_fixtures { editor, grower }
 import ./regions
 import ./releases
 import ./varieties
-
-pub fn grower() -> TestClient { invited("gus", :grower).0 }
-pub fn editor() -> TestClient { invited("edda", :editor).0 }
 
 // Gus the grower, Edda the editor, and the ids of what he has entered.
 pub data Company {

@@ -5,15 +5,15 @@ import server/scenarios { anonymous, becomes_true, TestClient, wait }
 import server/two_worlds
 import ../share/calendar { MonthDay }
 import ../share/figures { brandywine, melon, midget, on, valley }
-import ./account { joined, sign_in_by_form, signed_in }
-import ./catalogs { drawn }
+import ../share/variety { Variety }
 import ./fixtures { Company, company, Nursery, nursery, release, withdraw }
 import ./main { play }
-import ./people { invited, seen_by }
+import ./page_fixtures { drawn, sign_in_by_form }
+import ./people
+import ./people_fixtures { invited, joined, seen_by, signed_in }
 import ./regions
 import ./sample
 import ./varieties
-import ../share/variety { Variety }
 
 with scenarios
 

@@ -3,9 +3,11 @@ import sim
 import tasks
 import test_tabs { BrowserTab, css }
 import server/scenarios { anonymous, checkpoint, kill, start, TestClient, wait }
-import ./account { joined, mailed_code, signed_in }
+import ./account
 import ./main { play }
-import ./people { id_of, invited, listed, seen_by }
+import ./page_fixtures { choose_for }
+import ./people
+import ./people_fixtures { id_of, invited, joined, listed, mailed_code, seen_by, signed_in }
 import ./reset
 import ./roles { Role }
 
@@ -36,11 +38,6 @@ fn others(office: BrowserTab) -> List<Text> {
   office.texts(css("tbody tr > :first-child"))[3..]
 }
 
-fn choose_for_bo(office: BrowserTab, choice: Str) {
-  office.click("Change bo@example.com")
-  office.click(choice)
-}
-
 test "an admin who's shut out can't get back in by an invitation, even once they're let back" {
   set_time_limit(2m)
   (shut_out, let_back) = each(("Disable", "Enable"), ("Make editor", "Make admin"))
@@ -51,14 +48,14 @@ test "an admin who's shut out can't get back in by an invitation, even once they
     start([])
     office = ada.open_tab("/people")
     before = others(office)
-    choose_for_bo(office, shut_out)
+    choose_for(office, "bo", shut_out)
     expect not codes.any(code => accept(code))
     expect before == ["Cy Invited by Bo", "Di Invited by Bo"] and others(office).is_empty()
 
     wait(15m)  // Nobody is sent two links within ten minutes.
     since = checkpoint()
     anonymous().send(Server.reset.send_link("cy@example.com"))
-    choose_for_bo(office, let_back)
+    choose_for(office, "bo", let_back)
     wait(1m)
     expect since.outgoing_calls("MAIL cy@example.com").is_empty()
     expect not codes.any(code => accept(code)) and others(office).is_empty()
@@ -76,7 +73,7 @@ test "an invitation stays if it's been accepted, or if another admin sent it las
     di = invite(ada, "Di", :grower)
     office = ada.open_tab("/people")
     before = others(office)
-    choose_for_bo(office, "Disable")
+    choose_for(office, "bo", "Disable")
     expect not accept(eve) and not accept(first_di)
     expect before == ["Cy", "Di Invited by Ada", "Eve Invited by Bo", "Flo Invited by Ada"]
     expect others(office) == ["Cy", "Di Invited by Ada", "Flo Invited by Ada"]

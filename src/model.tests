@@ -9,11 +9,11 @@ import ../share/calendar
 import ../share/figures { melon, on, valley }
 import ../share/region { Region }
 import ../share/variety { Variety }
-import ./account { signed_in }
 import ./catalogs
 import ./fixtures { proposal, region_edit }
 import ./gardens
 import ./main { play }
+import ./people_fixtures { signed_in }
 import ./regions
 import ./releases { Proposal, ShownNote }
 import ./varieties

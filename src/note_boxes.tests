@@ -2,11 +2,12 @@
 import test_tabs { BrowserTab, css }
 import server/scenarios { becomes_true, wait }
 import ../share/figures { moor, valley }
-import ./account { sign_in_by_form, signed_in }
-import ./fixtures { editor, release }
+import ./fixtures { release }
 import ./gardens
 import ./main { play }
 import ./notes { on_show }
+import ./page_fixtures { sign_in_by_form }
+import ./people_fixtures { editor, signed_in }
 import ./regions
 
 with scenarios, test_tabs

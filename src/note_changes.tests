@@ -4,13 +4,13 @@ import json
 import test_tabs { BrowserTab, css, open_tab }
 import server/scenarios { anonymous, becomes_true, kill, start, TestClient, wait }
 import ../share/figures { melon, on, valley }
-import ./account { joined, sign_in_by_form, signed_in }
 import ./catalogs
-import ./fixtures { change_note, company, editor, grower, release, shown_note, withdraw }
+import ./fixtures { change_note, company, release, shown_note, withdraw }
 import ./gardens
 import ./main { play }
 import ./notes { march_1, march_15, on_show, sold_out }
-import ./people { invited }
+import ./page_fixtures { sign_in_by_form }
+import ./people_fixtures { editor, grower, invited, joined, signed_in }
 import ./regions
 import ./releases { ShownNote }
 import ./sample

@@ -5,10 +5,10 @@ import test_tabs { BrowserTab, css }
 import server/scenarios { anonymous, becomes_true, TestClient, wait }
 import ../share/figures { lake_plain }
 import ../share/region { Region }
-import ./account { signed_in }
 import ./catalogs
-import ./fixtures { change_note, editor, grower, proposal, region_edit, release, withdraw }
+import ./fixtures { change_note, proposal, region_edit, release, withdraw }
 import ./main { play }
+import ./people_fixtures { editor, grower, signed_in }
 import ./regions
 import ./releases
 

@@ -1,28 +1,13 @@
 import tasks
 import test_tabs { BrowserTab, css, open_tab }
 import server/scenarios { TestClient, anonymous, becomes_true, checkpoint, wait }
-import ./account { mailed_code, signed_in }
 import ./main { play }
+import ./page_fixtures { choose_for }
 import ./people
+import ./people_fixtures { id_of, invited, listed, mailed_code, seen_by, signed_in }
 import ./reset
 import ./roles { Role }
 import ./varieties
-
-// Returns someone whom the admin has invited, and their account's id.
-pub fn invited(name: Str, role: Role = :gardener) -> (TestClient, Text) {
-  (admin, since) = (signed_in("admin"), checkpoint())
-  admin.send(Server.people.invite(name, "{name}@example.com", role))
-  anonymous().send(Server.reset.set_password(mailed_code(name, since), "a-password"))
-  (signed_in(name), id_of(admin, name))
-}
-
-pub fn listed(admin: TestClient, name: Str) -> Person? {
-  admin.send(Server.people.list()).first_where(it => it.email == "{name}@example.com")
-}
-
-pub fn id_of(admin: TestClient, name: Str) -> Text {
-  listed(admin, name)?.id else panic("not listed")
-}
 
 fn invite_by_form(office: BrowserTab, role: Role) {
   office.click("Invite someone")
@@ -30,18 +15,6 @@ fn invite_by_form(office: BrowserTab, role: Role) {
   office.type("Their email", "ann@example.com")
   office.type("Their role", role.name)
   office.click("Invite")
-}
-
-// What the admin's list says of that account now.
-pub fn seen_by(admin: TestClient, id: Str) -> Seen<Int> {
-  person = admin.send(Server.people.list()).first_where(it => it.id == id) else panic("not listed")
-  Seen.of(person.revision)
-}
-
-// Picks something from Ann's menu.
-fn choose(office: BrowserTab, choice: Str) {
-  office.click("Change ann@example.com")
-  office.click(choice)
 }
 
 test "an admin invites a grower, demotes them, and disables them" with scenarios, test_tabs {
@@ -53,11 +26,9 @@ test "an admin invites a grower, demotes them, and disables them" with scenarios
 
     ann = signed_in("ann")
     expect ann.send(Server.varieties.list()).is_empty()
-    office.click("Change ann@example.com")
-    office.click("Make gardener")
+    choose_for(office, "ann", "Make gardener")
     expect ann.send(Server.varieties.list()) fails e and e.kind is :forbidden
-    office.click("Change ann@example.com")
-    office.click("Disable")
+    choose_for(office, "ann", "Disable")
     expect ann.send(Server.people.list()) fails e and e.kind is :signed_out
   })
 }
@@ -104,8 +75,7 @@ test "a late change of role doesn't undo another admin's" with scenarios, test_t
     // Having been told, they can decide again, and then change their own mind.
     for role in [Role.editor, :grower] {
       wait(10s)
-      office.click("Change ann@example.com")
-      office.click("Make {role.name}")
+      choose_for(office, "ann", "Make {role.name}")
       expect ann.send(Server.account.profile()).role == role
     }
   })
@@ -116,12 +86,12 @@ test "a late Enable doesn't let in someone whom another admin has since shut out
   play(() => {
     (_, (bo, _)) = (invited("ann", :grower), invited("bo", :admin))
     (office, bos_office) = (signed_in("admin").open_tab("/people"), bo.open_tab("/people"))
-    choose(office, "Disable")
+    choose_for(office, "ann", "Disable")
     wait(10s)
     office.set_network(:late_request(30s))
-    choose(office, "Enable")
+    choose_for(office, "ann", "Enable")
     bos_office.reload()
-    for choice in ["Enable", "Disable"] { choose(bos_office, choice) }
+    for choice in ["Enable", "Disable"] { choose_for(bos_office, "ann", choice) }
     office.set_network(:ok)
     wait(1m)
     expect anonymous().send(Server.account.sign_in("ann@example.com", "a-password")) fails e
@@ -135,7 +105,7 @@ test "an invitation doesn't give back a role that another admin has taken away"
     (admin, (bo, _)) = (signed_in("admin"), invited("bo", :admin))
     inviting = Server.people.invite("Ann", "ann@example.com", :admin)
     admin.send(inviting)
-    choose(bo.open_tab("/people"), "Make grower")
+    choose_for(bo.open_tab("/people"), "ann", "Make grower")
     _ = admin.post_call(inviting)
     expect listed(admin, "ann")?.role == Role.grower
   })
@@ -167,7 +137,7 @@ test "a withdrawn invitation's link ends, and its address can be invited afresh"
     (office, since) = (signed_in("admin").open_tab("/people"), checkpoint())
     invite_by_form(office, :editor)
     code = mailed_code("ann", since)
-    choose(office, "Withdraw the invitation")
+    choose_for(office, "ann", "Withdraw the invitation")
     expect anonymous().send(Server.reset.set_password(code, "a-password")) fails e
       and e.kind is :invalid
     expect invited("ann", :grower).0.send(Server.account.profile()).role is :grower
@@ -195,7 +165,7 @@ type Switches = List<Switch> where 1 <= it.size <= 3
 
 // A switch that's made twice leaves Ann looking just as she did.
 fn Switch.make(self, office: BrowserTab, ann: Person) {
-  choose(office, match self {
+  choose_for(office, "ann", match self {
     :role => if ann.role is :grower { "Make editor" } else { "Make grower" }
     :access => if ann.is_disabled { "Enable" } else { "Disable" }
   })
@@ -206,7 +176,7 @@ type Decision = switch(Switch) | withdraw | invite_as_admin
 fn Decision.make(self, office: BrowserTab, ann: Person) {
   match self {
     :switch(switch) => switch.make(office, ann)
-    :withdraw => choose(office, "Withdraw the invitation")
+    :withdraw => choose_for(office, "ann", "Withdraw the invitation")
     :invite_as_admin => invite_by_form(office, :admin)
   }
 }

@@ -1,17 +1,13 @@
 import sim
 import tasks
-import test_tabs { BrowserTab, css }
+import test_tabs { css }
 import server/scenarios
 import ../share/calendar { Month }
 import ../share/figures { lake_plain, moor, on, southland, valley }
-import ./account { joined, signed_in }
-import ./fixtures { company, editor, grower, region_edit }
+import ./fixtures { company, region_edit }
 import ./main { play }
-
-pub fn type_frost(tab: BrowserTab, label: Str, month: Str, day: Str) {
-  tab.type("{label}: month", month)
-  tab.type("{label}: day", day)
-}
+import ./page_fixtures { type_frost }
+import ./people_fixtures { editor, grower, joined, signed_in }
 
 test "the table has each region's frosts, season and warmth" with scenarios, test_tabs {
   play(() => {

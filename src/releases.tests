@@ -5,14 +5,14 @@ import server/scenarios { anonymous, becomes_true, kill, start, wait }
 import server/two_worlds
 import ../share/calendar
 import ../share/figures { brandywine, melon, midget, moor, on, radish, southland, valley }
-import ./account { joined, signed_in }
+import ../share/region
 import ./catalogs
 import ./fixtures { company, nursery, proposal, release, withdraw }
-import ./main { play }
-import ./varieties
-import ../share/region
-import ./regions
 import ./gardens
+import ./main { play }
+import ./people_fixtures { joined, signed_in }
+import ./regions
+import ./varieties
 
 with scenarios
 

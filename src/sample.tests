@@ -1,14 +1,15 @@
 import calls { Edit }
 import test_tabs { css, open_tab }
 import server/scenarios { wait }
-import ./account { signed_in }
-import ./catalogs { drawn }
-import ./fixtures { grower, release }
-import ./main { play }
-import ./regions
-import ./varieties
-import ./releases
+import ./catalogs
+import ./fixtures { release }
 import ./gardens
+import ./main { play }
+import ./page_fixtures { drawn }
+import ./people_fixtures { grower, signed_in }
+import ./regions
+import ./releases
+import ./varieties
 
 test "only an admin loads the sample, only once, and it releases nothing"
     with scenarios, test_tabs {

@@ -4,13 +4,14 @@ import server/scenarios { anonymous, TestClient, wait }
 import ../share/calendar { Month, MonthDay }
 import ../share/figures { lake_plain, on }
 import ../share/region { Climate }
-import ./account { signed_in }
-import ./catalogs
-import ./fixtures { grower, region_edit, release }
-import ./main { play }
-import ./regions { type_frost }
-import ./sample
 import ../share/variety
+import ./catalogs
+import ./fixtures { region_edit, release }
+import ./main { play }
+import ./page_fixtures { type_frost }
+import ./people_fixtures { grower, signed_in }
+import ./regions
+import ./sample
 
 with scenarios, test_tabs
 

@@ -1,10 +1,9 @@
 import test_tabs { css }
 import server/scenarios { anonymous, kill, start }
 import ../share/figures { early_gold, melon, midget, radish }
-import ./account { joined }
-import ./fixtures { company, editor, grower, nursery }
+import ./fixtures { company, nursery }
 import ./main { play }
-import ./people { invited }
+import ./people_fixtures { editor, grower, invited, joined }
 
 test "the table lists each variety's figures, in order of crop" with scenarios, test_tabs {
   play(() => {
