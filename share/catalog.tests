@@ -1,6 +1,6 @@
 import json
 import ./calendar { MonthDay }
-import ./figures { brandywine, lake_plain, melon, midget, moor, radish, valley }
+import ./figures { brandywine, melon, midget, moor, prairie, radish, valley }
 
 const candidates = [
   Candidate { id: "m", variety: melon() },
@@ -23,7 +23,7 @@ test "a catalog whose sowing runs a day late can't even be read" {
 
 test "a variety is held back only if it has neither a sowing day nor a planting-out day" {
   seeds = [brandywine(), midget(), midget(weeks: none), brandywine(warmth: 1_668)]
-  listings = compile(lake_plain(), seeds.map(variety => Candidate { id: "", variety })).listings
+  listings = compile(prairie(), seeds.map(variety => Candidate { id: "", variety })).listings
   expect listings.map(it => it.variety) == seeds[..3]
   expect listings.map(it => (it.outdoors is not none, it.indoors is not none))
     == [(false, true), (true, true), (true, false)]
@@ -33,7 +33,7 @@ test "a variety is held back only if it has neither a sowing day nor a planting-
 }
 
 test "a catalog whose start or planting out runs a day late can't be read either" {
-  text = json.encode(compile(lake_plain(), [Candidate { id: "b", variety: brandywine() }]))
+  text = json.encode(compile(prairie(), [Candidate { id: "b", variety: brandywine() }]))
   expect json.decode<Catalog>(text).listings.size == 1
 
   // Days 129 and 171 are May 10 and June 21.

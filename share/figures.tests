@@ -1,4 +1,5 @@
 // The figures that the tests share. They're round, so that each answer can be worked out by hand.
+// No region here is named after one of the sample's, whose climates and dates are different.
 import ./calendar { Month, MonthDay }
 import ./region { Climate, MonthlyAverage, Region }
 import ./variety { Need, Variety, Weeks }
@@ -41,7 +42,7 @@ pub fn southland() -> Region {
 }
 
 // Above 10 °C, it has 4 a day from May 11, 9 in June, 12 in July, 11 in August and 6 in September.
-pub fn lake_plain(name: variety.Name = "Lake Plain") -> Region {
+pub fn prairie(name: variety.Name = "Open Prairie") -> Region {
   climate = Climate {
     spring_frost: on(:may, 10),
     fall_frost: on(:october, 1),

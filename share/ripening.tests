@@ -1,6 +1,6 @@
 import time
 import ./calendar { label }
-import ./figures { lake_plain, melon, moor, on, radish, southland, valley }
+import ./figures { melon, moor, on, prairie, radish, southland, valley }
 import ./region { MonthlyAverage, Region }
 import ./variety { Celsius }
 
@@ -34,11 +34,11 @@ test "nothing grows between frosts that have no day between them" {
 }
 
 // ## Starting indoors
-// Lake Plain has 1,247 degree-days above 10 °C, and a week indoors adds 70.
+// The prairie has 1,247 degree-days above 10 °C, and a week indoors adds 70.
 
 fn indoor_dates(warmth: Int, weeks: Weeks?, base: BaseTemperature = 10.0) -> Text {
   IndoorWindows { starting, planting_out, picking } =
-    indoor_windows(lake_plain().climate, Need { base, warmth }, weeks) else return "left out"
+    indoor_windows(prairie().climate, Need { base, warmth }, weeks) else return "left out"
   "start {starting.label()}, out {planting_out.label()}, pick {picking.label()}"
 }
 
@@ -47,7 +47,7 @@ expect indoor_dates(880, 4) == "start Apr 13 – Jun 27, out May 11 – Jul 25, 
 expect indoor_dates(880, none) == "left out"
 
 test "exactly enough warmth gives one planting-out day, and one degree-day less gives none" {
-  expect season_warmth(lake_plain().climate, 10.0, weeks_indoors: 6) == 1_667
+  expect season_warmth(prairie().climate, 10.0, weeks_indoors: 6) == 1_667
   expect indoor_dates(1_667, 6) == "start Mar 30, out May 11, pick Sep 30"
   expect indoor_dates(1_668, 6) == "left out"
 }
@@ -58,13 +58,13 @@ test "half a degree-day from indoors isn't rounded away" {
     == "start Apr 6 – May 1, out May 11 – Jun 5, pick Sep 11 – Sep 30"
 
   // The season has 1,175.5, so the two halves make a whole.
-  expect season_warmth(lake_plain().climate, 10.5, weeks_indoors: 5) == 1_508
+  expect season_warmth(prairie().climate, 10.5, weeks_indoors: 5) == 1_508
   expect indoor_dates(1_508, 5, base: 10.5) == "start Apr 6, out May 11, pick Sep 30"
 }
 
 test "weeks indoors add nothing above a base of over 20 °C, and take nothing away" {
   expect indoor_dates(31, 2, base: 21.0) == "start Apr 27 – Jun 17, out May 11 – Jul 1, pick Jul 31"
-  expect dates(lake_plain(), Variety { ..melon(), need: Need { base: 21.0, warmth: 31 } })
+  expect dates(prairie(), Variety { ..melon(), need: Need { base: 21.0, warmth: 31 } })
     == "sow May 11 to Jul 1, pick Jul 31 to Jul 31"
 }
 

@@ -160,7 +160,7 @@ test "a gardener tries sowing days, and sees when each would ripen" {
 
 test "the chart shows when to start, plant out and pick, apart from any sowing" {
   play(() => {
-    tab = open_tab("/catalogs/{nursery().lake}")
+    tab = open_tab("/catalogs/{nursery().prairie}")
     expect tab.texts(css(".name > *"))
       == ["Minnesota Midget", "Melon", "Brandywine", "Tomato", "Start indoors only"]
     expect tab.texts(css("li:first-child .outdoors .dates"))
@@ -186,7 +186,7 @@ fn last_figure(tab: BrowserTab) -> List<Text> { tab.texts(css(".stats > div:last
 
 test "the countdown, and the filter and count for today, take in start days" {
   play(() => {
-    address = "/catalogs/{nursery().lake}"
+    address = "/catalogs/{nursery().prairie}"
     tab = open_tab(address)
     expect last_figure(tab) == ["Indoor starts open in", "29 days"]
     tab.close()
@@ -216,9 +216,9 @@ test "once the starts are over, the countdown is to the first sowing" {
     firm = nursery()
     firm.revise(firm.tomato, brandywine(warmth: 1_667))  // Its only start day is March 30.
     firm.revise(firm.melon, midget(weeks: none))
-    release(firm.edda, firm.lake)
+    release(firm.edda, firm.prairie)
     wait(24h * 30)
-    expect last_figure(open_tab("/catalogs/{firm.lake}")) == ["Sowing opens in", "41 days"]
+    expect last_figure(open_tab("/catalogs/{firm.prairie}")) == ["Sowing opens in", "41 days"]
   })
 }
 
@@ -241,8 +241,8 @@ test "the orders go by the last day to sow or start, and the first to pick, eith
       }))
     }
 
-    release(firm.edda, firm.lake)
-    tab = open_tab("/catalogs/{firm.lake}")
+    release(firm.edda, firm.prairie)
+    tab = open_tab("/catalogs/{firm.prairie}")
     tab.type("Order", "Soonest to sow or start")
     expect names(tab) == ["Brandywine", "Bare", "Slow", "Late", "Minnesota Midget", "Early"]
     tab.type("Order", "Soonest to pick")
@@ -253,7 +253,7 @@ test "the orders go by the last day to sow or start, and the first to pick, eith
 test "a gardener tries a day for each way that's listed, and only a start has warmth from indoors" {
   play(() => {
     firm = nursery()
-    tab = open_tab("/catalogs/{firm.lake}/{firm.melon}")
+    tab = open_tab("/catalogs/{firm.prairie}/{firm.melon}")
     expect tab.texts(css("dd")) == [
       "May 11 – Jul 2", "Aug 14 – Sep 30", "880", "Apr 13 – Jun 27", "May 11 – Jul 25",
       "Jul 21 – Sep 30",
@@ -266,7 +266,7 @@ test "a gardener tries a day for each way that's listed, and only a start has wa
     ]
     expect tab.count(css("polygon.indoors")) == 1 and not tab.is_visible("Start indoors only")
 
-    tab.visit("/catalogs/{firm.lake}/{firm.tomato}")
+    tab.visit("/catalogs/{firm.prairie}/{firm.tomato}")
     expect tab.is_visible("Start indoors only") and not tab.is_visible("Sowing day")
     expect tab.is_visible("Start indoors on Mar 30, plant out on May 11, and pick from Aug 24.")
     expect tab.has_text(
@@ -288,7 +288,7 @@ test "a gardener tries a day for each way that's listed, and only a start has wa
     // Today is offered first, once it's a start day.
     tab.close()
     wait(24h * 31)
-    expect open_tab("/catalogs/{firm.lake}/{firm.tomato}").texts(css(".verdict strong"))[..2]
+    expect open_tab("/catalogs/{firm.prairie}/{firm.tomato}").texts(css(".verdict strong"))[..2]
       == ["Apr 1", "May 13"]
   })
 }
@@ -296,7 +296,7 @@ test "a gardener tries a day for each way that's listed, and only a start has wa
 test "every bar is as thick as the others, and the frost fills even the tallest row" {
   set_time_limit(2m)
   play(() => {
-    tab = open_tab("/catalogs/{nursery().lake}")
+    tab = open_tab("/catalogs/{nursery().prairie}")
     for (width, is_paper) in [(700, true), (320, false), (1_280, false)] {
       tab.resize(width, 1_500)
       tab.set_printing(is_paper)

@@ -1,9 +1,10 @@
 // Scenes on data that earlier builds really saved, some of which today's would refuse.
-// test/earlier/save.mjs says what's in it.
+// test/earlier/save.mjs says what's in it. None of it is the sample: its "Lake Plain" has the
+// temperatures of `figures.prairie`.
 import calls { Edit, Seen }
 import test_tabs { css }
 import server/scenarios { anonymous, becomes_true, checkpoint, TestClient }
-import ../share/figures { early_gold, lake_plain, midget }
+import ../share/figures { early_gold, midget, prairie }
 import ../share/region { Region }
 import ../share/variety { Variety }
 import ./catalogs
@@ -59,7 +60,7 @@ test "a region that was saved with a winter isn't released until a grower has me
     ]
     expect tab.is_disabled("Release edition 1")
 
-    _ = gus.send(Server.regions.revise(id, region_edit(region, lake_plain(name: name))))
+    _ = gus.send(Server.regions.revise(id, region_edit(region, prairie(name: name))))
     expect becomes_true(15s, () => tab.count(css(".alert")) == 0)
     tab.reload()
     tab.click("Release edition 1")
@@ -84,7 +85,7 @@ test "a wintry edition that's on show stays until it's withdrawn or replaced" {
       expect names_on_show().is_empty()
     }
 
-    mended = lake_plain(name: "Cold Shore")
+    mended = prairie(name: "Cold Shore")
     _ = admin.send(Server.regions.revise(id, region_edit(region, mended)))
     release(admin, id)
     expect anonymous().send(Server.catalogs.one(id)).catalog.region == mended
@@ -97,7 +98,7 @@ test "a wintry edition can't be given a new note, even once its region has been 
     RegionRow { id, region, .. } = region_named(admin, "Cold Shore")
     shown = anonymous().send(Server.catalogs.one(id))
     if each(true, false) {
-      _ = admin.send(Server.regions.revise(id, region_edit(region, lake_plain(name: "Cold Shore"))))
+      _ = admin.send(Server.regions.revise(id, region_edit(region, prairie(name: "Cold Shore"))))
     }
 
     expect change_note(admin, id, "Order soon.") fails e and e.message.contains("frosts are wrong")
@@ -154,8 +155,7 @@ test "a saved twin's figures can still be revised, but it can't be given a third
       _ = gus.send(Server.varieties.revise(row.id, Edit.of(row.variety, sweet)))
     }
 
-    expect gus.send(Server.regions.add(lake_plain(name: "Lake   Plain"))) fails e
-      and e.field == "name"
+    expect gus.send(Server.regions.add(prairie(name: "Lake   Plain"))) fails e and e.field == "name"
     expect gus.send(Server.varieties.add(early_gold(name: "Early   Gold"))) fails e
       and e.field == "name"
   })

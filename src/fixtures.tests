@@ -1,7 +1,7 @@
 // The seed houses that the scenes begin with, and the calls that their staff make.
 import calls { Edit, Seen }
 import server/scenarios { anonymous, TestClient }
-import ../share/figures { brandywine, lake_plain, melon, midget, moor, radish, valley }
+import ../share/figures { brandywine, melon, midget, moor, prairie, radish, valley }
 import ../share/region { Region }
 import ../share/region_form { RegionForm }
 import ../share/variety { Description, Variety }
@@ -48,16 +48,16 @@ pub fn Company.revise_melon(self, revised: Variety) {
   _ = @gus.send(Server.varieties.revise(@melon, Edit.of(saved, revised)))
 }
 
-// Lake Plain, with Brandywine and Minnesota Midget on show. Both have weeks indoors.
-pub data Nursery { gus: TestClient, edda: TestClient, lake: Text, tomato: Text, melon: Text }
+// The prairie, with Brandywine and Minnesota Midget on show. Both have weeks indoors.
+pub data Nursery { gus: TestClient, edda: TestClient, prairie: Text, tomato: Text, melon: Text }
 
 pub fn nursery() -> Nursery {
   (gus, edda) = (grower(), editor())
-  lake = gus.send(Server.regions.add(lake_plain()))
+  prairie_id = gus.send(Server.regions.add(prairie()))
   tomato = gus.send(Server.varieties.add(brandywine()))
   melon_id = gus.send(Server.varieties.add(midget()))
-  release(edda, lake)
-  Nursery { gus, edda, lake, tomato, melon: melon_id }
+  release(edda, prairie_id)
+  Nursery { gus, edda, prairie: prairie_id, tomato, melon: melon_id }
 }
 
 pub fn Nursery.revise(self, variety_id: Str, revised: Variety) {

@@ -116,14 +116,14 @@ test "nobody else, not even an admin, can tell what's in a garden" {
 // ## Indoor starts
 
 fn Nursery.start(self, gardener: TestClient, variety_id: Str, start: MonthDay, out: MonthDay) {
-  gardener.send(Server.gardens.plan(@lake, variety_id, out, start: start))
+  gardener.send(Server.gardens.plan(@prairie, variety_id, out, start: start))
 }
 
 // All three go in the ground on May 20.
 fn Nursery.plan_three(self, gardener: TestClient) {
   @start(gardener, @tomato, on(:april, 8), on(:may, 20))
   @start(gardener, @melon, on(:april, 22), on(:may, 20))
-  gardener.send(Server.gardens.plan(@lake, @melon, on(:may, 20)))
+  gardener.send(Server.gardens.plan(@prairie, @melon, on(:may, 20)))
 }
 
 test "a start is refused unless its pair of days is listed, and is new to the garden" {
@@ -139,7 +139,7 @@ test "a start is refused unless its pair of days is listed, and is new to the ga
       expect firm.start(ann, firm.tomato, start, out) fails e and e.message.ends_with(ending)
     }
 
-    expect ann.send(Server.gardens.plan(firm.lake, firm.tomato, on(:may, 20))) fails e
+    expect ann.send(Server.gardens.plan(firm.prairie, firm.tomato, on(:may, 20))) fails e
       and e.message == "That variety can't be sown outdoors here. Start it indoors."
 
     firm.start(ann, firm.tomato, on(:march, 30), on(:may, 11))
@@ -157,7 +157,7 @@ test "a start is judged by the weeks on show, and keeps its dates when those cha
     firm.start(ann, firm.tomato, on(:april, 8), on(:may, 20))
     planned = ann.send(Server.gardens.mine()).plans
 
-    release(firm.edda, firm.lake)
+    release(firm.edda, firm.prairie)
     expect ann.send(Server.gardens.mine()).plans == planned
     expect firm.start(bo, firm.tomato, on(:april, 8), on(:may, 20)) fails e
       and e.message == "Going out on May 20 means starting on Apr 22."
@@ -354,11 +354,11 @@ test "a garden's warning agrees with the catalog that the gardener can read" wit
 test "a gardener plans two starts and a sowing, and sees each day's jobs" with test_tabs {
   play(() => {
     firm = nursery()
-    tab = joined("ann").open_tab("/catalogs/{firm.lake}/{firm.tomato}")
+    tab = joined("ann").open_tab("/catalogs/{firm.prairie}/{firm.tomato}")
     tab.type("Planting-out day", "139")
     tab.click("Add this start to my garden")
     expect tab.is_visible("It's in your garden to start on Apr 8 and go out on May 20.")
-    tab.visit("/catalogs/{firm.lake}/{firm.melon}")
+    tab.visit("/catalogs/{firm.prairie}/{firm.melon}")
     for slider in ["Sowing day", "Planting-out day"] { tab.type(slider, "139") }
     for step in ["Add to my garden", "Add this start to my garden", "My garden"] { tab.click(step) }
 
@@ -398,7 +398,7 @@ test "a start that a release leaves unlisted keeps its dates, and says what's li
     tab.reload()
     expect tab.screen() == as_planned
 
-    release(firm.edda, firm.lake)
+    release(firm.edda, firm.prairie)
     tab.reload()
     expect tab.texts(css(".misfit p")) == [
       "Brandywine (Tomato) is no longer listed to start on Apr 8 and go out on May 20. Going out on May 20 now means starting on Apr 22.",
@@ -408,7 +408,7 @@ test "a start that a release leaves unlisted keeps its dates, and says what's li
 
     firm.start(ann, firm.tomato, on(:april, 22), on(:may, 20))
     firm.revise(firm.tomato, brandywine(weeks: none))
-    release(firm.edda, firm.lake)
+    release(firm.edda, firm.prairie)
     tab.reload()
     expect tab.texts(css(".misfit p"))
       == [
@@ -424,12 +424,12 @@ test "a start that a release leaves unlisted keeps its dates, and says what's li
 test "a page that still offers an earlier edition's pair is refused" with test_tabs {
   play(() => {
     (firm, bo) = (nursery(), joined("bo"))
-    tab = bo.open_tab("/catalogs/{firm.lake}/{firm.tomato}")
+    tab = bo.open_tab("/catalogs/{firm.prairie}/{firm.tomato}")
     tab.type("Planting-out day", "139")
     tab.set_network(:late_request(10s))
     tab.click("Add this start to my garden")
     firm.revise(firm.tomato, brandywine(weeks: 4))
-    release(firm.edda, firm.lake)
+    release(firm.edda, firm.prairie)
     tab.set_network(:ok)
     expect becomes_true(30s, () => tab.has_text(css("body"), "means starting on Apr 22."))
     wait(15s)
@@ -454,7 +454,7 @@ test "a plan isn't turned into the other kind when its own is no longer listed" 
     (firm, ann) = (nursery(), joined("ann"))
     firm.plan_three(ann)
     firm.revise(firm.melon, revised)
-    release(firm.edda, firm.lake)
+    release(firm.edda, firm.prairie)
     tab = ann.open_tab("/garden")
     expect tab.texts(css(".misfit p")) == [warning]
     expect tab.count(css(".calendar-row")) == 2 and tab.texts(css(".dates"))[3] == left
@@ -470,7 +470,7 @@ test "a move keeps a start's dates, and warns if the new region doesn't list the
     ann.send(Server.gardens.choose_region(warm))
     tab = ann.open_tab("/garden")
     expect tab.has_text(css(".misfit"), "Planting out is now May 11 – Jun 10.")
-    ann.send(Server.gardens.choose_region(firm.lake))
+    ann.send(Server.gardens.choose_region(firm.prairie))
     tab.reload()
     expect tab.texts(css(".dates")) == ["Start May 10", "Plant out Jun 21", "Pick Sep 30"]
   })

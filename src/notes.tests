@@ -3,7 +3,7 @@ import calls { Seen }
 import json
 import test_tabs { BrowserTab, css }
 import server/scenarios { anonymous, becomes_true, TestClient, wait }
-import ../share/figures { lake_plain }
+import ../share/figures { prairie }
 import ../share/region { Region }
 import ./catalogs
 import ./fixtures { change_note, proposal, region_edit, release, withdraw }
@@ -40,10 +40,10 @@ fn drops(number: Int, note: Str) -> List<Text> {
 test "a note is kept until an editor clears it, even through a withdrawal" {
   play(() => {
     (gus, first, second) = (grower(), signed_in("admin"), editor())
-    id = gus.send(Server.regions.add(lake_plain()))
+    id = gus.send(Server.regions.add(prairie()))
     release(first, id, note: march_1)
-    described = Region { ..lake_plain(), description: "Open farmland." }
-    _ = gus.send(Server.regions.revise(id, region_edit(lake_plain(), described)))
+    described = Region { ..prairie(), description: "Open farmland." }
+    _ = gus.send(Server.regions.revise(id, region_edit(prairie(), described)))
     tab = second.open_tab("/releases/{id}")
     expect tab.value(box) == march_1 and warning(tab).is_empty()
     tab.click("Release edition 2")
@@ -65,7 +65,7 @@ test "a note is kept until an editor clears it, even through a withdrawal" {
 test "another editor's note fills an untouched box, and is shown beside what was typed" {
   play(() => {
     (first, second) = (signed_in("admin"), editor())
-    id = first.send(Server.regions.add(lake_plain()))
+    id = first.send(Server.regions.add(prairie()))
     for note in [march_1, march_1, ""] { release(first, id, note: note) }
     tab = second.open_tab("/releases/{id}")
     has_typed = each(true, false)
@@ -91,7 +91,7 @@ test "a box that's been cleared or typed in stays so, though an edition has had 
   typed = each("", march_15)
   play(() => {
     (first, second) = (signed_in("admin"), editor())
-    id = first.send(Server.regions.add(lake_plain()))
+    id = first.send(Server.regions.add(prairie()))
     release(first, id, note: march_1)
     tab = first.open_tab("/releases/{id}")
     tab.type(box, typed)
@@ -114,7 +114,7 @@ test "a Release is stopped once if another came out while the page was releasing
   is_withdrawing = each(true, false)
   play(() => {
     (first, second) = (signed_in("admin"), editor())
-    id = first.send(Server.regions.add(lake_plain()))
+    id = first.send(Server.regions.add(prairie()))
     release(first, id, note: march_1)
     tab = first.open_tab("/releases/{id}")
     tab.set_network(:late_reply(5s))
@@ -137,7 +137,7 @@ test "another editor's withdrawal stops a Release once, and one's own doesn't" {
   is_own = each(true, false)
   play(() => {
     (first, second) = (signed_in("admin"), editor())
-    id = first.send(Server.regions.add(lake_plain()))
+    id = first.send(Server.regions.add(prairie()))
     release(first, id, note: march_1)
     tab = first.open_tab("/releases/{id}")
     if is_own {
@@ -157,7 +157,7 @@ test "another editor's withdrawal stops a Release once, and one's own doesn't" {
 test "a page that wasn't sent the last note can't release, even if it's from an earlier build" {
   play(() => {
     admin = signed_in("admin")
-    id = admin.send(Server.regions.add(lake_plain()))
+    id = admin.send(Server.regions.add(prairie()))
     release(admin, id, note: march_1)
     seen = proposal(admin, id).value
     unaware = Seen.of(releases.Proposal { ..seen, last_note: "" })
@@ -191,7 +191,7 @@ test "whatever two editors do, a note only goes once the one who releases has be
   set_time_limit(5m)
   play(() => {
     (admin, edda) = (signed_in("admin"), editor())
-    id = admin.send(Server.regions.add(lake_plain()))
+    id = admin.send(Server.regions.add(prairie()))
     release(admin, id, note: first.text)
     tab = edda.open_tab("/releases/{id}")
     var number = 1, note: Text = first.text, is_withdrawn = false

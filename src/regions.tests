@@ -3,7 +3,7 @@ import tasks
 import test_tabs { css }
 import server/scenarios
 import ../share/calendar { Month }
-import ../share/figures { lake_plain, moor, on, southland, valley }
+import ../share/figures { moor, on, prairie, southland, valley }
 import ./fixtures { company, region_edit }
 import ./main { play }
 import ./page_fixtures { type_frost }
@@ -70,17 +70,17 @@ test "a name that's taken, or a season with no days, is refused" with scenarios 
 test "a name that only looks different, or shows nothing, is refused" with scenarios {
   play(() => {
     gus = grower()
-    _ = gus.send(Server.regions.add(lake_plain()))
-    other = gus.send(Server.regions.add(lake_plain(name: "LakePlain")))
+    _ = gus.send(Server.regions.add(prairie()))
+    other = gus.send(Server.regions.add(prairie(name: "OpenPrairie")))
     for (name, message) in [
-      ("Lake  Plain", "Another region has this name."),
-      ("lake\u{a0}plain", "Another region has this name."),
-      ("Lake Pl\u{ad}ain", "Another region has this name."),
+      ("Open  Prairie", "Another region has this name."),
+      ("open\u{a0}prairie", "Another region has this name."),
+      ("Open Pr\u{ad}airie", "Another region has this name."),
       ("\u{200b}", "Enter a name of up to 60 characters."),
     ] {
-      refused = lake_plain(name: name)
+      refused = prairie(name: name)
       expect gus.send(Server.regions.add(refused)) fails e and e.message == message
-      renaming = Server.regions.revise(other, region_edit(lake_plain(name: "LakePlain"), refused))
+      renaming = Server.regions.revise(other, region_edit(prairie(name: "OpenPrairie"), refused))
       expect gus.send(renaming) fails e and e.message == message
     }
   })
@@ -89,9 +89,9 @@ test "a name that only looks different, or shows nothing, is refused" with scena
 test "when twins are added at once, just one is saved" (_seed: sim.Seed) with scenarios {
   set_time_limit(5m)
   play(() => {
-    (admin, names) = (signed_in("admin"), ["Lake Plain", "Lake  Plain"])
+    (admin, names) = (signed_in("admin"), ["Open Prairie", "Open  Prairie"])
     statuses = simulate(only: [], () => tasks.map_index(2, i => {
-      admin.post_call(Server.regions.add(lake_plain(name: names[i]))).status()
+      admin.post_call(Server.regions.add(prairie(name: names[i]))).status()
     }))
 
     expect statuses.count(status => status == 200) == 1

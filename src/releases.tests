@@ -252,7 +252,7 @@ test "what a variety is short by allows for its warmth indoors" with test_tabs {
     // It gets 1,175.5 outdoors and 332.5 indoors.
     need = variety.Need { base: 10.5, warmth: 1_510 }
     firm.revise(firm.melon, variety.Variety { ..midget(weeks: 5), need })
-    tab = firm.edda.open_tab("/releases/{firm.lake}")
+    tab = firm.edda.open_tab("/releases/{firm.prairie}")
     tab.click("Held back (2)")
     expect tab.texts(css("tbody td")).chunks(7).list() == [
       ["Brandywine", "Tomato", "10.0", "1,668", "1,247", "1,667", "1"],
@@ -266,13 +266,13 @@ test "the editor sees a change of weeks and the dates that it moves, before gard
   play(() => {
     firm = nursery()
     (earlier, shown) =
-      (proposal(firm.edda, firm.lake), anonymous().send(Server.catalogs.one(firm.lake)))
+      (proposal(firm.edda, firm.prairie), anonymous().send(Server.catalogs.one(firm.prairie)))
     firm.revise(firm.tomato, brandywine(weeks: 4))
-    expect anonymous().send(Server.catalogs.one(firm.lake)) == shown
+    expect anonymous().send(Server.catalogs.one(firm.prairie)) == shown
     expect firm.edda.send(Server.releases.release(earlier, "")) fails e
       and e.code == "changed_elsewhere"
 
-    tab = firm.edda.open_tab("/releases/{firm.lake}")
+    tab = firm.edda.open_tab("/releases/{firm.prairie}")
     expect tab.is_visible("Changes waiting") and tab.is_visible("Start indoors only")
     expect tab.texts(css(".changes p")) == [
       "Weeks indoors: 6 → 4",

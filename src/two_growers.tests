@@ -2,7 +2,7 @@
 import test_tabs { BrowserTab, css }
 import server/scenarios { anonymous, TestClient, wait }
 import ../share/calendar { Month, MonthDay }
-import ../share/figures { lake_plain, on }
+import ../share/figures { on, prairie }
 import ../share/region { Climate }
 import ../share/variety
 import ./catalogs
@@ -196,20 +196,20 @@ fn Figure.enter(self, tab: BrowserTab, pick: Pick) {
 }
 
 fn region_with(picks: Picks) -> region.Region {
-  var lake = lake_plain()
+  var place = prairie()
   for figure in Figure.all {
     value = figure.values()[picks[Int(figure)]]
     match figure {
-      :spring => lake.climate.spring_frost = date_of(value)
-      :fall => lake.climate.fall_frost = date_of(value)
+      :spring => place.climate.spring_frost = date_of(value)
+      :fall => place.climate.fall_frost = date_of(value)
       else => {
         month = Month.from_name(figure.name) else never
-        lake.climate.temperatures[Int(month)] = variety.Celsius.read(value) else never
+        place.climate.temperatures[Int(month)] = variety.Celsius.read(value) else never
       }
     }
   }
 
-  lake
+  place
 }
 
 // Gus types his figures, and the admin saves hers. None leaves a figure alone.
@@ -222,7 +222,7 @@ test "each figure ends as whoever changed it left it, and if both did, as the la
   set_time_limit(5m)
   play(() => {
     admin = signed_in("admin")
-    id = admin.send(Server.regions.add(lake_plain()))
+    id = admin.send(Server.regions.add(prairie()))
     tab = grower().open_tab("/regions/{id}")
     tab.type("Description", "Flat.")  // Having begun, he's stopped once after each of her saves.
     var saved: Picks = [0; 5], in_form: Picks = [0; 5]

@@ -245,7 +245,7 @@ test "the server refuses those weeks and that need too" with scenarios {
 test "the previews show both ways, and allow for the warmth indoors" with scenarios, test_tabs {
   play(() => {
     firm = nursery()
-    region = firm.gus.open_tab("/regions/{firm.lake}")
+    region = firm.gus.open_tab("/regions/{firm.prairie}")
     expect region.is_visible("2 of 2 varieties, in 143 frost-free days")
     expect region.texts(css(".ways > *")) == [
       "Sow May 11 – Jul 2", "Start Apr 13 – Jun 27", "Plant out May 11 – Jul 25",
