@@ -8,8 +8,9 @@ import ../share/figures { early_gold, midget, prairie }
 import ../share/region { Region }
 import ../share/variety { Variety }
 import ./catalogs
-import ./fixtures { change_note, region_edit, release, withdraw }
+import ./fixtures { names_on_show, region_edit, region_named, release, withdraw }
 import ./main { play_on }
+import ./note_fixtures { change_note }
 import ./page_fixtures { choose_for }
 import ./people
 import ./people_fixtures { editor, grower, mailed_code, signed_in }
@@ -23,14 +24,6 @@ with scenarios, test_tabs
 
 fn data_folder(first: [u8], second: [u8], end: [u8]) -> List<(Str, [u8])> {
   [("data/state.0", first), ("data/state.1", second), ("data/state.end", end)]
-}
-
-fn region_named(staff: TestClient, name: Str) -> RegionRow {
-  staff.send(Server.regions.list()).first_where(row => row.region.name == name) else never
-}
-
-fn names_on_show() -> List<Text> {
-  anonymous().send(Server.catalogs.list()).map(cover => cover.region.name)
 }
 
 // ## Seasons that have a winter

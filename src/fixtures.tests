@@ -6,10 +6,12 @@ import ../share/region { Region }
 import ../share/region_form { RegionForm }
 import ../share/variety { Description, Variety }
 import ./catalogs
-import ./people_fixtures { editor, grower }
-import ./regions
+import ./note_fixtures { march_1 }
+import ./people_fixtures { editor, grower, signed_in }
+import ./regions { RegionRow }
 import ./releases
-import ./varieties
+import ./sample
+import ./varieties { VarietyRow }
 
 // Gus the grower, Edda the editor, and the ids of what he has entered.
 pub data Company {
@@ -65,21 +67,36 @@ pub fn Nursery.revise(self, variety_id: Str, revised: Variety) {
   _ = @gus.send(Server.varieties.revise(variety_id, Edit.of(saved, revised)))
 }
 
+// The admin has loaded the sample. Edda has released its Lake Plain and its Southern Downs, each as
+// edition 1 with the note `march_1`.
+pub data House { admin: TestClient, edda: TestClient, lake: Text, downs: Text }
+
+pub fn house() -> House {
+  (admin, edda) = (signed_in("admin"), editor())
+  admin.send(Server.sample.load())
+  (lake, downs) = (region_named(admin, "Lake Plain").id, region_named(admin, "Southern Downs").id)
+  for id in [copy lake, copy downs] { release(edda, id, note: march_1) }
+  House { admin, edda, lake, downs }
+}
+
+pub fn region_named(staff: TestClient, name: Str) -> RegionRow {
+  staff.send(Server.regions.list()).first_where(row => row.region.name == name) else never
+}
+
+pub fn variety_named(staff: TestClient, name: Str) -> VarietyRow {
+  staff.send(Server.varieties.list()).first_where(row => row.variety.name == name) else never
+}
+
+pub fn names_on_show() -> List<Text> {
+  anonymous().send(Server.catalogs.list()).map(cover => cover.region.name)
+}
+
 pub fn proposal(staff: TestClient, region_id: Str) -> Seen<releases.Proposal> {
   Seen.of(staff.send(Server.releases.review(region_id)).proposal)
 }
 
 pub fn release(editor: TestClient, region_id: Str, note: Description = "") {
   editor.send(Server.releases.release(proposal(editor, region_id), note))
-}
-
-pub fn shown_note(region_id: Str) -> Seen<releases.ShownNote> {
-  edition = anonymous().send(Server.catalogs.one(region_id))
-  Seen.of(releases.ShownNote { number: edition.number, note: edition.note })
-}
-
-pub fn change_note(editor: TestClient, region_id: Str, note: Description) -> Int? {
-  editor.send(Server.releases.change_note(region_id, shown_note(region_id), note))
 }
 
 pub fn withdraw(editor: TestClient, region_id: Str) {

@@ -5,20 +5,12 @@ import ../share/figures { moor, valley }
 import ./fixtures { release }
 import ./gardens
 import ./main { play }
-import ./notes { on_show }
+import ./note_fixtures { is_closed, Note, on_show, open_box, Screen, warning }
 import ./page_fixtures { sign_in_by_form }
 import ./people_fixtures { editor, signed_in }
 import ./regions
 
 with scenarios, test_tabs
-
-type Screen = review | catalog
-
-table Note | text: Str {
-  blank    | ""
-  closing  | "Orders close on March 1."
-  melons   | "Melons are back."
-}
 
 // What Edda's page is doing as the admin's edition comes out. Her errand is the screen's other
 // change, which is a withdrawal or choosing her region.
@@ -67,10 +59,6 @@ fn Model.warning(self) -> List<Text> {
   ["Releasing will {fate} the note of edition {@number}:", copy @note]
 }
 
-fn open_box(tab: BrowserTab) {
-  if tab.count(css("textarea")) == 0 { tab.click(css(".note-row > button")) }
-}
-
 const her_button = "main form button:first-of-type"
 
 fn Doing.begin(self, tab: BrowserTab, screen: Screen) {
@@ -104,8 +92,7 @@ test "what goes out is what was typed, or else the latest note, after one stop f
     (admin, edda) = (signed_in("admin"), editor())
     [id, home] = [valley(), moor()].map(it => admin.send(Server.regions.add(it))) else never
     for region_id in [id, home] { release(admin, region_id, note: first.text) }
-    tab = edda.open_tab(if screen is :review { "/releases/{id}" } else { "/catalogs/{id}" })
-    open_box(tab)
+    tab = open_box(edda, screen, id)
     var model = Model { note: first.text }
     for step in steps + [Step.press, :press] {
       match step {
@@ -128,10 +115,10 @@ test "what goes out is what was typed, or else the latest note, after one stop f
       }
 
       wait(3s)
-      open_box(tab)
+      if is_closed(tab) { tab.click(css(".note-row > button")) }
       expect on_show(id) == (model.number, model.note)
       expect tab.value(css("textarea")) == model.in_box()
-      if screen is :review { expect tab.texts(css(".last-note > *")) == model.warning() }
+      if screen is :review { expect warning(tab) == model.warning() }
     }
   })
 }
@@ -142,8 +129,7 @@ test "one stop covers two editions, whether or not the page has heard of the sec
     admin = signed_in("admin")
     id = admin.send(Server.regions.add(valley()))
     release(admin, id)
-    tab = editor().open_tab(if screen is :review { "/releases/{id}" } else { "/catalogs/{id}" })
-    open_box(tab)
+    tab = open_box(editor(), screen, id)
     tab.type(css("textarea"), "Order soon.")
     release(admin, id, note: Note.closing.text)
     expect becomes_true(15s, () => tab.is_visible(Note.closing.text))
@@ -162,8 +148,7 @@ test "an edition that came out while the editor was signed out stops her once to
     (admin, edda) = (signed_in("admin"), editor())
     id = admin.send(Server.regions.add(valley()))
     release(admin, id, note: Note.closing.text)
-    tab = edda.open_tab(if screen is :review { "/releases/{id}" } else { "/catalogs/{id}" })
-    open_box(tab)
+    tab = open_box(edda, screen, id)
     tab.type(css("textarea"), "Order soon.")
     expect edda.post("/_calls/sign_out", "").status() == 204
     if each(true, false) { tab.click(css(her_button)) }

@@ -5,29 +5,18 @@ import test_tabs { BrowserTab, css, open_tab }
 import server/scenarios { anonymous, becomes_true, kill, start, TestClient, wait }
 import ../share/figures { melon, on, valley }
 import ./catalogs
-import ./fixtures { change_note, company, release, shown_note, withdraw }
+import ./fixtures { company, House, house, names_on_show, release, variety_named, withdraw }
 import ./gardens
 import ./main { play }
-import ./notes { march_1, march_15, on_show, sold_out }
+import ./note_fixtures {
+  change_note, is_closed, march_1, march_15, Note, on_show, open_box, shown_note, sold_out, warning,
+}
 import ./page_fixtures { sign_in_by_form }
 import ./people_fixtures { editor, grower, invited, joined, signed_in }
 import ./regions
 import ./releases { ShownNote }
-import ./sample
 
 with scenarios, test_tabs
-
-// The admin has loaded the sample, and Edda has released Lake Plain as edition 1, with `march_1`.
-data House { admin: TestClient, edda: TestClient, lake: Text }
-
-fn house() -> House {
-  (admin, edda) = (signed_in("admin"), editor())
-  admin.send(Server.sample.load())
-  lake =
-    admin.send(Server.regions.list()).first_where(it => it.region.name == "Lake Plain") else never
-  release(edda, lake.id, note: march_1)
-  House { admin, edda, lake: lake.id }
-}
 
 test "a new note takes none of the growers' waiting revisions with it" {
   play(() => {
@@ -82,7 +71,7 @@ test "a visitor, a gardener and a grower can't change a note" {
 
 test "a Save is refused once the catalog is withdrawn, and after it's been released again" {
   play(() => {
-    House { admin, edda, lake } = house()
+    House { admin, edda, lake, .. } = house()
     saving = Server.releases.change_note(lake, shown_note(lake), each(march_15, march_1))
     withdraw(admin, lake)
     expect edda.send(saving) fails e and e.message == "This catalog has been withdrawn."
@@ -105,7 +94,7 @@ test "a Save has to bring back the note that it replaces" {
 
 test "a Save makes one edition, even if the server crashes, or the old note has been put back" {
   play(() => {
-    House { admin, edda, lake } = house()
+    House { admin, edda, lake, .. } = house()
     saving = Server.releases.change_note(lake, shown_note(lake), march_15)
     same_call = edda.with_header("idempotency-key", "first-save")
     _ = simulate(() => same_call.post_call(saving))
@@ -121,21 +110,10 @@ test "a Save makes one edition, even if the server crashes, or the old note has 
 
 const box = "A note to gardeners"
 
-fn open_box(editor: TestClient, region_id: Str) -> BrowserTab {
-  tab = editor.open_tab("/catalogs/{region_id}")
-  tab.click("Edit the note")
-  tab
-}
-
 fn save(tab: BrowserTab, note: Str) {
   tab.type(box, note)
   tab.click("Save")
 }
-
-fn is_closed(tab: BrowserTab) -> Bool { tab.count(css("textarea")) == 0 }
-
-// What's shown beside the box about an edition that has come out since it was opened.
-fn newer(tab: BrowserTab) -> List<Text> { tab.texts(css("form .last-note > *")) }
 
 fn came_out(number: Int, note: Str) -> List<Text> {
   if note == "" {
@@ -185,7 +163,7 @@ test "a second editor mends the note, and stays where they were" {
 test "a Save keeps the filter for today, too" {
   play(() => {
     House { edda, lake, .. } = house()
-    tab = open_box(edda, lake)
+    tab = open_box(edda, :catalog, lake)
     tab.click("Can be sown or started today")
     save(tab, march_15)
     expect tab.is_visible(march_15) and tab.is_visible("Nothing in this catalog matches that.")
@@ -195,10 +173,9 @@ test "a Save keeps the filter for today, too" {
 test "a new note spoils no plan" {
   play(() => {
     (House { edda, lake, .. }, ann) = (house(), joined("ann"))
-    listings = ann.send(Server.catalogs.one(lake)).catalog.listings
-    tomato = listings.first_where(it => it.variety.name == "Brandywine") else never
+    tomato = variety_named(edda, "Brandywine")
     ann.send(Server.gardens.plan(lake, tomato.id, on(:may, 20), start: on(:april, 8)))
-    save(open_box(edda, lake), march_15)
+    save(open_box(edda, :catalog, lake), march_15)
     expect on_show(lake) == (2, march_15)
     garden = ann.open_tab("/garden")
     expect garden.texts(css(".dates")) == ["Start Apr 8", "Plant out May 20", "Pick Aug 25"]
@@ -210,7 +187,7 @@ test "Cancel, the same note and one of 401 characters all release nothing" {
   set_time_limit(2m)
   play(() => {
     House { edda, lake, .. } = house()
-    tab = open_box(edda, lake)
+    tab = open_box(edda, :catalog, lake)
     tab.type(box, march_15)
     tab.click("Cancel")
     expect is_closed(tab) and tab.is_visible(march_1)
@@ -231,7 +208,7 @@ test "Cancel, the same note and one of 401 characters all release nothing" {
 test "an admin takes the note away, and adds another" {
   play(() => {
     House { admin, lake, .. } = house()
-    tab = open_box(admin, lake)
+    tab = open_box(admin, :catalog, lake)
     save(tab, "   ")
     expect on_show(lake) == (2, "")
     expect not tab.is_visible("From the editor") and not tab.is_visible("Edit the note")
@@ -262,13 +239,13 @@ test "a visitor, a gardener and a grower see neither button" {
 test "another editor's note is shown beside the box, and the next Save is stopped once" {
   set_time_limit(2m)
   play(() => {
-    House { admin, edda, lake } = house()
-    tab = open_box(edda, lake)
+    House { admin, edda, lake, .. } = house()
+    tab = open_box(edda, :catalog, lake)
     (has_typed, has_heard, theirs) = (each(true, false), each(true, false), each(sold_out, ""))
     if has_typed { tab.type(box, march_15) }
     if has_heard {
       _ = change_note(admin, lake, theirs)
-      expect becomes_true(15s, () => newer(tab) == came_out(2, theirs))
+      expect becomes_true(15s, () => warning(tab) == came_out(2, theirs))
       tab.click("Save")
     } else {
       tab.set_network(:late_request(5s))
@@ -278,7 +255,7 @@ test "another editor's note is shown beside the box, and the next Save is stoppe
 
     wait(15s)
     expect on_show(lake) == (2, theirs) and tab.has_text(css("form"), "changed since")
-    expect newer(tab) == came_out(2, theirs)
+    expect warning(tab) == came_out(2, theirs)
     expect tab.value(box) == if has_typed { march_15 } else { theirs }
     tab.click("Save")
     expect is_closed(tab) and on_show(lake) == if has_typed { (3, march_15) } else { (2, theirs) }
@@ -287,15 +264,15 @@ test "another editor's note is shown beside the box, and the next Save is stoppe
 
 test "a Save is stopped once if the other note came out while the page was choosing a region" {
   play(() => {
-    House { admin, edda, lake } = house()
-    tab = open_box(edda, lake)
+    House { admin, edda, lake, .. } = house()
+    tab = open_box(edda, :catalog, lake)
     tab.type(box, march_15)
     tab.set_network(:late_request(5s))
     tab.click("Make this my region")
     _ = change_note(admin, lake, sold_out)
     wait(20s)
     tab.click("Save")
-    expect on_show(lake) == (2, sold_out) and newer(tab) == came_out(2, sold_out)
+    expect on_show(lake) == (2, sold_out) and warning(tab) == came_out(2, sold_out)
     tab.click("Save")
     expect on_show(lake) == (3, march_15)
   })
@@ -305,8 +282,8 @@ test "the box keeps its words after a Save that was beaten by the same words" {
   set_time_limit(2m)
   typed = each("", march_15)
   play(() => {
-    House { admin, edda, lake } = house()
-    tab = open_box(edda, lake)
+    House { admin, edda, lake, .. } = house()
+    tab = open_box(edda, :catalog, lake)
     tab.set_network(:late_request(5s))
     save(tab, typed)
     _ = change_note(admin, lake, typed)
@@ -316,22 +293,22 @@ test "the box keeps its words after a Save that was beaten by the same words" {
     _ = change_note(admin, lake, sold_out)
     wait(1m)
     tab.set_network(:ok)
-    expect becomes_true(15s, () => newer(tab) == came_out(3, sold_out))
+    expect becomes_true(15s, () => warning(tab) == came_out(3, sold_out))
     expect tab.value(box) == typed
   })
 }
 
 test "a Save that arrives after a withdrawal leaves the catalog withdrawn" {
   play(() => {
-    House { admin, edda, lake } = house()
-    tab = open_box(edda, lake)
+    House { admin, edda, lake, .. } = house()
+    tab = open_box(edda, :catalog, lake)
     tab.set_network(:late_request(5s))
     save(tab, march_15)
     withdraw(admin, lake)
     wait(30s)
     expect tab.is_visible("There's no catalog for that region.")
     expect not tab.screen().contains("is out")
-    expect anonymous().send(Server.catalogs.list()).is_empty()
+    expect names_on_show() == ["Southern Downs"]
     expect admin.send(Server.releases.review(lake)).proposal.last_note == march_1
   })
 }
@@ -340,7 +317,7 @@ test "a Save that's lost, late or repeated makes one edition" {
   set_time_limit(2m)
   play(() => {
     House { edda, lake, .. } = house()
-    tab = open_box(edda, lake)
+    tab = open_box(edda, :catalog, lake)
     tab.set_network(each(:lost_reply(1), :lost_request(1), :late_reply(5s), :repeat(5s)))
     save(tab, march_15)
     expect becomes_true(20s, () => tab.is_visible("Edition 2 is out."))
@@ -352,12 +329,12 @@ test "a Save that's lost, late or repeated makes one edition" {
 test "if no reply ever comes, saving again by hand makes no second edition" {
   play(() => {
     House { edda, lake, .. } = house()
-    tab = open_box(edda, lake)
+    tab = open_box(edda, :catalog, lake)
     tab.set_network(:lost_reply(1_000))
     save(tab, march_15)
     wait(2m)
     tab.set_network(:ok)
-    expect newer(tab) == came_out(2, march_15)
+    expect warning(tab) == came_out(2, march_15)
     for _ in 0..2 {
       if not is_closed(tab) { tab.click("Save") }
     }
@@ -369,7 +346,7 @@ test "if no reply ever comes, saving again by hand makes no second edition" {
 test "the box keeps what was typed while the editor signs in again" {
   play(() => {
     House { edda, lake, .. } = house()
-    tab = open_box(edda, lake)
+    tab = open_box(edda, :catalog, lake)
     tab.type(box, march_15)
     expect edda.post("/_calls/sign_out", "").status() == 204
     tab.click("Save")
@@ -384,12 +361,12 @@ test "the box keeps what was typed while the editor signs in again" {
 test "the box fits a phone, and only the note is printed" {
   set_time_limit(2m)
   play(() => {
-    House { admin, edda, lake } = house()
-    tab = open_box(edda, lake)
+    House { admin, edda, lake, .. } = house()
+    tab = open_box(edda, :catalog, lake)
     tab.resize(320, 700)
     tab.type(box, "w".repeat(400))
     _ = change_note(admin, lake, "m".repeat(400))
-    expect becomes_true(15s, () => not newer(tab).is_empty())
+    expect becomes_true(15s, () => not warning(tab).is_empty())
     for part in tab.bounding_boxes(css("form, form *")) {
       expect part.x >= 0.0 and part.x + part.width <= 320.0
     }
@@ -407,12 +384,6 @@ test "the box fits a phone, and only the note is printed" {
       tab.set_printing(false)
     }
   })
-}
-
-table Note | text: Str {
-  blank    | ""
-  closing  | "Orders close on March 1."
-  melons   | "Melons are back."
 }
 
 // Edda works in the box, which she opens again whenever it closes, and the admin changes the note.
@@ -445,7 +416,7 @@ test "whatever two editors do, a Save only replaces a note that was in the box o
         :pause => wait(15s)
         :change(other) => if change_note(admin, id, other.text) is not none { is_unnoticed = true }
         :save => {
-          (in_box, beside) = (tab.value(box), newer(tab))
+          (in_box, beside) = (tab.value(box), warning(tab))
           tab.click("Save")
           expect is_closed(tab) == not is_unnoticed
           if is_unnoticed or in_box == note {

@@ -5,9 +5,9 @@ import test_tabs { BrowserTab, css }
 import server/scenarios { anonymous, becomes_true, TestClient, wait }
 import ../share/figures { prairie }
 import ../share/region { Region }
-import ./catalogs
-import ./fixtures { change_note, proposal, region_edit, release, withdraw }
+import ./fixtures { proposal, region_edit, release, withdraw }
 import ./main { play }
+import ./note_fixtures { change_note, march_1, march_15, Note, on_show, sold_out, warning }
 import ./people_fixtures { editor, grower, signed_in }
 import ./regions
 import ./releases
@@ -15,19 +15,7 @@ import ./releases
 with scenarios, test_tabs
 
 const box = "A note to gardeners (optional)"
-pub const march_1 = "Orders close on March 1."
-pub const march_15 = "Orders close on March 15."
-pub const sold_out = "Sold out of melons."
 const march_8 = "Orders close on March 8."
-
-// The number and the note of the edition that gardeners see.
-pub fn on_show(region_id: Str) -> (Int, Text) {
-  edition = anonymous().send(Server.catalogs.one(region_id))
-  (edition.number, edition.note)
-}
-
-// What the screen says that a release would do to the last note, and then that note.
-fn warning(tab: BrowserTab) -> List<Text> { tab.texts(css(".last-note > *")) }
 
 fn replaces(number: Int, note: Str) -> List<Text> {
   ["Releasing will replace the note of edition {number}:", note]
@@ -172,12 +160,6 @@ test "a page that wasn't sent the last note can't release, even if it's from an 
     reply = admin.post("/_calls/releases/release", body)
     expect reply.contains("last_note") and on_show(id) == (1, march_1)
   })
-}
-
-table Note | text: Str {
-  blank    | ""
-  closing  | "Orders close on March 1."
-  melons   | "Melons are back."
 }
 
 // Edda types, presses Release or leaves the screen, and the admin releases or withdraws.

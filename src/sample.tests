@@ -2,7 +2,7 @@ import calls { Edit }
 import test_tabs { css, open_tab }
 import server/scenarios { wait }
 import ./catalogs
-import ./fixtures { release }
+import ./fixtures { region_named, release, variety_named }
 import ./gardens
 import ./main { play }
 import ./page_fixtures { drawn }
@@ -55,10 +55,7 @@ test "a start window may open before the new year" with scenarios, test_tabs {
   play(() => {
     admin = signed_in("admin")
     admin.send(Server.sample.load())
-    coast =
-      admin.send(Server.regions.list()).first_where(it => it.region.name == "Fog Coast") else never
-    row = admin.send(Server.varieties.list()).first_where(it => it.variety.name == "Brandywine")
-      else never
+    (coast, row) = (region_named(admin, "Fog Coast"), variety_named(admin, "Brandywine"))
     expect admin.send(Server.releases.review(coast.id)).next.listing(row.id) is none
 
     longer = Variety { ..row.variety, weeks_indoors: 12 }

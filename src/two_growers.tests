@@ -6,12 +6,11 @@ import ../share/figures { on, prairie }
 import ../share/region { Climate }
 import ../share/variety
 import ./catalogs
-import ./fixtures { region_edit, release }
+import ./fixtures { House, house, region_edit, release }
 import ./main { play }
 import ./page_fixtures { type_frost }
 import ./people_fixtures { grower, signed_in }
 import ./regions
-import ./sample
 
 with scenarios, test_tabs
 
@@ -19,12 +18,9 @@ with scenarios, test_tabs
 data Desks { admin: TestClient, lake: Text, first: BrowserTab, second: BrowserTab }
 
 fn open_desks() -> Desks {
-  (admin, gus) = (signed_in("admin"), grower())
-  admin.send(Server.sample.load())
-  lake =
-    admin.send(Server.regions.list()).first_where(it => it.region.name == "Lake Plain") else never
-  (first, second) = (gus.open_tab("/regions/{lake.id}"), admin.open_tab("/regions/{lake.id}"))
-  Desks { admin, lake: lake.id, first, second }
+  House { admin, lake, .. } = house()
+  (first, second) = (grower().open_tab("/regions/{lake}"), admin.open_tab("/regions/{lake}"))
+  Desks { admin, lake, first, second }
 }
 
 fn Desks.saved(self) -> Climate { @admin.send(Server.regions.one(@lake)).region.climate }
