@@ -1,7 +1,7 @@
 // Scenes on data that earlier builds really saved, some of which today's would refuse.
 // test/earlier/save.mjs says what's in it. None of it is the sample: its "Lake Plain" has the
 // temperatures of `figures.prairie`.
-import calls { Edit, Seen }
+import calls { Edit }
 import test_tabs { css }
 import server/scenarios { anonymous, becomes_true, checkpoint, TestClient }
 import ../share/figures { early_gold, midget, prairie }

@@ -1,6 +1,6 @@
 import tasks
-import test_tabs { BrowserTab, css, open_tab }
-import server/scenarios { TestClient, anonymous, becomes_true, checkpoint, wait }
+import test_tabs { BrowserTab, css }
+import server/scenarios { anonymous, becomes_true, checkpoint, wait }
 import ./main { play }
 import ./page_fixtures { choose_for }
 import ./people

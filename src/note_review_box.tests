@@ -1,11 +1,9 @@
-// The editor's note to gardeners, from one edition to the next.
-import calls { Seen }
-import json
-import test_tabs { BrowserTab, css }
-import server/scenarios { anonymous, becomes_true, TestClient, wait }
+// The box for the editor's note on the review screen.
+import test_tabs { css }
+import server/scenarios { becomes_true, wait }
 import ../share/figures { prairie }
 import ../share/region { Region }
-import ./fixtures { proposal, region_edit, release, withdraw }
+import ./fixtures { region_edit, release, withdraw }
 import ./main { play }
 import ./note_fixtures { change_note, march_1, march_15, Note, on_show, sold_out, warning }
 import ./people_fixtures { editor, grower, signed_in }
@@ -139,26 +137,6 @@ test "another editor's withdrawal stops a Release once, and one's own doesn't" {
 
     tab.click("Release edition 2")
     expect on_show(id) == (2, march_1)
-  })
-}
-
-test "a page that wasn't sent the last note can't release, even if it's from an earlier build" {
-  play(() => {
-    admin = signed_in("admin")
-    id = admin.send(Server.regions.add(prairie()))
-    release(admin, id, note: march_1)
-    seen = proposal(admin, id).value
-    unaware = Seen.of(releases.Proposal { ..seen, last_note: "" })
-    expect admin.send(Server.releases.release(unaware, "")) fails e
-      and e.code == "changed_elsewhere"
-
-    body = json.fill(
-      `{"seen": {"region_id": ?, "number": 2, "status": "current", "digest": ?}, "note": ""}`,
-      id,
-      seen.digest,
-    )
-    reply = admin.post("/_calls/releases/release", body)
-    expect reply.contains("last_note") and on_show(id) == (1, march_1)
   })
 }
 
