@@ -1,10 +1,12 @@
+import calls { Edit }
 import test_tabs { BrowserTab, css, open_blank_tab, open_tab }
 import server/scenarios { becomes_true, wait }
 import ../share/figures { brandywine, melon, midget, on, southland }
 import ../share/variety
-import ./fixtures { company, nursery, proposal, release, withdraw }
+import ./fixtures { company, House, house, nursery, proposal, release, variety_named, withdraw }
 import ./main { play }
 import ./page_fixtures { drawn }
+import ./people_fixtures { joined }
 import ./regions
 import ./releases
 import ./varieties
@@ -290,6 +292,27 @@ test "a gardener tries a day for each way that's listed, and only a start has wa
     wait(24h * 31)
     expect open_tab("/catalogs/{firm.prairie}/{firm.tomato}").texts(css(".verdict strong"))[..2]
       == ["Apr 1", "May 13"]
+  })
+}
+
+test "a start that's being tried follows a change of weeks, once that's released" {
+  play(() => {
+    House { admin, edda, lake, .. } = house()
+    tomato = variety_named(admin, "Brandywine")
+    tab = joined("ann").open_tab("/catalogs/{lake}/{tomato.id}")
+    tab.type("Planting-out day", "170")
+    expect tab.is_visible("Start indoors on May 9, plant out on Jun 20, and pick from Sep 25.")
+
+    as_tried = tab.screen()
+    shorter = variety.Variety { ..tomato.variety, weeks_indoors: 4 }
+    _ = admin.send(Server.varieties.revise(tomato.id, Edit.of(tomato.variety, shorter)))
+    wait(30s)
+    expect tab.screen() == as_tried
+
+    // June 20 is then too late, so it offers the last day that isn't.
+    release(edda, lake)
+    verdict = "Start indoors on May 11, plant out on Jun 8, and pick from Sep 29."
+    expect becomes_true(15s, () => tab.is_visible(verdict))
   })
 }
 

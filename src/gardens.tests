@@ -6,7 +6,9 @@ import server/two_worlds
 import ../share/calendar { MonthDay }
 import ../share/figures { brandywine, melon, midget, on, valley }
 import ../share/variety { Variety }
-import ./fixtures { Company, company, Nursery, nursery, release, withdraw }
+import ./fixtures {
+  Company, company, House, house, Nursery, nursery, release, variety_named, withdraw,
+}
 import ./main { play }
 import ./page_fixtures { drawn, sign_in_by_form }
 import ./people
@@ -473,5 +475,41 @@ test "a move keeps a start's dates, and warns if the new region doesn't list the
     ann.send(Server.gardens.choose_region(firm.prairie))
     tab.reload()
     expect tab.texts(css(".dates")) == ["Start May 10", "Plant out Jun 21", "Pick Sep 30"]
+  })
+}
+
+test "a southern start that's before the new year comes round after its picking" with test_tabs {
+  play(() => {
+    House { admin, downs, .. } = house()
+    tab = joined("ann").open_tab("/catalogs/{downs}/{variety_named(admin, "Minnesota Midget").id}")
+    tab.type("Planting-out day", "374")  // January 10, in the season's second year
+    expect tab.is_visible("Start indoors on Dec 13, plant out on Jan 10, and pick from Mar 12.")
+    for step in ["Add this start to my garden", "My garden"] { tab.click(step) }
+    expect tab.texts(css(".stats div > *")) == [
+      "In 11 days, on Mar 12",
+      "Pick Minnesota Midget (Melon)",
+      "In 287 days, on Dec 13",
+      "Start Minnesota Midget (Melon)",
+      "In 315 days, on Jan 10",
+      "Plant out Minnesota Midget (Melon)",
+    ]
+  })
+}
+
+test "a start whose variety is removed and added again has to be planned again" with test_tabs {
+  play(() => {
+    (House { admin, edda, lake, .. }, ann) = (house(), joined("ann"))
+    tomato = variety_named(admin, "Brandywine")
+    ann.send(Server.gardens.plan(lake, tomato.id, on(:may, 20), start: on(:april, 8)))
+    admin.send(Server.varieties.remove(tomato.id, Seen.of(tomato.variety)))
+    _ = admin.send(Server.varieties.add(tomato.variety))
+    release(edda, lake)
+    tab = ann.open_tab("/garden")
+    expect tab.count(css(".stats, .calendar-row")) == 0
+    expect tab.texts(css(".misfit p")) == [
+      "Brandywine (Tomato), which you planned to start on Apr 8 and go out on May 20, has a new entry in the catalog. Plan it again",
+    ]
+    tab.click("Plan it again")
+    expect tab.is_visible("Start indoors on Mar 29, plant out on May 10, and pick from Aug 22.")
   })
 }

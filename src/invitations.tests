@@ -84,6 +84,19 @@ test "an invitation stays if it's been accepted, or if another admin sent it las
   })
 }
 
+test "an invitation is still its sender's after another admin has changed its role" {
+  set_time_limit(2m)
+  play(() => {
+    (ada, bo, _) = two_admins()
+    code = invite(bo, "Cy", :grower)
+    office = ada.open_tab("/people")
+    choose_for(office, "cy", "Make editor")
+    expect others(office) == ["Cy Invited by Bo"] and listed(ada, "cy")?.role == Role.editor
+    choose_for(office, "bo", "Disable")
+    expect others(office).is_empty() and not accept(code)
+  })
+}
+
 // ## Any order of events
 
 test "an invitation that races its sender's shutting out lets nobody in" (

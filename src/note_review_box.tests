@@ -3,9 +3,11 @@ import test_tabs { css }
 import server/scenarios { becomes_true, wait }
 import ../share/figures { prairie }
 import ../share/region { Region }
-import ./fixtures { region_edit, release, withdraw }
+import ./fixtures { House, house, region_edit, release, withdraw }
 import ./main { play }
-import ./note_fixtures { change_note, march_1, march_15, Note, on_show, sold_out, warning }
+import ./note_fixtures {
+  change_note, march_1, march_15, Note, on_show, open_box, sold_out, warning,
+}
 import ./people_fixtures { editor, grower, signed_in }
 import ./regions
 import ./releases
@@ -45,6 +47,24 @@ test "a note is kept until an editor clears it, even through a withdrawal" {
     tab.click("Release edition 3")
     expect on_show(id) == (3, "")
     expect tab.value(box) == "" and warning(tab).is_empty()
+  })
+}
+
+test "a note that's too long is kept in the box, and one of spaces drops the last" {
+  play(() => {
+    House { edda, lake, .. } = house()
+    tab = open_box(edda, :review, lake)
+    tab.type(box, "x".repeat(401))
+    tab.click("Release edition 2")
+    expect tab.is_visible("Keep this to 400 characters.") and tab.value(box) == "x".repeat(401)
+    expect on_show(lake) == (1, march_1)
+
+    tab.type(box, "   ")
+    expect warning(tab) == drops(1, march_1)
+    tab.click("Release edition 2")
+    expect on_show(lake).0 == 2
+    tab.click("See what gardeners see")
+    expect tab.is_visible("Add a note") and not tab.is_visible("From the editor")
   })
 }
 

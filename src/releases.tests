@@ -7,7 +7,7 @@ import ../share/calendar
 import ../share/figures { brandywine, melon, midget, moor, on, radish, southland, valley }
 import ../share/region
 import ./catalogs
-import ./fixtures { company, nursery, proposal, release, withdraw }
+import ./fixtures { company, House, house, nursery, proposal, release, variety_named, withdraw }
 import ./gardens
 import ./main { play }
 import ./people_fixtures { joined, signed_in }
@@ -258,6 +258,30 @@ test "what a variety is short by allows for its warmth indoors" with test_tabs {
       ["Brandywine", "Tomato", "10.0", "1,668", "1,247", "1,667", "1"],
       ["Minnesota Midget", "Melon", "10.5", "1,510", "1,175", "1,508", "2"],
     ]
+  })
+}
+
+test "the review and both forms agree about how far short a variety is" with test_tabs {
+  play(() => {
+    House { admin, edda, lake, .. } = house()
+    review = edda.open_tab("/releases/{lake}")
+    review.click("Held back (2)")
+    expect review.texts(css("tbody td")).chunks(7).list() == [
+      ["Clemson Spineless", "Okra", "15.0", "750", "583", "", "167"],
+      ["Moon and Stars", "Watermelon", "13.0", "1,250", "849", "1,045", "205"],
+    ]
+
+    short_ones = css(".outcomes li:has(.danger) > *")
+    expect admin.open_tab("/regions/{lake}").texts(short_ones) == [
+      "Clemson Spineless (Okra)",
+      "167 degree-days short",
+      "Moon and Stars (Watermelon)",
+      "205 degree-days short",
+    ]
+
+    form = admin.open_tab("/varieties/{variety_named(admin, "Moon and Stars").id}")
+    expect form.texts(css(".outcomes li:nth-child(3) > *"))
+      == ["Lake Plain", "205 degree-days short"]
   })
 }
 

@@ -27,6 +27,23 @@ test "only an admin loads the sample, only once, and it releases nothing"
   })
 }
 
+test "a newcomer gets from an empty site to Brandywine's dates, as in README.md"
+    with scenarios, test_tabs {
+  play(() => {
+    tab = signed_in("admin").open_tab("/")
+    for step in ["Regions", "Load the sample", "Releases", "Lake Plain", "Release edition 1"] {
+      tab.click(step)
+    }
+
+    for step in ["See what gardeners see", "Brandywine"] { tab.click(step) }
+    expect tab.is_visible("Start indoors only")
+
+    // It needs 980 outdoors. There are 908 from July 1, and 8 days of June add 76.
+    expect tab.texts(css("dd"))
+      == ["1,400", "Mar 29 – May 12", "May 10 – Jun 23", "Aug 22 – Sep 30"]
+  })
+}
+
 test "indoor starts ripen 6 of the 15 tomatoes and melons that were held back" with scenarios {
   play(() => {
     admin = signed_in("admin")

@@ -109,6 +109,22 @@ test "a frost that both have changed is a choice between two whole dates" {
   })
 }
 
+test "nothing is saved until the grower has chosen between two frosts" {
+  set_time_limit(2m)
+  play(() => {
+    desks = open_desks()
+    desks.first.type("Jan", "-6")
+    desks.first.type("{spring}: day", "20")
+    type_frost(desks.second, spring, "April", "28")
+    desks.save_both()
+    for _ in 0..2 { desks.first.click("Save") }
+    expect desks.saved_frosts()[0] == "April 28" and desks.saved_months()[0] == "-5.5"
+    expect desks.first.is_visible("Another grower has saved April 28.")
+    for step in ["Use theirs", "Save"] { desks.first.click(step) }
+    expect desks.saved_frosts()[0] == "April 28" and desks.saved_months()[0] == "-6.0"
+  })
+}
+
 test "changes to different frosts are both kept" {
   set_time_limit(2m)
   play(() => {

@@ -1,7 +1,8 @@
 import test_tabs { css }
 import server/scenarios { anonymous, kill, start }
 import ../share/figures { early_gold, melon, midget, radish }
-import ./fixtures { company, nursery }
+import ../share/variety { Need }
+import ./fixtures { company, house, nursery, variety_named }
 import ./main { play }
 import ./people_fixtures { editor, grower, invited, joined }
 
@@ -112,6 +113,23 @@ test "two growers who revise one variety at once both keep their change" with sc
     saved = gus.send(Server.varieties.one(id))
     expect saved.variety == Variety { ..melon(warmth: 950), description: "Very sweet." }
     expect saved.revised.name == "gil"
+  })
+}
+
+test "one grower's base and another's warmth are both kept" with scenarios, test_tabs {
+  play(() => {
+    admin = house().admin
+    address = "/varieties/{variety_named(admin, "Brandywine").id}"
+    (first, second) = (grower().open_tab(address), admin.open_tab(address))
+    first.type("Base temperature (°C)", "9")
+    second.type("Needed warmth (degree-days)", "1300")
+    second.click("Save")
+    first.click("Save")
+    expect variety_named(admin, "Brandywine").variety.need == Need { base: 10.0, warmth: 1_300 }
+    expect first.value("Needed warmth (degree-days)") == "1300"
+      and not first.is_visible("Keep mine")
+    first.click("Save")
+    expect variety_named(admin, "Brandywine").variety.need == Need { base: 9.0, warmth: 1_300 }
   })
 }
 
