@@ -88,14 +88,14 @@ These are about the calculation and the server. That the page shows what the ser
 - These proofs list the calls by hand. They leave out signing in and the other changes to accounts, the list of people, the staff's writes, the stream that tells an open page to refresh, and how long a reply takes.
 
 **Roles** (src/state.stet, src/people.stet and src/sample.stet)
-- Whichever route is called, only a grower or an admin changes the figures, only an editor or an admin releases, withdraws or changes a note, and only its gardener changes a garden.
+- Whichever route is called, only a grower or an admin changes the figures, only an editor or an admin releases, withdraws or changes a note, only an admin sets someone else's name, and only its gardener changes a garden.
 - The calls that list, invite, promote or disable people, or load the sample, only succeed for an admin. Loading the sample releases nothing.
 - Giving a role, disabling, enabling or withdrawing an invitation is refused unless the admin has seen the latest decision about that person, going by a count of them. It's only tested that each call does what was asked, and that a second invitation can't change the first.
 
 The proofs take Stet's store and its accounts on trust, including that changes take effect one at a time. They say nothing of a call that panics, which saves nothing, or of rows that another build saved.
 
 ## What's checked as it runs
-- Only an admin can set someone else's name, and no route gives a region, or a variety of one crop, a name that counts as another's. A change that broke either would save nothing.
+- No route gives a region, or a variety of one crop, a name that counts as another's. A change that did would save nothing.
 - A change that disables or demotes an admin saves nothing unless it leaves no open invitation listed as theirs. Nor can one be listed as anyone's but the enabled admin who sends it, or lose its sender while it's open.
 - A saved catalog's dates are worked out again from its own figures when it's read from the disk.
 - When a new build starts on older data, each catalog on show has to have a region, and each garden has to be under its owner's id.

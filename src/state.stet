@@ -1,6 +1,6 @@
 // What the server saves, and the rules that every change has to follow. Rows are held in memory,
 // and each change is synced to a log on disk before the reply is sent.
-part access
+part access, rules
 
 import calls
 import server/backend { Staff, User }
@@ -108,125 +108,88 @@ pub State is saved_state.Stored {
   keeps_jobs = true
   staff_role = Role.grower.rank()  // The lowest rank for an export that takes `Staff`.
 
-  // This runs after every change. If a rule is broken, nothing is saved. The roles are spelled out
-  // here, and not taken from `Role.may`, so that a slip in that table can't loosen a rule.
+  // This runs after every change. If a rule is broken, nothing is saved. rules.stet works each
+  // one out. Those with a `proved require` are also proved for every route, and the others say why
+  // they aren't.
   fn rules(before: State, after: State, edit tx: saved_state.Tx) {
-    State { names, account_revisions, inviters, regions, varieties, editions, gardens } = after
-    role = roles.with_rank(tx.role)
+    // A new table won't compile until it's named here, as a reminder to give it its rules.
+    State {
+      names: _,
+      account_revisions: _,
+      inviters: _,
+      regions: _,
+      varieties: _,
+      editions: _,
+      gardens: _,
+    } = after
 
-    only_own_name = names.all_changes(before.names, (member_id, _, _) => member_id == tx.user_id)
-    tx.guard_rule("only an admin can set someone else's name", only_own_name or role is :admin)
+    // ## Accounts
+    kept_own_name =
+      tx.keeps_rule("only an admin can set someone else's name", may_set_names(before, after, tx))
+    proved require kept_own_name
 
-    keeps_sender = inviters.all_changes(before.inviters, (id, _, next) => {
-      inviter = next else return not is_invited(tx, id)
-      inviter == tx.user_id and is_enabled_admin(tx, inviter)
-    })
-
-    tx.guard_rule("an open invitation belongs to the admin who last sent it", keeps_sender)
-
-    // Each decision about a person changes their revision (see main.stet).
-    none_left = account_revisions.all_changes(before.account_revisions, (id, _, _) => {
-      is_enabled_admin(tx, id) or after.open_invitations(tx, id).is_empty()
-    })
-
-    tx.guard_rule("an admin who's disabled or demoted has no open invitation", none_left)
-
-    only_own_garden = gardens.all_changes(before.gardens, (id, _, _) => id == tx.user_id)
-    kept_gardens = tx.keeps_rule("only its gardener can change a garden", only_own_garden)
-    proved require kept_gardens
-
-    are_listed = gardens.all_changes(before.gardens, (id, previous, next) => {
-      (was, now) = (opened(id, previous), opened(id, next))
-      now.plans.all(plan => was.plans.has(plan) or after.is_listed(now.region_id, plan))
-    })
-
-    kept_listed = tx.keeps_rule(
-      "a new plan has dates that are listed in the edition on show in its garden's region",
-      are_listed,
+    // These two aren't proved, since they depend on what Stet's own calls do to its accounts, and
+    // the prover is told too little about that.
+    tx.guard_rule(
+      "an open invitation belongs to the admin who last sent it",
+      keeps_senders(before, after, tx),
     )
-    proved require kept_listed
+    tx.guard_rule(
+      "an admin who's disabled or demoted has no open invitation",
+      ends_invitations(before, after, tx),
+    )
 
-    is_release = not editions.all_changes(before.editions, (_, _, _) => false)
-    none_lost = gardens.all_changes(before.gardens, (id, previous, next) => {
-      (was, now) = (opened(id, previous), opened(id, next))
-      is_move = now.region_id != was.region_id
-      not (is_release or is_move) or was.plans.all(plan => now.plans.has(plan))
-    })
-
-    kept_plans =
-      tx.keeps_rule("a release or a move never removes a plan or changes its dates", none_lost)
-    proved require kept_plans
-
-    is_grower = role is :grower | :admin
-    by_grower = regions.all_changes(before.regions, (_, _, _) => is_grower)
-      and varieties.all_changes(before.varieties, (_, _, _) => is_grower)
-    kept_growers = tx.keeps_rule("only a grower can change the figures", by_grower)
+    // ## Figures
+    kept_growers =
+      tx.keeps_rule("only a grower can change the figures", may_change_figures(before, after, tx))
     proved require kept_growers
 
-    show_something = regions.all_changes(before.regions, (_, _, next) => next?.region.look() != "")
-      and varieties.all_changes(before.varieties, (_, _, next) => {
-        (crop, name) = next?.variety.look() else return true
-        crop != "" and name != ""
-      })
-
-    kept_shown = tx.keeps_rule("a name shows something", show_something)
+    kept_shown = tx.keeps_rule("a name shows something", has_shown_names(before, after))
     proved require kept_shown
 
-    // Twins that an earlier build saved may stay.
-    no_new_twin = regions.all_new_values(
-      before.regions,
-      saved => saved.region.look(),
-      look => { regions.count_by(it => it.look, look) <= 1 },
-    )
-      and varieties.all_new_values(
-        before.varieties,
-        saved => saved.variety.look(),
-        look => { varieties.count_by(it => it.look, look) <= 1 },
-      )
-    tx.guard_rule("nothing is given a name that looks like another's", no_new_twin)
+    // This isn't proved, since the prover loses track of an index's counts, as in the sample's
+    // loops. `put_region` and `put_variety` each claim it instead, of the row that they save.
+    tx.guard_rule("nothing is given a name that looks like another's", adds_no_twin(before, after))
 
-    // A month that averages below freezing has frosts, whatever dates were entered.
-    no_winter = regions.all_changes(before.regions, (_, _, next) => {
-      saved = next else return true
-      not saved.region.climate.season_has_month_below(0.0)
-    })
-
-    kept_seasons = tx.keeps_rule("a season never runs through a freezing month", no_winter)
+    kept_seasons =
+      tx.keeps_rule("a season never runs through a freezing month", saves_no_winter(before, after))
     proved require kept_seasons
 
-    // The rule above never saw the regions that an earlier build saved.
-    no_wintry_edition = editions.all_changes(before.editions, (_, _, next) => {
-      edition = next else return true
-      edition.is_withdrawn or not edition.catalog.region.climate.season_has_month_below(0.0)
-    })
-
-    kept_editions =
-      tx.keeps_rule("no new edition's season runs through a freezing month", no_wintry_edition)
-    proved require kept_editions
-
-    by_editor = editions.all_changes(before.editions, (_, _, _) => role is :editor | :admin)
-    kept_editors = tx.keeps_rule("only an editor can change what gardeners see", by_editor)
+    // ## Editions
+    kept_editors = tx.keeps_rule(
+      "only an editor can change what gardeners see",
+      may_change_editions(before, after, tx),
+    )
     proved require kept_editors
-
-    only_releases = editions.all_changes(before.editions, (id, previous, next) => {
-      edition = next else return false
-      if previous is some(earlier) and edition == Edition { ..earlier, is_withdrawn: true } {
-        return true
-      }
-
-      is_new_note = previous is some(shown)
-        and not shown.is_withdrawn
-        and edition.note != shown.note
-        and edition.catalog == shown.catalog
-      edition.number == (previous?.number else 0) + 1
-        and (is_new_note or edition.catalog == before.compile(id))
-    })
 
     kept_only_releases = tx.keeps_rule(
       "an edition is only withdrawn, or replaced by the next, with today's figures or a new note",
-      only_releases,
+      only_releases_or_withdraws(before, after),
     )
     proved require kept_only_releases
+
+    kept_editions = tx.keeps_rule(
+      "no new edition's season runs through a freezing month",
+      releases_no_winter(before, after),
+    )
+    proved require kept_editions
+
+    // ## Gardens
+    kept_gardens =
+      tx.keeps_rule("only its gardener can change a garden", may_change_gardens(before, after, tx))
+    proved require kept_gardens
+
+    kept_listed = tx.keeps_rule(
+      "a new plan has dates that are listed in the edition on show in its garden's region",
+      adds_only_listed_plans(before, after),
+    )
+    proved require kept_listed
+
+    kept_plans = tx.keeps_rule(
+      "a release, a withdrawal or a move never removes a plan or changes its dates",
+      keeps_plans_through_editions(before, after) and keeps_plans_through_moves(before, after),
+    )
+    proved require kept_plans
   }
 
   fn invariants(before: State, after: State, edit checks: saved_state.Checks) {
@@ -253,10 +216,6 @@ pub State is saved_state.Stored {
 
 fn is_invited(tx: saved_state.Tx, id: Str) -> Bool { tx.members.get(id)?.invited == true }
 
-fn is_enabled_admin(tx: saved_state.Tx, id: Str) -> Bool {
-  tx.members.get(id) is some(member) and member.role == Role.admin.rank() and not member.disabled
-}
-
 // The ids of the people whom that admin was the last to invite, and who haven't accepted.
 pub fn State.open_invitations(self, tx: saved_state.Tx, inviter: Str) -> List<Text> {
   @inviters.all_with_key(it => it.inviter, inviter).keys().filter(id => is_invited(tx, id))
@@ -270,22 +229,6 @@ fn opened(owner: Str, stored: Private<Garden>?) -> read Garden {
 
   row = stored else return no_garden
   row.read(private_rows.read_as(owner)) else no_garden
-}
-
-// For the rules. It leaves `on_show` and `Catalog.listing` to the code that it checks.
-fn State.is_listed(self, region_id: Text?, plan: Plan) -> Bool {
-  id = region_id else return false
-  edition = @editions.get(id) else return false
-  day = edition.catalog.region.climate.day_of(plan.date)
-  not edition.is_withdrawn
-    and edition.catalog.listings.any(it => it.id == plan.variety_id and lists(it, day, plan.start))
-}
-
-fn lists(listing: catalog.Listing, day: Day, start: MonthDay?) -> Bool {
-  started = start else return listing.outdoors?.sowing.has(day) == true
-  weeks = listing.variety.weeks_indoors else return false
-  listing.indoors?.planting_out.has(day) == true
-    and started.number() == (day - 7 * weeks).floor_mod(days_in_year)
 }
 
 // The catalog that a region would have if it were released now.

@@ -293,18 +293,23 @@ test "a new plan has dates that are listed in the edition on show in its garden'
   expect not withdrawn.allows(:admin, db => put_anns(edit db, "valley", [spoiled, listed]))
 }
 
-test "a release or a move never removes a plan, though its gardener may" {
+test "a release, a withdrawal or a move never removes a plan, though its gardener may" {
   expect may_save("valley", [])
   expect may_save("moor", [spoiled]) and not may_save("moor", [])
   expect not planted_state().allows(:admin, db => db.gardens.remove("ann"))
 
-  is_tidied = each(false, true)
-  is_released = planted_state().allows(:editor, db => {
-    db.editions.put("valley", edition(3, catalog_with(melon(warmth: 5))))
+  (is_withdrawal, is_tidied) = (each(false, true), each(false, true))
+  is_saved = planted_state().allows(:editor, db => {
+    if is_withdrawal {
+      withdraw_valley(edit db)
+    } else {
+      db.editions.put("valley", edition(3, catalog_with(melon(warmth: 5))))
+    }
+
     if is_tidied { put_anns(edit db, "valley", []) }
   })
 
-  expect is_released == not is_tidied
+  expect is_saved == not is_tidied
 }
 
 // With 6 weeks it can go out in the valley from May 11 to May 31, and it can't be sown there.
