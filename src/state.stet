@@ -1,6 +1,6 @@
 // What the server saves, and the rules that every change has to follow. Rows are held in memory,
 // and each change is synced to a log on disk before the reply is sent.
-part access, rules
+part access, rules, saving
 
 import calls
 import server/backend { Staff, User }
