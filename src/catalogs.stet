@@ -1,12 +1,10 @@
 // The released catalogs, which anyone may read.
 import calls
-import ../share/catalog { Catalog }
+import ../share/edition { Published }
 import ../share/region { Region }
-import ./state { State }
+import ./state { Edition, State }
 
 pub data Cover { key region_id: Text, region: Region, variety_count: Int }
-
-pub data Published { number: Int, released_at: Moment, note: Text, catalog: Catalog }
 
 export query list(db: State) -> List<Cover> by anyone {
   covers = db.all_on_show().map(((region_id, edition)) => Cover {
@@ -26,8 +24,11 @@ export query one(db: State, region_id: Text) -> Published by anyone {
       and result.note == edition.note
   }
 
-  state.Edition { number, released, note, catalog, .. } =
-    db.on_show(region_id) else fail no_catalog()
+  published(db.on_show(region_id) else fail no_catalog())
+}
+
+pub fn published(take edition: Edition) -> Published {
+  Edition { number, released, note, catalog, .. } = take edition
   Published { number, released_at: released.at, note, catalog }
 }
 

@@ -6,6 +6,7 @@ import sim
 import tasks
 import server/scenarios { anonymous, kill, start, TestClient }
 import ../share/calendar
+import ../share/edition { ShownNote }
 import ../share/figures { melon, on, valley }
 import ../share/region { Region }
 import ../share/variety { Variety }
@@ -15,7 +16,7 @@ import ./gardens
 import ./main { play }
 import ./people_fixtures { signed_in }
 import ./regions
-import ./releases { Proposal, ShownNote }
+import ./releases { Proposal }
 import ./varieties
 
 with scenarios

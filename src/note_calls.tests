@@ -2,6 +2,7 @@
 import calls { Seen }
 import json
 import server/scenarios { anonymous }
+import ../share/edition { ShownNote }
 import ../share/figures { melon, on, prairie, valley }
 import ./catalogs
 import ./fixtures { company, House, house, proposal, release, withdraw }
@@ -9,7 +10,7 @@ import ./main { play }
 import ./note_fixtures { change_note, march_1, march_15, on_show, shown_note, sold_out }
 import ./people_fixtures { grower, joined, signed_in }
 import ./regions
-import ./releases { ShownNote }
+import ./releases
 
 with scenarios
 

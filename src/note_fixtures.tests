@@ -2,6 +2,7 @@
 import calls { Seen }
 import test_tabs { BrowserTab, css }
 import server/scenarios { anonymous, TestClient }
+import ../share/edition { ShownNote }
 import ../share/variety { Description }
 import ./catalogs
 import ./releases
@@ -23,9 +24,8 @@ pub fn on_show(region_id: Str) -> (Int, Text) {
   (edition.number, edition.note)
 }
 
-pub fn shown_note(region_id: Str) -> Seen<releases.ShownNote> {
-  edition = anonymous().send(Server.catalogs.one(region_id))
-  Seen.of(releases.ShownNote { number: edition.number, note: edition.note })
+pub fn shown_note(region_id: Str) -> Seen<ShownNote> {
+  Seen.of(anonymous().send(Server.catalogs.one(region_id)).shown_note())
 }
 
 pub fn change_note(editor: TestClient, region_id: Str, note: Description) -> Int? {

@@ -6,9 +6,11 @@ import json
 import sha256
 import server/backend { Staff, Tx }
 import ../share/catalog { Catalog }
+import ../share/edition { ShownNote }
 import ../share/variety { Description }
 import ./account
 import ./account { Byline }
+import ./catalogs
 import ./roles
 import ./state { Edition, State }
 
@@ -163,9 +165,6 @@ pub fn fresh_review_is_released(
   db.on_show(region_id)?.catalog == seen.next
 }
 
-// The edition on a catalog's page. Its number keeps a late or repeated call from making another.
-pub data ShownNote { number: Int, note: Text }
-
 spec fn is_same_note(a: Str, b: Str) -> Bool { a == b or (a.is_blank() and b.is_blank()) }
 
 // Returns the new edition's number, or none if the note is as it was.
@@ -211,7 +210,7 @@ export mutation change_note(
   state.permit(staff.role, :release)
   if db.on_show(region_id) is some(shown) {
     seen.check_unchanged(
-      ShownNote { number: shown.number, note: shown.note },
+      catalogs.published(shown).shown_note(),
       "This catalog has changed since you saw it. Look it over, and save again.",
     )
   }

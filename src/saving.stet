@@ -98,8 +98,8 @@ pub fn State.change_note(
   permit(tx.role, :release)
   shown = @on_show(region_id) else fail calls.invalid("This catalog has been withdrawn.")
   if not @regions.has(region_id) { panic("a catalog that's on show has a region") }
-  note: Description = if typed.is_blank() { "" } else { typed }
-  if note == shown.note or (typed.is_blank() and shown.note.is_blank()) { return none }
+  note = note_as_saved(typed)
+  if note == note_as_saved(shown.note) { return none }
 
   // An earlier build may have released them.
   if shown.catalog.region.climate.frost_problem() is not none {

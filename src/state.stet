@@ -12,6 +12,7 @@ import server/store
 import ../share/calendar { Day, days_in_year, MonthDay }
 import ../share/catalog
 import ../share/catalog { Candidate, Catalog }
+import ../share/edition { note_as_saved }
 import ../share/region { Region }
 import ../share/variety { Description, look_of, Variety }
 import ./roles

@@ -7,7 +7,6 @@ import ../../share/catalog { Catalog, Listing }
 import ../../src/account
 import ../../src/catalogs
 import ../../src/gardens
-import ../../src/releases { ShownNote }
 import ./calendar_chart { CalendarChart, Frame, ListingRow }
 import ./editors_note { EditorsNote }
 import ./garden_buttons { MyRegionButton }
@@ -57,7 +56,7 @@ view CatalogScreen(
   </header>
   <EditorsNote
     region_id={region_id}
-    shown={ShownNote { number: @edition.number, note: @edition.note }}
+    shown={@edition.shown_note()}
     may_edit={@me?.duties.has(:release) == true}
   />
   <SeasonFigures catalog={@edition.catalog} day={@day} has_starts={@has_starts}/>

@@ -1,9 +1,10 @@
 // The editor's note on a catalog's page, and the box in which an editor changes it.
 import icons { Icon }
 import widgets/toasts
+import ../../share/edition { note_as_saved, ShownNote }
 import ../../share/variety { Description }
 import ../../src/catalogs
-import ../../src/releases { ShownNote }
+import ../../src/releases
 import ./news { watching }
 
 pub view EditorsNote(region_id: Str, shown: ShownNote, may_edit: Bool) {
@@ -46,10 +47,10 @@ view NoteBox(region_id: Str, shown: ShownNote, on.close) {
   var typed: Text? = none
 
   fn save(note: Description) {
-    outcome = ShownNote { number: shown.number + 1, note: if note.is_blank() { "" } else { note } }
+    outcome = ShownNote { number: shown.number + 1, note: note_as_saved(note) }
     made = await @news.press(
       outcome,
-      () => await fetch_note(region_id),
+      () => (await Server.catalogs.one(region_id)).shown_note(),
       seen => await Server.releases.change_note(region_id, seen, note),
     )
     if made is some(number) { toasts.show("Edition {number} is out.", kind: :success) }
@@ -76,11 +77,6 @@ view NoteBox(region_id: Str, shown: ShownNote, on.close) {
       <button type="button" class="ghost" on.click={on.close()}>"Cancel"</button>
     </div>
   </form>
-}
-
-fn fetch_note(region_id: Str) -> ShownNote {
-  edition = await Server.catalogs.one(region_id)
-  ShownNote { number: edition.number, note: edition.note }
 }
 
 view NewerNote(shown: ShownNote) {
