@@ -5,7 +5,8 @@ import ../../share/edition { note_as_saved, ShownNote }
 import ../../share/variety { Description }
 import ../../src/catalogs
 import ../../src/releases
-import ./news { watching }
+import ./note_box { note_box, NoteField, NoteWarning }
+import ./stop_once { stopping_once }
 
 pub view EditorsNote(region_id: Str, shown: ShownNote, may_edit: Bool) {
   var is_open = false
@@ -21,7 +22,7 @@ pub view EditorsNote(region_id: Str, shown: ShownNote, may_edit: Bool) {
         </blockquote>
       }
       if @is_editing {
-        <NoteBox
+        <NoteForm
           region_id={region_id}
           shown={shown}
           on.close={
@@ -39,16 +40,14 @@ pub view EditorsNote(region_id: Str, shown: ShownNote, may_edit: Bool) {
   }
 }
 
-view NoteBox(region_id: Str, shown: ShownNote, on.close) {
-  live news = watching(shown)
+view NoteForm(region_id: Str, shown: ShownNote, on.close) {
+  live stop_once = stopping_once(shown)
+  live box = note_box(shown.note)
   var first_number = shown.number
-
-  // It's none while the box is untouched, and so follows the note that's on show.
-  var typed: Text? = none
 
   fn save(note: Description) {
     outcome = ShownNote { number: shown.number + 1, note: note_as_saved(note) }
-    made = await @news.press(
+    made = await @stop_once.send_or_stop(
       outcome,
       () => (await Server.catalogs.one(region_id)).shown_note(),
       seen => await Server.releases.change_note(region_id, seen, note),
@@ -57,35 +56,19 @@ view NoteBox(region_id: Str, shown: ShownNote, on.close) {
     await on.close()
   }
 
-  // allow(unchecked-edit): `news` sends the note that this replaces
+  // allow(unchecked-edit): `stop_once` sends the note that this replaces
   <form class="card screen-only" key={region_id} on.submit={await save(form)}>
-    <div>
-      <label>
-        "A note to gardeners"
-        <textarea
-          name="note"
-          rows="3"
-          autofocus
-          value={@typed else shown.note}
-          on.input={@typed = value}
-        ></textarea>
-      </label>
-    </div>
-    if shown.number != @first_number { <NewerNote shown={shown}/> }
+    <NoteField label="A note to gardeners" box={@box} autofocus/>
+    if shown.number != @first_number {
+      ending = if shown.note.is_blank() { "no note." } else { "this note:" }
+      <NoteWarning
+        message="Edition {shown.number} has come out meanwhile, with {ending}"
+        note={shown.note}
+      />
+    }
     <div class="row">
       <button class="primary">"Save"</button>
       <button type="button" class="ghost" on.click={on.close()}>"Cancel"</button>
     </div>
   </form>
-}
-
-view NewerNote(shown: ShownNote) {
-  <div class="alert warning last-note" role="status">
-    if shown.note.is_blank() {
-      <p>"Edition {shown.number} has come out meanwhile, with no note."</p>
-    } else {
-      <p>"Edition {shown.number} has come out meanwhile, with this note:"</p>
-      <blockquote>{shown.note}</blockquote>
-    }
-  </div>
 }

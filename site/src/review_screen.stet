@@ -6,16 +6,17 @@ import widgets/toasts
 import ../../share/catalog { Catalog }
 import ../../share/variety { Description }
 import ../../src/account
-import ../../src/releases { LastRelease, Proposal, Review }
+import ../../src/releases { LastRelease, Proposal }
 import ../../src/varieties
 import ./calendar_chart { CalendarChart, Frame, ListingRow }
 import ./changes
 import ./changes { Change }
 import ./held_back { HeldBackTable }
 import ./layout { Shell }
-import ./news { watching }
+import ./note_box { note_box, NoteField, NoteWarning }
 import ./parts { BackLink, Signed }
 import ./releases_screen { StatusBadge }
+import ./stop_once { stopping_once }
 
 type Pane = calendar | held_back
 
@@ -29,7 +30,7 @@ view ReviewScreen(
   live next = @review.next
   live problem = @next.region.climate.frost_problem()
   live held_back = @everything.filter(row => @next.listing(row.id) is none)
-  live news = watching(@review.proposal)
+  live stop_once = stopping_once(@review.proposal)
 
   <title>"Release {@next.region.name}"</title>
   <BackLink href="/releases">"Releases"</BackLink>
@@ -44,7 +45,7 @@ view ReviewScreen(
       <div class="row">
         <a class="button" href="/catalogs/{region_id}">"See what gardeners see"</a>
         if @me.duties.has(:release) {
-          <WithdrawButton region_id={region_id} last={last} news={@news}/>
+          <WithdrawButton region_id={region_id} last={last} stop_once={@stop_once}/>
         }
       </div>
     }
@@ -61,7 +62,11 @@ view ReviewScreen(
   <div class="workbench lopsided">
     <ChangeList last={@review.last} next={@next}/>
     if @me.duties.has(:release) {
-      <ReleaseForm review={@review} news={@news} is_blocked={@problem is not none}/>
+      <ReleaseForm
+        proposal={@review.proposal}
+        stop_once={@stop_once}
+        is_blocked={@problem is not none}
+      />
     } else {
       <p class="card muted">"Only an editor can release this catalog."</p>
     }
@@ -102,14 +107,13 @@ view Preview(catalog: Catalog) {
   }
 }
 
-view ReleaseForm(review: Review, news: watching<Proposal>, is_blocked: Bool) {
-  // It's none while the box is untouched, and so follows the latest edition's note.
-  var typed: Text? = none
+view ReleaseForm(proposal: Proposal, stop_once: stopping_once<Proposal>, is_blocked: Bool) {
+  live box = note_box(proposal.last_note)
 
   fn release(note: Description) {
-    number = review.proposal.number
-    outcome = Proposal { ..review.proposal, number: number + 1, status: :current, last_note: note }
-    await news.press(
+    number = proposal.number
+    outcome = Proposal { ..proposal, number: number + 1, status: :current, last_note: note }
+    await stop_once.send_or_stop(
       outcome,
       () => (await Server.releases.review(outcome.region_id)).proposal,
       seen => await Server.releases.release(seen, note),
@@ -119,44 +123,29 @@ view ReleaseForm(review: Review, news: watching<Proposal>, is_blocked: Bool) {
 
   <form
     class="card"
-    key={review.proposal.region_id}
+    key={proposal.region_id}
     on.submit={
-      // allow(unchecked-edit): `news` sends the note that this replaces
+      // allow(unchecked-edit): `stop_once` sends the note that this replaces
       await release(form)
       form.reset()
-      @typed = none
+      @box.start_over()
     }
   >
-    <div>
-      <label>
-        "A note to gardeners (optional)"
-        <textarea
-          name="note"
-          rows="3"
-          value={@typed else review.proposal.last_note}
-          on.input={@typed = value}
-        ></textarea>
-      </label>
-    </div>
-    if @typed is some(typed) { <LastNote proposal={review.proposal} typed={typed}/> }
-    <button class.primary={review.proposal.status != :current} disabled={is_blocked}>
-      "Release edition {review.proposal.number}"
+    <NoteField label="A note to gardeners (optional)" box={@box}/>
+    if not proposal.last_note.is_blank() and @box.text != proposal.last_note {
+      fate = if @box.text.is_blank() { "drop" } else { "replace" }
+      <NoteWarning
+        message="Releasing will {fate} the note of edition {proposal.number - 1}:"
+        note={proposal.last_note}
+      />
+    }
+    <button class.primary={proposal.status != :current} disabled={is_blocked}>
+      "Release edition {proposal.number}"
     </button>
   </form>
 }
 
-// Shows the latest edition's note whenever a release would take it away.
-view LastNote(proposal: Proposal, typed: Str) {
-  if not proposal.last_note.is_blank() and typed != proposal.last_note {
-    fate = if typed.is_blank() { "drop" } else { "replace" }
-    <div class="alert warning last-note" role="status">
-      <p>"Releasing will {fate} the note of edition {proposal.number - 1}:"</p>
-      <blockquote>{proposal.last_note}</blockquote>
-    </div>
-  }
-}
-
-view WithdrawButton(region_id: Str, last: LastRelease, news: watching<Proposal>) {
+view WithdrawButton(region_id: Str, last: LastRelease, stop_once: stopping_once<Proposal>) {
   live decision = calls.deciding_on(last.number)
 
   fn withdraw() {
@@ -164,7 +153,7 @@ view WithdrawButton(region_id: Str, last: LastRelease, news: watching<Proposal>)
     detail = "Gardeners will have no catalog for this region until you release another."
     if await dialog.confirm(question, detail, accept: "Withdraw it", is_destructive: true) {
       await Server.releases.withdraw(region_id, @decision.seen)
-      news.expect_own(next => { next.status = :withdrawn })
+      stop_once.dont_stop_for(next => { next.status = :withdrawn })
     }
   }
 

@@ -3,12 +3,12 @@ import calls { CallError, Seen }
 
 // `calls.deciding_on` takes whatever comes with the answer to any save for the person's own change,
 // even if it's another editor's edition. This only lets off a change that it's been told to expect.
-pub helper watching<T: Owned + Copy + Equal>(shown: T) {
+pub helper stopping_once<T: Owned + Copy + Equal>(shown: T) {
   var expected: List<T> = [shown]
 
   // Makes the call with what's shown, unless this is the first press since someone else changed
   // that. `outcome` is what the call should turn it into, and `fetch` asks the server what it is.
-  pub fn press<R: Owned>(
+  pub fn send_or_stop<R: Owned>(
     outcome: T,
     fetch: fn() -> T fails CallError,
     call: fn(Seen<T>) -> R fails CallError,
@@ -35,7 +35,7 @@ pub helper watching<T: Owned + Copy + Equal>(shown: T) {
   }
 
   // For a change that the person has made with another button.
-  pub fn expect_own(change: fn(edit T)) {
+  pub fn dont_stop_for(change: fn(edit T)) {
     for edit value in @expected { change(edit value) }
   }
 }
