@@ -190,10 +190,11 @@ pub fn windows(climate: Climate, need: Need) -> Windows? {
 
 pub data IndoorWindows { starting: Days, planting_out: Days, picking: Days }
 
-// The day to start the seedlings that go out on `out`.
-pub fn IndoorWindows.start_for(self, out: Day) -> Day {
-  out - (@planting_out.first - @starting.first)
-}
+// How many days it is from any start to its planting out.
+fn IndoorWindows.lead(self) -> Int { @planting_out.first - @starting.first }
+
+pub fn IndoorWindows.start_for(self, out: Day) -> Day { out - @lead() }
+pub fn IndoorWindows.out_for(self, start: Day) -> Day { start + @lead() }
 
 // No variety can be made, saved or sent that would be ripe in its pot, and no other is refused.
 pub proof fn is_never_ripe_in_its_pot(seed: Variety, need: Need, weeks: Weeks) {

@@ -145,7 +145,9 @@ fn compare_indoors(climate: Climate, need: Need, weeks: Weeks) {
   expect found?.picking.first == ripe.min() and found?.picking.last == ripe.max()
   starts = safe.map(day => day - age)
   expect found?.starting.first == starts.first() and found?.starting.last == starts.last()
-  for i, day in safe { expect found?.start_for(day) == starts[i] }
+  for i, day in safe {
+    expect found?.start_for(day) == starts[i] and found?.out_for(starts[i]) == day
+  }
 }
 
 // These figures are mild, so that most of them have a window.

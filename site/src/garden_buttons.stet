@@ -1,8 +1,9 @@
 // The buttons that lead from a catalog to a gardener's own garden.
 import icons { Icon }
 import widgets/toasts
-import ../../share/calendar { Day }
+import ../../share/calendar
 import ../../src/gardens
+import ./ways { Schedule }
 
 pub view MyRegionButton(region_id: Str, my_region: Text?) {
   if my_region == region_id {
@@ -18,18 +19,16 @@ pub view MyRegionBadge() {
   <span class="badge success"><Icon name={icons.map_pin}/>"Your region"</span>
 }
 
-// With a `start`, it plans seedlings that go out on `planted`. It sends just the days that it's
-// given.
+// It sends just the days that it's given.
 pub view PlanButton(
   region_id: Str,
   variety_id: Str,
-  planted: Day,
-  start: Day?,
+  schedule: Schedule,
   is_signed_in: Bool,
   my_region: Text?,
 ) {
   fn plan() {
-    (day, started) = (planted, start)
+    (day, started) = (schedule.planted, schedule.start)
     date = calendar.date_on(day)
     await Server.gardens.plan(region_id, variety_id, date, start: started.map(calendar.date_on))
     days = if started is some(first) {
@@ -45,7 +44,7 @@ pub view PlanButton(
     <a class="button" href="/garden">"Sign in to plan a garden"</a>
   } else if (my_region else region_id) == region_id {
     <button class="primary" on.click={await plan()}>
-      if start is none { "Add to my garden" } else { "Add this start to my garden" }
+      if schedule.start is none { "Add to my garden" } else { "Add this start to my garden" }
     </button>
   } else {
     <p class="muted">"Your garden is in another region."</p>

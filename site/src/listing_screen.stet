@@ -1,8 +1,9 @@
 // One variety in a released catalog, where a gardener tries out days to sow it or plant it out.
 import ../../share/calendar { Day }
+import ../../share/catalog { Listing }
 import ../../share/region { Climate }
-import ../../share/ripening { Days, IndoorWindows }
-import ../../share/variety { Need, Weeks }
+import ../../share/ripening { Days }
+import ../../share/variety { Need }
 import ../../src/account
 import ../../src/catalogs
 import ../../src/gardens
@@ -12,6 +13,7 @@ import ./layout { Shell }
 import ./parts { BackLink, IndoorsOnlyBadge }
 import ./today
 import ./warmth_chart { Growth, WarmthChart }
+import ./ways { Schedule, Way }
 
 view ListingScreen(
   region_id: Text,
@@ -32,124 +34,88 @@ view ListingScreen(
       </h1>
       <p>"{seed.crop}. {seed.description}"</p>
     </hgroup>
-    <dl class="stats wordy">
-      if listing.outdoors is some(windows) {
-        <div><dt>"Sow"</dt><dd>{windows.sowing.label()}</dd></div>
-        <div><dt>"Pick"</dt><dd>{windows.picking.label()}</dd></div>
+    <ListedWays climate={@place.climate} listing={listing}>
+      view button(schedule) {
+        <PlanButton
+          region_id={region_id}
+          variety_id={variety_id}
+          schedule={schedule}
+          is_signed_in={@me is not none}
+          my_region={@my_region}
+        />
       }
-      <div>
-        <dt>"Degree-days needed above {seed.need.base} °C"</dt>
-        <dd>{seed.need.warmth.with_commas()}</dd>
-      </div>
-    </dl>
-    if listing.outdoors is some(windows) {
-      <SowingPlanner climate={@place.climate} need={seed.need} window={windows.sowing}>
-        view button(sown) {
-          <PlanButton
-            region_id={region_id}
-            variety_id={variety_id}
-            planted={sown}
-            start={none}
-            is_signed_in={@me is not none}
-            my_region={@my_region}
-          />
-        }
-      </SowingPlanner>
-    }
-    if listing.indoors is some(windows) and seed.weeks_indoors is some(weeks) {
-      <dl class="stats wordy">
-        <div><dt>"Start indoors"</dt><dd>{windows.starting.label()}</dd></div>
-        <div><dt>"Plant out"</dt><dd>{windows.planting_out.label()}</dd></div>
-        <div><dt>"Pick after planting out"</dt><dd>{windows.picking.label()}</dd></div>
-      </dl>
-      <StartPlanner climate={@place.climate} need={seed.need} weeks={weeks} windows={windows}>
-        view button(out) {
-          <PlanButton
-            region_id={region_id}
-            variety_id={variety_id}
-            planted={out}
-            start={windows.start_for(out)}
-            is_signed_in={@me is not none}
-            my_region={@my_region}
-          />
-        }
-      </StartPlanner>
-    }
+    </ListedWays>
   } else {
     <p class="empty">"That variety isn't in this region's catalog."</p>
   }
 }
 
-view SowingPlanner(climate: Climate, need: Need, window: Days, button: view(Day)) {
+// The dates of each way that's listed, and a planner for it.
+view ListedWays(climate: Climate, listing: Listing, button: view(Schedule)) {
+  need = listing.variety.need
+
+  <dl class="stats wordy">
+    if listing.outdoors is some(windows) {
+      <div><dt>"Sow"</dt><dd>{windows.sowing.label()}</dd></div>
+      <div><dt>"Pick"</dt><dd>{windows.picking.label()}</dd></div>
+    }
+    <div>
+      <dt>"Degree-days needed above {need.base} °C"</dt><dd>{need.warmth.with_commas()}</dd>
+    </div>
+  </dl>
+  if ways.sowing_of(listing) is some(way) {
+    <Planner climate={climate} need={need} way={way} button={button}/>
+  }
+  if listing.indoors is some(windows) and ways.indoor_start_of(listing) is some(way) {
+    <dl class="stats wordy">
+      <div><dt>"Start indoors"</dt><dd>{windows.starting.label()}</dd></div>
+      <div><dt>"Plant out"</dt><dd>{windows.planting_out.label()}</dd></div>
+      <div><dt>"Pick after planting out"</dt><dd>{windows.picking.label()}</dd></div>
+    </dl>
+    <Planner climate={climate} need={need} way={way} button={button}/>
+  }
+}
+
+view Planner(climate: Climate, need: Need, way: Way, button: view(Schedule)) {
   var chosen: Day? = none
-  live sown = day_to_try(window, @chosen else window.day_like(today.date.number()))
-  live ripe = ripening.ripening_day(climate, need, @sown) else panic("a listed day ripens")
-  live frame = Frame { climate, first_start: none }
+  live planted = day_to_try(way.window(), @chosen else way.planted_if_begun(today.date.number()))
+  live schedule = way.schedule(climate, need, @planted) else panic("a listed day ripens")
+  live frame = Frame { climate, first_start: way.first_start() }
+
+  (heading, slider, job) = match way {
+    :sowing(_) => ("Try a sowing day", "Sowing day", "sowing")
+    :indoor_start(_, _) => ("Try an indoor start", "Planting-out day", "planting out")
+  }
 
   <div class="workbench lopsided">
     <div class="card">
       <WarmthChart
-        growth={Growth { frame: @frame, need, weeks: none, planted: @sown }}
-        ripe={@ripe}
+        growth={Growth { frame: @frame, need, weeks: way.weeks(), schedule: @schedule }}
       />
     </div>
     <div class="card stack">
-      <h2>"Try a sowing day"</h2>
-      <DaySlider label="Sowing day" window={window} day={@sown} on.choose={@chosen = value}/>
-      <p class="verdict" role="status">
-        "Sow on "
-        <strong>{calendar.label(@sown)}</strong>
-        ", and pick from "
-        <strong>{calendar.label(@ripe)}</strong> "."
-      </p>
+      <h2>{heading}</h2>
+      <DaySlider label={slider} window={way.window()} day={@planted} on.choose={@chosen = value}/>
+      <Verdict schedule={@schedule}/>
       <p class="muted">
-        "That's {days(@ripe - @sown)} after sowing, and {days(climate.fall() - @ripe)} before the fall frost."
+        "That's {days(@schedule.ripe - @planted)} after {job}, and {days(climate.fall() - @schedule.ripe)} before the fall frost."
       </p>
-      button(@sown)
+      button(@schedule)
     </div>
   </div>
 }
 
-view StartPlanner(
-  climate: Climate,
-  need: Need,
-  weeks: Weeks,
-  windows: IndoorWindows,
-  button: view(Day),
-) {
-  var chosen: Day? = none
-  live if_started_today = windows.starting.day_like(today.date.number()).map(day => day + 7 * weeks)
-  live out = day_to_try(windows.planting_out, @chosen else @if_started_today)
-  live ripe =
-    ripening.seedlings_ripening_day(climate, need, weeks, @out) else panic("a listed day ripens")
-  live frame = Frame { climate, first_start: windows.starting.first }
-
-  <div class="workbench lopsided">
-    <div class="card">
-      <WarmthChart growth={Growth { frame: @frame, need, weeks, planted: @out }} ripe={@ripe}/>
-    </div>
-    <div class="card stack">
-      <h2>"Try an indoor start"</h2>
-      <DaySlider
-        label="Planting-out day"
-        window={windows.planting_out}
-        day={@out}
-        on.choose={@chosen = value}
-      />
-      <p class="verdict" role="status">
-        "Start indoors on "
-        <strong>{calendar.label(windows.start_for(@out))}</strong>
-        ", plant out on "
-        <strong>{calendar.label(@out)}</strong>
-        ", and pick from "
-        <strong>{calendar.label(@ripe)}</strong> "."
-      </p>
-      <p class="muted">
-        "That's {days(@ripe - @out)} after planting out, and {days(climate.fall() - @ripe)} before the fall frost."
-      </p>
-      button(@out)
-    </div>
-  </div>
+view Verdict(schedule: Schedule) {
+  <p class="verdict" role="status">
+    if schedule.start is some(start) {
+      "Start indoors on " <strong>{calendar.label(start)}</strong> ", plant out on "
+    } else {
+      "Sow on "
+    }
+    <strong>{calendar.label(schedule.planted)}</strong>
+    ", and pick from "
+    <strong>{calendar.label(schedule.ripe)}</strong> "."
+  </p>
 }
 
 // A new edition may narrow the window while a planner is open.

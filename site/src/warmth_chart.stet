@@ -3,14 +3,13 @@ import ../../share/calendar { Day }
 import ../../share/ripening
 import ../../share/variety { Need, Weeks }
 import ./calendar_chart { Backdrop, Frame, MonthScale }
+import ./ways { Schedule }
 
 // The drawing is measured in days across, and is 100 high. It leaves room above for a label.
 const tallest = 85.0
 
-// A plant that goes in the ground on `planted`. A sowing has no `weeks`, even if its variety does.
-pub data Growth { frame: Frame, need: Need, weeks: Weeks?, planted: Day }
-
-pub fn Growth.first_day(self) -> Day { @planted - 7 * (@weeks else 0) }
+// A sowing has no `weeks`, even if its variety does.
+pub data Growth { frame: Frame, need: Need, weeks: Weeks?, schedule: Schedule }
 
 // The scale is set by the whole season's warmth, so it holds still while the day moves.
 fn Growth.level(self, tenths: Int) -> F64 {
@@ -22,12 +21,12 @@ fn Growth.level(self, tenths: Int) -> F64 {
 // grows at one rate all month, so the line only bends where a month begins.
 fn Growth.area(self, from: Day, to: Day) -> Text {
   var points: Text = "{from},100", warmth = 0
-  for day in @first_day()..=to {
+  for day in @schedule.first_day()..=to {
     if day == from or day == to or (day > from and calendar.date_on(day).day == 1) {
       points.add(" {day},{@level(warmth).to_fixed(1)}")
     }
 
-    warmth += if day < @planted {
+    warmth += if day < @schedule.planted {
       variety.daily_indoor_warmth(@need.base)
     } else {
       ripening.warmth_on(@frame.climate, @need.base, day)
@@ -37,11 +36,12 @@ fn Growth.area(self, from: Day, to: Day) -> Text {
   "{points} {to},100"
 }
 
-pub view WarmthChart(growth: Growth, ripe: Day) {
+pub view WarmthChart(growth: Growth) {
   live axis = growth.frame.axis()
   live goal = growth.level(growth.need.warmth * 10)
 
-  Growth { frame, need, weeks, planted } = growth
+  Growth { frame, need, weeks, schedule } = growth
+  Schedule { start, planted, ripe } = schedule
   since = if weeks is none { "sowing" } else { "starting indoors" }
 
   <figure>
@@ -53,8 +53,8 @@ pub view WarmthChart(growth: Growth, ripe: Day) {
         aria-label="The warmth gathered since {since}, which is enough on {calendar.label(ripe)}"
       >
         <Backdrop frame={frame} height={100}/>
-        if weeks is not none {
-          <polygon class="indoors" points={growth.area(growth.first_day(), planted)}/>
+        if start is some(started) {
+          <polygon class="indoors" points={growth.area(started, planted)}/>
         }
         <polygon class="growing" points={growth.area(planted, ripe + 1)}/>
         <polygon class="spare" points={growth.area(ripe + 1, frame.climate.fall())}/>
