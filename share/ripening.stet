@@ -275,17 +275,40 @@ pub fn indoor_windows(climate: Climate, need: Need, weeks_indoors: Weeks?) -> In
 
 // ## The whole season
 
+// The warmth between the frosts, in tenths.
+fn outdoor_warmth(climate: Climate, base: BaseTemperature) -> Int {
+  claim result == gathered(climate, base, climate.spring() + 1, climate.fall())
+
+  var warmth = 0
+  for day in climate.spring() + 1..climate.fall() {
+    invariant warmth == gathered(climate, base, climate.spring() + 1, day)
+
+    warmth += warmth_on(climate, base, day)
+  }
+
+  warmth
+}
+
 // The whole degree-days above `base` that there are between the frosts, and in any weeks indoors.
 pub fn season_warmth(climate: Climate, base: BaseTemperature, weeks_indoors: Weeks? = none) -> Int {
   spec indoors = if weeks_indoors is some(weeks) { gathered_indoors(base, weeks) } else { 0 }
   claim result == (indoors + gathered(climate, base, climate.spring() + 1, climate.fall())) / 10
 
-  var warmth = if weeks_indoors is some(weeks) { indoor_warmth(base, weeks) } else { 0 }
-  for day in climate.spring() + 1..climate.fall() {
-    invariant warmth == indoors + gathered(climate, base, climate.spring() + 1, day)
+  in_pot = if weeks_indoors is some(weeks) { indoor_warmth(base, weeks) } else { 0 }
+  (in_pot + outdoor_warmth(climate, base)) / 10
+}
 
-    warmth += warmth_on(climate, base, day)
-  }
+// What a variety gets from a whole season, and how far that is from its need, in whole degree-days.
+pub data Shortfall { outdoors: Int, with_indoors: Int?, short_by: Int }
 
-  warmth / 10
+pub fn shortfall(climate: Climate, need: Need, weeks_indoors: Weeks?) -> Shortfall {
+  spec in_all = season_warmth(climate, need.base, weeks_indoors: weeks_indoors)
+  claim result.outdoors == season_warmth(climate, need.base)
+  claim result.with_indoors == if weeks_indoors is none { none } else { some(in_all) }
+  claim result.short_by == need.warmth - in_all
+
+  tenths = outdoor_warmth(climate, need.base)
+  outdoors = tenths / 10
+  with_indoors = weeks_indoors.map(weeks => (indoor_warmth(need.base, weeks) + tenths) / 10)
+  Shortfall { outdoors, with_indoors, short_by: need.warmth - (with_indoors else outdoors) }
 }

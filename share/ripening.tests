@@ -139,6 +139,7 @@ fn compare_indoors(climate: Climate, need: Need, weeks: Weeks) {
   (safe, ripe) =
     plant_each_day(climate, need, in_pot, day => seedlings_ripening_day(climate, need, weeks, day))
   expect (season_warmth(climate, need.base, weeks_indoors: weeks) < need.warmth) == safe.is_empty()
+  expect (shortfall(climate, need, weeks).short_by > 0) == safe.is_empty()
   found = indoor_windows(climate, need, weeks)
   expect found?.planting_out.first == safe.first() and found?.planting_out.last == safe.last()
   expect (found?.planting_out.length() else 0) == safe.size

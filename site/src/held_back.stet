@@ -2,7 +2,7 @@
 import fields
 import extra/data_table
 import ../../share/region { Climate }
-import ../../share/ripening
+import ../../share/ripening { Shortfall }
 import ../../share/variety { Celsius }
 import ../../src/varieties { VarietyRow }
 
@@ -21,18 +21,16 @@ Line is fields.Fields
 
 fn Line.new(climate: Climate, row: VarietyRow) -> Line {
   variety.Variety { name, crop, need, weeks_indoors, .. } = row.variety
-  gets = ripening.season_warmth(climate, need.base)
-  with_indoors =
-    weeks_indoors.map(weeks => ripening.season_warmth(climate, need.base, weeks_indoors: weeks))
+  Shortfall { outdoors, with_indoors, short_by } = ripening.shortfall(climate, need, weeks_indoors)
   Line {
     id: row.id,
     name,
     crop,
     base: need.base,
     needs: need.warmth,
-    gets,
+    gets: outdoors,
     with_indoors,
-    short: need.warmth - (with_indoors else gets),
+    short: short_by,
   }
 }
 

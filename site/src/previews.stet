@@ -79,7 +79,7 @@ view Outcome(title: Str, climate: Climate, need: Need, weeks: Weeks?) {
         <span class="status success">"Plant out {windows.planting_out.label()}"</span>
       }
       if @outdoors is none and @indoors is none {
-        short = need.warmth - ripening.season_warmth(climate, need.base, weeks_indoors: weeks)
+        short = ripening.shortfall(climate, need, weeks).short_by
         <span class="status danger">"{short.with_noun("degree-day", "degree-days")} short"</span>
       }
     </div>
