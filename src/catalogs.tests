@@ -43,8 +43,8 @@ test "a visitor chooses a region, and reads its windows in words and on the char
     tab.click("Warm Valley")
     expect tab.is_visible("Try the melon.") and names(tab) == ["Amber", "Ruby"]
     expect tab.texts(css("dd")) == ["May 10", "Sep 20", "132", "71 days"]
-    expect tab.texts(css(".sow")) == ["Sow May 11 – Jun 18", "Sow May 11 – Aug 24"]
-    expect tab.texts(css(".pick")) == ["Pick Aug 13 – Sep 18", "Pick Jun 6 – Sep 18"]
+    expect tab.texts(css(".dates.sowing")) == ["Sow May 11 – Jun 18", "Sow May 11 – Aug 24"]
+    expect tab.texts(css(".dates.picking")) == ["Pick Aug 13 – Sep 18", "Pick Jun 6 – Sep 18"]
 
     // April 1 is day 90, May 11 is 130, August 13 is 224 and September 20 is 262.
     expect tab.texts(css(".scale text")) == ["Apr", "May", "Jun", "Jul", "Aug", "Sep"]

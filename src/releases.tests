@@ -178,7 +178,8 @@ test "the editor sees what's held back and by how much, releases, and withdraws"
     expect tab.texts(css("tbody td"))[..4] == ["High Moor", "Not released yet", "1", "1"]
     expect tab.texts(css("tbody td"))[6..10] == ["Warm Valley", "Not released yet", "2", "0"]
     tab.click("High Moor")
-    expect tab.is_visible("Listed (1)") and tab.texts(css(".sow")) == ["Sow Jun 11 – Jul 29"]
+    expect tab.is_visible("Listed (1)")
+      and tab.texts(css(".dates.sowing")) == ["Sow Jun 11 – Jul 29"]
     tab.click("Held back (1)")
     expect tab.texts(css("tbody td")) == ["Amber", "Melon", "10.0", "900", "315", "", "585"]
 

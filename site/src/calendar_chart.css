@@ -38,16 +38,16 @@ ul { margin: 0; padding: 0; list-style: none }
 .dates :global(svg) { display: none }
 
 /* A column's heading says what its dates are for, unless it holds more than one job. */
-.calendar:not(.has-starts) .verb, .pick .verb { position: absolute; width: 1px; height: 1px; overflow: hidden; clip-path: inset(50%) }
+.calendar:not(.has-starts) .verb, .picking .verb { position: absolute; width: 1px; height: 1px; overflow: hidden; clip-path: inset(50%) }
 .verb { min-width: 4.4em; color: var(--muted-foreground) }
 
 .lane { position: relative; display: grid; align-items: center; align-self: stretch; width: 100% }
 .backdrop { position: absolute; width: 100%; height: 100% }
 .track { position: relative; width: 100%; height: 3rem; contain: size }
-.sowing, .sow { --ink: var(--sowing) }
-.starting, .start { --ink: var(--starting) }
-.planting-out, .plant-out { --ink: var(--planting-out) }
-.picking, .pick { --ink: var(--picking) }
+.sowing { --ink: var(--sowing) }
+.starting { --ink: var(--starting) }
+.planting-out { --ink: var(--planting-out) }
+.picking { --ink: var(--picking) }
 .frost { --ink: var(--frost) }
 .today { --ink: var(--foreground) }
 .growing { --ink: color-mix(in oklab, var(--muted-foreground) 45%, transparent) }

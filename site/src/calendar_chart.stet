@@ -128,15 +128,16 @@ pub view CalendarRow(frame: Frame, outdoors: Windows?, indoors: IndoorWindows?, 
   </li>
 }
 
-pub table Job | verb: Str   | dates_class: Literal | bar_class: Literal {
-  start       | "Start"     | "start"              | "starting"
-  plant_out   | "Plant out" | "plant-out"          | "planting-out"
-  sow         | "Sow"       | "sow"                | "sowing"
-  pick        | "Pick"      | "pick"               | "picking"
+// The class gives a job's bar, its dates and its place in the legend one color.
+pub table Job | verb: Str   | class: Literal {
+  start       | "Start"     | "starting"
+  plant_out   | "Plant out" | "planting-out"
+  sow         | "Sow"       | "sowing"
+  pick        | "Pick"      | "picking"
 }
 
 view Dates(job: Job, days: Days) {
-  <span class="dates {job.dates_class}">
+  <span class="dates {job.class}">
     match job {
       :start => <Icon name={icons.house}/>
       :plant_out => <Icon name={icons.shovel}/>
@@ -163,7 +164,7 @@ view Track(frame: Frame, children: view()) {
 
 view Bar(job: Job, days: Days, y: Int) {
   <rect
-    class="bar {job.bar_class}"
+    class="bar {job.class}"
     x={days.first}
     width={days.length()}
     y={y}
