@@ -73,6 +73,11 @@ pub fn Variety.look(self) -> (Text, Text) { (look_of(@crop), look_of(@name)) }
 
 pub fn Variety.title(self) -> Text { "{@name} ({@crop})" }
 
+// Compares titles as `look` compares varieties, for a plan, which has saved only the title. That
+// can't be split again, since a name or a crop may have brackets of its own. So the spaces at a
+// crop's ends, which `look_of` would drop from it alone, are dropped from inside the brackets.
+pub fn look_of_title(title: Str) -> Text { look_of(title).replace("( ", "(").replace(" )", ")") }
+
 // Each crop as it's first spelled, by its look.
 pub fn crops_of(varieties: [Variety]) -> Map<Text, Text> {
   var spellings = Map<Text, Text>()

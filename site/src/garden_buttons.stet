@@ -3,6 +3,7 @@ import icons { Icon }
 import widgets/toasts
 import ../../share/calendar
 import ../../src/gardens
+import ./plantings { when }
 import ./ways { Schedule }
 
 pub view MyRegionButton(region_id: Str, my_region: Text?) {
@@ -28,16 +29,9 @@ pub view PlanButton(
   my_region: Text?,
 ) {
   fn plan() {
-    (day, started) = (schedule.planted, schedule.start)
-    date = calendar.date_on(day)
-    await Server.gardens.plan(region_id, variety_id, date, start: started.map(calendar.date_on))
-    days = if started is some(first) {
-      "to start on {calendar.label(first)} and go out on {calendar.label(day)}"
-    } else {
-      "for {calendar.label(day)}"
-    }
-
-    toasts.show("It's in your garden {days}.", kind: :success)
+    (date, start) = (calendar.date_on(schedule.planted), schedule.start.map(calendar.date_on))
+    await Server.gardens.plan(region_id, variety_id, date, start: start)
+    toasts.show("It's in your garden {when(date, start, preposition: "for")}.", kind: :success)
   }
 
   if not is_signed_in {
