@@ -18,7 +18,8 @@ pub data Listing {
   indoors: IndoorWindows? = none,
 }
 
-// The page knows it by its new name, so one from a build without indoor starts has to reload.
+// Earlier builds saved this field as `windows`, when sowing outdoors was the only way. It keeps that
+// name on the disk, so that their editions still open.
 pub Listing is store.Row { outdoors as "windows" }
 
 // Returns none if the variety is held back, which is when it has neither way.

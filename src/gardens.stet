@@ -10,6 +10,8 @@ import ./state { State }
 
 const max_plans = 300
 
+// A SavedPlan as the page is sent it. It's a type of its own, so that a field that's saved later
+// isn't sent by accident, and so that the page can change without changing the saved data.
 // A sowing is on `date`. An indoor start begins on `start`, and is planted out on `date`.
 pub data Plan { key id: Text, variety_id: Text, title: Text, date: MonthDay, start: MonthDay? }
 
@@ -106,7 +108,7 @@ export mutation plan(
   }
 
   garden.region_id = region_id
-  garden.plans.push(state.Plan {
+  garden.plans.push(state.SavedPlan {
     id: tx.new_id(),
     variety_id,
     title: listing.variety.title(),

@@ -113,7 +113,7 @@ fn adds_only_listed_plans(before: State, after: State) -> Bool {
 }
 
 // It leaves `on_show` and `Catalog.listing` to the code that it checks.
-fn State.is_listed(self, region_id: Text?, plan: Plan) -> Bool {
+fn State.is_listed(self, region_id: Text?, plan: SavedPlan) -> Bool {
   id = region_id else return false
   edition = @editions.get(id) else return false
   day = edition.catalog.region.climate.day_of(plan.date)

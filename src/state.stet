@@ -66,10 +66,18 @@ pub data Edition {
 // It keeps the variety's title, so that it still makes sense if a later edition drops that. `date`
 // is when it goes in the ground. Only an indoor start has a `start`, which is kept as it was
 // planned and never worked out again.
-pub data Plan { id: Text, variety_id: Text, title: Text, date: MonthDay, start: MonthDay? = none }
+pub data SavedPlan {
+  id: Text,
+  variety_id: Text,
+  title: Text,
+  date: MonthDay,
+  start: MonthDay? = none,
+}
 
-pub data Garden { region_id: Text? = none, plans: List<Plan> = [] }
+pub data Garden { region_id: Text? = none, plans: List<SavedPlan> = [] }
 
+// Earlier builds saved this field as `sowings`, before a plan could be an indoor start. It keeps
+// that name on the disk, so that their gardens still open.
 pub Garden is store.Row { plans as "sowings" }
 
 pub type State {

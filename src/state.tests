@@ -251,14 +251,14 @@ test "frosts around midsummer are taken, and never the wrong way round" (
 
 // ## Plans
 
-fn sowing(date: MonthDay) -> Plan {
-  Plan { id: "{date.number()}", variety_id: "melon", title: "Amber (Melon)", date }
+fn sowing(date: MonthDay) -> SavedPlan {
+  SavedPlan { id: "{date.number()}", variety_id: "melon", title: "Amber (Melon)", date }
 }
 
 // An earlier edition listed this day, and today's doesn't.
 const spoiled = sowing(on(:july, 1))
 
-fn put_anns(edit db: State, region_id: Text?, plans: List<Plan>) {
+fn put_anns(edit db: State, region_id: Text?, plans: List<SavedPlan>) {
   db.gardens.put("ann", Private("ann", Garden { region_id, plans }))
 }
 
@@ -273,7 +273,7 @@ fn planted_state() -> State {
   db
 }
 
-fn may_save(region_id: Text?, plans: List<Plan>) -> Bool {
+fn may_save(region_id: Text?, plans: List<SavedPlan>) -> Bool {
   planted_state().allows(:admin, db => put_anns(edit db, region_id, plans))
 }
 
@@ -281,11 +281,11 @@ test "a new plan has dates that are listed in the edition on show in its garden'
   for date in [on(:may, 11), on(:june, 18)] { expect may_save("valley", [spoiled, sowing(date)]) }
   for date in [on(:may, 10), on(:june, 19)] {
     expect not may_save("valley", [spoiled, sowing(date)])
-    expect not may_save("valley", [Plan { ..spoiled, date }])
+    expect not may_save("valley", [SavedPlan { ..spoiled, date }])
   }
 
   listed = sowing(on(:june, 15))
-  expect not may_save("valley", [spoiled, Plan { ..listed, variety_id: "radish" }])
+  expect not may_save("valley", [spoiled, SavedPlan { ..listed, variety_id: "radish" }])
   expect not may_save("moor", [spoiled, listed]) and not may_save(none, [spoiled, listed])
 
   var withdrawn = planted_state()
@@ -319,7 +319,7 @@ fn started_state() -> State {
   db
 }
 
-fn started(start: MonthDay, out: MonthDay) -> Plan { Plan { ..sowing(out), start } }
+fn started(start: MonthDay, out: MonthDay) -> SavedPlan { SavedPlan { ..sowing(out), start } }
 
 test "a new start has a pair of days that's listed, and isn't taken for a sowing" {
   for (plan, is_right) in [
