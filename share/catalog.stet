@@ -18,8 +18,8 @@ pub data Listing {
   indoors: IndoorWindows? = none,
 }
 
-// Earlier builds saved this field as `windows`, when sowing outdoors was the only way. It keeps that
-// name on the disk, so that their editions still open.
+// Earlier builds saved this field as `windows`, when sowing outdoors was the only way. It keeps
+// that name on the disk, so that their editions still open.
 pub Listing is store.Row { outdoors as "windows" }
 
 // Returns none if the variety is held back, which is when it has neither way.
@@ -82,7 +82,7 @@ pub fn compile(region: Region, candidates: [Candidate]) -> Catalog {
   Catalog { region, listings }
 }
 
-// The brief's promise to gardeners, for any listing of any catalog, however that was made.
+// The promise to gardeners, for any listing of any catalog, however that was made.
 pub proof fn keeps_its_promise(catalog: Catalog, listing: Listing, day: Day) {
   require catalog.listings.has(listing)
 

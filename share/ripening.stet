@@ -6,7 +6,8 @@ import ./region { Climate }
 import ./variety { BaseTemperature, indoor_warmth, Need, Variety, Weeks }
 
 // ## The rule
-// These say it as the brief does. They're never run, and the code below is proved against them.
+// These say when a variety can be sown, as SPEC.md does, and when it can be planted out, as
+// README.md does. They're never run, and the code below is proved against them.
 
 // The degrees above `base` of each day from `from` up to, but not including, `to`.
 pub spec fn gathered(climate: Climate, base: BaseTemperature, from: Int, to: Int) -> Int {

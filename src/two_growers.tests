@@ -125,6 +125,24 @@ test "nothing is saved until the grower has chosen between two frosts" {
   })
 }
 
+test "another grower's frost is named even if it's the one that the form began with" {
+  set_time_limit(2m)
+  play(() => {
+    desks = open_desks()
+    desks.first.type("Jan", "-6")
+    desks.second.type("{spring}: day", "2")
+    desks.save_both()
+    desks.first.type("{spring}: day", "20")
+    desks.second.visit("/regions/{desks.lake}")
+    desks.second.type("{spring}: day", "9")
+    desks.save_both()
+    expect desks.first.texts(css(".frost-date small")) == [
+      "Another grower has saved May 9.",
+      "This changed while you were editing. Keep mine Use theirs",
+    ]
+  })
+}
+
 test "changes to different frosts are both kept" {
   set_time_limit(2m)
   play(() => {

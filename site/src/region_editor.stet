@@ -127,7 +127,12 @@ view RegionFields(edit draft: Draft<RegionForm>, saved: Climate? = none, ...fiel
 
 view FrostFields(label: Str, edit date: Draft<WholeDate>, saved: MonthDay?) {
   live saved_text = saved.map(it => "{it.month.title} {it.day}") else ""
+
+  // The saved date when the form opened. It's the fields' key, so it has to stay as it is.
   var first_text = @saved_text
+
+  // Comparing with `first_text` isn't enough, since another grower may change the date and then
+  // change it back. This grower is still asked to choose then, and has to be shown that date.
   var has_changed = false
 
   task notice_change {
