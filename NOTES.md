@@ -95,9 +95,7 @@
 - A region or a variety that's removed and added again counts as a new one. A gardener has to choose
   that region again, or plan that variety again, and their garden says so.
 
-### People
-- An admin's decision about a person is refused if their account has been changed since the list was
-  shown, even if it's been changed back.
+### Invitations
 - An invitation belongs to whoever last sent it, and People says so, as in "Invited by Bo". Until
   it's accepted or withdrawn, it can be sent again, with a new link, but only with the same name and
   role. Disabling or demoting its sender withdraws it, whatever its role, and enabling or promoting
