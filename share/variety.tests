@@ -4,7 +4,7 @@ fn title_look(name: Name, crop: Name) -> Text {
   look_of_title(early_gold(name: name, crop: crop).title())
 }
 
-test "two titles look the same just when their names and their crops do" {
+test "a title's look goes by its name and its crop, and not by the spaces at their ends" {
   (name, crop) =
     (each("Gold", " gold ", "Gold (F1)"), each("Melon", " Mel\u{200b}on ", "Melon (red)"))
   for (other_name, other_crop) in [
