@@ -50,7 +50,8 @@ view ListingScreen(
   }
 }
 
-// The dates of each way that's listed, and a planner for it.
+// The dates of each way that's listed, and a planner for it. They aren't a loop's rows, since that
+// would change what a reload puts back in their sliders after a new edition.
 view ListedWays(climate: Climate, listing: Listing, button: view(Schedule)) {
   need = listing.variety.need
 
